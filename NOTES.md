@@ -1,0 +1,25 @@
+# Notes
+
+## Open questions about the spec
+- **How many is "about forty"?** Up to 48 lines are taken, and more are refused. Each two lines
+  double the search's time and memory.
+- **Should every match be listed, however many there are?** Forty equal lines can have 137 billion.
+  The first 50 are listed unless the user asks for more or for all. The count and the common lines
+  always cover every match.
+- **Are units always whole?** Goods are also declared by weight or length, so a quantity may have
+  three decimal places.
+- **Can a line be negative?** Yes, for a credit note or a return.
+- **Does "no lines at all" match a declaration of nothing?** A declaration whose quantity and value
+  are both zero is refused, so every match has at least one line.
+
+## Rules that must always hold
+1. Every match adds up exactly to the declaration, in both units and cents.
+2. No match uses an invoice line twice.
+3. Every match is counted once, even when different sets of lines have equal totals.
+4. A match is called unique only when the completed search found no other.
+5. A line is called common only if it's in every match, listed or not, and no such line is left out.
+6. No amount is rounded or guessed. If it can't be read exactly, it's refused.
+
+## Other rules
+- Two lines with equal amounts are different lines, so swapping one for the other is another match.
+- A line whose quantity and value are both zero can join any match, so it doubles the count.
