@@ -1,0 +1,50 @@
+// Exact quantities and money, and how they're read from what people type.
+
+pub type Quantity = Decimal(3)
+pub type Money = Decimal(2)
+
+// The two figures of an invoice line, of a set of lines or of a declaration.
+pub data Totals { quantity: Quantity = 0, value: Money = 0 }
+
+pub fn Totals.plus(self, other: Totals) -> Totals {
+  Totals { quantity: @quantity + other.quantity, value: @value + other.value }
+}
+
+pub fn Totals.minus(self, other: Totals) -> Totals {
+  Totals { quantity: @quantity - other.quantity, value: @value - other.value }
+}
+
+// With this many digits before the point, 92 amounts can be added up without overflow.
+const max_whole_digits = 14
+
+pub table AmountError | message: Str {
+  malformed           | "isn't a number like 1,234.50"
+  too_precise         | "has too many decimal places"
+  too_large           | "has more than 14 digits before the point"
+}
+
+// Reads an amount as it's written in Mexico, such as 1234.5 or -$1,234.50. An exponent is refused,
+// since a spreadsheet that writes 1.23E+11 has already dropped digits.
+pub fn parse<D: Decimal>(text: Str) -> D {
+  signed = text.trim()
+  sign = if signed.starts_with("-") { "-" } else { "" }
+  (grouped, after_point) = signed.trim_prefix("-").trim_prefix("$").cut('.')
+  whole = without_commas(grouped) else fail AmountError.malformed
+  fraction = after_point else ""
+  if not is_digits(whole + fraction) { fail AmountError.malformed }
+  if whole.size > max_whole_digits { fail AmountError.too_large }
+
+  D.read("{sign}{whole}.{fraction}") else fail AmountError.too_precise
+}
+
+// Returns none unless the commas are between thousands. The one in 12,50 or 0,125 is a decimal
+// comma, and dropping it would change the amount.
+fn without_commas(whole: Str) -> Text? {
+  (first, some(rest)) = whole.cut(',') else return whole
+  if not (1 <= first.size <= 3) or first.starts_with("0") { return none }
+  if rest.split(',').any(group => group.size != 3) { return none }
+
+  whole.replace(",", "")
+}
+
+fn is_digits(text: Str) -> Bool { not text.is_empty() and text.bytes.all(c => c.is_digit()) }
