@@ -1,9 +1,7 @@
-test "a subset's totals are those of its lines" (figures: List<(i32, i32)>) {
-  lines = figures.first_items(9).map(((units, cents)) => Totals {
-    quantity: amounts.Quantity(units),
-    value: amounts.Money.units(cents),
-  })
+import ./helpers { totals_of }
 
+test "a subset's totals are those of its lines" (figures: List<(i32, i32)>) {
+  lines = figures.first_items(9).map(((units, cents)) => totals_of(units, cents))
   half = Half.new(lines)
   for subset in 0..half.subset_count() {
     var expected = Totals {}

@@ -1,11 +1,4 @@
-import ./amounts { Money, Quantity }
-
-// With so few values, many subsets tie.
-type Small = Int where -2 <= it <= 3
-
-fn totals_of(units: Int, cents: Int) -> Totals {
-  Totals { quantity: Quantity(units), value: Money.units(cents) }
-}
+import ./helpers { Small, totals_of }
 
 fn TotalsTable.members(self, group: Group) -> List<Subset> {
   var members = List<Subset>(), next: Subset? = group.first

@@ -1,0 +1,81 @@
+import random
+import ./helpers { Small, totals_of }
+
+// The plain version, which tries every combination.
+fn plain_matches(lines: [(Int, Int)], declared: (Int, Int)) -> List<u64> {
+  List.filled_by(1 << lines.size, set => u64(set)).filter(set => plain_sum(lines, set) == declared)
+}
+
+fn plain_sum(lines: [(Int, Int)], set: u64) -> (Int, Int) {
+  var units = 0, cents = 0
+  for i, line in lines {
+    if (set >> i) & 1 == 1 { (units, cents) = (units + line.0, cents + line.1) }
+  }
+
+  (units, cents)
+}
+
+fn Matches.first(self, limit: Int) -> List<LineSet> {
+  var listed = List<LineSet>()
+  @each(limit, found => listed.push(found))
+  listed
+}
+
+fn expect_same_as_plain(lines: [(Int, Int)], declared: (Int, Int)) {
+  expected = plain_matches(lines, declared)
+  matches = find_matches(
+    lines.map(((units, cents)) => totals_of(units, cents)),
+    totals_of(declared.0, declared.1),
+  )
+
+  expect matches.first(Int.max_value()) == expected
+  for limit in 0..4 { expect matches.first(limit) == expected.first_items(limit) }
+  expect matches.summary.count == expected.size
+  for line in 0..64 {
+    times_used = expected.count(set => (set >> line) & 1 == 1)
+    expect ((matches.summary.in_any_match >> line) & 1 == 1) == (times_used > 0)
+    expect ((matches.summary.in_every_match >> line) & 1 == 1)
+      == (times_used > 0 and times_used == expected.size)
+  }
+}
+
+test "it agrees with the plain version when many subsets tie" (
+  figures: List<(Small, Small)>,
+  units: Small,
+  cents: Small,
+) {
+  lines = figures.first_items(11).map(line => (Int(line.0), Int(line.1)))
+  expect_same_as_plain(lines, (units, cents))
+}
+
+test "it agrees with the plain version when some lines are known to match" (
+  figures: List<(i32, i32)>,
+  chosen: u16,
+) {
+  lines = figures.first_items(11).map(line => (Int(line.0), Int(line.1)))
+  expect_same_as_plain(lines, plain_sum(lines, chosen))
+}
+
+test "it agrees with the plain version when each half has several blocks" {
+  var rng = random.new(each(1, 2))
+  spread = each(2, 10, 1000)
+  lines = List.filled_by(each(14..=17), _ => (rng.below(spread) + 1, rng.below(spread) - 1))
+  expect_same_as_plain(lines, plain_sum(lines, u64(rng.below(1 << lines.size))))
+}
+
+test "a line isn't used twice to reach double its amounts" {
+  lines = [totals_of(5, 100), totals_of(7, 300), totals_of(90, 9000)]
+  line = lines[each(0..3)]
+  expect find_matches(lines, line.plus(line)).summary.count == 0
+}
+
+test "one figure alone doesn't make a match" {
+  declared = each(totals_of(12, 401), totals_of(13, 400))
+  expect find_matches([totals_of(5, 100), totals_of(7, 300)], declared).summary.count == 0
+}
+
+test "every way to choose 18 of 36 equal lines is counted" {
+  matches = find_matches(List.filled(36, totals_of(1, 100)), totals_of(18, 1800))
+  expect matches.summary == Summary { count: 9_075_135_300, in_any_match: (1 << 36) - 1 }
+  expect matches.first(1) == [(1 << 18) - 1]
+}
