@@ -1,0 +1,70 @@
+const header = "invoice,line,quantity,value\n"
+
+fn refusal(text: Str) -> Text {
+  _ = parse(text) catch problem { return problem.message() }
+  "accepted"
+}
+
+fn numbered_lines(count: Size) -> Text {
+  header + List.filled_by(count, i => "A,{i},1,1\n").join("")
+}
+
+test "lines are read in order" {
+  expect parse(header + "A,1,5,1.50\nA,2,-0.5,-3") == [
+    Line { label: "A#1", totals: Totals { quantity: 5, value: 1.50 } },
+    Line { label: "A#2", totals: Totals { quantity: -0.5, value: -3 } },
+  ]
+}
+
+test "a spreadsheet's export is read, with Spanish headings, other columns and empty rows" {
+  text = "\u{feff}Valor, CANTIDAD ,Descripción,Factura,Partida,,\r\n"
+    + ",,,,,,\r\n"
+    + "\"$1,234.50\",\"1,000\",\"Arnés, 2 m\", F-7 ,3,,\r\n\r\n"
+  expect parse(text) == [Line { label: "F-7#3", totals: Totals { quantity: 1000, value: 1234.50 } }]
+}
+
+test "a file that isn't UTF-8 is read as Latin-1" {
+  expect parse(concat([header, "A", [0xd1], "O,1,1,1"]))[0].label == "AÑO#1"
+}
+
+test "an invoice line that's listed twice is refused, whatever its amounts" {
+  again = each("A,1,5,1", " a , 1 ,6,2")
+  expect refusal(header + "A,1,5,1\nB,1,5,1\n" + again)
+    == "row 4: this invoice line is already in row 2"
+}
+
+test "a bad row is named" {
+  expect refusal(header + "A,1,5,1\nTotal,,5,1") == "row 3: the line is blank"
+  expect refusal(header + "A,1,,1") == "row 2: the quantity is blank"
+  expect refusal(header + "\nA,1,x,1") == "row 3: the quantity isn't a number like 1,234.50"
+  expect refusal(header + "A,1,1,1.005") == "row 2: the value has too many decimal places"
+}
+
+test "an amount that's split by a comma without quotes is refused" {
+  expect parse(header + "A,1,5,1,234.50") fails :bad_csv(csv.ParseError {
+    line: 2,
+    kind: :wrong_cell_count,
+  })
+}
+
+test "each column has to be there just once" {
+  expect refusal("invoice,line,value\n") == "the first row has no column named quantity or cantidad"
+  expect parse("invoice,line,quantity,value,valor\n") fails :bad_csv(csv.ParseError {
+    kind: :duplicate_column,
+    ..,
+  })
+
+  expect parse("") fails :missing_column(:invoice)
+}
+
+test "there have to be from 1 to 48 lines" {
+  expect refusal(numbered_lines(0)) == "there are no invoice lines"
+  expect parse(numbered_lines(48)).size == 48
+  expect refusal(numbered_lines(49)) == "there are more than 48 invoice lines"
+}
+
+test "a damaged file never causes a panic" (changes: List<(u8, u8)>) {
+  var bytes = concat([header, "A,1,\"1,000.5\",-$2.50\r\nÑ,2,3,4\n"])
+  for (position, byte) in changes.first_items(3) { bytes[Int(position) % bytes.size] = byte }
+  _ = parse(bytes) catch _ {}
+}
