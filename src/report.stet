@@ -1,0 +1,56 @@
+// Words the result of a search.
+import unicode
+import ./amounts { Totals }
+import ./invoices { Line }
+import ./search { LineSet, Summary, has_line }
+
+pub fn overview(lines: [Line], declared: Totals, summary: Summary) -> Text {
+  var text = "Declared: quantity {quantity_text(declared)}, value {value_text(declared)}\n"
+  text.add("Searched every combination of {lines.size.with_noun("line")}.\n\n")
+  text.add("{verdict(summary.count)}\n")
+  if summary.count == 0 { return text }
+
+  heading = if summary.count == 1 { "Lines in the match" } else { "Lines in every match" }
+  text.add(section(heading, lines_in(lines, summary.in_every_match)))
+  if summary.count > 1 {
+    in_doubt = summary.in_any_match & ~summary.in_every_match
+    text.add(section("Lines in only some matches", lines_in(lines, in_doubt)))
+  }
+
+  text
+}
+
+fn verdict(count: Int) -> Text {
+  match count {
+    0 => "No match."
+    1 => "Unique match."
+    else => "Ambiguous: {count.with_commas()} matches."
+  }
+}
+
+fn section(heading: Str, lines: [Line]) -> Text {
+  if lines.is_empty() { return "\n{heading}: none\n" }
+
+  // The empty first column indents the table.
+  var rows: List<List<Text>> = [["", "Line", "Quantity", "Value"]]
+  for line in lines {
+    rows.push(["", line.label, quantity_text(line.totals), value_text(line.totals)])
+  }
+
+  "\n{heading}:\n{unicode.format_table(rows, [:left, :left, :right, :right])}"
+}
+
+fn lines_in(lines: [Line], set: LineSet) -> List<Line> {
+  var chosen = List<Line>()
+  for i, line in lines {
+    if has_line(set, i) { chosen.push(line) }
+  }
+
+  chosen
+}
+
+fn quantity_text(totals: Totals) -> Text {
+  totals.quantity.text().without_trailing_zeros().with_commas()
+}
+
+fn value_text(totals: Totals) -> Text { totals.value.text().with_commas() }
