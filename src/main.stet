@@ -1,6 +1,6 @@
-// invoice-finder [FILE] --quantity UNITS --value AMOUNT
+// invoice-finder [FILE] --quantity UNITS --value AMOUNT [--limit N | --all]
 //
-// Exits with 0 if there's a match, 1 if there's none, and 2 if the input is refused.
+// Exits with 0 if there's a match, 1 if there's none, and 2 for bad input or lost output.
 import cli
 import io
 import system
@@ -13,15 +13,20 @@ import ./search
 // with the columns invoice, line, quantity and value, and up to 48 lines.
 data Options {
   file: cli.FileOrDash?,
-  quantity: Text,  // the declared quantity
-  value: Text,     // the declared value
+  quantity: Text,    // the declared quantity
+  value: Text,       // the declared value
+  limit: Size = 50,  // list at most N matches
+  all: Bool,         // list every match, whatever the limit
 }
 
 Options is cli.Cli {
-  file as "FILE", quantity as "-q --quantity UNITS", value as "-v --value AMOUNT"
+  file as "FILE",
+  quantity as "-q --quantity UNITS",
+  value as "-v --value AMOUNT",
+  limit as "-n --limit N"
 }
 
-type Refusal { message: Text }
+type Failure { message: Text }
 
 fn read_declaration(options: Options) -> Totals {
   declared = Totals {
@@ -31,29 +36,33 @@ fn read_declaration(options: Options) -> Totals {
 
   // Taking no lines at all would match this.
   if declared == Totals {} {
-    fail Refusal { message: "--quantity and --value can't both be zero" }
+    fail Failure { message: "--quantity and --value can't both be zero" }
   }
 
   declared
 }
 
 fn read_amount<D: Decimal>(option: Str, text: Str) -> D {
-  amounts.parse<D>(text) catch error { fail Refusal { message: "{option} {error.message}" } }
+  amounts.parse<D>(text) catch error { fail Failure { message: "{option} {error.message}" } }
 }
 
 fn read_lines(file: cli.FileOrDash?) -> List<Line> {
   bytes = io.reader_or_stdin(file?.path()).read_all() catch error {
-    fail Refusal { message: "{error}" }
+    fail Failure { message: "{error}" }
   }
 
-  invoices.parse(bytes) catch problem { fail Refusal { message: problem.message() } }
+  invoices.parse(bytes) catch problem { fail Failure { message: problem.message() } }
 }
 
 fn run(options: Options) -> u8 {
   declared = read_declaration(options)
   lines = read_lines(options.file)
   matches = search.find_matches(lines.map(line => line.totals), declared)
-  Console.print(report.overview(lines, declared, matches.summary).trim_end())
+  limit = if options.all { matches.summary.count } else { options.limit }
+  io.with_stdout(add => report.write(lines, matches, limit, add)) catch error {
+    fail Failure { message: "the output is incomplete: {error}" }
+  }
+
   if matches.summary.count == 0 { 1 } else { 0 }
 }
 
@@ -62,7 +71,7 @@ fn main() -> u8 {
     return cli.report(e)
   }
 
-  run(options) catch refusal {
-    io.report(2, "invoice-finder: {system.unquoted_line(refusal.message)}")
+  run(options) catch failure {
+    io.report(2, "invoice-finder: {system.unquoted_line(failure.message)}")
   }
 }

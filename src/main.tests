@@ -1,5 +1,6 @@
 // These tests run the real main on a simulated machine.
 import server/scenarios { CommandResult, run_command }
+import ./helpers { Small }
 
 const sample: [u8] = embed "../sample.csv"
 const header = "invoice,line,quantity,value\n"
@@ -49,6 +50,11 @@ test "several matches" with scenarios {
       F-1043#1       400  138.00
       F-1044#2     1,200  414.00
 
+    Matches:
+      1. F-1041#1, F-1041#2, F-1042#1
+      2. F-1041#1, F-1042#1, F-1042#2, F-1043#1
+      3. F-1041#1, F-1042#1, F-1044#2
+
     """
   with_tool(() => {
     expect run_command("sample.csv -q 2000 -v 7535.5") == CommandResult { stdout }
@@ -96,5 +102,61 @@ test "bad input is refused" with scenarios {
       == refused("--quantity and --value can't both be zero")
     expect run_command("sample.csv -q 1").exit_code == 2
     expect run_command("sample.csv -q 1 -v 1 -v 2").exit_code == 2
+  })
+}
+
+test "a limit shortens the list, and changes neither the verdict nor the common lines"
+    with scenarios {
+  with_tool(() => {
+    command = "sample.csv -q 2000 -v 7535.5"
+    full = run_command(command).stdout
+    (overview, _) = full.cut_text("\nMatches:")
+    expect run_command(command + " -n 0").stdout == overview
+    expect run_command(command + " -n 1").stdout
+      == overview
+        + "\nMatches:\n  1. F-1041#1, F-1041#2, F-1042#1\n  ... and 2 more, which --all lists.\n"
+    expect run_command(command + " -n 3").stdout == full
+  })
+}
+
+test "50 matches are listed unless all are asked for" with scenarios {
+  input = header + List.filled_by(8, i => "A,{i + 1},1,1\n").join("")
+  with_tool(() => {
+    expect run_command("-q 4 -v 4", input: input).stdout
+      .ends_with("and 20 more, which --all lists.\n")
+    expect run_command("-q 4 -v 4 --all", input: input).stdout
+      .ends_with("  70. A#5, A#6, A#7, A#8\n")
+  })
+}
+
+test "a label can't send commands to the terminal" with scenarios {
+  with_tool(() => {
+    stdout = run_command("-q 1 -v 1", input: header + "\u{1b}[2J,1,1,1\nB,1,1,1").stdout
+    expect stdout.contains("  1. \u{fffd}[2J#1\n") and not stdout.contains("\u{1b}")
+  })
+}
+
+test "it prints the verdict and the matches that trying every combination gives" (
+  first: (Small, Small),
+  rest: List<(Small, Small)>,
+) with scenarios {
+  lines = [first] + rest.first_items(7)
+  var input: Text = header, rows = List<Text>()
+  for i, line in lines { input.add("A,{i},{line.0},{line.1}\n") }
+  for set in 0..1 << lines.size {
+    chosen = List.filled_by(lines.size, i => i).filter(i => (set >> i) & 1 == 1)
+    if chosen.sum(i => Int(lines[i].0)) == 1 and chosen.sum(i => Int(lines[i].1)) == 2 {
+      rows.push("  {rows.size + 1}. {chosen.map(i => "A#{i}").join(", ")}\n")
+    }
+  }
+
+  with_tool(() => {
+    outcome = run_command("-q 1 -v 2 --all", input: input)
+    expect outcome.exit_code == if rows.is_empty() { 1 } else { 0 }
+    expect outcome.stdout.contains("Unique") == (rows.size == 1)
+    if rows.size > 1 {
+      expect outcome.stdout.contains("Ambiguous: {rows.size} matches.")
+      expect outcome.stdout.ends_with("\nMatches:\n" + rows.join(""))
+    }
   })
 }

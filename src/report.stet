@@ -1,10 +1,43 @@
 // Words the result of a search.
+import printf
 import unicode
 import ./amounts { Totals }
 import ./invoices { Line }
-import ./search { LineSet, Summary, has_line }
+import ./search { LineSet, Matches, Summary, has_line }
 
-pub fn overview(lines: [Line], declared: Totals, summary: Summary) -> Text {
+// Writes the report a piece at a time, since a full list of matches may not fit in memory.
+pub fn write<E>(lines: [Line], matches: Matches, limit: Int, add: fn([u8]) fails E) {
+  add(overview(lines, matches.declared, matches.summary))
+
+  // The overview has already shown a unique match.
+  count = matches.summary.count
+  if count <= 1 or limit == 0 { return }
+
+  labels = lines.map(line => printf.replace_control_chars(line.label))
+  var listed = 0
+  add("\nMatches:\n")
+  matches.each(limit, found => {
+    listed += 1
+    add(match_row(listed, labels, found))
+  })
+
+  if listed < count {
+    add("  ... and {(count - listed).with_commas()} more, which --all lists.\n")
+  }
+}
+
+fn match_row(number: Int, labels: [Text], found: LineSet) -> Text {
+  var row = "  {number}.", separator: Str = " "
+  for i, label in labels {
+    if not has_line(found, i) { continue }
+    row.add("{separator}{label}")
+    separator = ", "
+  }
+
+  row + "\n"
+}
+
+fn overview(lines: [Line], declared: Totals, summary: Summary) -> Text {
   var text = "Declared: quantity {quantity_text(declared)}, value {value_text(declared)}\n"
   text.add("Searched every combination of {lines.size.with_noun("line")}.\n\n")
   text.add("{verdict(summary.count)}\n")

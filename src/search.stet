@@ -29,8 +29,8 @@ type Hit { probed: Subset, first_stored: Subset }
 // needed to list them.
 pub type Matches {
   pub readonly summary: Summary,
+  pub readonly declared: Totals,
   lines: List<Totals>,
-  declared: Totals,
   stored_lines: Int,
   stored: TotalsTable,
   hits: List<Hit>,
