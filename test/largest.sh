@@ -1,0 +1,50 @@
+#!/bin/sh
+# Runs the built program, $PROGRAM, on full-size inputs whose answers are known from arithmetic.
+set -eu
+
+# Writes a file of $1 lines. The quantity $2 and the value $3 are expressions in the line number i.
+write_lines() {
+  echo invoice,line,quantity,value
+  for i in $(seq "$1"); do echo "A,$i,$(($2)),$(($3))"; done
+} > in
+
+expect_line() {
+  grep -qxF -- "$1" out || { echo "expected '$1', but got: $(head -n 70 out)"; exit 1; }
+}
+
+# Checks the line numbers in the table that's under the heading $1.
+expect_section() {
+  got=$(sed -n "/^$1:/,/^\$/s/^  A#\([0-9]*\) .*/\1/p" out)
+  [ "$got" = "$2" ] || { echo "$1: expected" $2 "but got" $got; exit 1; }
+}
+
+# Every subset of powers of two has its own total, so the table is as full as it gets.
+write_lines 48 '1 << ((i - 1) % 24)' 'i > 24 ? 1 << ((i - 1) % 24) : 0'
+"$PROGRAM" in -q $((2 * 0xaaaaaa)) -v $((0xaaaaaa)) > out
+expect_line 'Unique match.'
+expect_section 'Lines in the match' "$(seq 2 2 48)"
+
+# There are 48 choose 24 matches among equal lines.
+write_lines 48 1 1
+"$PROGRAM" in -q 24 -v 24 > out
+expect_line 'Ambiguous: 32,247,603,683,100 matches.'
+expect_line 'Lines in every match: none'
+expect_line '  ... and 32,247,603,683,050 more, which --all lists.'
+
+# A list that would never end starts at once, and stops when its reader does.
+"$PROGRAM" in -q 24 -v 24 --all | head -n 100000 > out
+expect_line "  1. $(seq -f 'A#%g' -s ', ' 24)"
+
+# The first and last lines are needed, and the 46 lines of zeros are each free to join them.
+write_lines 48 'i == 1' 'i == 48'
+"$PROGRAM" in -q 1 -v 1 > out
+expect_line 'Ambiguous: 70,368,744,177,664 matches.'
+expect_section 'Lines in every match' "$(seq 1 47 48)"
+expect_section 'Lines in only some matches' "$(seq 2 47)"
+
+# The largest amounts don't overflow, even when all the credits are in one half. A match has one
+# more charge than it has credits, so there are 48 choose 23.
+largest=99999999999999
+write_lines 48 'i <= 24 ? largest : -largest' 'i <= 24 ? largest : -largest'
+"$PROGRAM" in -q $largest -v $largest > out
+expect_line 'Ambiguous: 30,957,699,535,776 matches.'
