@@ -54,6 +54,8 @@ fn overview(lines: [Line], declared: Totals, summary: Summary) -> Text {
 }
 
 fn verdict(count: Int) -> Text {
+  claim (result == "Unique match.") == (count == 1)
+
   match count {
     0 => "No match."
     1 => "Unique match."

@@ -73,22 +73,43 @@ pub fn Matches.each<E>(self, limit: Int, visit: fn(LineSet) fails E) {
     var next: Subset? = hit.first_stored
     while next is some(subset) {
       if visited >= limit { return }
-      found = (LineSet(hit.probed) << @stored_lines) | LineSet(subset)
-      if add_up(@lines, found) != @declared { panic("a match doesn't add up to the declaration") }
-      visit(found)
+      visit(@checked_match(hit.probed, subset))
       visited += 1
       next = @stored.next_in_group(subset)
     }
   }
 }
 
-pub fn add_up(lines: [Totals], set: LineSet) -> Totals {
+// Joins a subset of each half, and adds the match up again from the lines, without the table.
+fn Matches.checked_match(self, probed: Subset, stored: Subset) -> LineSet {
+  claim adds_up_to(@lines, result, @declared)
+
+  found = (LineSet(probed) << @stored_lines) | LineSet(stored)
+  if add_up(@lines, found) != @declared { panic("a match doesn't add up to the declaration") }
+  found
+}
+
+fn add_up(lines: [Totals], set: LineSet) -> Totals {
   require lines.size <= max_lines
+  claim adds_up_to(lines, set, result)
 
   var sum = Totals {}
   for i, line in lines {
+    invariant sum.quantity.units
+      == range_list(0, i).sum(k => if has_bit(set, k) { lines[k].quantity.units } else { 0 })
+    invariant sum.value.units
+      == range_list(0, i).sum(k => if has_bit(set, k) { lines[k].value.units } else { 0 })
+
     if has_line(set, i) { sum = sum.plus(line) }
   }
 
   sum
+}
+
+// The set's lines, each taken once, have exactly these totals.
+spec fn adds_up_to(lines: [Totals], set: LineSet, totals: Totals) -> Bool {
+  positions = range_list(0, lines.size)
+  quantity = positions.sum(i => if has_bit(set, i) { lines[i].quantity.units } else { 0 })
+  value = positions.sum(i => if has_bit(set, i) { lines[i].value.units } else { 0 })
+  quantity == totals.quantity.units and value == totals.value.units
 }

@@ -60,6 +60,9 @@ pub inline fn TotalsTable.prefetch(self, totals: Totals) {
 }
 
 pub inline fn TotalsTable.find(self, totals: Totals) -> Group? {
+  // Totals that only hash alike are never taken for equal.
+  claim if result is some(group) { @half.totals(group.first) == totals }
+
   :taken(slot) = @find_slot(totals, hash_of(totals)) else return none
   first = @firsts[slot]
   Group { first, size: Int(@ties[first].count) + 1, varying: @ties[first].varying }
@@ -115,6 +118,10 @@ inline fn tag_of(hash: u64) -> u8 { max(u8.wrap(hash), 1) }
 
 // Compares all eight bytes at once, and sets the top bit of each one that's equal.
 inline fn bytes_equal_to(word: u64, byte: u8) -> u64 {
+  claim every i in 0..8 {
+    u8.wrap(result >> (8 * i)) == if u8.wrap(word >> (8 * i)) == byte { 0x80 } else { 0 }
+  } by bits
+
   difference = word ^ (u64(byte) * low_bit_of_each_byte)
   low_bits = ~top_bit_of_each_byte
   ~(((difference & low_bits) + low_bits) | difference) & top_bit_of_each_byte
