@@ -7,12 +7,23 @@ import ./search { LineSet, Matches, Summary, has_line }
 
 // Writes the report a piece at a time, since a full list of matches may not fit in memory.
 pub fn write<E>(lines: [Line], matches: Matches, limit: Int, add: fn([u8]) fails E) {
-  add(overview(lines, matches.declared, matches.summary))
+  (declared, summary) = (matches.declared, matches.summary)
+  add("Declared: quantity {quantity_text(declared)}, value {value_text(declared)}\n")
+  add("Searched every combination of {lines.size.with_noun("line")}.\n\n")
+  add("{verdict(summary.count)}\n")
 
-  // The overview has already shown a unique match.
-  count = matches.summary.count
-  if count <= 1 or limit == 0 { return }
+  if summary.count == 1 {
+    // The summary has these lines too, but `each` checks that they add up.
+    matches.each(1, found => add(section("Lines in the match", lines_in(lines, found))))
+  } else if summary.count > 1 {
+    in_doubt = summary.in_any_match & ~summary.in_every_match
+    add(section("Lines in every match", lines_in(lines, summary.in_every_match)))
+    add(section("Lines in only some matches", lines_in(lines, in_doubt)))
+    if limit > 0 { list_matches(lines, matches, limit, add) }
+  }
+}
 
+fn list_matches<E>(lines: [Line], matches: Matches, limit: Int, add: fn([u8]) fails E) {
   labels = lines.map(line => printf.replace_control_chars(line.label))
   var listed = 0
   add("\nMatches:\n")
@@ -21,8 +32,9 @@ pub fn write<E>(lines: [Line], matches: Matches, limit: Int, add: fn([u8]) fails
     add(match_row(listed, labels, found))
   })
 
-  if listed < count {
-    add("  ... and {(count - listed).with_commas()} more, which --all lists.\n")
+  unlisted = matches.summary.count - listed
+  if unlisted > 0 {
+    add("  ... and {unlisted.with_commas()} more, which --all lists.\n")
   }
 }
 
@@ -35,22 +47,6 @@ fn match_row(number: Int, labels: [Text], found: LineSet) -> Text {
   }
 
   row + "\n"
-}
-
-fn overview(lines: [Line], declared: Totals, summary: Summary) -> Text {
-  var text = "Declared: quantity {quantity_text(declared)}, value {value_text(declared)}\n"
-  text.add("Searched every combination of {lines.size.with_noun("line")}.\n\n")
-  text.add("{verdict(summary.count)}\n")
-  if summary.count == 0 { return text }
-
-  heading = if summary.count == 1 { "Lines in the match" } else { "Lines in every match" }
-  text.add(section(heading, lines_in(lines, summary.in_every_match)))
-  if summary.count > 1 {
-    in_doubt = summary.in_any_match & ~summary.in_every_match
-    text.add(section("Lines in only some matches", lines_in(lines, in_doubt)))
-  }
-
-  text
 }
 
 fn verdict(count: Int) -> Text {
