@@ -23,3 +23,12 @@
 ## Other rules
 - Two lines with equal amounts are different lines, so swapping one for the other is another match.
 - A line whose quantity and value are both zero can join any match, so it doubles the count.
+- An invoice line that's listed twice is refused. Invoice and line numbers are compared as text,
+  ignoring case and the spaces around them, so lines 1 and 01 are different.
+- Empty rows are skipped. Any other row needs all four cells, so a row of totals with no line number
+  is refused, and so is a file with no lines.
+- An amount has at most 14 digits before the point, so that no sum can overflow.
+- A comma in an amount can only be between thousands. 12,50 is refused, and so is an exponent.
+- A file that isn't UTF-8 is read as Latin-1, which covers the Spanish letters in Excel's plain CSV.
+- Matches that end on an earlier line of the file are listed first.
+- A unique match is always shown, even with `--limit 0`.
