@@ -1,46 +1,90 @@
-// One half of the candidate lines, and the totals of each of its subsets.
-import ./amounts { Totals }
+// One half of the candidate lines, whose subsets are listed a slice at a time.
+//
+// A subset is an inner part, from the half's first lines, and an outer part from the rest. The
+// inner parts are sorted by slice, so those that take an outer part to a given slice are side by
+// side.
+import ./hashing { Hashing, Place }
+import ./line_sets { Subset }
 
-pub const max_lines = 24
+const max_inner_lines = 16
 
-// A set of a half's lines, in which bit i stands for line i.
-pub type Subset = u32
+// There are enough inner parts to make the runs about this long.
+const run_size = 24
 
-// A block is a run of subsets that differ only in this many of the first lines.
-const block_lines = 6
-pub const max_block_size = 1 << block_lines
+type Part { subset: Subset = Subset {}, place: Place = Place {} }
 
-// A list of every subset's totals would take 16 MB for 20 lines. These two take 257 KB, so they
-// stay in the cache, and any subset's totals are the sum of an item from each.
-pub type Half {
-  pub readonly line_count: Int where 0 <= it <= max_lines,
-  pub readonly low: List<Totals>,   // for each subset of the first `block_lines` lines
-  pub readonly high: List<Totals>,  // for each subset of the rest, and so for each block
-}
-
-pub fn Half.new(lines: [Totals]) -> Half {
-  require lines.size <= max_lines
-
-  split = min(lines.size, block_lines)
-  Half {
-    line_count: lines.size,
-    low: subset_totals(lines[..split]),
-    high: subset_totals(lines[split..]),
-  }
-}
-
-pub fn Half.subset_count(self) -> Int { 1 << @line_count }
-
-pub fn Half.totals(self, subset: Subset) -> Totals {
-  @high[subset / max_block_size].plus(@low[subset % max_block_size])
-}
-
-// Each line doubles the list: first come the subsets without it, and then the same ones with it.
-fn subset_totals(lines: [Totals]) -> List<Totals> {
-  var totals: List<Totals> = [Totals {}]
+// Each line doubles the list: first come the parts without it, and then the same ones with it.
+fn all_parts(start: Subset, lines: [Subset], hashing: Hashing) -> List<Part> {
+  var parts: List<Part> = [Part { subset: start, place: hashing.place(start.totals) }]
   for line in lines {
-    for without in 0..totals.size { totals.push(totals[without].plus(line)) }
+    place = hashing.place(line.totals)
+    for i in 0..parts.size {
+      parts.push(Part {
+        subset: parts[i].subset.plus(line),
+        place: hashing.add(parts[i].place, place),
+      })
+    }
   }
 
-  totals
+  parts
+}
+
+// The inner parts. Each is numbered by its lines, and is the sum of an item from two short lists.
+type Inner {
+  low_lines: Int,
+  low: List<Part>,    // for each subset of the first `low_lines` lines
+  high: List<Part>,   // for each subset of the rest
+  starts: List<u32>,  // where each slice begins in `numbers`
+  numbers: List<u16>,
+}
+
+fn Inner.new(lines: [Subset], hashing: Hashing) -> Inner {
+  low_lines = lines.size / 2
+  low = all_parts(Subset {}, lines[..low_lines], hashing)
+  high = all_parts(Subset {}, lines[low_lines..], hashing)
+
+  // This is a counting sort, which fills each slice from its end.
+  var starts = List.filled(hashing.slice_count + 1, u32(0))
+  for a in high {
+    for b in low { starts[hashing.add(a.place, b.place).slice] += 1 }
+  }
+
+  for slice in 1..starts.size { starts[slice] += starts[slice - 1] }
+  var numbers = List.filled(high.size * low.size, u16(0))
+  for i, a in high {
+    for j, b in low {
+      edit start = starts[hashing.add(a.place, b.place).slice]
+      start -= 1
+      numbers[start] = u16(i * low.size + j)
+    }
+  }
+
+  Inner { low_lines, low, high, starts, numbers }
+}
+
+inline fn Inner.subset(self, at: Int) -> Subset {
+  number = Int(@numbers[at])
+  @high[number >> @low_lines].subset.plus(@low[number & (@low.size - 1)].subset)
+}
+
+pub type Half { hashing: Hashing, inner: Inner, outer: List<Part> }
+
+// The half's subsets are `start` plus any of the lines.
+pub fn Half.new(start: Subset, lines: [Subset], hashing: Hashing) -> Half {
+  wanted = max((run_size * hashing.slice_count).bit_width(), lines.size / 2)
+  inner_lines = min(min(wanted, max_inner_lines), lines.size)
+  Half {
+    hashing,
+    inner: Inner.new(lines[..inner_lines], hashing),
+    outer: all_parts(start, lines[inner_lines..], hashing),
+  }
+}
+
+pub inline fn Half.each_in_slice(self, slice: u32, visit: fn(Subset)) {
+  for outer in @outer {
+    needed = (slice + @hashing.slice_count - outer.place.slice) % @hashing.slice_count
+    for at in @inner.starts[needed]..@inner.starts[needed + 1] {
+      visit(outer.subset.plus(@inner.subset(at)))
+    }
+  }
 }

@@ -1,21 +1,18 @@
-import ./helpers { totals_of }
+import ./helpers { lines_of, plain_subsets, totals_of }
 
-test "a subset's totals are those of its lines" (figures: List<(i32, i32)>) {
-  lines = figures.first_items(9).map(((units, cents)) => totals_of(units, cents))
-  half = Half.new(lines)
-  for subset in 0..half.subset_count() {
-    var expected = Totals {}
-    for i, line in lines {
-      if (subset >> i) & 1 == 0 { continue }
-      expected.quantity += line.quantity
-      expected.value += line.value
-    }
-
-    expect half.totals(Subset(subset)) == expected
+test "each subset is in its own slice, once" (figures: List<(i32, i32)>, slice_count: u8) {
+  lines = lines_of(figures.first_items(9).map(((units, cents)) => (Int(units), Int(cents))))
+  start = Subset { totals: totals_of(3, -7) }
+  hashing = Hashing.new([], slice_count % 8)
+  half = Half.new(start, lines, hashing)
+  var listed = List<Subset>()
+  for slice in 0..hashing.slice_count {
+    half.each_in_slice(slice, subset => {
+      expect hashing.place(subset.totals).slice == slice
+      listed.push(subset)
+    })
   }
-}
 
-test "a half with no lines still has the empty subset" {
-  half = Half.new([])
-  expect half.subset_count() == 1 and half.totals(0) == Totals {}
+  expect listed.sorted_by(subset => subset.lines)
+    == plain_subsets(lines).map(subset => start.plus(subset))
 }

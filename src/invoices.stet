@@ -2,7 +2,7 @@
 import csv
 import unicode
 import ./amounts { AmountError, Money, Quantity, Totals }
-import ./search { max_lines }
+import ./line_sets { max_lines }
 
 // The label is the invoice's number and the line's, as in F-1042#3.
 pub data Line { label: Text, totals: Totals }

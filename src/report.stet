@@ -3,7 +3,8 @@ import printf
 import unicode
 import ./amounts { Totals }
 import ./invoices { Line }
-import ./search { LineSet, Matches, Summary, has_line }
+import ./line_sets { LineSet, has_line }
+import ./search { Matches }
 
 // Writes the report a piece at a time, since a full list of matches may not fit in memory.
 pub fn write<E>(lines: [Line], matches: Matches, limit: Int, add: fn([u8]) fails E) {
@@ -16,9 +17,8 @@ pub fn write<E>(lines: [Line], matches: Matches, limit: Int, add: fn([u8]) fails
     // The summary has these lines too, but `each` checks that they add up.
     matches.each(1, found => add(section("Lines in the match", lines_in(lines, found))))
   } else if summary.count > 1 {
-    in_doubt = summary.in_any_match & ~summary.in_every_match
-    add(section("Lines in every match", lines_in(lines, summary.in_every_match)))
-    add(section("Lines in only some matches", lines_in(lines, in_doubt)))
+    add(section("Lines in every match", lines_in(lines, summary.in_every)))
+    add(section("Lines in only some matches", lines_in(lines, summary.in_doubt())))
     if limit > 0 { list_matches(lines, matches, limit, add) }
   }
 }

@@ -21,20 +21,25 @@ fn Matches.first(self, limit: Int) -> List<LineSet> {
   listed
 }
 
+// The second makes a few lines take the paths that many lines do.
+const tunings = [Tuning {}, Tuning { slice_size: 4, max_kept: 3 }]
+
 fn expect_same_as_plain(lines: [(Int, Int)], declared: (Int, Int)) {
   expected = plain_matches(lines, declared)
-  matches = find_matches(
-    lines.map(((units, cents)) => totals_of(units, cents)),
-    totals_of(declared.0, declared.1),
-  )
+  totals = lines.map(((units, cents)) => totals_of(units, cents))
+  for tuning in tunings {
+    expect_exactly(find_matches(totals, totals_of(declared.0, declared.1), tuning), expected)
+  }
+}
 
+fn expect_exactly(matches: Matches, expected: List<u64>) {
   expect matches.first(Int.max_value()) == expected
   for limit in 0..4 { expect matches.first(limit) == expected.first_items(limit) }
   expect matches.summary.count == expected.size
   for line in 0..64 {
     times_used = expected.count(set => (set >> line) & 1 == 1)
-    expect ((matches.summary.in_any_match >> line) & 1 == 1) == (times_used > 0)
-    expect ((matches.summary.in_every_match >> line) & 1 == 1)
+    expect ((matches.summary.in_any >> line) & 1 == 1) == (times_used > 0)
+    expect ((matches.summary.in_every >> line) & 1 == 1)
       == (times_used > 0 and times_used == expected.size)
   }
 }
@@ -76,6 +81,6 @@ test "one figure alone doesn't make a match" {
 
 test "every way to choose 18 of 36 equal lines is counted" {
   matches = find_matches(List.filled(36, totals_of(1, 100)), totals_of(18, 1800))
-  expect matches.summary == Summary { count: 9_075_135_300, in_any_match: (1 << 36) - 1 }
+  expect matches.summary == Summary { count: 9_075_135_300, in_any: (1 << 36) - 1 }
   expect matches.first(1) == [(1 << 18) - 1]
 }

@@ -1,93 +1,99 @@
-// A compact hash table from totals to all the subsets of a half that have them.
+// A compact hash table from totals to all the subsets that have them.
 //
-// The totals aren't stored, since the half can work them out from a subset. A slot is just a subset
-// and a tag, which is a byte of the hash. The tags of a bucket's eight slots are kept apart, in one
-// u64, so a lookup that misses, as nearly all do, usually reads only that word.
+// A slot is just a group's number and a tag, which is a byte of the hash. The tags of a bucket's
+// eight slots are kept apart, in one u64, so a lookup that misses usually reads only that word.
 //
 // Subsets with equal totals share a slot, so a million of them are as quick to count as one.
 import ./amounts { Totals }
-import ./half { Half, Subset }
+import ./line_sets { LineSet, Subset, Summary }
 
 const bucket_size = 8
+const first_bucket_count = 4
 const low_bit_of_each_byte: u64 = 0x0101_0101_0101_0101
 const top_bit_of_each_byte: u64 = 0x8080_8080_8080_8080
 
 // All the subsets that have the same totals.
-pub data Group {
-  first: Subset,  // the lowest of them
-  size: Int,
-  varying: Subset,  // the lines that some of them have and others don't
-}
+pub type Group { pub readonly totals: Totals, pub readonly summary: Summary, last_member: Int }
 
-// Describes the subsets that come after a given one in its group. It's all zeros if there are none,
-// so it's only written for a tie.
-type Ties { next: Subset = 0, count: u32 = 0, varying: Subset = 0 }
+// A subset, and where the one before it in its group is.
+type Member { lines: LineSet, previous: Int }
 
 // The number of buckets is a power of two, and at least half of the slots are empty.
 pub type TotalsTable {
-  half: Half,
-  tags: List<u64>,       // by bucket, with a zero byte for an empty slot
-  firsts: List<Subset>,  // by slot
-  ties: List<Ties>,      // by subset
+  pub readonly max_members: Int,  // A larger group is counted, but can't be listed.
+  tags: List<u64>,                // by bucket, with a zero byte for an empty slot
+  group_numbers: List<u32>,       // by slot
+  groups: List<Group> = [],
+  members: List<Member> = [],
 }
 
 type Slot = taken(Int) | empty(Int)
 
-pub fn TotalsTable.new(half: Half) -> TotalsTable {
-  bucket_count = (2 * half.subset_count()).ceil_div(bucket_size)
-  var built = TotalsTable {
-    half,
-    tags: List.filled(bucket_count, u64(0)),
-    firsts: List.filled(bucket_count * bucket_size, Subset(0)),
-    ties: List.filled(half.subset_count(), Ties {}),
+pub fn TotalsTable.new(max_members: Int) -> TotalsTable {
+  TotalsTable {
+    max_members,
+    tags: List.filled(first_bucket_count, u64(0)),
+    group_numbers: List.filled(first_bucket_count * bucket_size, u32(0)),
   }
-
-  // A subset is put at the front of its group, so going down leaves each group in rising order.
-  for block, high in reverse half.high {
-    for low in half.low { built.prefetch(high.plus(low)) }
-    for offset, low in reverse half.low {
-      built.insert(Subset(block * half.low.size + offset), high.plus(low))
-    }
-  }
-
-  built
 }
 
-// Starts fetching the tags that a lookup will need. Doing so for a whole block of subsets first
-// lets their cache misses overlap.
-pub inline fn TotalsTable.prefetch(self, totals: Totals) {
-  @tags.prefetch(@home_bucket(hash_of(totals)))
+pub fn TotalsTable.clear(edit self) {
+  if @groups.is_empty() { return }
+
+  @tags.fill(0)
+  @groups.clear()
+  @members.clear()
 }
 
 pub inline fn TotalsTable.find(self, totals: Totals) -> Group? {
   // Totals that only hash alike are never taken for equal.
-  claim if result is some(group) { @half.totals(group.first) == totals }
+  tested claim if result is some(group) { group.totals == totals }
 
   :taken(slot) = @find_slot(totals, hash_of(totals)) else return none
-  first = @firsts[slot]
-  Group { first, size: Int(@ties[first].count) + 1, varying: @ties[first].varying }
+  @groups[@group_numbers[slot]]
 }
 
-// Returns the next higher subset that has the same totals.
-pub fn TotalsTable.next_in_group(self, subset: Subset) -> Subset? {
-  if @ties[subset].count == 0 { none } else { @ties[subset].next }
+pub fn TotalsTable.each_member(self, group: Group, visit: fn(LineSet)) {
+  require group.summary.count <= @max_members
+
+  var at = group.last_member
+  for _ in 0..group.summary.count {
+    visit(@members[at].lines)
+    at = @members[at].previous
+  }
 }
 
-inline fn TotalsTable.insert(edit self, subset: Subset, totals: Totals) {
+pub fn TotalsTable.insert(edit self, subset: Subset) {
+  if 2 * @groups.size == @group_numbers.size { @grow() }
+
+  number = @number_or(subset.totals, @groups.size)
+  if number == @groups.size {
+    @groups.push(Group { totals: subset.totals, summary: Summary {}, last_member: 0 })
+  }
+
+  edit group = @groups[number]
+  group.summary.add(Summary.of(subset.lines))
+  if group.summary.count <= @max_members {
+    previous = replace(edit group.last_member, @members.size)
+    @members.push(Member { lines: subset.lines, previous })
+  }
+}
+
+fn TotalsTable.grow(edit self) {
+  @tags = List.filled(2 * @tags.size, u64(0))
+  @group_numbers = List.filled(@tags.size * bucket_size, u32(0))
+  for number in 0..@groups.size { _ = @number_or(@groups[number].totals, number) }
+}
+
+// Returns the number of the group that has these totals. If they're new, they get `new_number`.
+inline fn TotalsTable.number_or(edit self, totals: Totals, new_number: Int) -> Int {
   hash = hash_of(totals)
   match @find_slot(totals, hash) {
+    :taken(slot) => @group_numbers[slot]
     :empty(slot) => {
       @tags[slot / bucket_size] |= u64(tag_of(hash)) << (8 * (slot % bucket_size))
-      @firsts[slot] = subset
-    }
-    :taken(slot) => {
-      next = replace(edit @firsts[slot], subset)
-      later = @ties[next]
-      @ties[subset] = Ties {
-        next,
-        count: later.count + 1,
-        varying: later.varying | (subset ^ next),
-      }
+      @group_numbers[slot] = u32(new_number)
+      new_number
     }
   }
 }
@@ -99,7 +105,7 @@ inline fn TotalsTable.find_slot(self, totals: Totals, hash: u64) -> Slot {
     var candidates = bytes_equal_to(@tags[bucket], tag_of(hash))
     while candidates != 0 {
       slot = bucket * bucket_size + candidates.trailing_zeros() / 8
-      if @half.totals(@firsts[slot]) == totals { return :taken(slot) }
+      if @groups[@group_numbers[slot]].totals == totals { return :taken(slot) }
       candidates &= candidates - 1  // This clears the lowest bit that's set.
     }
 

@@ -1,33 +1,25 @@
-import ./helpers { Small, totals_of }
+import ./helpers { Small, lines_of, plain_subsets, totals_of }
 
-fn TotalsTable.members(self, group: Group) -> List<Subset> {
-  var members = List<Subset>(), next: Subset? = group.first
-  while next is some(subset) {
-    members.push(subset)
-    next = @next_in_group(subset)
-  }
-
-  members
+fn table_of(subsets: [Subset], max_members: Int) -> TotalsTable {
+  var built = TotalsTable.new(max_members)
+  for subset in subsets { built.insert(subset) }
+  built
 }
 
-fn expect_same_as_map(lines: [Totals]) {
-  stored = Half.new(lines)
-  var model = Map<Totals, List<Subset>>()
-  for subset in 0..stored.subset_count() {
-    model.get_or_insert(stored.totals(Subset(subset)), []).push(Subset(subset))
-  }
-
-  built = TotalsTable.new(stored)
-  for totals, subsets in model {
-    var in_any: Subset = 0, in_all = Subset.max_value()
-    for subset in subsets {
-      in_any |= subset
-      in_all &= subset
+fn expect_same_as_map(subsets: [Subset]) {
+  model = subsets.group_by(subset => subset.totals)
+  built = table_of(subsets, subsets.size)
+  for totals, tied in model {
+    var in_any: LineSet = 0, in_every = LineSet.max_value(), members = List<LineSet>()
+    for subset in tied {
+      in_any |= subset.lines
+      in_every &= subset.lines
     }
 
-    group = Group { first: subsets[0], size: subsets.size, varying: in_any & ~in_all }
-    expect built.find(totals) == group
-    expect built.members(group) == subsets
+    group = built.find(totals) else panic("the totals weren't stored")
+    expect group.summary == Summary { count: tied.size, in_every, in_any }
+    built.each_member(group, member => members.push(member))
+    expect members.reversed() == tied.map(subset => subset.lines)
     for near in [totals.plus(totals_of(0, 1)), totals.plus(totals_of(1, 0))] {
       expect (built.find(near) is not none) == model.has(near)
     }
@@ -35,28 +27,40 @@ fn expect_same_as_map(lines: [Totals]) {
 }
 
 test "it groups tied subsets as a Map does" (figures: List<(Small, Small)>) {
-  expect_same_as_map(figures.first_items(9).map(((units, cents)) => totals_of(units, cents)))
+  lines = lines_of(figures.first_items(9).map(((units, cents)) => (Int(units), Int(cents))))
+  expect_same_as_map(plain_subsets(lines))
 }
 
 test "it keeps different totals apart as a Map does" (figures: List<(i32, i32)>) {
-  expect_same_as_map(figures.first_items(9).map(((units, cents)) => totals_of(units, cents)))
+  lines = lines_of(figures.first_items(9).map(((units, cents)) => (Int(units), Int(cents))))
+  expect_same_as_map(plain_subsets(lines))
 }
 
 test "it tells totals apart by either figure when the table is as full as it gets" {
   (units, cents) = each((1, 0), (0, 1))
-  expect_same_as_map(List.filled_by(14, i => totals_of(units * 3.pow(i), cents * 3.pow(i))))
+  lines = lines_of(List.filled_by(14, i => (units * 3.pow(i), cents * 3.pow(i))))
+  expect_same_as_map(plain_subsets(lines))
 }
 
 test "the last bucket overflows into the first" {
   // Four lines get four buckets. Look for some that send too many of their 16 subsets to the last.
   for cents in 1..10_000 {
-    lines = List.filled_by(4, i => totals_of(1 << i, cents))
-    built = TotalsTable.new(Half.new(lines))
-    if built.half.low.count(totals => built.home_bucket(hash_of(totals)) == 3) > bucket_size {
-      expect_same_as_map(lines)
+    subsets = plain_subsets(lines_of(List.filled_by(4, i => (1 << i, cents))))
+    built = table_of(subsets, 1)
+    expect built.tags.size == 4
+    if subsets.count(subset => built.home_bucket(hash_of(subset.totals)) == 3) > bucket_size {
+      expect_same_as_map(subsets)
       return
     }
   }
 
   panic("no lines overflowed the last bucket")
+}
+
+test "a group that's too large to list is still counted, until the table is cleared" {
+  var built = table_of(plain_subsets(lines_of(List.filled(5, (0, 0)))), 3)
+  expect built.find(Totals {})?.summary == Summary { count: 32, in_any: 31 }
+  expect built.members.size == 3
+  built.clear()
+  expect built.find(Totals {}) is none
 }

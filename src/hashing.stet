@@ -1,0 +1,51 @@
+// A hash that adds up: the place of two subsets together follows from the place of each. So all the
+// subsets that fall in one slice of the hashes can be listed without looking at the others.
+import ./amounts { Totals }
+
+// Totals are hashed to a multiple of the quantity plus a multiple of the value, modulo
+// `slice_count`.
+pub data Hashing { quantity_factor: Int, value_factor: Int, slice_count: u32 }
+
+pub data Place { slice: u32 = 0 }
+
+// Returns a hashing with about this many slices, that spreads the lines' subsets among them.
+pub fn Hashing.new(lines: [Totals], slice_count: u32) -> Hashing {
+  // The factors are arbitrary. An odd count is the likeliest to spread round amounts.
+  var hashing = Hashing {
+    quantity_factor: 0x9e_3779_b97f,
+    value_factor: 0xd6_e8fe_b867,
+    slice_count: slice_count | 1,
+  }
+
+  for _ in 0..8 {
+    if hashing.spreads(lines) { break }
+    hashing.slice_count += 2
+  }
+
+  hashing
+}
+
+// If nearly all the lines' slices had a factor in common with the count, a few slices would get
+// most of the subsets. That would only be slower.
+fn Hashing.spreads(self, lines: [Totals]) -> Bool {
+  slices = lines.map(line => @place(line).slice)
+  for factor in 2..=@slice_count {
+    if @slice_count % factor != 0 { continue }
+    if 4 * slices.count(slice => slice % factor != 0) < lines.size { return false }
+  }
+
+  true
+}
+
+pub fn Hashing.place(self, totals: Totals) -> Place {
+  mixed = i128(totals.quantity.units) * @quantity_factor + i128(totals.value.units) * @value_factor
+  Place { slice: u32(mixed.floor_mod(@slice_count)) }
+}
+
+pub inline fn Hashing.add(self, a: Place, b: Place) -> Place {
+  Place { slice: reduced(a.slice + b.slice, @slice_count) }
+}
+
+// Returns `sum % modulus` for a sum below twice the modulus. If it's below the modulus itself, the
+// difference wraps to something larger.
+inline fn reduced(sum: u32, modulus: u32) -> u32 { min(sum, sum -% modulus) }

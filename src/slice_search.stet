@@ -1,0 +1,53 @@
+// The meet-in-the-middle search. The subsets of one half of the lines are stored by their totals,
+// and each subset of the other half looks up what it still needs.
+//
+// Equal totals hash to the same slice, so that's done a slice at a time, in a table that stays in
+// the processor's cache.
+import ./amounts { Totals }
+import ./half { Half }
+import ./hashing { Hashing }
+import ./line_sets { LineSet, Subset, Summary }
+import ./totals_table { Group, TotalsTable }
+
+// These change only a search's time and memory. Tests make them small.
+pub data Tuning {
+  slice_size: Int = 4096,  // about how many of a half's subsets are in a slice
+  max_kept: Int = 16_384,  // the most matches that a search holds
+}
+
+pub type Found {
+  pub readonly summary: Summary = Summary {},
+  pub readonly kept: List<LineSet>? = List(),  // every match, or none if there are too many
+}
+
+pub fn search(lines: [Subset], declared: Totals, tuning: Tuning) -> Found {
+  split = lines.size / 2
+  hashing = Hashing.new(lines.map(line => line.totals), u32((1 << split) / tuning.slice_size))
+  storing = Half.new(Subset {}, lines[split..], hashing)
+
+  // The totals of this half's subsets are what they still need.
+  seeking =
+    Half.new(Subset { totals: declared }, lines[..split].map(line => line.negated()), hashing)
+
+  var found = Found {}, stored = TotalsTable.new(tuning.max_kept)
+  for slice in 0..hashing.slice_count {
+    stored.clear()
+    storing.each_in_slice(slice, subset => stored.insert(subset))
+    seeking.each_in_slice(slice, seeker => {
+      if stored.find(seeker.totals) is some(group) { found.add(seeker.lines, group, stored) }
+    })
+  }
+
+  if edit found.kept is some(kept) { kept.sort() }
+  found
+}
+
+// Takes in the matches that are made of these lines and any one subset of the group.
+inline fn Found.add(edit self, lines: LineSet, group: Group, stored: TotalsTable) {
+  @summary.add(group.summary.joined_with(lines))
+  if @summary.count > stored.max_members {
+    @kept = none
+  } else if edit @kept is some(kept) {
+    stored.each_member(group, member => kept.push(lines | member))
+  }
+}
