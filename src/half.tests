@@ -5,10 +5,12 @@ test "each subset is in its own slice, once" (figures: List<(i32, i32)>, slice_c
   start = Subset { totals: totals_of(3, -7) }
   hashing = Hashing.new([], slice_count % 8)
   half = Half.new(start, lines, hashing)
-  var listed = List<Subset>()
+  var listed = List<Subset>(), listing = Listing.new()
   for slice in 0..hashing.slice_count {
-    half.each_in_slice(slice, subset => {
-      expect hashing.place(subset.totals).slice == slice
+    half.list_slice(slice, edit listing)
+    half.each_at(listing, List.filled_by(listing.hashes().size, i => u32(i)), (subset, hash) => {
+      place = hashing.place(subset.totals)
+      expect place.slice == slice and hash == place.offset *% 0x9e37_79b1
       listed.push(subset)
     })
   }

@@ -3,10 +3,14 @@
 import ./amounts { Totals }
 
 // Totals are hashed to a multiple of the quantity plus a multiple of the value, modulo
-// `slice_count`.
-pub data Hashing { quantity_factor: Int, value_factor: Int, slice_count: u32 }
+// `slice_count * offset_count`.
+pub data Hashing { quantity_factor: Int, value_factor: Int, slice_count: u32, offset_count: u32 }
 
-pub data Place { slice: u32 = 0 }
+// This is a prime, and two offsets below it can be added in a u32.
+const max_offset_count = (1 << 31) - 1
+
+// A hash, as its remainder and its quotient by the number of slices.
+pub data Place { slice: u32 = 0, offset: u32 = 0 }
 
 // Returns a hashing with about this many slices, that spreads the lines' subsets among them.
 pub fn Hashing.new(lines: [Totals], slice_count: u32) -> Hashing {
@@ -15,6 +19,7 @@ pub fn Hashing.new(lines: [Totals], slice_count: u32) -> Hashing {
     quantity_factor: 0x9e_3779_b97f,
     value_factor: 0xd6_e8fe_b867,
     slice_count: slice_count | 1,
+    offset_count: max_offset_count,
   }
 
   for _ in 0..8 {
@@ -39,13 +44,18 @@ fn Hashing.spreads(self, lines: [Totals]) -> Bool {
 
 pub fn Hashing.place(self, totals: Totals) -> Place {
   mixed = i128(totals.quantity.units) * @quantity_factor + i128(totals.value.units) * @value_factor
-  Place { slice: u32(mixed.floor_mod(@slice_count)) }
+  hash = Int(mixed.floor_mod(Int(@slice_count) * @offset_count))
+  Place { slice: u32(hash % @slice_count), offset: u32(hash / @slice_count) }
 }
 
 pub inline fn Hashing.add(self, a: Place, b: Place) -> Place {
-  Place { slice: reduced(a.slice + b.slice, @slice_count) }
+  carry = u32(a.slice + b.slice >= @slice_count)
+  Place {
+    slice: reduced(a.slice + b.slice, @slice_count),
+    offset: reduced(a.offset + b.offset + carry, @offset_count),
+  }
 }
 
 // Returns `sum % modulus` for a sum below twice the modulus. If it's below the modulus itself, the
 // difference wraps to something larger.
-inline fn reduced(sum: u32, modulus: u32) -> u32 { min(sum, sum -% modulus) }
+pub inline fn reduced(sum: u32, modulus: u32) -> u32 { min(sum, sum -% modulus) }

@@ -2,9 +2,11 @@
 // and each subset of the other half looks up what it still needs.
 //
 // Equal totals hash to the same slice, so that's done a slice at a time, in a table that stays in
-// the processor's cache.
+// the processor's cache. Nearly every subset is in no match, so a filter on their hashes keeps out
+// of the table those that nothing needs, and another skips the lookups that can't succeed.
 import ./amounts { Totals }
-import ./half { Half }
+import ./filter { Filter }
+import ./half { Half, Listing }
 import ./hashing { Hashing }
 import ./line_sets { LineSet, Subset, Summary }
 import ./totals_table { Group, TotalsTable }
@@ -30,10 +32,26 @@ pub fn search(lines: [Subset], declared: Totals, tuning: Tuning) -> Found {
     Half.new(Subset { totals: declared }, lines[..split].map(line => line.negated()), hashing)
 
   var found = Found {}, stored = TotalsTable.new(tuning.max_kept)
+  var needs = Listing.new(), offers = Listing.new(), positions = List<u32>()
+  var filter = Filter.new(1 << split)
   for slice in 0..hashing.slice_count {
+    seeking.list_slice(slice, edit needs)
+    filter.clear()
+    filter.add_all(needs.hashes())
+
+    storing.list_slice(slice, edit offers)
+    filter.find_all(offers.hashes(), edit positions)
+    if positions.is_empty() { continue }
+
     stored.clear()
-    storing.each_in_slice(slice, subset => stored.insert(subset))
-    seeking.each_in_slice(slice, seeker => {
+    filter.clear()
+    storing.each_at(offers, positions, (subset, hash) => {
+      stored.insert(subset)
+      filter.add(hash)
+    })
+
+    filter.find_all(needs.hashes(), edit positions)
+    seeking.each_at(needs, positions, (seeker, _) => {
       if stored.find(seeker.totals) is some(group) { found.add(seeker.lines, group, stored) }
     })
   }
