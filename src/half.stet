@@ -3,10 +3,12 @@
 // A subset is an inner part, from the half's first lines, and an outer part from the rest. The
 // inner parts are sorted by slice, so those that take an outer part to a given slice are side by
 // side.
+import masks
 import cpu/simd512
 import ./filter { block_size }
 import ./hashing { Hashing, Place, reduced }
 import ./line_sets { Subset }
+import ./weights { Choice, too_heavy }
 
 const max_inner_lines = 16
 
@@ -16,17 +18,20 @@ const run_size = 24
 // A run's hashes are worked out this many at a time. Those past its end are then written over.
 const row_size = 32
 
-type Part { subset: Subset = Subset {}, place: Place = Place {} }
+type Part { subset: Subset, place: Place, weight: Int }
 
-// Each line doubles the list: first come the parts without it, and then the same ones with it.
-fn all_parts(start: Subset, lines: [Subset], hashing: Hashing) -> List<Part> {
-  var parts: List<Part> = [Part { subset: start, place: hashing.place(start.totals) }]
-  for line in lines {
-    place = hashing.place(line.totals)
+// Each choice adds a copy of the parts so far, less those that it takes over the limit.
+fn all_parts(start: Subset, choices: [Choice], limit: u8, hashing: Hashing) -> List<Part> {
+  var parts: List<Part> = [Part { subset: start, place: hashing.place(start.totals), weight: 0 }]
+  for choice in choices {
+    place = hashing.place(choice.subset.totals)
     for i in 0..parts.size {
+      weight = parts[i].weight + choice.weight
+      if weight > limit { continue }
       parts.push(Part {
-        subset: parts[i].subset.plus(line),
+        subset: parts[i].subset.plus(choice.subset),
         place: hashing.add(parts[i].place, place),
+        weight,
       })
     }
   }
@@ -34,58 +39,88 @@ fn all_parts(start: Subset, lines: [Subset], hashing: Hashing) -> List<Part> {
   parts
 }
 
-// The inner parts. Each is numbered by its lines, and is the sum of an item from two short lists.
+// An inner part is the sum of an item from each of two short lists.
+type Pair { low: u8 = 0, high: u8 = 0 }
+
+// The last three lists have an item for each part, in order of slice and then of weight. A gap
+// that's too heavy follows each slice, and a row of them comes last, so that a whole row can be
+// read from anywhere.
 type Inner {
-  low_lines: Int,
-  low: List<Part>,    // for each subset of the first `low_lines` lines
-  high: List<Part>,   // for each subset of the rest
-  starts: List<u32>,  // where each slice begins in `numbers`
-  numbers: List<u16>,
-  offsets: List<u32>,  // with a spare row, so that a whole one can be read from anywhere
+  low: List<Part>,
+  high: List<Part>,
+  starts: List<u32>,  // by slice
+  pairs: List<Pair>,
+  offsets: List<u32>,
+  weights: List<u8>,
 }
 
-fn Inner.new(lines: [Subset], hashing: Hashing) -> Inner {
-  low_lines = lines.size / 2
-  low = all_parts(Subset {}, lines[..low_lines], hashing)
-  high = all_parts(Subset {}, lines[low_lines..], hashing)
+fn Inner.new(choices: [Choice], limit: u8, hashing: Hashing) -> Inner {
+  low = all_parts(Subset {}, choices[..choices.size / 2], limit, hashing)
+  high = all_parts(Subset {}, choices[choices.size / 2..], limit, hashing)
+  by_weight = pairs_by_weight(low, high, limit)
 
   // This is a counting sort, which fills each slice from its end.
-  var starts = List.filled(hashing.slice_count + 1, u32(0))
-  for a in high {
-    for b in low { starts[hashing.add(a.place, b.place).slice] += 1 }
+  var starts = List.filled(hashing.slice_count, u32(0))
+  for pair in by_weight {
+    starts[hashing.add(low[pair.low].place, high[pair.high].place).slice] += 1
   }
 
-  for slice in 1..starts.size { starts[slice] += starts[slice - 1] }
-  var numbers = List.filled(high.size * low.size, u16(0))
-  var offsets = List.filled(numbers.size + row_size, u32(0))
+  for slice in 1..starts.size { starts[slice] += starts[slice - 1] + 1 }
+
+  size = by_weight.size + starts.size + row_size
+  var pairs = List.filled(size, Pair {})
+  var offsets = List.filled(size, u32(0)), weights = List.filled(size, u8(too_heavy))
+  for pair in reverse by_weight {
+    place = hashing.add(low[pair.low].place, high[pair.high].place)
+    at = starts[place.slice] - 1
+    starts[place.slice] = at
+    pairs[at] = pair
+    offsets[at] = place.offset
+    weights[at] = u8(low[pair.low].weight + high[pair.high].weight)
+  }
+
+  Inner { low, high, starts, pairs, offsets, weights }
+}
+
+// Returns the pairs that are within the limit, the lightest first, by a counting sort.
+fn pairs_by_weight(low: [Part], high: [Part], limit: u8) -> List<Pair> {
+  var starts = [u32(0); 2 * too_heavy]
+  for a in high {
+    for b in low { starts[a.weight + b.weight] += 1 }
+  }
+
+  for weight in 1..starts.size { starts[weight] += starts[weight - 1] }
+
+  var pairs = List.filled(high.size * low.size, Pair {})
   for i, a in high {
     for j, b in low {
-      place = hashing.add(a.place, b.place)
-      edit start = starts[place.slice]
+      edit start = starts[a.weight + b.weight]
       start -= 1
-      numbers[start] = u16(i * low.size + j)
-      offsets[start] = place.offset
+      pairs[start] = Pair { low: u8(j), high: u8(i) }
     }
   }
 
-  Inner { low_lines, low, high, starts, numbers, offsets }
+  pairs.truncate(starts[limit + 1])
+  pairs
 }
 
 inline fn Inner.subset(self, at: Int) -> Subset {
-  number = Int(@numbers[at])
-  @high[number >> @low_lines].subset.plus(@low[number & (@low.size - 1)].subset)
+  @low[@pairs[at].low].subset.plus(@high[@pairs[at].high].subset)
 }
 
-pub type Half { hashing: Hashing, inner: Inner, outer: List<Part> }
+pub type Half { hashing: Hashing, limit: u8, inner: Inner, outer: List<Part> }
 
-// The half's subsets are `start` plus any of the lines.
-pub fn Half.new(start: Subset, lines: [Subset], hashing: Hashing) -> Half {
-  wanted = max((run_size * hashing.slice_count).bit_width(), lines.size / 2)
-  inner_lines = min(min(wanted, max_inner_lines), lines.size)
+// The half's subsets are `start` plus any choices whose weights add up to the limit at most.
+pub fn Half.new(start: Subset, choices: [Choice], limit: u8, hashing: Hashing) -> Half {
+  require limit < too_heavy
+
+  wanted = max((run_size * hashing.slice_count).bit_width(), choices.size / 2)
+  inner_lines = min(min(wanted, max_inner_lines), choices.size)
   Half {
     hashing,
-    inner: Inner.new(lines[..inner_lines], hashing),
-    outer: all_parts(start, lines[inner_lines..], hashing),
+    limit,
+    inner: Inner.new(choices[..inner_lines], limit, hashing),
+    outer: all_parts(start, choices[inner_lines..], limit, hashing),
   }
 }
 
@@ -109,7 +144,7 @@ pub simd fn Half.list_slice(self, slice: u32, edit listing: Listing) {
     needed = slice + carry * @hashing.slice_count - outer.place.slice
     offset = outer.place.offset + carry
     var at: Size = @inner.starts[needed]
-    end = @inner.starts[needed + 1]
+    room = u8(@limit - outer.weight)
     loop {
       listing.buffer.grow_to(size + row_size + block_size, 0)
       hash_row(
@@ -118,7 +153,8 @@ pub simd fn Half.list_slice(self, slice: u32, edit listing: Listing) {
         @hashing.offset_count,
         edit listing.buffer[size..size + row_size],
       )
-      count = min(end - at, row_size)
+      weights = @inner.weights[at..at + row_size]
+      count = masks.bitmask_x32(k => weights[k] > room).trailing_zeros()
       at += count
       size += count
       if count < row_size { break }

@@ -26,7 +26,7 @@ pub inline fn Subset.plus(self, other: Subset) -> Subset {
   Subset { lines: @lines ^ other.lines, totals: @totals.plus(other.totals) }
 }
 
-// Adding this takes the subset's totals away again.
+// Adding this takes the subset's lines and totals away again.
 pub fn Subset.negated(self) -> Subset { Subset { lines: @lines, totals: Totals {}.minus(@totals) } }
 
 // What's known of some sets of lines together.
@@ -50,9 +50,11 @@ pub inline fn Summary.add(edit self, other: Summary) {
   @count += other.count
 }
 
-// Describes the same sets with these lines added to each.
-pub fn Summary.joined_with(self, lines: LineSet) -> Summary {
-  require @count > 0
+// Describes the same sets once each of these lines has joined those that lacked it and left the
+// rest.
+pub fn Summary.toggled(self, lines: LineSet) -> Summary {
+  if @count == 0 { return self }
 
-  Summary { count: @count, in_every: @in_every | lines, in_any: @in_any | lines }
+  settled = lines & ~@in_doubt()
+  Summary { count: @count, in_every: @in_every ^ settled, in_any: @in_any ^ settled }
 }

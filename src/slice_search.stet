@@ -10,6 +10,7 @@ import ./half { Half, Listing }
 import ./hashing { Hashing }
 import ./line_sets { LineSet, Subset, Summary }
 import ./totals_table { Group, TotalsTable }
+import ./weights { Choice, weigh }
 
 // These change only a search's time and memory. Tests make them small.
 pub data Tuning {
@@ -23,17 +24,25 @@ pub type Found {
 }
 
 pub fn search(lines: [Subset], declared: Totals, tuning: Tuning) -> Found {
-  split = lines.size / 2
-  hashing = Hashing.new(lines.map(line => line.totals), u32((1 << split) / tuning.slice_size))
-  storing = Half.new(Subset {}, lines[split..], hashing)
+  weighed = weigh(lines, declared) else return Found {}
+  split = weighed.split()
+  hashing = Hashing.new(
+    weighed.choices.map(choice => choice.subset.totals),
+    u32(split.light_count / tuning.slice_size),
+  )
+  storing = Half.new(Subset {}, weighed.choices[split.at..], weighed.limit, hashing)
 
   // The totals of this half's subsets are what they still need.
-  seeking =
-    Half.new(Subset { totals: declared }, lines[..split].map(line => line.negated()), hashing)
+  seeking = Half.new(
+    Subset { totals: declared }.plus(weighed.start.negated()),
+    weighed.choices[..split.at].map(choice => Choice { ..choice, subset: choice.subset.negated() }),
+    weighed.limit,
+    hashing,
+  )
 
   var found = Found {}, stored = TotalsTable.new(tuning.max_kept)
   var needs = Listing.new(), offers = Listing.new(), positions = List<u32>()
-  var filter = Filter.new(1 << split)
+  var filter = Filter.new(split.light_count)
   for slice in 0..hashing.slice_count {
     seeking.list_slice(slice, edit needs)
     filter.clear()
@@ -62,10 +71,10 @@ pub fn search(lines: [Subset], declared: Totals, tuning: Tuning) -> Found {
 
 // Takes in the matches that are made of these lines and any one subset of the group.
 inline fn Found.add(edit self, lines: LineSet, group: Group, stored: TotalsTable) {
-  @summary.add(group.summary.joined_with(lines))
+  @summary.add(group.summary.toggled(lines))
   if @summary.count > stored.max_members {
     @kept = none
   } else if edit @kept is some(kept) {
-    stored.each_member(group, member => kept.push(lines | member))
+    stored.each_member(group, member => kept.push(lines ^ member))
   }
 }
