@@ -14,6 +14,29 @@ pub fn Totals.minus(self, other: Totals) -> Totals {
   Totals { quantity: @quantity - other.quantity, value: @value - other.value }
 }
 
+// The greatest common divisor of each figure.
+pub fn Totals.common_unit(self, other: Totals) -> Totals {
+  Totals {
+    quantity: Quantity.units(@quantity.units.gcd(other.quantity.units)),
+    value: Money.units(@value.units.gcd(other.value.units)),
+  }
+}
+
+// Divides each figure by a common unit's. That's only zero if the figure is.
+pub fn Totals.in_units_of(self, unit: Totals) -> Totals {
+  Totals {
+    quantity: Quantity.units(@quantity.units / max(unit.quantity.units, 1)),
+    value: Money.units(@value.units / max(unit.value.units, 1)),
+  }
+}
+
+// Makes one number of the two figures. The number for a sum of totals is the sum of their numbers.
+pub data Factors { quantity: Int, value: Int }
+
+pub fn Factors.times(self, totals: Totals) -> i128 {
+  i128(totals.quantity.units) * @quantity + i128(totals.value.units) * @value
+}
+
 // With this many digits before the point, 92 amounts can be added up without overflow.
 const max_whole_digits = 14
 

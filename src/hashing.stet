@@ -1,10 +1,10 @@
 // A hash that adds up: the place of two subsets together follows from the place of each. So all the
 // subsets that fall in one slice of the hashes can be listed without looking at the others.
-import ./amounts { Totals }
+import ./amounts { Factors, Totals }
 
 // Totals are hashed to a multiple of the quantity plus a multiple of the value, modulo
 // `slice_count * offset_count`.
-pub data Hashing { quantity_factor: Int, value_factor: Int, slice_count: u32, offset_count: u32 }
+pub data Hashing { factors: Factors, slice_count: u32, offset_count: u32 }
 
 // This is a prime, and two offsets below it can be added in a u32.
 const max_offset_count = (1 << 31) - 1
@@ -16,8 +16,7 @@ pub data Place { slice: u32 = 0, offset: u32 = 0 }
 pub fn Hashing.new(lines: [Totals], slice_count: u32) -> Hashing {
   // The factors are arbitrary. An odd count is the likeliest to spread round amounts.
   var hashing = Hashing {
-    quantity_factor: 0x9e_3779_b97f,
-    value_factor: 0xd6_e8fe_b867,
+    factors: Factors { quantity: 0x9e_3779_b97f, value: 0xd6_e8fe_b867 },
     slice_count: slice_count | 1,
     offset_count: max_offset_count,
   }
@@ -28,6 +27,40 @@ pub fn Hashing.new(lines: [Totals], slice_count: u32) -> Hashing {
   }
 
   hashing
+}
+
+// A hashing, and the positions of the lines that it takes to zero. Those can join a subset without
+// changing its hash, so they needn't be in either half. Two of them halve the search.
+pub data Blind { hashing: Hashing, unseen: List<Int> }
+
+// Looks for a hashing that's blind to two of the earliest lines. It has about this many slices, and
+// at least `min_places` places in all.
+//
+// The cross product with one line takes that line to zero, and another line's cross product is then
+// the modulus. So they have to differ enough in price, and a count of slices has to divide that.
+pub fn find_blind(lines: [Totals], slice_count: u32, min_places: Int) -> Blind? {
+  for i, first in lines {
+    divisor = first.quantity.units.gcd(first.value.units)
+    if divisor == 0 { continue }
+
+    factors = Factors {
+      quantity: -first.value.units / divisor,
+      value: first.quantity.units / divisor,
+    }
+
+    for j, second in lines[..i] {
+      places = factors.times(second).abs()
+      if places < max(min_places, 1) or places > Int(slice_count) * max_offset_count { continue }
+
+      for count in slice_count..=slice_count + slice_count / 4 {
+        if Int(places) % count != 0 { continue }
+        hashing = Hashing { factors, slice_count: count, offset_count: u32(Int(places) / count) }
+        if hashing.spreads(lines) { return Blind { hashing, unseen: [j, i] } }
+      }
+    }
+  }
+
+  none
 }
 
 // If nearly all the lines' slices had a factor in common with the count, a few slices would get
@@ -43,8 +76,7 @@ fn Hashing.spreads(self, lines: [Totals]) -> Bool {
 }
 
 pub fn Hashing.place(self, totals: Totals) -> Place {
-  mixed = i128(totals.quantity.units) * @quantity_factor + i128(totals.value.units) * @value_factor
-  hash = Int(mixed.floor_mod(Int(@slice_count) * @offset_count))
+  hash = Int(@factors.times(totals).floor_mod(Int(@slice_count) * @offset_count))
   Place { slice: u32(hash % @slice_count), offset: u32(hash / @slice_count) }
 }
 

@@ -11,20 +11,27 @@ pub type Matches {
   pub readonly declared: Totals,
   lines: List<Totals>,
   kept: List<LineSet>?,  // every match in rising order, if the search held them
-  tuning: Tuning,
+  batches: Batches,
 }
 
 pub fn find_matches(lines: [Totals], declared: Totals, tuning: Tuning = Tuning {}) -> Matches {
   require lines.size <= max_lines
 
-  found = slice_search.search(singletons(lines), declared, tuning)
-  Matches { summary: found.summary, declared, lines, kept: found.kept, tuning }
+  // The search counts in the largest units that it can, such as packs of 50.
+  var unit = declared
+  for line in lines { unit = unit.common_unit(line) }
+  subsets = singletons(lines.map(line => line.in_units_of(unit)))
+  target = declared.in_units_of(unit)
+
+  found = slice_search.search(subsets, target, tuning)
+  batches = Batches.new(subsets, target, found.summary, tuning)
+  Matches { summary: found.summary, declared, lines, kept: found.kept, batches }
 }
 
 // Visits the first `limit` matches in rising order, so those that end on earlier lines come first.
 pub fn Matches.each<E>(self, limit: Int, visit: fn(LineSet) fails E) {
   var wanted = min(limit, @summary.count)
-  var batches = Batches.new(singletons(@lines), @declared, @summary, @tuning)
+  var batches = copy @batches
   while wanted > 0 {
     batch = @kept else batches.next() else panic("fewer matches were found than counted")
     for found in batch.first_items(wanted) { visit(@checked_match(found)) }

@@ -22,7 +22,7 @@ fn Matches.first(self, limit: Int) -> List<LineSet> {
 }
 
 // The second makes a few lines take the paths that many lines do.
-const tunings = [Tuning {}, Tuning { slice_size: 4, max_kept: 3 }]
+const tunings = [Tuning {}, Tuning { slice_size: 4, places_per_subset: 0, max_kept: 3 }]
 
 fn expect_same_as_plain(lines: [(Int, Int)], declared: (Int, Int)) {
   expected = plain_matches(lines, declared)

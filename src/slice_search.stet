@@ -7,15 +7,16 @@
 import ./amounts { Totals }
 import ./filter { Filter }
 import ./half { Half, Listing }
-import ./hashing { Hashing }
+import ./hashing { Hashing, find_blind }
 import ./line_sets { LineSet, Subset, Summary }
 import ./totals_table { Group, TotalsTable }
-import ./weights { Choice, weigh }
+import ./weights { Choice, Weighed, weigh }
 
 // These change only a search's time and memory. Tests make them small.
 pub data Tuning {
-  slice_size: Int = 4096,  // about how many of a half's subsets are in a slice
-  max_kept: Int = 16_384,  // the most matches that a search holds
+  slice_size: Int = 4096,        // about how many of a half's subsets are in a slice
+  places_per_subset: Int = 200,  // With fewer, more unequal totals hash alike.
+  max_kept: Int = 16_384,        // the most matches that a search holds
 }
 
 pub type Found {
@@ -24,12 +25,9 @@ pub type Found {
 }
 
 pub fn search(lines: [Subset], declared: Totals, tuning: Tuning) -> Found {
-  weighed = weigh(lines, declared) else return Found {}
+  var weighed = weigh(lines, declared) else return Found {}
+  (hashing, extras) = choose_hashing(edit weighed, tuning)
   split = weighed.split()
-  hashing = Hashing.new(
-    weighed.choices.map(choice => choice.subset.totals),
-    u32(split.light_count / tuning.slice_size),
-  )
   storing = Half.new(Subset {}, weighed.choices[split.at..], weighed.limit, hashing)
 
   // The totals of this half's subsets are what they still need.
@@ -61,12 +59,33 @@ pub fn search(lines: [Subset], declared: Totals, tuning: Tuning) -> Found {
 
     filter.find_all(needs.hashes(), edit positions)
     seeking.each_at(needs, positions, (seeker, _) => {
-      if stored.find(seeker.totals) is some(group) { found.add(seeker.lines, group, stored) }
+      for extra in extras {
+        need = seeker.plus(extra)
+        if stored.find(need.totals) is some(group) { found.add(need.lines, group, stored) }
+      }
     })
   }
 
   if edit found.kept is some(kept) { kept.sort() }
   found
+}
+
+// Takes out any choices that the hashing is blind to, and also returns each subset of those,
+// negated.
+fn choose_hashing(edit weighed: Weighed, tuning: Tuning) -> (Hashing, List<Subset>) {
+  totals = weighed.choices.map(choice => choice.subset.totals)
+  count = weighed.split().light_count
+  slice_count = u32(count.ceil_div(tuning.slice_size))
+  var extras: List<Subset> = [Subset {}]
+  blind = find_blind(totals, slice_count.ceil_div(2), count * tuning.places_per_subset)
+    else return (Hashing.new(totals, slice_count), extras)
+
+  for position in reverse blind.unseen {
+    line = weighed.choices.remove(position).subset.negated()
+    extras += extras.map(extra => extra.plus(line))
+  }
+
+  (blind.hashing, extras)
 }
 
 // Takes in the matches that are made of these lines and any one subset of the group.

@@ -3,7 +3,7 @@
 // Weigh totals by any multiple of the quantity plus any multiple of the value, and a match weighs
 // what the declaration does. If no line weighs less than nothing, no part of a match weighs more.
 // So a line of negative weight is taken to begin with, and the choice is whether to put it back.
-import ./amounts { Totals }
+import ./amounts { Factors, Totals }
 import ./line_sets { Subset }
 
 // Weights are scaled to fit in a byte. They're rounded down, which can't rule out a match.
@@ -20,18 +20,18 @@ pub data Weighed {
 
 // Returns none if that alone shows that there's no match.
 pub fn weigh(lines: [Subset], declared: Totals) -> Weighed? {
-  scale = Scale.new(lines, declared)
+  factors = best_factors(lines, declared)
   var start = Subset {}
   for line in lines {
-    if scale.weight(line.totals) < 0 { start = start.plus(line) }
+    if factors.times(line.totals) < 0 { start = start.plus(line) }
   }
 
-  limit = scale.weight(declared.minus(start.totals))
+  limit = factors.times(declared.minus(start.totals))
   if limit < 0 { return none }
 
   unit = limit / too_heavy + 1
   choices = lines.filter_map(line => {
-    weight = scale.weight(line.totals)
+    weight = factors.times(line.totals)
     if weight.abs() > limit { return none }
     some(Choice {
       subset: if weight < 0 { line.negated() } else { line },
@@ -42,14 +42,12 @@ pub fn weigh(lines: [Subset], declared: Totals) -> Weighed? {
   Weighed { start, choices: choices.sorted_by(choice => choice.weight), limit: u8(limit / unit) }
 }
 
-type Scale { quantity_factor: Int, value_factor: Int }
-
 const max_factor = 1 << 30
 
-// Any scale gives the same matches. This one rules out about the most, since it puts the
-// declaration as many standard deviations below the average subset as it can be. It's the inverse
-// of the subsets' covariance, times the way from the declaration to their mean.
-fn Scale.new(lines: [Subset], declared: Totals) -> Scale {
+// Any factors give the same matches. These rule out about the most, since they put the
+// declaration as many standard deviations below the average subset as it can be. They're the
+// inverse of the subsets' covariance, times the way from the declaration to their mean.
+fn best_factors(lines: [Subset], declared: Totals) -> Factors {
   var quantity_gap = -F64(declared.quantity.units), value_gap = -F64(declared.value.units)
   var quantity_variance = 1.0, value_variance = 1.0, covariance = 0.0
   for line in lines {
@@ -65,14 +63,10 @@ fn Scale.new(lines: [Subset], declared: Totals) -> Scale {
   quantity_factor = value_variance * quantity_gap - covariance * value_gap
   value_factor = quantity_variance * value_gap - covariance * quantity_gap
   unit = max(max(quantity_factor.abs(), value_factor.abs()), 1.0) / F64(max_factor)
-  Scale {
-    quantity_factor: (quantity_factor / unit).to_int() else panic("a factor is at most 2^30"),
-    value_factor: (value_factor / unit).to_int() else panic("a factor is at most 2^30"),
+  Factors {
+    quantity: (quantity_factor / unit).to_int() else panic("a factor is at most 2^30"),
+    value: (value_factor / unit).to_int() else panic("a factor is at most 2^30"),
   }
-}
-
-fn Scale.weight(self, totals: Totals) -> i128 {
-  i128(totals.quantity.units) * @quantity_factor + i128(totals.value.units) * @value_factor
 }
 
 // How many of the choices make up the light half, and about how many of its subsets are in the
