@@ -1,28 +1,30 @@
 import random
 
-fn random_hashes(seed: Int, blocks: Int) -> List<u32> {
-  var rng = random.new(seed)
-  List.filled_by(blocks * block_size, _ => u32(rng.below(1 << 32)))
+fn random_chunk(seed: Int) -> Chunk {
+  var rng = random.new(seed), chunk = Chunk { size: chunk_size }
+  for edit hash in chunk.hashes { hash = u32(rng.below(1 << 32)) }
+  chunk
 }
 
-fn Filter.positions(self, hashes: [u32]) -> List<u32> {
-  var positions: List<u32> = [7]
-  @find_all(hashes, edit positions)
-  positions
+fn Filter.hits(self, chunk: Chunk) -> List<Hit> {
+  var hits = List<Hit>()
+  @find_all(chunk, edit hits)
+  hits
 }
 
 test "every hash that was added is found, whatever the filter's size" (seed: u8, size: u16) {
-  hashes = random_hashes(seed, 3)
-  var filter = Filter.new(size)
-  filter.add_all(hashes[block_size..])
-  for hash in hashes[..block_size] { filter.add(hash) }
-  expect filter.positions(hashes) == List.filled_by(hashes.size, i => u32(i))
+  chunk = Chunk { ..random_chunk(seed), size: each(Int(seed), chunk_size), start: 5 }
+  var filter = Filter.new(size), one_by_one = Filter.new(size)
+  filter.add_all(chunk)
+  for hash in chunk.hashes[..chunk.size] { one_by_one.add(hash) }
+  expected = List.filled_by(chunk.size, i => Hit { hash: chunk.hashes[i], position: u32(5 + i) })
+  expect filter.hits(chunk) == expected and one_by_one.hits(chunk) == expected
   filter.clear()
-  expect filter.positions(hashes).is_empty()
+  expect filter.hits(chunk).is_empty()
 }
 
 test "few other hashes are found" {
-  var filter = Filter.new(4096)
-  filter.add_all(random_hashes(1, 64))
-  expect filter.positions(random_hashes(2, 64)).size < 16
+  var filter = Filter.new(4 * chunk_size)
+  for seed in 0..4 { filter.add_all(random_chunk(seed)) }
+  expect [4, 5, 6, 7].sum(seed => filter.hits(random_chunk(seed)).size) < 16
 }

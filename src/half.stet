@@ -2,47 +2,53 @@
 //
 // A subset is an inner part, from the half's first lines, and an outer part from the rest. The
 // inner parts are sorted by slice, so those that take an outer part to a given slice are side by
-// side.
+// side. They're called its run.
 import masks
 import cpu/simd512
-import ./filter { block_size }
-import ./hashing { Hashing, Place, reduced }
+import ./filter { Chunk, Hit, chunk_size, vector_size }
+import ./hashing { Hashing, Offset, Place, offset_bits, reduced }
 import ./line_sets { Subset }
 import ./weights { Choice, too_heavy }
 
 const max_inner_lines = 16
 
-// There are enough inner parts to make the runs about this long.
-const run_size = 24
-
 // A run's hashes are worked out this many at a time. Those past its end are then written over.
-const row_size = 32
+const row_size = 3 * vector_size
 
-type Part { subset: Subset, place: Place, weight: Int }
+type Part { subset: Subset, place: Place, weight: u8 }
 
-// Each choice adds a copy of the parts so far, less those that it takes over the limit.
 fn all_parts(start: Subset, choices: [Choice], limit: u8, hashing: Hashing) -> List<Part> {
   var parts: List<Part> = [Part { subset: start, place: hashing.place(start.totals), weight: 0 }]
-  for choice in choices {
-    place = hashing.place(choice.subset.totals)
-    for i in 0..parts.size {
-      weight = parts[i].weight + choice.weight
-      if weight > limit { continue }
-      parts.push(Part {
-        subset: parts[i].subset.plus(choice.subset),
-        place: hashing.add(parts[i].place, place),
-        weight,
-      })
-    }
-  }
-
+  for choice in choices { add_choice(edit parts, choice, limit, hashing) }
   parts
 }
+
+// Adds each part again with the choice, unless that takes it over the limit.
+fn add_choice(edit parts: List<Part>, choice: Choice, limit: u8, hashing: Hashing) {
+  place = hashing.place(choice.subset.totals)
+  for i in 0..parts.size {
+    weight = Int(parts[i].weight) + choice.weight
+    if weight > limit { continue }
+    parts.push(Part {
+      subset: parts[i].subset.plus(choice.subset),
+      place: hashing.add(parts[i].place, place),
+      weight: u8(weight),
+    })
+  }
+}
+
+// All that's needed to hash an inner part: a quarter of its weight, and below that its offset.
+type Entry = u32
+
+const max_offset: Offset = (1 << offset_bits) - 1
+const gap = entry(too_heavy, 0)
+
+inline fn entry(weight: u8, offset: Offset) -> Entry { (u32(weight / 4) << offset_bits) | offset }
 
 // An inner part is the sum of an item from each of two short lists.
 type Pair { low: u8 = 0, high: u8 = 0 }
 
-// The last three lists have an item for each part, in order of slice and then of weight. A gap
+// The last two lists have an item for each part, in order of slice and then of weight. A gap
 // that's too heavy follows each slice, and a row of them comes last, so that a whole row can be
 // read from anywhere.
 type Inner {
@@ -50,8 +56,7 @@ type Inner {
   high: List<Part>,
   starts: List<u32>,  // by slice
   pairs: List<Pair>,
-  offsets: List<u32>,
-  weights: List<u8>,
+  entries: List<Entry>,
 }
 
 fn Inner.new(choices: [Choice], limit: u8, hashing: Hashing) -> Inner {
@@ -69,24 +74,23 @@ fn Inner.new(choices: [Choice], limit: u8, hashing: Hashing) -> Inner {
 
   size = by_weight.size + starts.size + row_size
   var pairs = List.filled(size, Pair {})
-  var offsets = List.filled(size, u32(0)), weights = List.filled(size, u8(too_heavy))
+  var entries = List.filled(size, gap)
   for pair in reverse by_weight {
     place = hashing.add(low[pair.low].place, high[pair.high].place)
     at = starts[place.slice] - 1
     starts[place.slice] = at
     pairs[at] = pair
-    offsets[at] = place.offset
-    weights[at] = u8(low[pair.low].weight + high[pair.high].weight)
+    entries[at] = entry(u8(low[pair.low].weight + high[pair.high].weight), place.offset)
   }
 
-  Inner { low, high, starts, pairs, offsets, weights }
+  Inner { low, high, starts, pairs, entries }
 }
 
 // Returns the pairs that are within the limit, the lightest first, by a counting sort.
 fn pairs_by_weight(low: [Part], high: [Part], limit: u8) -> List<Pair> {
   var starts = [u32(0); 2 * too_heavy]
   for a in high {
-    for b in low { starts[a.weight + b.weight] += 1 }
+    for b in low { starts[Int(a.weight) + b.weight] += 1 }
   }
 
   for weight in 1..starts.size { starts[weight] += starts[weight - 1] }
@@ -94,7 +98,7 @@ fn pairs_by_weight(low: [Part], high: [Part], limit: u8) -> List<Pair> {
   var pairs = List.filled(high.size * low.size, Pair {})
   for i, a in high {
     for j, b in low {
-      edit start = starts[a.weight + b.weight]
+      edit start = starts[Int(a.weight) + b.weight]
       start -= 1
       pairs[start] = Pair { low: u8(j), high: u8(i) }
     }
@@ -108,85 +112,117 @@ inline fn Inner.subset(self, at: Int) -> Subset {
   @low[@pairs[at].low].subset.plus(@high[@pairs[at].high].subset)
 }
 
-pub type Half { hashing: Hashing, limit: u8, inner: Inner, outer: List<Part> }
+pub type Half {
+  hashing: Hashing,
+  limit: u8,
+  inner: Inner,
+  outer: List<Part>,     // the lightest first, so that each run is about as long as the last
+  slice: u32 = 0,        // the last one that was hashed
+  run_ends: List<Size>,  // by outer part, among that slice's hashes
+}
 
-// The half's subsets are `start` plus any choices whose weights add up to the limit at most.
+// The half's subsets are `start` plus any choices whose weights add up to the limit at most. A few
+// that are just over it are listed too.
 pub fn Half.new(start: Subset, choices: [Choice], limit: u8, hashing: Hashing) -> Half {
   require limit < too_heavy
 
-  wanted = max((run_size * hashing.slice_count).bit_width(), choices.size / 2)
-  inner_lines = min(min(wanted, max_inner_lines), choices.size)
-  Half {
-    hashing,
-    limit,
-    inner: Inner.new(choices[..inner_lines], limit, hashing),
-    outer: all_parts(start, choices[inner_lines..], limit, hashing),
+  var outer = all_parts(start, [], limit, hashing), inner_lines = choices.size
+  while inner_lines > max_inner_lines or is_outer_cheaper(outer.size, inner_lines, hashing) {
+    inner_lines -= 1
+    add_choice(edit outer, choices[inner_lines], limit, hashing)
   }
+
+  outer.sort_by(part => part.weight)
+  inner = Inner.new(choices[..inner_lines], limit, hashing)
+  Half { hashing, limit, inner, run_ends: List.filled(outer.size, 0), outer }
 }
 
-// One outer part's subsets in a slice: where their hashes end, and where their inner parts do.
-type Run { end: u32 = 0, inner_end: u32 = 0 }
+// Says whether it would save time to double the outer parts and halve the inner ones. An inner part
+// is sorted once, while an outer one is visited for every slice.
+fn is_outer_cheaper(outer_count: Int, inner_lines: Int, hashing: Hashing) -> Bool {
+  outer_count * (Int(hashing.slice_count) + 6) < 2 << inner_lines
+}
 
-// The hashes of a half's subsets in one slice.
-pub type Listing { buffer: List<u32> = [], size: Size = 0, runs: List<Run> = [] }
-
-pub fn Listing.new() -> Listing { Listing {} }
-
-// The last block is filled out with hashes that stand for no subset.
-pub fn Listing.hashes(self) -> [u32] { @buffer[..@size.round_up(block_size)] }
-
-pub simd fn Half.list_slice(self, slice: u32, edit listing: Listing) {
+// Visits the hashes of the subsets in a slice, a chunk at a time so that they stay in the cache.
+pub simd fn Half.each_chunk(edit self, slice: u32, edit chunk: Chunk, visit: fn(Chunk)) {
   simd512.enable()
-  listing.runs.grow_to(@outer.size, Run {})
+  @slice = slice
+  chunk.start = 0
   var size: Size = 0
   for i, outer in @outer {
-    carry = u32(outer.place.slice > slice)
-    needed = slice + carry * @hashing.slice_count - outer.place.slice
-    offset = outer.place.offset + carry
-    var at: Size = @inner.starts[needed]
-    room = u8(@limit - outer.weight)
+    var at: Size = @run_start(outer)
+    offset = outer.place.offset + u32(outer.place.slice > slice)
+    heaviest = entry(u8(@limit - outer.weight), max_offset)
     loop {
-      listing.buffer.grow_to(size + row_size + block_size, 0)
-      hash_row(
-        @inner.offsets[at..at + row_size],
+      if size > chunk_size - row_size {
+        chunk.size = size
+        visit(chunk)
+        chunk.start += size
+        size = 0
+      }
+
+      count = hash_row(
+        @inner.entries[at..at + row_size],
+        heaviest,
         offset,
         @hashing.offset_count,
-        edit listing.buffer[size..size + row_size],
+        edit chunk.hashes[size..size + row_size],
       )
-      weights = @inner.weights[at..at + row_size]
-      count = masks.bitmask_x32(k => weights[k] > room).trailing_zeros()
-      at += count
       size += count
       if count < row_size { break }
+      at += row_size
     }
 
-    listing.runs[i] = Run { end: u32(size), inner_end: u32(at) }
+    @run_ends[i] = chunk.start + size
   }
 
-  listing.size = size
+  chunk.size = size
+  visit(chunk)
 }
 
-// The product spreads an offset over all 32 bits, however few offsets there are.
-inline fn hash_row(offsets: [u32], added: u32, offset_count: u32, edit hashes: [u32]) {
-  require offsets.size == row_size, hashes.size == row_size
+// Hashes a row of inner parts with an outer one's offset, and returns how many belong to the run.
+inline fn hash_row(
+  entries: [Entry],
+  heaviest: Entry,
+  offset: u32,
+  offset_count: u32,
+  edit hashes: [u32],
+) -> Int {
+  require entries.size == row_size, hashes.size == row_size, offset <= 1 << offset_bits
 
-  var row = [u32(0); row_size]
-  for k in 0..row_size {
-    row[k] = reduced(offsets[k] + added, offset_count) *% 0x9e37_79b1
+  var past_the_run: u64 = 1 << row_size
+  for vector in 0..row_size / vector_size {
+    first = vector * vector_size
+    var lanes = [u32(0); vector_size]
+    for k in 0..vector_size { lanes[k] = entries[first + k] }
+    past_the_run |= u64(masks.bitmask_x16(k => lanes[k] > heaviest)) << first
+    for k in 0..vector_size {
+      hashes[first + k] = scatter(reduced((lanes[k] & max_offset) + offset, offset_count))
+    }
   }
 
-  for k in 0..row_size { hashes[k] = row[k] }
+  past_the_run.trailing_zeros()
 }
 
-// Visits the subsets at these positions in the listing, which are in rising order, and their
-// hashes.
-pub inline fn Half.each_at(self, listing: Listing, positions: [u32], visit: fn(Subset, u32)) {
-  var i = 0
-  for position in positions {
-    if position >= listing.size { return }
-    while listing.runs[i].end <= position { i += 1 }
-    run = listing.runs[i]
-    inner = @inner.subset(run.inner_end - (run.end - position))
-    visit(@outer[i].subset.plus(inner), listing.buffer[position])
+// Spreads an offset over all 32 bits, however few offsets there are.
+inline fn scatter(offset: u32) -> u32 { offset *% 0x9e37_79b1 }
+
+// Where the inner parts begin that take this outer one to the slice.
+inline fn Half.run_start(self, outer: Part) -> u32 {
+  carry = Int(outer.place.slice > @slice)
+  @inner.starts[Int(@slice) - outer.place.slice + carry * @inner.starts.size]
+}
+
+// Visits the subsets that these hits stand for. They're from the last slice, and in rising order.
+pub inline fn Half.each_subset(self, hits: [Hit], visit: fn(Subset)) {
+  var i = 0, start = 0
+  for hit in hits {
+    while @run_ends[i] <= hit.position {
+      start = @run_ends[i]
+      i += 1
+    }
+
+    inner = @inner.subset(@run_start(@outer[i]) + hit.position - start)
+    visit(@outer[i].subset.plus(inner))
   }
 }

@@ -6,11 +6,13 @@ import ./amounts { Factors, Totals }
 // `slice_count * offset_count`.
 pub data Hashing { factors: Factors, slice_count: u32, offset_count: u32 }
 
-// This is a prime, and two offsets below it can be added in a u32.
-const max_offset_count = (1 << 31) - 1
+pub const offset_bits = 26
+const max_offset_count = (1 << offset_bits) - 5  // a prime
+
+pub type Offset = u32 where it < 1 << offset_bits
 
 // A hash, as its remainder and its quotient by the number of slices.
-pub data Place { slice: u32 = 0, offset: u32 = 0 }
+pub data Place { slice: u32 = 0, offset: Offset = 0 }
 
 // Returns a hashing with about this many slices, that spreads the lines' subsets among them.
 pub fn Hashing.new(lines: [Totals], slice_count: u32) -> Hashing {

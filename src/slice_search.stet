@@ -5,8 +5,8 @@
 // the processor's cache. Nearly every subset is in no match, so a filter on their hashes keeps out
 // of the table those that nothing needs, and another skips the lookups that can't succeed.
 import ./amounts { Totals }
-import ./filter { Filter }
-import ./half { Half, Listing }
+import ./filter { Chunk, Filter, Hit }
+import ./half { Half }
 import ./hashing { Hashing, find_blind }
 import ./line_sets { LineSet, Subset, Summary }
 import ./totals_table { Group, TotalsTable }
@@ -14,8 +14,8 @@ import ./weights { Choice, Weighed, weigh }
 
 // These change only a search's time and memory. Tests make them small.
 pub data Tuning {
-  slice_size: Int = 4096,        // about how many of a half's subsets are in a slice
-  places_per_subset: Int = 200,  // With fewer, more unequal totals hash alike.
+  slice_size: Int = 7000,        // about how many of a half's subsets are in a slice
+  places_per_subset: Int = 800,  // With fewer, more unequal totals hash alike.
   max_kept: Int = 16_384,        // the most matches that a search holds
 }
 
@@ -27,38 +27,24 @@ pub type Found {
 pub fn search(lines: [Subset], declared: Totals, tuning: Tuning) -> Found {
   var weighed = weigh(lines, declared) else return Found {}
   (hashing, extras) = choose_hashing(edit weighed, tuning)
-  split = weighed.split()
-  storing = Half.new(Subset {}, weighed.choices[split.at..], weighed.limit, hashing)
+  split = weights.split(weighed.choices, weighed.limit)
+  var storing = Half.new(weighed.start, weighed.choices[..split.at], weighed.limit, hashing)
 
   // The totals of this half's subsets are what they still need.
-  seeking = Half.new(
-    Subset { totals: declared }.plus(weighed.start.negated()),
-    weighed.choices[..split.at].map(choice => Choice { ..choice, subset: choice.subset.negated() }),
+  var seeking = Half.new(
+    Subset { totals: declared },
+    weighed.choices[split.at..].map(choice => Choice { ..choice, subset: choice.subset.negated() }),
     weighed.limit,
     hashing,
   )
 
   var found = Found {}, stored = TotalsTable.new(tuning.max_kept)
-  var needs = Listing.new(), offers = Listing.new(), positions = List<u32>()
-  var filter = Filter.new(split.light_count)
+  var sieve = Sieve { offered: Filter.new(split.light_count) }
   for slice in 0..hashing.slice_count {
-    seeking.list_slice(slice, edit needs)
-    filter.clear()
-    filter.add_all(needs.hashes())
-
-    storing.list_slice(slice, edit offers)
-    filter.find_all(offers.hashes(), edit positions)
-    if positions.is_empty() { continue }
-
+    sieve.sift(slice, edit storing, edit seeking)
     stored.clear()
-    filter.clear()
-    storing.each_at(offers, positions, (subset, hash) => {
-      stored.insert(subset)
-      filter.add(hash)
-    })
-
-    filter.find_all(needs.hashes(), edit positions)
-    seeking.each_at(needs, positions, (seeker, _) => {
+    storing.each_subset(sieve.offers, subset => stored.insert(subset))
+    seeking.each_subset(sieve.needs, seeker => {
       for extra in extras {
         need = seeker.plus(extra)
         if stored.find(need.totals) is some(group) { found.add(need.lines, group, stored) }
@@ -70,15 +56,44 @@ pub fn search(lines: [Subset], declared: Totals, tuning: Tuning) -> Found {
   found
 }
 
+// The subsets of each half that may be in a match, and the space to find them in.
+type Sieve {
+  offers: List<Hit> = [],
+  needs: List<Hit> = [],
+  offered: Filter,
+  scratch: Chunk = Chunk {},
+}
+
+// Keeps each subset in the slice whose hash the other half has too, and hardly any others.
+fn Sieve.sift(edit self, slice: u32, edit storing: Half, edit seeking: Half) {
+  @offers.clear()
+  @needs.clear()
+  @offered.clear()
+  storing.each_chunk(slice, edit @scratch, chunk => @offered.add_all(chunk))
+  seeking.each_chunk(slice, edit @scratch, chunk => @offered.find_all(chunk, edit @needs))
+  if @needs.is_empty() { return }
+
+  needed = roomy_filter(@needs)
+  storing.each_chunk(slice, edit @scratch, chunk => needed.find_all(chunk, edit @offers))
+  still_offered = roomy_filter(@offers)
+  @needs.retain(need => still_offered.may_have(need.hash))
+}
+
+fn roomy_filter(hits: [Hit]) -> Filter {
+  var filter = Filter.new(4 * hits.size)
+  for hit in hits { filter.add(hit.hash) }
+  filter
+}
+
 // Takes out any choices that the hashing is blind to, and also returns each subset of those,
 // negated.
 fn choose_hashing(edit weighed: Weighed, tuning: Tuning) -> (Hashing, List<Subset>) {
   totals = weighed.choices.map(choice => choice.subset.totals)
-  count = weighed.split().light_count
+  count = weights.split(weighed.choices[min(2, totals.size)..], weighed.limit).light_count
   slice_count = u32(count.ceil_div(tuning.slice_size))
   var extras: List<Subset> = [Subset {}]
-  blind = find_blind(totals, slice_count.ceil_div(2), count * tuning.places_per_subset)
-    else return (Hashing.new(totals, slice_count), extras)
+  blind = find_blind(totals, slice_count, count * tuning.places_per_subset)
+    else return (Hashing.new(totals, u32(2 * count / tuning.slice_size)), extras)
 
   for position in reverse blind.unseen {
     line = weighed.choices.remove(position).subset.negated()

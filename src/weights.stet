@@ -7,7 +7,7 @@ import ./amounts { Factors, Totals }
 import ./line_sets { Subset }
 
 // Weights are scaled to fit in a byte. They're rounded down, which can't rule out a match.
-pub const too_heavy = 255
+pub const too_heavy = 252
 
 pub data Choice { subset: Subset, weight: u8 }
 
@@ -75,19 +75,19 @@ pub data Split { at: Int, light_count: Int }
 
 // Divides the choices so that the halves are about as much work. The heavy half gets more of them,
 // as more of its subsets are ruled out, and each of the others takes less time.
-pub fn Weighed.split(self) -> Split {
-  var light = Census {}, heavy = Census {}, at = 0, heavy_start = @choices.size
+pub fn split(choices: [Choice], limit: u8) -> Split {
+  var light = Census {}, heavy = Census {}, at = 0, heavy_start = choices.size
   while at < heavy_start {
-    if 2 * light.count(@limit) <= heavy.count(@limit) {
-      light.add(@choices[at].weight)
+    if 2 * light.count(limit) <= heavy.count(limit) {
+      light.add(choices[at].weight)
       at += 1
     } else {
       heavy_start -= 1
-      heavy.add(@choices[heavy_start].weight)
+      heavy.add(choices[heavy_start].weight)
     }
   }
 
-  Split { at, light_count: light.count(@limit) }
+  Split { at, light_count: light.count(limit) }
 }
 
 // Roughly how many subsets of some choices are within each weight, in steps of four.

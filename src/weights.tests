@@ -23,5 +23,5 @@ test "a small declaration leaves few subsets, and so does one of nearly all the 
   lines = lines_of(List.filled_by(40, i => (i + 1, i + 1)))
   units = each(60, 820 - 60)
   weighed = weigh(lines, totals_of(units, units)) else panic("there's a match")
-  expect weighed.split().light_count < 1 << 12
+  expect split(weighed.choices, weighed.limit).light_count < 1 << 12
 }
