@@ -1,8 +1,9 @@
 // Finds the matches for a declaration, and lists them in order.
 import ./amounts { Totals }
 import ./batches { Batches }
+import ./key_search
 import ./line_sets { LineSet, Subset, Summary, has_line, max_lines, singletons }
-import ./slice_search { Tuning }
+import ./slice_search { Found, Tuning }
 
 // The result of a completed search. There can be far too many matches to hold, so it keeps what's
 // needed to find them again.
@@ -23,7 +24,12 @@ pub fn find_matches(lines: [Totals], declared: Totals, tuning: Tuning = Tuning {
   subsets = singletons(lines.map(line => line.in_units_of(unit)))
   target = declared.in_units_of(unit)
 
-  found = slice_search.search(subsets, target, tuning)
+  found = if key_search.search(subsets, target, tuning.slots_per_subset) is some(summary) {
+    Found { summary, kept: none }
+  } else {
+    slice_search.search(subsets, target, tuning)
+  }
+
   batches = Batches.new(subsets, target, found.summary, tuning)
   Matches { summary: found.summary, declared, lines, kept: found.kept, batches }
 }

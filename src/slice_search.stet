@@ -16,12 +16,13 @@ import ./weights { Choice, Weighed, weigh }
 pub data Tuning {
   slice_size: Int = 7000,        // about how many of a half's subsets are in a slice
   places_per_subset: Int = 800,  // With fewer, more unequal totals hash alike.
+  slots_per_subset: Int = 8,     // the longest table of counts that's worth filling
   max_kept: Int = 16_384,        // the most matches that a search holds
 }
 
-pub type Found {
-  pub readonly summary: Summary = Summary {},
-  pub readonly kept: List<LineSet>? = List(),  // every match, or none if there are too many
+pub data Found {
+  summary: Summary = Summary {},
+  kept: List<LineSet>? = List(),  // every match, or none if there are too many
 }
 
 pub fn search(lines: [Subset], declared: Totals, tuning: Tuning) -> Found {
