@@ -5,7 +5,8 @@
 // ones end early, so those searches are small.
 import ./amounts { Totals }
 import ./line_sets { LineSet, Subset, Summary }
-import ./slice_search { Tuning }
+import ./slice_search
+import ./tuning { Tuning }
 
 // The matches that are made of `chosen` and any of the first `open_lines` lines.
 type Batch { chosen: Subset, open_lines: Int }
@@ -41,9 +42,10 @@ pub fn Batches.next(edit self) -> List<LineSet>? {
 }
 
 fn Batches.divide(edit self, batch: Batch) {
-  for last in reverse 0..batch.open_lines {
+  early_lines = batch.open_lines / 3  // These are too few to be worth a search each.
+  for last in reverse early_lines..batch.open_lines {
     @pending.push(Batch { chosen: batch.chosen.plus(@lines[last]), open_lines: last })
   }
 
-  @pending.push(Batch { chosen: batch.chosen, open_lines: 0 })
+  @pending.push(Batch { chosen: batch.chosen, open_lines: early_lines })
 }

@@ -5,9 +5,13 @@ import ./amounts { Totals }
 import ./count_table { Count, CountTable, size_for }
 import ./keys { perfect_keys }
 import ./line_sets { LineSet, Subset, Summary }
+import ./tuning { Tuning }
 
 // That's 16 MB of wide counts.
 const max_table_size = 1 << 22
+
+// A longer table is tried with narrow counts first.
+const max_wide_size = 8192
 
 // The subsets of this many lines take about as long to look up as a large table does to fill.
 const max_seeking_lines = 20
@@ -19,7 +23,7 @@ data Puzzle { items: List<Item>, target: Int }
 
 // Returns none if the table would have more than `slots_per_subset` for each subset of half the
 // lines, in which case the search by slices is quicker.
-pub fn search(lines: [Subset], declared: Totals, slots_per_subset: Int) -> Summary? {
+pub fn search(lines: [Subset], declared: Totals, tuning: Tuning) -> Summary? {
   keyed = try perfect_keys(lines.map(line => line.totals), declared)
 
   // The item for a line in `taken` stands for leaving it out. That makes every key positive, and
@@ -44,13 +48,18 @@ pub fn search(lines: [Subset], declared: Totals, slots_per_subset: Int) -> Summa
   items.retain(item => item.key <= target)
   puzzle = Puzzle { items: items.sorted_by(item => item.key), target }
   size = size_for(puzzle.items[..puzzle.items.size / 2].sum(item => item.key), target)
-  if size > min(slots_per_subset << (puzzle.items.size / 2), max_table_size) { return none }
+  if size > min(tuning.slots_per_subset << (puzzle.items.size / 2), max_table_size) { return none }
 
-  puzzle.summary().toggled(taken)
+  puzzle.summary(tuning.max_steps).toggled(taken)
 }
 
 // How many solutions there are, and the lines that are known to be in one, or missing from one.
-type Tally { count: Int = 0, present: LineSet = 0, absent: LineSet = 0 }
+type Tally {
+  count: Int,
+  present: LineSet = 0,
+  absent: LineSet = 0,
+  unsettled: List<Item> = [],  // those for which that may not be the whole truth
+}
 
 // Notes that `with_line` of some solutions have the line.
 fn Tally.note(edit self, line: LineSet, with_line: Int, solutions: Int) {
@@ -58,16 +67,16 @@ fn Tally.note(edit self, line: LineSet, with_line: Int, solutions: Int) {
   if with_line < solutions { @absent |= line }
 }
 
-fn Puzzle.summary(self) -> Summary {
-  var tally = @tally()
-  if tally.count == 0 { return Summary {} }
+fn Tally.is_in_doubt(self, item: Item) -> Bool { item.lines & @present & @absent != 0 }
 
-  // That usually shows that every line is in doubt. The others need a count of their own.
-  for item in @items {
-    if item.lines & tally.present & tally.absent != 0 { continue }
+fn Puzzle.summary(self, max_steps: Int) -> Summary {
+  var tally = @tally(max_steps)
+
+  // A line that the steps didn't settle needs a count of its own.
+  for item in tally.unsettled.take() {
     target = @target - item.key
     others = @items.filter(other => other.lines != item.lines and other.key <= target)
-    tally.note(item.lines, Puzzle { items: others, target }.tally().count, tally.count)
+    tally.note(item.lines, Puzzle { items: others, target }.tally(0).count, tally.count)
   }
 
   Summary { count: tally.count, in_every: tally.present & ~tally.absent, in_any: tally.present }
@@ -75,14 +84,14 @@ fn Puzzle.summary(self) -> Summary {
 
 // Narrow counts take half the memory, but are no use if they leave too many lines to the other
 // half.
-fn Puzzle.tally(self) -> Tally {
+fn Puzzle.tally(self, max_steps: Int) -> Tally {
   keys = @items[..@stored_lines()].map(item => item.key)
-  if size_for(keys.sum(), @target) > 8192 {
+  if size_for(keys.sum(), @target) > max_wide_size {
     narrow = CountTable.new(keys, @target, u16(1))
-    if @items.size - narrow.line_count <= max_seeking_lines { return @look_up(narrow) }
+    if @items.size - narrow.line_count <= max_seeking_lines { return @look_up(narrow, max_steps) }
   }
 
-  @look_up(CountTable.new(keys, @target, u32(1)))
+  @look_up(CountTable.new(keys, @target, u32(1)), max_steps)
 }
 
 // The stored half gets another line for as long as that saves more lookups than it costs. Filling
@@ -99,7 +108,7 @@ fn Puzzle.stored_lines(self) -> Int {
 }
 
 // A subset of the other half is a low part and a high one, and the solutions are added up by each.
-fn Puzzle.look_up<C: Count + Number>(self, stored: CountTable<C>) -> Tally {
+fn Puzzle.look_up<C: Count + Number>(self, stored: CountTable<C>, max_steps: Int) -> Tally {
   seeking = @items[stored.line_count..]
   lows = parts_within(seeking[..seeking.size / 2], @target)
   highs = parts_within(seeking[seeking.size / 2..], @target)
@@ -119,13 +128,22 @@ fn Puzzle.look_up<C: Count + Number>(self, stored: CountTable<C>) -> Tally {
   tally.note_parts(lows, by_low)
   tally.note_parts(highs, by_high)
 
-  // The stored lines are judged by one lookup that found many subsets.
-  high = highs[by_high.find_max_by(solutions => solutions) else panic("there's the empty part")]
-  low = lows.max_by(part => stored.count(@target - high.key - part.key))
-    else panic("there's the empty part")
-  key = @target - high.key - low.key
-  for item in @items[..stored.line_count] {
-    tally.note(item.lines, count_with(stored, item.key, key), stored.count(key))
+  // A few lookups usually show that every stored line is in doubt, unless there are only a few.
+  var unsettled = @items[..stored.line_count].list(), steps = 0
+  for i, high in highs {
+    if by_high[i] == 0 { continue }
+    for low in lows {
+      key = @target - high.key - low.key
+      if stored.count(key) == 0 { continue }
+      if unsettled.is_empty() or steps >= max_steps { return Tally { ..tally, unsettled } }
+
+      for item in unsettled {
+        tally.note(item.lines, count_with(stored, item.key, key), stored.count(key))
+        steps += key / max(item.key, 1) + 1
+      }
+
+      unsettled.retain(item => not tally.is_in_doubt(item))
+    }
   }
 
   tally
@@ -158,7 +176,6 @@ fn Tally.note_parts(edit self, parts: [Item], solutions: [Int]) {
 // are short by its key, which is all of those less the ones that have it, and so on down.
 fn count_with<C: Count + Number>(stored: CountTable<C>, line_key: Int, key: Int) -> Int {
   if line_key == 0 { return stored.count(key) / 2 }
-  if stored.count(key) == 0 { return 0 }
 
   var with_line = 0
   for short in key % line_key..key by line_key { with_line = stored.count(short) - with_line }

@@ -3,7 +3,8 @@ import ./amounts { Totals }
 import ./batches { Batches }
 import ./key_search
 import ./line_sets { LineSet, Subset, Summary, has_line, max_lines, singletons }
-import ./slice_search { Found, Tuning }
+import ./slice_search { Found }
+import ./tuning { Tuning }
 
 // The result of a completed search. There can be far too many matches to hold, so it keeps what's
 // needed to find them again.
@@ -24,7 +25,7 @@ pub fn find_matches(lines: [Totals], declared: Totals, tuning: Tuning = Tuning {
   subsets = singletons(lines.map(line => line.in_units_of(unit)))
   target = declared.in_units_of(unit)
 
-  found = if key_search.search(subsets, target, tuning.slots_per_subset) is some(summary) {
+  found = if key_search.search(subsets, target, tuning) is some(summary) {
     Found { summary, kept: none }
   } else {
     slice_search.search(subsets, target, tuning)

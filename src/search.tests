@@ -21,12 +21,13 @@ fn Matches.first(self, limit: Int) -> List<LineSet> {
   listed
 }
 
-// The last three make a few lines take the paths that many lines do.
+// The last four make a few lines take the paths that many lines do.
 const tunings = [
   Tuning {},
   Tuning { slots_per_subset: 0 },
   Tuning { slice_size: 4, places_per_subset: 0, slots_per_subset: 0, max_kept: 3 },
   Tuning { slots_per_subset: 1000 },
+  Tuning { slots_per_subset: 1000, max_steps: 0 },
 ]
 
 fn expect_same_as_plain(lines: [(Int, Int)], declared: (Int, Int)) {

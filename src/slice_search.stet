@@ -10,15 +10,8 @@ import ./half { Half }
 import ./hashing { Hashing, find_blind }
 import ./line_sets { LineSet, Subset, Summary }
 import ./totals_table { Group, TotalsTable }
+import ./tuning { Tuning }
 import ./weights { Choice, Weighed, weigh }
-
-// These change only a search's time and memory. Tests make them small.
-pub data Tuning {
-  slice_size: Int = 7000,        // about how many of a half's subsets are in a slice
-  places_per_subset: Int = 800,  // With fewer, more unequal totals hash alike.
-  slots_per_subset: Int = 8,     // the longest table of counts that's worth filling
-  max_kept: Int = 16_384,        // the most matches that a search holds
-}
 
 pub data Found {
   summary: Summary = Summary {},
@@ -93,6 +86,8 @@ fn choose_hashing(edit weighed: Weighed, tuning: Tuning) -> (Hashing, List<Subse
   count = weights.split(weighed.choices[min(2, totals.size)..], weighed.limit).light_count
   slice_count = u32(count.ceil_div(tuning.slice_size))
   var extras: List<Subset> = [Subset {}]
+  if 4 * count < tuning.slice_size { return (Hashing.new([], 1), extras) }
+
   blind = find_blind(totals, slice_count, count * tuning.places_per_subset)
     else return (Hashing.new(totals, u32(2 * count / tuning.slice_size)), extras)
 
