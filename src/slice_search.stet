@@ -38,11 +38,23 @@ pub fn search(lines: [Subset], declared: Totals, tuning: Tuning) -> Found {
     sieve.sift(slice, edit storing, edit seeking)
     stored.clear()
     storing.each_subset(sieve.offers, subset => stored.insert(subset))
+
+    // Subsets that tie tend to come together, and need only one lookup.
+    var last_need: Totals? = none, completions = Summary {}
     seeking.each_subset(sieve.needs, seeker => {
-      for extra in extras {
-        need = seeker.plus(extra)
-        if stored.find(need.totals) is some(group) { found.add(need.lines, group, stored) }
+      if last_need != seeker.totals {
+        (last_need, completions) = (seeker.totals, Summary {})
+        each_group(
+          stored,
+          seeker.totals,
+          extras,
+          (extra, group) => completions.add(group.summary.toggled(extra)),
+        )
       }
+
+      if completions.count == 0 { return }
+      found.summary.add(completions.toggled(seeker.lines))
+      found.keep(seeker, stored, extras)
     })
   }
 
@@ -99,12 +111,27 @@ fn choose_hashing(edit weighed: Weighed, tuning: Tuning) -> (Hashing, List<Subse
   (blind.hashing, extras)
 }
 
-// Takes in the matches that are made of these lines and any one subset of the group.
-inline fn Found.add(edit self, lines: LineSet, group: Group, stored: TotalsTable) {
-  @summary.add(group.summary.toggled(lines))
+// Visits each group that meets the need with the help of an extra, and that extra's lines.
+inline fn each_group(
+  stored: TotalsTable,
+  need: Totals,
+  extras: [Subset],
+  visit: fn(LineSet, Group),
+) {
+  for extra in extras {
+    if stored.find(need.plus(extra.totals)) is some(group) { visit(extra.lines, group) }
+  }
+}
+
+// Holds the seeker's matches, which have been counted, unless that has made them too many.
+inline fn Found.keep(edit self, seeker: Subset, stored: TotalsTable, extras: [Subset]) {
+  edit kept = @kept else return
   if @summary.count > stored.max_members {
     @kept = none
-  } else if edit @kept is some(kept) {
-    stored.each_member(group, member => kept.push(lines ^ member))
+    return
   }
+
+  each_group(stored, seeker.totals, extras, (extra, group) => {
+    stored.each_member(group, member => kept.push(seeker.lines ^ extra ^ member))
+  })
 }
