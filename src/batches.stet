@@ -42,7 +42,7 @@ pub fn Batches.next(edit self) -> List<LineSet>? {
 }
 
 fn Batches.divide(edit self, batch: Batch) {
-  early_lines = batch.open_lines / 3  // These are too few to be worth a search each.
+  early_lines = batch.open_lines * 2 / 5  // These are too few to be worth a search each.
   for last in reverse early_lines..batch.open_lines {
     @pending.push(Batch { chosen: batch.chosen.plus(@lines[last]), open_lines: last })
   }

@@ -5,7 +5,7 @@
 // either end, and only the first half of them is stored.
 import cpu/simd512
 
-const row_size = 32
+const row_size = 64
 
 pub trait Count {
   number(self) -> Int

@@ -1,4 +1,5 @@
 // Words the result of a search.
+import masks
 import printf
 import unicode
 import ./amounts { Totals }
@@ -39,11 +40,11 @@ fn list_matches<E>(lines: [Line], matches: Matches, limit: Int, add: fn([u8]) fa
 }
 
 fn match_row(number: Int, labels: [Text], found: LineSet) -> Text {
-  var row = "  {number}.", separator: Str = " "
-  for i, label in labels {
-    if not has_line(found, i) { continue }
-    row.add("{separator}{label}")
+  var row = "  {number}.", separator: Str = " ", left = found
+  while left != 0 {
+    row.add("{separator}{labels[masks.first_set_bit(left)]}")
     separator = ", "
+    left = masks.clear_first_set_bit(left)
   }
 
   row + "\n"

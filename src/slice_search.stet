@@ -43,13 +43,7 @@ pub fn search(lines: [Subset], declared: Totals, tuning: Tuning) -> Found {
     var last_need: Totals? = none, completions = Summary {}
     seeking.each_subset(sieve.needs, seeker => {
       if last_need != seeker.totals {
-        (last_need, completions) = (seeker.totals, Summary {})
-        each_group(
-          stored,
-          seeker.totals,
-          extras,
-          (extra, group) => completions.add(group.summary.toggled(extra)),
-        )
+        (last_need, completions) = (seeker.totals, completions_of(seeker.totals, stored, extras))
       }
 
       if completions.count == 0 { return }
@@ -91,8 +85,8 @@ fn roomy_filter(hits: [Hit]) -> Filter {
   filter
 }
 
-// Takes out any choices that the hashing is blind to, and also returns each subset of those,
-// negated.
+// Takes out any choices that the hashing is blind to, and also returns the extras, which are the
+// subsets of those, negated. A small search isn't worth looking for such a hashing.
 fn choose_hashing(edit weighed: Weighed, tuning: Tuning) -> (Hashing, List<Subset>) {
   totals = weighed.choices.map(choice => choice.subset.totals)
   count = weights.split(weighed.choices[min(2, totals.size)..], weighed.limit).light_count
@@ -109,6 +103,13 @@ fn choose_hashing(edit weighed: Weighed, tuning: Tuning) -> (Hashing, List<Subse
   }
 
   (blind.hashing, extras)
+}
+
+// Describes every way to meet the need, from a stored subset and an extra.
+inline fn completions_of(need: Totals, stored: TotalsTable, extras: [Subset]) -> Summary {
+  var completions = Summary {}
+  each_group(stored, need, extras, (extra, group) => completions.add(group.summary.toggled(extra)))
+  completions
 }
 
 // Visits each group that meets the need with the help of an extra, and that extra's lines.

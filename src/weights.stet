@@ -74,11 +74,11 @@ fn best_factors(lines: [Subset], declared: Totals) -> Factors {
 pub data Split { at: Int, light_count: Int }
 
 // Divides the choices so that the halves are about as much work. The heavy half gets more of them,
-// as more of its subsets are ruled out, and each of the others takes less time.
+// as more of its subsets are ruled out, and looking one up takes a third as long as storing one.
 pub fn split(choices: [Choice], limit: u8) -> Split {
   var light = Census {}, heavy = Census {}, at = 0, heavy_start = choices.size
   while at < heavy_start {
-    if 2 * light.count(limit) <= heavy.count(limit) {
+    if 3 * light.count(limit) <= heavy.count(limit) {
       light.add(choices[at].weight)
       at += 1
     } else {
