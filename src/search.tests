@@ -1,5 +1,7 @@
 import random
-import ./helpers { Small, totals_of }
+import sim
+import ./amounts { Money, Quantity }
+import ./helpers { Small, plain_subsets, totals_of }
 
 // The plain version, which tries every combination.
 fn plain_matches(lines: [(Int, Int)], declared: (Int, Int)) -> List<u64> {
@@ -72,6 +74,51 @@ test "it agrees with the plain version when each half has several blocks" {
   spread = each(2, 10, 1000)
   lines = List.filled_by(each(14..=17), _ => (rng.below(spread) + 1, rng.below(spread) - 1))
   expect_same_as_plain(lines, plain_sum(lines, u64(rng.below(1 << lines.size))))
+}
+
+// A plain search for more lines, which keeps all of the first half's subsets in one Map.
+fn plain_search(lines: [Totals], declared: Totals) -> List<u64> {
+  (subsets, middle) = (singletons(lines), lines.size / 2)
+  stored = plain_subsets(subsets[..middle]).group_by(subset => subset.totals)
+  var matches = List<u64>()
+  for second in plain_subsets(subsets[middle..]) {
+    firsts = stored.get(declared.minus(second.totals)) else continue
+    for first in firsts { matches.push(first.lines | second.lines) }
+  }
+
+  matches
+}
+
+// Declares the total of some of the lines, or a cent more.
+fn expect_same_as_plain_search(lines: [Totals]) {
+  var declared = totals_of(0, Sim.below(2))
+  share = Sim.below(8)
+  for line in lines {
+    if Sim.below(9) <= share { declared = declared.plus(line) }
+  }
+
+  expected = plain_search(lines, declared)
+  for tuning in tunings {
+    expect_exactly(find_matches(lines, declared, tuning), expected)
+  }
+}
+
+test "it agrees with a plain search on lines like those of real invoices" (seed: u32) {
+  var rng = random.new(seed)
+  prices = List.filled_by(sim.one_of([1, 2, 100]), _ => 1000 + rng.below(199_001))
+  (pack, most_packs) = sim.one_of([(1, 5000), (50, 40)])
+  credits = sim.one_of([0, most_packs / 4])
+  expect_same_as_plain_search(List.filled_by(Sim.below(19), _ => {
+    units = pack * (rng.below(most_packs) + 1 - credits)
+    totals_of(units, (units * prices[rng.below(prices.size)] + 50) / 100)
+  }))
+}
+
+test "it agrees with a plain search on the largest amounts" (figures: List<(Small, Small, Small)>) {
+  expect_same_as_plain_search(figures.first_items(12).map(((units, cents, change)) => Totals {
+    quantity: Quantity.units(33_333_333_333_333_332 * units + change),
+    value: Money.units(3_333_333_333_333_332 * cents - change),
+  }))
 }
 
 test "a line isn't used twice to reach double its amounts" {

@@ -47,7 +47,7 @@ pub fn TotalsTable.clear(edit self) {
 
 pub inline fn TotalsTable.find(self, totals: Totals) -> Group? {
   // Totals that only hash alike are never taken for equal.
-  tested claim if result is some(group) { group.totals == totals }
+  claim if result is some(group) { group.totals == totals }
 
   :taken(slot) = @find_slot(totals, hash_of(totals)) else return none
   @groups[@group_numbers[slot]]
