@@ -1,7 +1,7 @@
 // A table of how many subsets of some lines have each key. The key is a perfect hash, so a slot is
 // just a count.
 //
-// Each subset has as many twins as the lines that it leaves out do, so the counts are the same from
+// The lines that a subset leaves out are a subset too, so the counts read the same from
 // either end, and only the first half of them is stored.
 import cpu/simd512
 

@@ -1,6 +1,5 @@
 // A Bloom filter: a set of hashes that takes a few bytes for each, and may hold some others too.
 // A hash sets three bits of one word, so a vector of hashes is looked up by one instruction.
-import hint
 import masks
 import cpu/simd
 import cpu/simd512
@@ -41,7 +40,6 @@ pub inline fn Filter.may_have(self, hash: u32) -> Bool {
 // Adds the chunk's hashes, and any stale ones that fill out its last block.
 pub simd fn Filter.add_all(edit self, chunk: Chunk) {
   simd512.enable()
-  hint.no_inline()
   var bits = [u32(0); block_size], words = [u32(0); block_size]
   for block in 0..chunk.size.ceil_div(block_size) {
     for k in 0..block_size {
@@ -65,17 +63,25 @@ pub simd fn Filter.add_all(edit self, chunk: Chunk) {
 pub simd fn Filter.find_all(self, chunk: Chunk, edit hits: List<Hit>) {
   simd.enable_gathers()
   simd512.enable()
-  hint.no_inline()
+
+  // This loop has no branch on its answers, since a miss in predicting one would stall the gathers.
+  var present = [u16(0); chunk_size / vector_size]
   for vector in 0..chunk.size.ceil_div(vector_size) {
-    first = vector * vector_size
-    var present = u64(masks.bitmask_x16(k => @may_have(chunk.hashes[first + k])))
-    while present != 0 {
-      hint.cold_path()
-      at = first + masks.first_set_bit(present)
+    present[vector] = masks.bitmask_x16(k => @may_have(chunk.hashes[vector * vector_size + k]))
+  }
+
+  var vectors = masks.bitmask_x64(vector => present[vector] != 0)
+  while vectors != 0 {
+    vector = masks.first_set_bit(vectors)
+    var lanes = u64(present[vector])
+    while lanes != 0 {
+      at = vector * vector_size + masks.first_set_bit(lanes)
       if at >= chunk.size { return }
       hits.push(Hit { hash: chunk.hashes[at], position: u32(chunk.start + at) })
-      present = masks.clear_first_set_bit(present)
+      lanes = masks.clear_first_set_bit(lanes)
     }
+
+    vectors = masks.clear_first_set_bit(vectors)
   }
 }
 

@@ -18,7 +18,7 @@ const max_seeking_lines = 20
 
 data Item { key: Int, lines: LineSet }
 
-// Which of the items' keys add up to the target? They're in rising order, from zero to the target.
+// Which of the items' keys add up to the target? The keys rise from zero to the target at most.
 data Puzzle { items: List<Item>, target: Int }
 
 // Returns none if the table would have more than `slots_per_subset` for each subset of half the
@@ -94,8 +94,8 @@ fn Puzzle.tally(self, max_steps: Int) -> Tally {
   @look_up(CountTable.new(keys, @target, u32(1)), max_steps)
 }
 
-// The stored half gets another line for as long as that saves more lookups than it costs. Filling
-// 16 slots takes about as long as a lookup.
+// The stored half gets another line for as long as that saves more lookups than it costs. The
+// ratio comes from timing.
 fn Puzzle.stored_lines(self) -> Int {
   var total = @items[..@items.size / 2].sum(item => item.key)
   for count in @items.size / 2..@items.size {
@@ -128,7 +128,7 @@ fn Puzzle.look_up<C: Count + Number>(self, stored: CountTable<C>, max_steps: Int
   tally.note_parts(lows, by_low)
   tally.note_parts(highs, by_high)
 
-  // A few lookups usually show that every stored line is in doubt, unless there are only a few.
+  // A few lookups usually show that every stored line is in doubt, which is all there is to know.
   var unsettled = @items[..stored.line_count].list(), steps = 0
   for i, high in highs {
     if by_high[i] == 0 { continue }
