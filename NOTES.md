@@ -2,7 +2,9 @@
 
 ## Open questions about the spec
 - **How many is "about forty"?** Up to 48 lines are taken, and more are refused. Each two lines
-  double the search's time and memory.
+  can double the search's time.
+- **Do the halves need equal numbers of lines?** No. They're chosen to be equal in work, so where the
+  lines have one price, and subsets are cheap to store, the stored half has most of them.
 - **Should every match be listed, however many there are?** Forty equal lines can have 137 billion.
   The first 50 are listed unless the user asks for more or for all. The count and the common lines
   always cover every match.

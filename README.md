@@ -44,19 +44,40 @@ Give it up to 48 lines, as comma-separated values in a file or on standard input
   would take it for a variable.
 
 ## How it works
-The subsets of the first half of the lines go into a hash table by their totals, and each subset of
-the second half looks up what it still needs. A slot takes five bytes, and subsets with equal totals
-share one, so billions of matches can be counted without being listed.
+The subsets of one half of the lines go into a hash table by their totals, and each subset of the
+other half looks up what it still needs. Subsets with equal totals share a slot, so billions of
+matches can be counted without being listed. The halves are chosen to be equal in work, and not in
+lines. The table takes one of two forms.
+
+- **If the lines all have about one price,** their totals have a small perfect hash. The table is
+  then a count for each key, which is filled a line at a time.
+- **Otherwise** the hashes are divided into slices, and searched a slice at a time, in the
+  processor's cache. Subsets that have already gone past the declaration are skipped, and a Bloom
+  filter keeps out of the table those that nothing needs.
+
+A search by slices holds up to 16,384 matches. Any others are listed by searching again.
 
 | File | What it has |
 |-|-|
-| src/half.stet | The totals of each subset of a half |
-| src/totals_table.stet | The hash table |
-| src/search.stet | The search, the count and the common lines |
+| src/search.stet, src/batches.stet | Choosing the search, and listing and checking its matches |
+| src/key_search.stet, src/keys.stet, src/count_table.stet | The search for one price, its perfect hash and its table |
+| src/slice_search.stet, src/hashing.stet, src/totals_table.stet | The search by slices, its hash and its table |
+| src/weights.stet, src/half.stet, src/filter.stet | Ruling subsets out, listing a slice of them, and filtering it |
+| src/line_sets.stet, src/tuning.stet | Sets of lines, and the sizes that were chosen by timing |
 | src/amounts.stet, src/invoices.stet | Reading amounts and the CSV |
 | src/report.stet, src/main.stet | The report and the command line |
 
-In trials, 40 lines took 20 to 50 ms and up to 31 MB, and 48 lines took up to 1.6 s and 470 MB.
+## Speed
+bench/backlog.py writes a backlog of 66 declarations, which took about 75 ms in all, and at most
+1.2 MB. These are the mean times for a whole run, on one core with AVX-512. The sample took 0.4 ms.
+
+| Lines | Many prices | One price | Round packs at one price |
+|-|-|-|-|
+| 40 | 1.0 ms | 0.8 ms | 0.5 ms |
+| 48 | 13 ms | 1.2 ms | 0.5 ms |
+
+Files are slowest when most subsets tie although the prices differ. With 48 such lines, trials took
+up to 1.1 s and 90 MB.
 
 ## What's proved, checked and tested
 **Checked on every run:** each match is added up again from its lines before it's printed, and the
@@ -65,9 +86,11 @@ program stops if it isn't exact.
 **Proved:**
 - A match that passes that check adds up in both units and cents, with each of its lines taken once.
 - The verdict is "Unique match." exactly when the count is 1. The count itself is only tested.
-- A lookup never takes totals for equal just because they hash alike, and the bit trick that compares
-  eight tags at once agrees with comparing them one at a time.
+- In the search by slices, a lookup never takes totals for equal just because they hash alike, and
+  the bit trick that compares eight tags at once agrees with comparing them one at a time.
 
-**Only tested:** that every match is found and counted once, and that the common lines are right.
-Both are compared with trying every combination, for up to 17 lines, and with answers that are known
-from arithmetic, for 36 and 48. Reading the input and printing the report are only tested too.
+**Only tested:** that every match is found and counted once, that only a match has the declaration's
+perfect hash, and that the common lines are right. The answers are compared with trying every
+combination, for up to 17 lines, and with a plain search, on generated invoices of up to 18 lines and
+on saved reports for 40 and 48. Others are known from arithmetic, for up to 48. Reading the input and
+printing the report are only tested too.
