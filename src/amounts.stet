@@ -33,7 +33,17 @@ pub fn Totals.in_units_of(self, unit: Totals) -> Totals {
 // Makes one number of the two figures. The number for a sum of totals is the sum of their numbers.
 pub data Factors { quantity: Int, value: Int }
 
+pub spec fn Factors.combine(self, quantity: Int, value: Int) -> Int {
+  quantity * @quantity + value * @value
+}
+
+pub spec fn Factors.exactly(self, totals: Totals) -> Int {
+  @combine(totals.quantity.units, totals.value.units)
+}
+
 pub fn Factors.times(self, totals: Totals) -> i128 {
+  claim result == @exactly(totals)
+
   i128(totals.quantity.units) * @quantity + i128(totals.value.units) * @value
 }
 
