@@ -14,6 +14,11 @@ pub fn Totals.minus(self, other: Totals) -> Totals {
   Totals { quantity: @quantity - other.quantity, value: @value - other.value }
 }
 
+pub spec fn Totals.is_sum_of(self, a: Totals, b: Totals) -> Bool {
+  @quantity.units == a.quantity.units + b.quantity.units
+    and @value.units == a.value.units + b.value.units
+}
+
 // The greatest common divisor of each figure.
 pub fn Totals.common_unit(self, other: Totals) -> Totals {
   Totals {

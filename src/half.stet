@@ -6,7 +6,7 @@
 import masks
 import cpu/simd512
 import ./filter { Chunk, Hit, chunk_size, vector_size }
-import ./hashing { Hashing, Offset, Place, offset_bits, reduced }
+import ./hashing { Hashing, Offset, Place, offset_bits, places_add_up, reduced }
 import ./line_sets { Subset }
 import ./weights { Choice, too_heavy }
 
@@ -17,7 +17,13 @@ const row_size = 3 * vector_size
 
 type Part { subset: Subset, place: Place, weight: u8 }
 
+spec fn are_placed(parts: [Part], hashing: Hashing) -> Bool {
+  every part in parts { hashing.is_place_of(part.place, part.subset.totals) }
+}
+
 fn all_parts(start: Subset, choices: [Choice], limit: u8, hashing: Hashing) -> List<Part> {
+  claim are_placed(result, hashing)
+
   var parts: List<Part> = [Part { subset: start, place: hashing.place(start.totals), weight: 0 }]
   for choice in choices { add_choice(edit parts, choice, limit, hashing) }
   parts
@@ -25,8 +31,13 @@ fn all_parts(start: Subset, choices: [Choice], limit: u8, hashing: Hashing) -> L
 
 // Adds each part again with the choice, unless that takes it over the limit.
 fn add_choice(edit parts: List<Part>, choice: Choice, limit: u8, hashing: Hashing) {
+  proved require are_placed(parts, hashing)
+  claim are_placed(parts, hashing)
+
   place = hashing.place(choice.subset.totals)
   for i in 0..parts.size {
+    invariant are_placed(parts, hashing)
+
     weight = Int(parts[i].weight) + choice.weight
     if weight > limit { continue }
     parts.push(Part {
@@ -34,6 +45,17 @@ fn add_choice(edit parts: List<Part>, choice: Choice, limit: u8, hashing: Hashin
       place: hashing.add(parts[i].place, place),
       weight: u8(weight),
     })
+
+    spec sum = parts[parts.size - 1]
+    proof places_add_up(
+      hashing,
+      parts[i].place,
+      place,
+      sum.place,
+      parts[i].subset.totals,
+      choice.subset.totals,
+      sum.subset.totals,
+    )
   }
 }
 
@@ -189,6 +211,11 @@ inline fn hash_row(
   edit hashes: [u32],
 ) -> Int {
   require entries.size == row_size, hashes.size == row_size, offset <= 1 << offset_bits
+  claim 0 <= result <= row_size and every k in 0..result { entries[k] <= heaviest }
+  claim result == row_size or entries[result] > heaviest
+  claim every k in 0..row_size {
+    hashes[k] == scatter(reduced((entries[k] & max_offset) +% offset, offset_count))
+  }
 
   var past_the_run: u64 = 1 << row_size
   for vector in 0..row_size / vector_size {

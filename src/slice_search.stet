@@ -7,7 +7,7 @@
 import ./amounts { Totals }
 import ./filter { Chunk, Filter, Hit }
 import ./half { Half }
-import ./hashing { Hashing, find_blind }
+import ./hashing { Hashing, blindness_adds_up, find_blind }
 import ./line_sets { LineSet, Subset, Summary, are_single_lines }
 import ./totals_table { Group, TotalsTable }
 import ./tuning { Tuning }
@@ -90,6 +90,9 @@ fn roomy_filter(hits: [Hit]) -> Filter {
 // Takes out any choices that the hashing is blind to, and also returns the extras, which are the
 // subsets of those, negated. A small search isn't worth looking for such a hashing.
 fn choose_hashing(edit weighed: Weighed, tuning: Tuning) -> (Hashing, List<Subset>) {
+  // So a need is in the same slice as what meets it, and has the same hash, whichever extra helps.
+  claim every extra in result.1 { result.0.is_blind_to(extra.totals) }
+
   totals = weighed.choices.map(choice => choice.subset.totals)
   count = weights.split(weighed.choices[min(2, totals.size)..], weighed.limit).light_count
   slice_count = u32(count.ceil_div(tuning.slice_size))
@@ -99,9 +102,20 @@ fn choose_hashing(edit weighed: Weighed, tuning: Tuning) -> (Hashing, List<Subse
   blind = find_blind(totals, slice_count, count * tuning.places_per_subset)
     else return (Hashing.new(totals, u32(2 * count / tuning.slice_size)), extras)
 
-  for position in reverse blind.unseen {
+  for i, position in reverse blind.unseen {
+    invariant every extra in extras { blind.hashing.is_blind_to(extra.totals) }
+    invariant every earlier in blind.unseen[..i] {
+      earlier < weighed.choices.size and weighed.choices[earlier].subset.totals == totals[earlier]
+    }
+
     line = weighed.choices.remove(position).subset.negated()
-    extras += extras.map(extra => extra.plus(line))
+    proof blindness_adds_up(blind.hashing, line.totals, totals[position], Totals {})
+    with_line = extras.map(extra => extra.plus(line))
+    prove every k, extra in with_line { blind.hashing.is_blind_to(extra.totals) } by {
+      blindness_adds_up(blind.hashing, extras[k].totals, line.totals, extra.totals)
+    }
+
+    extras += with_line
   }
 
   (blind.hashing, extras)
