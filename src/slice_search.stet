@@ -82,6 +82,8 @@ fn Sieve.sift(edit self, slice: u32, edit storing: Half, edit seeking: Half) {
 }
 
 fn roomy_filter(hits: [Hit]) -> Filter {
+  claim every hit in hits { result.may_have(hit.hash) }
+
   var filter = Filter.new(4 * hits.size)
   for hit in hits { filter.add(hit.hash) }
   filter
