@@ -91,6 +91,20 @@ pub proof fn one_line_toggles(line: Subset, a: LineSet, b: LineSet) {
 // Adding this takes the subset's lines and totals away again.
 pub fn Subset.negated(self) -> Subset { Subset { lines: @lines, totals: Totals {}.minus(@totals) } }
 
+// That a set has a certain line, or that it lacks it. Counting the matches that meet each condition
+// says all that a summary does.
+pub spec data Condition { line: Int, is_present: Bool }
+
+// Every set lacks line -1.
+pub spec fn no_condition() -> Condition { Condition { line: -1, is_present: false } }
+
+pub spec fn Condition.is_met_by(self, set: LineSet) -> Bool { has_bit(set, @line) == @is_present }
+
+// What a set has to meet, to meet this condition once these lines have been toggled.
+pub spec fn Condition.toggled(self, lines: LineSet) -> Condition {
+  Condition { line: @line, is_present: @is_present != has_bit(lines, @line) }
+}
+
 // What's known of some sets of lines together.
 pub data Summary {
   count: Int = 0,
@@ -98,14 +112,51 @@ pub data Summary {
   in_any: LineSet = 0,
 }
 
-pub fn Summary.of(set: LineSet) -> Summary { Summary { count: 1, in_every: set, in_any: set } }
+// Going by the summary, at least one of the sets meets the condition.
+pub spec fn Summary.has_one(self, condition: Condition) -> Bool {
+  if condition.is_present {
+    has_bit(@in_any, condition.line)
+  } else {
+    @count > 0 and not has_bit(@in_every, condition.line)
+  }
+}
+
+pub spec fn Summary.is_consistent(self) -> Bool {
+  @count >= 0 and @in_every & ~@in_any == 0 and (@count > 0 or @in_any == 0)
+}
+
+// The summary is right about this condition, if `count` of the sets meet it.
+pub spec fn Summary.agrees(self, condition: Condition, count: Int) -> Bool {
+  @is_consistent()
+    and @has_one(condition) == (count > 0)
+    and (condition != no_condition() or @count == count)
+}
+
+pub fn Summary.of(set: LineSet) -> Summary {
+  claim every c: Condition {
+    result.agrees(c, if c.is_met_by(set) { 1 } else { 0 })
+  }
+
+  Summary { count: 1, in_every: set, in_any: set }
+}
 
 // The lines that some of the sets have and others don't.
-pub fn Summary.in_doubt(self) -> LineSet { @in_any & ~@in_every }
+pub fn Summary.in_doubt(self) -> LineSet {
+  claim every line in 0..64 {
+    has_bit(result, line) == (has_bit(@in_any, line) and not has_bit(@in_every, line))
+  }
+
+  @in_any & ~@in_every
+}
 
 // Takes in other sets.
 pub inline fn Summary.add(edit self, other: Summary) {
   require other.count > 0
+  claim @count == old @count + other.count
+  claim if (old self).is_consistent() and other.is_consistent() {
+    @is_consistent()
+      and every c: Condition { @has_one(c) == ((old self).has_one(c) or other.has_one(c)) }
+  }
 
   @in_every = if @count == 0 { other.in_every } else { @in_every & other.in_every }
   @in_any |= other.in_any
@@ -115,6 +166,12 @@ pub inline fn Summary.add(edit self, other: Summary) {
 // Describes the same sets once each of these lines has joined those that lacked it and left the
 // rest.
 pub fn Summary.toggled(self, lines: LineSet) -> Summary {
+  claim result.count == @count
+  claim if @is_consistent() {
+    result.is_consistent()
+      and every c: Condition { result.has_one(c) == @has_one(c.toggled(lines)) }
+  }
+
   if @count == 0 { return self }
 
   settled = lines & ~@in_doubt()
