@@ -19,8 +19,26 @@ pub spec fn Totals.is_sum_of(self, a: Totals, b: Totals) -> Bool {
     and @value.units == a.value.units + b.value.units
 }
 
+pub spec fn Totals.divides(self, other: Totals) -> Bool {
+  is_multiple(other.quantity.units, @quantity.units)
+    and is_multiple(other.value.units, @value.units)
+}
+
+spec fn is_multiple(number: Int, unit: Int) -> Bool {
+  if unit == 0 { number == 0 } else { number % unit == 0 }
+}
+
+pub spec fn Totals.is_product_of(self, count: Totals, unit: Totals) -> Bool {
+  @quantity.units == count.quantity.units * max(unit.quantity.units, 1)
+    and @value.units == count.value.units * max(unit.value.units, 1)
+}
+
 // The greatest common divisor of each figure.
 pub fn Totals.common_unit(self, other: Totals) -> Totals {
+  claim result.divides(other) and every totals: Totals {
+    if @divides(totals) { result.divides(totals) }
+  }
+
   Totals {
     quantity: Quantity.units(@quantity.units.gcd(other.quantity.units)),
     value: Money.units(@value.units.gcd(other.value.units)),
@@ -29,6 +47,8 @@ pub fn Totals.common_unit(self, other: Totals) -> Totals {
 
 // Divides each figure by a common unit's. That's only zero if the figure is.
 pub fn Totals.in_units_of(self, unit: Totals) -> Totals {
+  claim if unit.divides(self) { @is_product_of(result, unit) }
+
   Totals {
     quantity: Quantity.units(@quantity.units / max(unit.quantity.units, 1)),
     value: Money.units(@value.units / max(unit.value.units, 1)),

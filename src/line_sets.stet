@@ -42,7 +42,10 @@ pub spec fn is_match(lines: [Subset], set: LineSet, declared: Totals) -> Bool {
 
 pub fn singletons(lines: [Totals]) -> List<Subset> {
   require lines.size <= max_lines
-  claim are_single_lines(result)
+  claim are_single_lines(result) and result.size == lines.size
+  claim every i, subset in result {
+    subset.lines == LineSet(1) << i and subset.totals == lines[i]
+  }
 
   List.filled_by(lines.size, i => Subset { lines: LineSet(1) << i, totals: lines[i] })
 }
@@ -176,4 +179,27 @@ pub fn Summary.toggled(self, lines: LineSet) -> Summary {
 
   settled = lines & ~@in_doubt()
   Summary { count: @count, in_every: @in_every ^ settled, in_any: @in_any ^ settled }
+}
+
+// The plain search, which tries each line both out and in. It counts the subsets that have exactly
+// this quantity and value, and meet the condition.
+pub spec fn match_count(lines: [Subset], quantity: Int, value: Int, condition: Condition) -> Int {
+  claim result >= 0
+
+  last = lines.last()
+    else return if quantity == 0 and value == 0 and not condition.is_present { 1 } else { 0 }
+  earlier = lines[..lines.size - 1]
+  match_count(earlier, quantity, value, condition) + match_count(
+    earlier,
+    quantity - last.totals.quantity.units,
+    value - last.totals.value.units,
+    condition.toggled(last.lines),
+  )
+}
+
+// The summary has the plain search's count, its common lines, and the lines in any of its matches.
+pub spec fn Summary.is_right(self, lines: [Subset], declared: Totals) -> Bool {
+  every c: Condition {
+    @agrees(c, match_count(lines, declared.quantity.units, declared.value.units, c))
+  }
 }

@@ -2,7 +2,10 @@
 import ./amounts { Totals }
 import ./batches { Batches }
 import ./key_search
-import ./line_sets { LineSet, Subset, Summary, has_line, max_lines, singletons }
+import ./line_sets {
+  LineSet, Subset, Summary, Condition, are_single_lines, match_count, has_line, max_lines,
+  singletons,
+}
 import ./slice_search { Found }
 import ./tuning { Tuning }
 
@@ -19,12 +22,7 @@ pub type Matches {
 pub fn find_matches(lines: [Totals], declared: Totals, tuning: Tuning = Tuning {}) -> Matches {
   require lines.size <= max_lines
 
-  // The search counts in the largest units that it can, such as packs of 50.
-  var unit = declared
-  for line in lines { unit = unit.common_unit(line) }
-  subsets = singletons(lines.map(line => line.in_units_of(unit)))
-  target = declared.in_units_of(unit)
-
+  (subsets, target) = in_common_unit(singletons(lines), declared)
   found = if key_search.search(subsets, target, tuning) is some(summary) {
     Found { summary, kept: none }
   } else {
@@ -33,6 +31,70 @@ pub fn find_matches(lines: [Totals], declared: Totals, tuning: Tuning = Tuning {
 
   batches = Batches.new(subsets, target, found.summary, tuning)
   Matches { summary: found.summary, declared, lines, kept: found.kept, batches }
+}
+
+// The search counts in the largest units that it can, such as packs of 50.
+fn in_common_unit(lines: [Subset], declared: Totals) -> (List<Subset>, Totals) {
+  // Nothing is lost in the division, so the matches are the same.
+  claim every c: Condition {
+    match_count(result.0, result.1.quantity.units, result.1.value.units, c)
+      == match_count(lines, declared.quantity.units, declared.value.units, c)
+  }
+
+  claim result.0.size == lines.size and every i, line in lines { result.0[i].lines == line.lines }
+
+  var unit = declared
+  for i, line in lines {
+    invariant unit.divides(declared)
+      and every earlier in lines[..i] { unit.divides(earlier.totals) }
+
+    unit = unit.common_unit(line.totals)
+  }
+
+  divided = lines.map(line => Subset { ..line, totals: line.totals.in_units_of(unit) })
+  target = declared.in_units_of(unit)
+  prove every c: Condition {
+    match_count(divided, target.quantity.units, target.value.units, c)
+      == match_count(lines, declared.quantity.units, declared.value.units, c)
+  } by {
+    scaling_keeps_matches(divided, lines, unit, target.quantity.units, target.value.units, c)
+  }
+
+  (divided, target)
+}
+
+proof fn scaling_keeps_matches(
+  small: [Subset],
+  large: [Subset],
+  unit: Totals,
+  quantity: Int,
+  value: Int,
+  c: Condition,
+) {
+  require small.size == large.size
+  require every i, line in large {
+    line.lines == small[i].lines and line.totals.is_product_of(small[i].totals, unit)
+  }
+
+  claim match_count(small, quantity, value, c) == match_count(
+    large,
+    quantity * max(unit.quantity.units, 1),
+    value * max(unit.value.units, 1),
+    c,
+  )
+
+  if small.last() is some(last) {
+    n = small.size - 1
+    scaling_keeps_matches(small[..n], large[..n], unit, quantity, value, c)
+    scaling_keeps_matches(
+      small[..n],
+      large[..n],
+      unit,
+      quantity - last.totals.quantity.units,
+      value - last.totals.value.units,
+      c.toggled(last.lines),
+    )
+  }
 }
 
 // Visits the first `limit` matches in rising order, so those that end on earlier lines come first.
