@@ -11,8 +11,29 @@ const max_key = 1 << 40
 
 pub data Keyed { lines: List<Int>, declared: Int }
 
+// Whichever lines are taken, they have this quantity and value exactly when they have this key.
+pub spec fn is_perfect(lines: [Totals], keys: [Int], quantity: Int, value: Int, key: Int) -> Bool {
+  if lines.size != keys.size { return false }
+  if lines.is_empty() { return (quantity == 0 and value == 0) == (key == 0) }
+
+  n = lines.size - 1
+  is_perfect(lines[..n], keys[..n], quantity, value, key)
+    and is_perfect(
+      lines[..n],
+      keys[..n],
+      quantity - lines[n].quantity.units,
+      value - lines[n].value.units,
+      key - keys[n],
+    )
+}
+
 // Returns none if the keys would be too large.
 pub fn perfect_keys(lines: [Totals], declared: Totals) -> Keyed? {
+  // A subset has the declaration's key exactly when it's a match.
+  claim if result is some(keyed) {
+    is_perfect(lines, keyed.lines, declared.quantity.units, declared.value.units, keyed.declared)
+  }
+
   // The lines' average price is cents / units.
   units = max(lines.sum(line => line.quantity.units.abs()), 1)
   cents = lines.sum(line => line.quantity.units.sign() * line.value.units)
@@ -26,10 +47,48 @@ pub fn perfect_keys(lines: [Totals], declared: Totals) -> Keyed? {
   price = try Int.of((i128(cents) - stray - 1).floor_div(units))
   var keys = List<Int>()
   for line in lines { keys.push(try key_of(line, price)) }
+  prove cents - units * price > stray
+  proof low_price_is_perfect(
+    lines, keys, excess, price, declared.quantity.units, declared.value.units,
+  )
   Keyed { lines: keys, declared: try key_of(declared, price) }
 }
 
 fn key_of(totals: Totals, price: Int) -> Int? {
   key = i128(totals.value.units) - i128(totals.quantity.units) * price
   if key.abs() > max_key { none } else { Int(key) }
+}
+
+// Totals with one key differ in excess by a multiple of `step`, and no subset is that far out.
+proof fn low_price_is_perfect(
+  lines: [Totals],
+  keys: [Int],
+  excess: Factors,
+  price: Int,
+  quantity: Int,
+  value: Int,
+) {
+  spec step = -excess.combine(1, price)
+
+  require keys.size == lines.size,
+    every i, line in lines { keys[i] == line.value.units - line.quantity.units * price }
+  require lines.sum(line => max(excess.exactly(line), 0)) - excess.combine(quantity, value) < step
+  require excess.combine(quantity, value) - lines.sum(line => min(excess.exactly(line), 0)) < step
+
+  claim is_perfect(lines, keys, quantity, value, value - quantity * price)
+
+  if lines.last() is some(last) {
+    n = lines.size - 1
+    low_price_is_perfect(lines[..n], keys[..n], excess, price, quantity, value)
+    low_price_is_perfect(
+      lines[..n],
+      keys[..n],
+      excess,
+      price,
+      quantity - last.quantity.units,
+      value - last.value.units,
+    )
+  } else {
+    prove if value == quantity * price { excess.combine(quantity, value) == -quantity * step }
+  }
 }
