@@ -22,10 +22,33 @@ pub u32 is Count {
   fn can_double(self) -> Bool { self < 1 << 31 }
 }
 
-pub type CountTable<C> {
+pub type CountTable<C: Count> {
   pub readonly line_count: Int,
   pub readonly total: Int,  // of those lines' keys
   counts: List<C>,
+  pub readonly keys: ProofOnly<List<Int>>,
+  pub readonly max_key: ProofOnly<Int>,
+}
+  claim @total == @keys.sum() and every key in @keys { key >= 0 }
+  claim every key, count in @counts {
+    if key <= min(@total / 2, @max_key) { count.number() == subset_count(@keys, key) }
+  }
+
+// How many subsets of the keys add up to this one.
+pub spec fn subset_count(keys: [Int], key: Int) -> Int {
+  claim result >= 0
+
+  last = keys.last() else return if key == 0 { 1 } else { 0 }
+  subset_count(keys[..keys.size - 1], key) + subset_count(keys[..keys.size - 1], key - last)
+}
+
+proof fn counts_are_symmetric(keys: [Int], key: Int) {
+  claim subset_count(keys, key) == subset_count(keys, keys.sum() - key)
+}
+
+pub proof fn counts_end_at_the_total(keys: [Int], key: Int) {
+  require every each in keys { each >= 0 }
+  claim if key < 0 or key > keys.sum() { subset_count(keys, key) == 0 }
 }
 
 // How many counts a table stores.
@@ -35,31 +58,68 @@ pub fn size_for(total: Int, max_key: Int) -> Int { min(total / 2, max_key) + 1 }
 // might overflow a count. It's quickest with the smallest keys first.
 pub fn CountTable.new<C: Count + Number>(keys: [Int], max_key: Int, one: C) -> CountTable<C> {
   require max_key >= 0, keys.all(key => key >= 0)
+  proved require one.number() == 1
+  claim 0 <= result.line_count <= keys.size
+  claim result.keys == keys[..result.line_count] and result.max_key == max_key
 
   var counts = List<C>.filled(size_for(keys.sum(), max_key), 0), total = 0, line_count = 0
   counts[0] = one
-  for key in keys {
+  for i, key in keys {
+    invariant line_count == i and total == keys[..i].sum() and min(total / 2, max_key) < counts.size
+    invariant every k, count in counts {
+      count.number() == if k <= min(total / 2, max_key) { subset_count(keys[..i], k) } else { 0 }
+    }
+
     size = size_for(total + key, max_key)
     mirror(edit counts[..min(size, total + 1)], size_for(total, max_key), total)
+    prove every k in 0..min(size, counts.size) {
+      counts[k].number() == subset_count(keys[..i], k)
+    } by {
+      counts_are_symmetric(keys[..i], k)
+      counts_end_at_the_total(keys[..i], k)
+    }
+
+    prove every k in -key..0 { subset_count(keys[..i], k) == 0 } by {
+      counts_end_at_the_total(keys[..i], k)
+    }
+
     largest = add_shifted(edit counts[..size], key)
     total += key
     line_count += 1
     if not largest.can_double() { break }
   }
 
-  CountTable { line_count, total, counts }
+  CountTable {
+    line_count,
+    total,
+    counts,
+    keys: proof_only(keys[..line_count]),
+    max_key: proof_only(max_key),
+  }
 }
 
-// The key can't be above the table's `max_key`.
 pub inline fn CountTable.count<C: Count + Number>(self, key: Int) -> Int {
+  claim if key <= @max_key { result == subset_count(@keys, key) }
+
+  proof counts_are_symmetric(@keys, key)
+  proof counts_end_at_the_total(@keys, key)
   at = min(key, @total - key)
   if at < 0 { 0 } else { @counts[at].number() }
 }
 
 // Fills in the counts from `start` on, which is past the middle.
 simd fn mirror<C: Number>(edit counts: [C], start: Int, total: Int) {
+  proved require start >= 0, start >= counts.size or 2 * start > total, counts.size <= total + 1
+  claim every i, count in counts {
+    count == (old counts)[if i < start { i } else { total - i }]
+  }
+
   var at = start
   while at + row_size <= counts.size {
+    invariant at >= start and every i, count in counts {
+      count == (old counts)[if start <= i < at { total - i } else { i }]
+    }
+
     var row: [C; row_size] = [0; row_size]
     twins = counts[total - at + 1 - row_size..][..row_size]
     for k in 0..row_size { row[k] = twins[row_size - 1 - k] }
@@ -72,10 +132,14 @@ simd fn mirror<C: Number>(edit counts: [C], start: Int, total: Int) {
 
 // Adds to each count the one that's `key` before it, and returns the largest that it changed. It
 // goes down, so that it never reads one of those.
-simd fn add_shifted<C: Number>(edit counts: [C], key: Size) -> C {
+simd fn add_shifted<C: Count + Number>(edit counts: [C], key: Size) -> C {
+  claim is_shifted(counts, old counts, key, key)
+
   simd512.enable()
   var largest: [C; row_size] = [0; row_size], end: Size = counts.size
   while end - row_size >= key {
+    invariant end <= counts.size and is_shifted(counts, old counts, key, end)
+
     end -= row_size
     var row: [C; row_size] = [0; row_size]
     for k in 0..row_size { row[k] = counts[end + k] + counts[end - key + k] }
@@ -87,6 +151,8 @@ simd fn add_shifted<C: Number>(edit counts: [C], key: Size) -> C {
 
   var most: C = 0
   for i in reverse key..end {
+    invariant is_shifted(counts, old counts, key, i)
+
     counts[i] += counts[i - key]
     if most < counts[i] { most = counts[i] }
   }
@@ -96,4 +162,12 @@ simd fn add_shifted<C: Number>(edit counts: [C], key: Size) -> C {
   }
 
   most
+}
+
+// Each count from `start` on has gained the one that was `key` before it.
+spec fn is_shifted<C: Count + Number>(counts: [C], before: [C], key: Int, start: Int) -> Bool {
+  counts.size == before.size and key >= 0 and every i, count in counts {
+    count.number()
+      == before[i].number() + if i >= max(start, key) { before[i - key].number() } else { 0 }
+  }
 }
