@@ -1,10 +1,12 @@
 // The meet-in-the-middle search for lines with small perfect keys, where most subsets tie. The
 // subsets of the smaller lines are counted by key, and each subset of the rest looks up the key
 // that it still needs. That counts the matches and finds their common lines, but doesn't list them.
+part proofs/key_counts
+
 import ./amounts { Totals }
-import ./count_table { Count, CountTable, size_for }
-import ./keys { perfect_keys }
-import ./line_sets { LineSet, Subset, Summary }
+import ./count_table { Count, CountTable, size_for, subset_count }
+import ./keys { is_perfect, perfect_keys }
+import ./line_sets { LineSet, Subset, Summary, Condition, match_count, no_condition }
 import ./tuning { Tuning }
 
 // That's 16 MB of wide counts.
@@ -21,36 +23,104 @@ data Item { key: Int, lines: LineSet }
 // Which of the items' keys add up to the target? The keys rise from zero to the target at most.
 data Puzzle { items: List<Item>, target: Int }
 
+spec fn Puzzle.count(self, condition: Condition) -> Int {
+  solution_count(@items, Goal { key: @target, condition })
+}
+
 // Returns none if the table would have more than `slots_per_subset` for each subset of half the
 // lines, in which case the search by slices is quicker.
 pub fn search(lines: [Subset], declared: Totals, tuning: Tuning) -> Summary? {
+  claim if result is some(summary) {
+    summary.count
+      == match_count(lines, declared.quantity.units, declared.value.units, no_condition())
+  }
+
+  (puzzle, taken) = try puzzle_for(lines, declared)
+  if puzzle.target < 0 {
+    prove every c: Condition { puzzle.count(c) == 0 } by {
+      negative_key_has_no_solution(puzzle.items, Goal { key: puzzle.target, condition: c })
+    }
+
+    return Summary {}
+  }
+
+  size = size_for(puzzle.items[..puzzle.items.size / 2].sum(item => item.key), puzzle.target)
+  if size > min(tuning.slots_per_subset << (puzzle.items.size / 2), max_table_size) { return none }
+
+  puzzle.summary(tuning.max_steps).toggled(taken)
+}
+
+// Also returns the lines to toggle, to make a match of each solution.
+fn puzzle_for(lines: [Subset], declared: Totals) -> (Puzzle, LineSet)? {
+  claim if result is some((puzzle, taken)) {
+    has_no_negative(puzzle.items) and every c: Condition {
+      puzzle.count(c.toggled(taken))
+        == match_count(lines, declared.quantity.units, declared.value.units, c)
+    }
+  }
+
   keyed = try perfect_keys(lines.map(line => line.totals), declared)
 
   // The item for a line in `taken` stands for leaving it out. That makes every key positive, and
   // the target at most half of their total.
   var taken: LineSet = 0, target = keyed.declared, items = List<Item>()
   for i, key in keyed.lines {
+    invariant items.size == i and every k, item in items {
+      item.key == keyed.lines[k].abs() and item.lines == lines[k].lines
+    }
+
+    invariant taken == negative_lines(lines[..i], keyed.lines[..i])
+    invariant target == keyed.declared - keyed.lines[..i].sum(each => min(each, 0))
+
     items.push(Item { key: key.abs(), lines: lines[i].lines })
     if key < 0 {
-      taken |= lines[i].lines
+      taken ^= lines[i].lines
       target -= key
     }
   }
 
-  total = items.sum(item => item.key)
-  if target > total - target {
-    target = total - target
-    for item in items { taken ^= item.lines }
+  spec quantity = declared.quantity.units
+  spec value = declared.value.units
+  prove every c: Condition {
+    solution_count(items, Goal { key: target, condition: c.toggled(taken) })
+      == match_count(lines, quantity, value, c)
+  } by {
+    solutions_are_matches(lines, keyed.lines, items, quantity, value, keyed.declared, c)
   }
 
-  if target < 0 { return Summary {} }
+  total = items.sum(item => item.key)
+  if target > total - target {
+    spec negative = taken
+    for i, item in items {
+      invariant taken == negative ^ all_lines_of(items[..i])
 
-  items.retain(item => item.key <= target)
-  puzzle = Puzzle { items: items.sorted_by(item => item.key), target }
-  size = size_for(puzzle.items[..puzzle.items.size / 2].sum(item => item.key), target)
-  if size > min(tuning.slots_per_subset << (puzzle.items.size / 2), max_table_size) { return none }
+      taken ^= item.lines
+    }
 
-  puzzle.summary(tuning.max_steps).toggled(taken)
+    prove every c: Condition {
+      solution_count(items, Goal { key: total - target, condition: c.toggled(taken) })
+        == match_count(lines, quantity, value, c)
+    } by {
+      complements_are_as_many(items, Goal { key: target, condition: c.toggled(negative) })
+    }
+
+    target = total - target
+  }
+
+  spec small = items.filter(item => item.key <= target)
+  puzzle = Puzzle {
+    items: items.filter(item => item.key <= target).sorted_by(item => item.key),
+    target,
+  }
+
+  prove every condition: Condition {
+    puzzle.count(condition) == solution_count(items, Goal { key: target, condition })
+  } by {
+    large_items_are_no_use(items, target, Goal { key: target, condition })
+    order_is_ignored(puzzle.items, small, Goal { key: target, condition })
+  }
+
+  (puzzle, taken)
 }
 
 // How many solutions there are, and the lines that are known to be in one, or missing from one.
@@ -70,6 +140,9 @@ fn Tally.note(edit self, line: LineSet, with_line: Int, solutions: Int) {
 fn Tally.is_in_doubt(self, item: Item) -> Bool { item.lines & @present & @absent != 0 }
 
 fn Puzzle.summary(self, max_steps: Int) -> Summary {
+  proved require has_no_negative(@items)
+  claim result.count == @count(no_condition())
+
   var tally = @tally(max_steps)
 
   // A line that the steps didn't settle needs a count of its own.
@@ -85,6 +158,9 @@ fn Puzzle.summary(self, max_steps: Int) -> Summary {
 // Narrow counts take half the memory, but are no use if they leave too many lines to the other
 // half.
 fn Puzzle.tally(self, max_steps: Int) -> Tally {
+  proved require has_no_negative(@items)
+  claim result.count == @count(no_condition())
+
   keys = @items[..@stored_lines()].map(item => item.key)
   if size_for(keys.sum(), @target) > max_wide_size {
     narrow = CountTable.new(keys, @target, u16(1))
@@ -109,20 +185,35 @@ fn Puzzle.stored_lines(self) -> Int {
 
 // A subset of the other half is a low part and a high one, and the solutions are added up by each.
 fn Puzzle.look_up<C: Count + Number>(self, stored: CountTable<C>, max_steps: Int) -> Tally {
+  proved require has_no_negative(@items), stored.max_key == @target
+  proved require 0 <= stored.line_count <= @items.size,
+    stored.keys == keys_of(@items[..stored.line_count])
+  claim result.count == @count(no_condition())
+
   seeking = @items[stored.line_count..]
   lows = parts_within(seeking[..seeking.size / 2], @target)
   highs = parts_within(seeking[seeking.size / 2..], @target)
-  var by_low = List.filled(lows.size, 0)
-  by_high = highs.map(high => {
-    var solutions = 0
-    for i, low in lows {
-      count = stored.count(@target - high.key - low.key)
-      by_low[i] += count
-      solutions += count
+  (by_low, by_high) = count_solutions(stored, lows, highs, @target)
+  spec stored_items = @items[..stored.line_count]
+  spec whole = Goal { key: @target, condition: no_condition() }
+  proof lookups_add_up(
+    @items,
+    stored.line_count,
+    stored.line_count + seeking.size / 2,
+    lows,
+    highs,
+    whole,
+  )
+  prove every i, high in highs {
+    by_high[i] == count_by_parts(stored_items, lows, whole.after(high))
+  } by {
+    prove every low in lows {
+      subset_count(stored.keys, @target - high.key - low.key)
+        == solution_count(stored_items, whole.after(high).after(low))
+    } by {
+      table_counts_solutions(stored_items, @target - high.key - low.key)
     }
-
-    solutions
-  })
+  }
 
   var tally = Tally { count: by_high.sum() }
   tally.note_parts(lows, by_low)
@@ -149,13 +240,98 @@ fn Puzzle.look_up<C: Count + Number>(self, stored: CountTable<C>, max_steps: Int
   tally
 }
 
+// Looks up what each pair of parts needs, and adds up the counts for each low part and each high
+// one.
+fn count_solutions<C: Count + Number>(
+  stored: CountTable<C>,
+  lows: [Item],
+  highs: [Item],
+  target: Int,
+) -> (List<Int>, List<Int>) {
+  proved require has_no_negative(lows), has_no_negative(highs), stored.max_key == target
+  claim result.0.size == lows.size and result.1.size == highs.size
+  claim every i, low in lows {
+    result.0[i] == highs.sum(high => subset_count(stored.keys, target - high.key - low.key))
+  }
+
+  claim every i, high in highs {
+    result.1[i] == lows.sum(low => subset_count(stored.keys, target - high.key - low.key))
+  }
+
+  var by_low = List.filled(lows.size, 0), by_high = List.filled(highs.size, 0)
+  for j, high in highs {
+    invariant by_low.size == lows.size and every k, low in lows {
+      by_low[k] == highs[..j].sum(each => subset_count(stored.keys, target - each.key - low.key))
+    }
+
+    invariant by_high.size == highs.size and every k in 0..j {
+      by_high[k] == lows.sum(low => subset_count(stored.keys, target - highs[k].key - low.key))
+    }
+
+    spec before = by_low
+    var solutions = 0
+    for i, low in lows {
+      invariant solutions
+        == lows[..i].sum(each => subset_count(stored.keys, target - high.key - each.key))
+      invariant by_low.size == lows.size and every k, each in lows {
+        by_low[k]
+          == before[k]
+            + if k < i { subset_count(stored.keys, target - high.key - each.key) } else { 0 }
+      }
+
+      count = stored.count(target - high.key - low.key)
+      by_low[i] += count
+      solutions += count
+    }
+
+    by_high[j] = solutions
+  }
+
+  (by_low, by_high)
+}
+
 // Returns each subset of the items whose key is at most the target.
 fn parts_within(items: [Item], target: Int) -> List<Item> {
+  proved require has_no_negative(items)
+  claim are_parts_of(result, items, target)
+
   var parts: List<Item> = [Item { key: 0, lines: 0 }]
-  for item in items {
+  for j, item in items {
+    invariant are_parts_of(parts, items[..j], target)
+
+    spec before = parts
     for i in 0..parts.size {
-      key = parts[i].key + item.key
-      if key <= target { parts.push(Item { key, lines: parts[i].lines | item.lines }) }
+      invariant has_no_negative(parts) and before.is_prefix_of(parts)
+      invariant every q: Question {
+        if has_no_negative(q.items) and q.goal.key <= target {
+          count_by_parts(q.items, parts, q.goal)
+            == count_by_parts(q.items, before, q.goal)
+              + count_by_parts(q.items, before[..i], q.goal.after(item))
+        }
+      }
+
+      part = Item { key: parts[i].key + item.key, lines: parts[i].lines ^ item.lines }
+      prove every goal: Goal { goal.after(part) == goal.after(item).after(before[i]) }
+      prove every q: Question {
+        if has_no_negative(q.items) and q.goal.key < part.key {
+          solution_count(q.items, q.goal.after(part)) == 0
+        }
+      } by {
+        negative_key_has_no_solution(q.items, q.goal.after(part))
+      }
+
+      if part.key <= target { parts.push(part) }
+    }
+
+    prove every q: Question {
+      if has_no_negative(q.items) and q.goal.key <= target {
+        count_by_parts(q.items, parts, q.goal) == solution_count(q.items + items[..j + 1], q.goal)
+      }
+    } by {
+      taken = Question { ..q, goal: q.goal.after(item) }
+      prove count_by_parts(taken.items, before, taken.goal)
+        == solution_count(q.items + items[..j], taken.goal)
+      prove (q.items + items[..j + 1])[..q.items.size + j] == q.items + items[..j]
     }
   }
 

@@ -1,0 +1,200 @@
+// Why the search by keys counts what the plain search does.
+part of key_search
+
+// A question about some items: how many of their subsets have this key, and meet the condition?
+spec data Goal { key: Int, condition: Condition }
+
+// What's left for the other items, once this one is taken.
+spec fn Goal.after(self, item: Item) -> Goal {
+  Goal { key: @key - item.key, condition: @condition.toggled(item.lines) }
+}
+
+spec fn solution_count(items: [Item], goal: Goal) -> Int {
+  claim result >= 0
+
+  last = items.last()
+    else return if goal.key == 0 and not goal.condition.is_present { 1 } else { 0 }
+  earlier = items[..items.size - 1]
+  solution_count(earlier, goal) + solution_count(earlier, goal.after(last))
+}
+
+spec fn keys_of(items: [Item]) -> [Int] { items.map(item => item.key) }
+
+spec fn has_no_negative(items: [Item]) -> Bool {
+  every item in items { item.key >= 0 }
+}
+
+// The sum of `solution_count` for what each of the parts leaves.
+spec fn count_by_parts(items: [Item], parts: [Item], goal: Goal) -> Int {
+  parts.sum(part => solution_count(items, goal.after(part)))
+}
+
+spec data Question { items: List<Item>, goal: Goal }
+
+// The parts can stand in for every subset of the items, in a count for any key up to the target.
+spec fn are_parts_of(parts: [Item], items: [Item], target: Int) -> Bool {
+  has_no_negative(parts) and every q: Question {
+    if has_no_negative(q.items) and q.goal.key <= target {
+      count_by_parts(q.items, parts, q.goal) == solution_count(q.items + items, q.goal)
+    }
+  }
+}
+
+proof fn lookups_add_up(
+  items: [Item],
+  stored: Int,
+  middle: Int,
+  lows: [Item],
+  highs: [Item],
+  goal: Goal,
+) {
+  require has_no_negative(items), 0 <= stored <= middle <= items.size
+  require are_parts_of(lows, items[stored..middle], goal.key),
+    are_parts_of(highs, items[middle..], goal.key)
+  claim solution_count(items, goal)
+    == highs.sum(high => count_by_parts(items[..stored], lows, goal.after(high)))
+
+  whole = Question { items: items[..middle], goal }
+  prove whole.items + items[middle..] == items
+    and items[..stored] + items[stored..middle] == items[..middle]
+  prove count_by_parts(whole.items, highs, whole.goal) == solution_count(items, goal)
+  prove every high in highs {
+    rest = Question { items: items[..stored], goal: goal.after(high) }
+    count_by_parts(rest.items, lows, rest.goal) == solution_count(items[..middle], goal.after(high))
+  }
+}
+
+proof fn table_counts_solutions(items: [Item], key: Int) {
+  claim subset_count(keys_of(items), key)
+    == solution_count(items, Goal { key, condition: no_condition() })
+
+  if items.last() is some(last) {
+    earlier = items[..items.size - 1]
+    prove keys_of(items)[..items.size - 1] == keys_of(earlier)
+    table_counts_solutions(earlier, key)
+    table_counts_solutions(earlier, key - last.key)
+  }
+}
+
+proof fn negative_key_has_no_solution(items: [Item], goal: Goal) {
+  claim if has_no_negative(items) and goal.key < 0 { solution_count(items, goal) == 0 }
+}
+
+proof fn large_items_are_no_use(items: [Item], limit: Int, goal: Goal) {
+  require has_no_negative(items), goal.key <= limit
+  claim solution_count(items.filter(item => item.key <= limit), goal) == solution_count(items, goal)
+
+  if items.last() is some(last) {
+    earlier = items[..items.size - 1]
+    large_items_are_no_use(earlier, limit, goal)
+    large_items_are_no_use(earlier, limit, goal.after(last))
+    negative_key_has_no_solution(earlier, goal.after(last))
+  }
+}
+
+proof fn any_item_can_go_last(items: [Item], at: Int, goal: Goal) {
+  require 0 <= at < items.size
+  claim solution_count(items, goal)
+    == solution_count(items.without(at), goal)
+      + solution_count(items.without(at), goal.after(items[at]))
+
+  n = items.size - 1
+  if at < n {
+    prove items.without(at)[..n - 1] == items[..n].without(at)
+    prove goal.after(items[at]).after(items[n]) == goal.after(items[n]).after(items[at])
+    any_item_can_go_last(items[..n], at, goal)
+    any_item_can_go_last(items[..n], at, goal.after(items[n]))
+  }
+}
+
+proof fn order_is_ignored(a: [Item], b: [Item], goal: Goal) {
+  require is_permutation(a, b)
+  claim solution_count(a, goal) == solution_count(b, goal)
+
+  permutation_size(a, b)
+  permutation_has_same_items(a, b)
+  if a.last() is some(last) and b.find_where(item => item == last) is some(at) {
+    any_item_can_go_last(b, at, goal)
+    order_is_ignored(a[..a.size - 1], b.without(at), goal)
+    order_is_ignored(a[..a.size - 1], b.without(at), goal.after(last))
+  }
+}
+
+// The goal for the items that a solution leaves out.
+spec fn complement(items: [Item], goal: Goal) -> Goal {
+  Goal {
+    key: items.sum(item => item.key) - goal.key,
+    condition: goal.condition.toggled(all_lines_of(items)),
+  }
+}
+
+spec fn all_lines_of(items: [Item]) -> LineSet {
+  last = items.last() else return 0
+  all_lines_of(items[..items.size - 1]) ^ last.lines
+}
+
+proof fn complements_are_as_many(items: [Item], goal: Goal) {
+  claim solution_count(items, complement(items, goal)) == solution_count(items, goal)
+
+  if items.last() is some(last) {
+    earlier = items[..items.size - 1]
+    prove complement(items, goal) == complement(earlier, goal.after(last))
+    prove complement(items, goal).after(last) == complement(earlier, goal)
+    complements_are_as_many(earlier, goal)
+    complements_are_as_many(earlier, goal.after(last))
+  }
+}
+
+spec fn negative_lines(lines: [Subset], keys: [Int]) -> LineSet {
+  require lines.size == keys.size
+
+  last = lines.last() else return 0
+  n = lines.size - 1
+  negative_lines(lines[..n], keys[..n]) ^ if keys[n] < 0 { last.lines } else { 0 }
+}
+
+// The goal once each line that has a negative key is taken.
+spec fn without_negatives(lines: [Subset], keys: [Int], key: Int, c: Condition) -> Goal {
+  require lines.size == keys.size
+
+  Goal {
+    key: key - keys.sum(each => min(each, 0)),
+    condition: c.toggled(negative_lines(lines, keys)),
+  }
+}
+
+proof fn solutions_are_matches(
+  lines: [Subset],
+  keys: [Int],
+  items: [Item],
+  quantity: Int,
+  value: Int,
+  key: Int,
+  c: Condition,
+) {
+  require keys.size == lines.size, items.size == lines.size
+  require is_perfect(lines.map(line => line.totals), keys, quantity, value, key)
+  require every i, item in items { item.key == keys[i].abs() and item.lines == lines[i].lines }
+  claim solution_count(items, without_negatives(lines, keys, key, c))
+    == match_count(lines, quantity, value, c)
+
+  if lines.last() is some(last) {
+    n = lines.size - 1
+    prove lines.map(line => line.totals)[..n] == lines[..n].map(line => line.totals)
+    solutions_are_matches(lines[..n], keys[..n], items[..n], quantity, value, key, c)
+    solutions_are_matches(
+      lines[..n],
+      keys[..n],
+      items[..n],
+      quantity - last.totals.quantity.units,
+      value - last.totals.value.units,
+      key - keys[n],
+      c.toggled(last.lines),
+    )
+    goal = without_negatives(lines, keys, key, c)
+    left_out = without_negatives(lines[..n], keys[..n], key, c)
+    taken = without_negatives(lines[..n], keys[..n], key - keys[n], c.toggled(last.lines))
+    prove (goal, goal.after(items[n]))
+      == if keys[n] < 0 { (taken, left_out) } else { (left_out, taken) }
+  }
+}
