@@ -1,12 +1,14 @@
 // The meet-in-the-middle search for lines with small perfect keys, where most subsets tie. The
 // subsets of the smaller lines are counted by key, and each subset of the rest looks up the key
 // that it still needs. That counts the matches and finds their common lines, but doesn't list them.
-part proofs/key_counts
+part proofs/key_counts, proofs/key_lines
 
 import ./amounts { Totals }
-import ./count_table { Count, CountTable, size_for, subset_count }
+import ./count_table { Count, CountTable, counts_end_at_the_total, size_for, subset_count }
 import ./keys { is_perfect, perfect_keys }
-import ./line_sets { LineSet, Subset, Summary, Condition, match_count, no_condition }
+import ./line_sets {
+  LineSet, Subset, Summary, Condition, are_single_lines, match_count, no_condition,
+}
 import ./tuning { Tuning }
 
 // That's 16 MB of wide counts.
@@ -30,10 +32,8 @@ spec fn Puzzle.count(self, condition: Condition) -> Int {
 // Returns none if the table would have more than `slots_per_subset` for each subset of half the
 // lines, in which case the search by slices is quicker.
 pub fn search(lines: [Subset], declared: Totals, tuning: Tuning) -> Summary? {
-  claim if result is some(summary) {
-    summary.count
-      == match_count(lines, declared.quantity.units, declared.value.units, no_condition())
-  }
+  proved require are_single_lines(lines)
+  claim if result is some(summary) { summary.is_right(lines, declared) }
 
   (puzzle, taken) = try puzzle_for(lines, declared)
   if puzzle.target < 0 {
@@ -52,6 +52,8 @@ pub fn search(lines: [Subset], declared: Totals, tuning: Tuning) -> Summary? {
 
 // Also returns the lines to toggle, to make a match of each solution.
 fn puzzle_for(lines: [Subset], declared: Totals) -> (Puzzle, LineSet)? {
+  proved require are_single_lines(lines)
+  claim if result is some((puzzle, _)) { are_disjoint(puzzle.items) }
   claim if result is some((puzzle, taken)) {
     has_no_negative(puzzle.items) and every c: Condition {
       puzzle.count(c.toggled(taken))
@@ -107,6 +109,10 @@ fn puzzle_for(lines: [Subset], declared: Totals) -> (Puzzle, LineSet)? {
     target = total - target
   }
 
+  prove every line in 0..64 { holders(items, line) <= 1 } by {
+    single_lines_are_disjoint(lines, items, line)
+  }
+
   spec small = items.filter(item => item.key <= target)
   puzzle = Puzzle {
     items: items.filter(item => item.key <= target).sorted_by(item => item.key),
@@ -133,33 +139,85 @@ type Tally {
 
 // Notes that `with_line` of some solutions have the line.
 fn Tally.note(edit self, line: LineSet, with_line: Int, solutions: Int) {
+  claim every c: Condition {
+    @shows(c)
+      == ((old self).shows(c)
+        or (has_bit(line, c.line)
+          and if c.is_present { with_line > 0 } else { with_line < solutions }))
+  }
+
   if with_line > 0 { @present |= line }
   if with_line < solutions { @absent |= line }
 }
 
-fn Tally.is_in_doubt(self, item: Item) -> Bool { item.lines & @present & @absent != 0 }
+fn Tally.is_in_doubt(self, item: Item) -> Bool { item.lines & ~(@present & @absent) == 0 }
 
 fn Puzzle.summary(self, max_steps: Int) -> Summary {
-  proved require has_no_negative(@items)
-  claim result.count == @count(no_condition())
+  proved require has_no_negative(@items), are_disjoint(@items)
+  claim every c: Condition { result.agrees(c, @count(c)) }
 
   var tally = @tally(max_steps)
 
   // A line that the steps didn't settle needs a count of its own.
-  for item in tally.unsettled.take() {
-    target = @target - item.key
-    others = @items.filter(other => other.lines != item.lines and other.key <= target)
-    tally.note(item.lines, Puzzle { items: others, target }.tally(0).count, tally.count)
+  unsettled = tally.unsettled.take()
+  for i, item in unsettled {
+    invariant tally.is_sound(self) and tally.is_complete(self, unsettled[i..])
+
+    tally.note(item.lines, @count_with(item), tally.count)
   }
 
+  prove every c: Condition {
+    @count(having(c.line)) + @count(lacking(c.line)) == tally.count
+      and (0 <= c.line < 64 or @count(having(c.line)) == 0)
+  } by {
+    line_is_present_or_absent(@items, @target, c.line)
+  }
+
+  prove every line in 0..64 {
+    has_bit(tally.present, line) == tally.shows(having(line))
+      and has_bit(tally.present, line) == (@count(having(line)) > 0)
+  }
+
+  prove tally.count > 0 or tally.present == 0
   Summary { count: tally.count, in_every: tally.present & ~tally.absent, in_any: tally.present }
+}
+
+fn Puzzle.count_with(self, item: Item) -> Int {
+  proved require has_no_negative(@items), are_disjoint(@items), @items.has(item)
+  claim every c: Condition {
+    if has_bit(item.lines, c.line) {
+      @count(c) == if c.is_present { result } else { @count(no_condition()) - result }
+    }
+  }
+
+  target = @target - item.key
+  others = @items.filter(other => other.lines != item.lines)
+  spec goal = Goal { key: target, condition: no_condition() }
+  proof large_items_are_no_use(others, target, goal)
+  prove every c: Condition {
+    if has_bit(item.lines, c.line) {
+      @count(c)
+        == if c.is_present {
+          solution_count(others, goal)
+        } else {
+          @count(no_condition()) - solution_count(others, goal)
+        }
+    }
+  } by {
+    others_make_up_the_rest(@items, item, @target, c.line)
+    line_is_present_or_absent(@items, @target, c.line)
+  }
+
+  Puzzle { items: others.filter(other => other.key <= target), target }.tally(0).count
 }
 
 // Narrow counts take half the memory, but are no use if they leave too many lines to the other
 // half.
 fn Puzzle.tally(self, max_steps: Int) -> Tally {
   proved require has_no_negative(@items)
-  claim result.count == @count(no_condition())
+  proved require are_disjoint(@items)
+  claim result.is_sound(self) and result.is_complete(self, result.unsettled)
+  claim every item in result.unsettled { @items.has(item) }
 
   keys = @items[..@stored_lines()].map(item => item.key)
   if size_for(keys.sum(), @target) > max_wide_size {
@@ -188,7 +246,9 @@ fn Puzzle.look_up<C: Count + Number>(self, stored: CountTable<C>, max_steps: Int
   proved require has_no_negative(@items), stored.max_key == @target
   proved require 0 <= stored.line_count <= @items.size,
     stored.keys == keys_of(@items[..stored.line_count])
-  claim result.count == @count(no_condition())
+  proved require are_disjoint(@items)
+  claim result.is_sound(self) and result.is_complete(self, result.unsettled)
+  claim every item in result.unsettled { @items.has(item) }
 
   seeking = @items[stored.line_count..]
   lows = parts_within(seeking[..seeking.size / 2], @target)
@@ -219,25 +279,132 @@ fn Puzzle.look_up<C: Count + Number>(self, stored: CountTable<C>, max_steps: Int
   tally.note_parts(lows, by_low)
   tally.note_parts(highs, by_high)
 
-  // A few lookups usually show that every stored line is in doubt, which is all there is to know.
-  var unsettled = @items[..stored.line_count].list(), steps = 0
-  for i, high in highs {
-    if by_high[i] == 0 { continue }
-    for low in lows {
-      key = @target - high.key - low.key
-      if stored.count(key) == 0 { continue }
-      if unsettled.is_empty() or steps >= max_steps { return Tally { ..tally, unsettled } }
+  proof halves_split_the_puzzle(
+    self,
+    stored.line_count,
+    stored.line_count + seeking.size / 2,
+    lows,
+    highs,
+  )
+  prove every c: Condition {
+    tally.shows(c) == (@count(c) > 0 and (holds(lows, c.line) or holds(highs, c.line)))
+  } by {
+    parts_settle_their_lines(self, stored_items, lows, highs, by_low, c)
+    parts_settle_their_lines(self, stored_items, highs, lows, by_high, c)
+  }
 
-      for item in unsettled {
-        tally.note(item.lines, count_with(stored, item.key, key), stored.count(key))
-        steps += key / max(item.key, 1) + 1
-      }
+  prove every c: Condition {
+    if not holds(lows, c.line) and not holds(highs, c.line) {
+      (@count(c) > 0) == lookups_show(stored_items, lows, highs, @target, c)
+        and (@count(having(c.line)) == 0 or holds(stored_items, c.line))
+    }
+  } by {
+    lookups_settle_other_lines(self, stored_items, lows, highs, c)
+    lookups_settle_other_lines(self, stored_items, lows, highs, having(c.line))
+  }
 
-      unsettled.retain(item => not tally.is_in_doubt(item))
+  tally.unsettled = @items[..stored.line_count]
+  tally.settle(stored, lows, highs, by_high, @target, max_steps)
+  tally
+}
+
+// The unsettled items start as all the stored ones. A few lookups usually show that every one is in
+// doubt, which is all there is to know.
+fn Tally.settle<C: Count + Number>(
+  edit self,
+  stored: CountTable<C>,
+  lows: [Item],
+  highs: [Item],
+  by_high: [Int],
+  target: Int,
+  max_steps: Int,
+) {
+  spec items = old @unsettled
+  proved require has_no_negative(items), are_disjoint(items), stored.keys == keys_of(items)
+  proved require has_no_negative(lows), has_no_negative(highs), stored.max_key == target
+  proved require by_high.size == highs.size,
+    every i, high in highs {
+      by_high[i] == lows.sum(low => subset_count(stored.keys, target - high.key - low.key))
+    }
+
+  claim @has_learned(old self, lows, highs, target)
+  claim every c: Condition {
+    if holds(items, c.line) and lookups_show(items, lows, highs, target, c) {
+      @shows(c) or holds(@unsettled, c.line)
     }
   }
 
-  tally
+  prove every goal: Goal {
+    solution_count(items, goal) <= subset_count(stored.keys, goal.key)
+  } by {
+    line_is_present_or_absent(items, goal.key, goal.condition.line)
+    table_counts_solutions(items, goal.key)
+  }
+
+  var steps = 0
+  for i, high in highs {
+    invariant @has_learned(old self, lows, highs, target)
+    invariant @has_noted(items, lows, highs[..i], target)
+
+    if by_high[i] == 0 { continue }
+    for j, low in lows {
+      invariant @has_learned(old self, lows, highs, target)
+      invariant @has_noted(items, lows, highs[..i], target)
+        and @has_noted(items, lows[..j], [high], target)
+
+      key = target - high.key - low.key
+      if stored.count(key) == 0 { continue }
+      if @unsettled.is_empty() or steps >= max_steps { return }
+
+      proof counts_end_at_the_total(stored.keys, key)
+      steps += @unsettled.sum(item => key / max(item.key, 1) + 1)
+      @note_stored(stored, proof_only(items), key)
+    }
+  }
+}
+
+// Notes what the stored subsets that have this key show of each unsettled item.
+fn Tally.note_stored<C: Count + Number>(
+  edit self,
+  stored: CountTable<C>,
+  items: ProofOnly<List<Item>>,
+  key: Int,
+) {
+  proved require has_no_negative(items), are_disjoint(items), stored.keys == keys_of(items)
+  proved require 0 <= key <= stored.max_key, @leaves_unsettled(items)
+  claim @count == old @count and @leaves_unsettled(items)
+  claim every c: Condition {
+    @shows(c)
+      == ((old self).shows(c)
+        or (holds(items, c.line) and solution_count(items, Goal { key, condition: c }) > 0))
+  }
+
+  var unsettled = @unsettled.take()
+  for i, item in unsettled {
+    invariant @count == old @count and every c: Condition {
+      @shows(c)
+        == ((old self).shows(c)
+          or (holds(unsettled[..i], c.line)
+            and solution_count(items, Goal { key, condition: c }) > 0))
+    }
+
+    with_line = count_with(stored, item.key, key)
+    prove every c: Condition {
+      if has_bit(item.lines, c.line) {
+        solution_count(items, Goal { key, condition: c })
+          == if c.is_present { with_line } else { subset_count(stored.keys, key) - with_line }
+      }
+    } by {
+      alternating_count_has_the_line(items, item, key, c.line)
+      line_is_present_or_absent(items, key, c.line)
+      table_counts_solutions(items, key)
+    }
+
+    @note(item.lines, with_line, stored.count(key))
+  }
+
+  unsettled.retain(item => not @is_in_doubt(item))
+  @unsettled = unsettled
 }
 
 // Looks up what each pair of parts needs, and adds up the counts for each low part and each high
@@ -293,15 +460,17 @@ fn count_solutions<C: Count + Number>(
 // Returns each subset of the items whose key is at most the target.
 fn parts_within(items: [Item], target: Int) -> List<Item> {
   proved require has_no_negative(items)
-  claim are_parts_of(result, items, target)
+  claim are_parts_of(result, items, target) and has_only_lines_of(result, items)
 
   var parts: List<Item> = [Item { key: 0, lines: 0 }]
   for j, item in items {
-    invariant are_parts_of(parts, items[..j], target)
+    invariant are_parts_of(parts, items[..j], target) and has_only_lines_of(parts, items)
 
     spec before = parts
     for i in 0..parts.size {
-      invariant has_no_negative(parts) and before.is_prefix_of(parts)
+      invariant has_no_negative(parts)
+        and before.is_prefix_of(parts)
+        and has_only_lines_of(parts, items)
       invariant every q: Question {
         if has_no_negative(q.items) and q.goal.key <= target {
           count_by_parts(q.items, parts, q.goal)
@@ -339,9 +508,24 @@ fn parts_within(items: [Item], target: Int) -> List<Item> {
 }
 
 fn Tally.note_parts(edit self, parts: [Item], solutions: [Int]) {
+  proved require solutions.size == parts.size
+  claim every c: Condition {
+    @shows(c) == ((old self).shows(c) or (holds(parts, c.line) and parts_show(parts, solutions, c)))
+  }
+
   var all_lines: LineSet = 0
-  for part in parts { all_lines |= part.lines }
   for i, part in parts {
+    invariant every line in 0..64 { has_bit(all_lines, line) == holds(parts[..i], line) }
+
+    all_lines |= part.lines
+  }
+
+  for i, part in parts {
+    invariant every c: Condition {
+      @shows(c)
+        == ((old self).shows(c) or (holds(parts, c.line) and parts_show(parts[..i], solutions, c)))
+    }
+
     if solutions[i] == 0 { continue }
     @present |= part.lines
     @absent |= all_lines & ~part.lines
@@ -351,9 +535,17 @@ fn Tally.note_parts(edit self, parts: [Item], solutions: [Int]) {
 // How many of the stored subsets with this key have a certain stored line? As many as lack it and
 // are short by its key, which is all of those less the ones that have it, and so on down.
 fn count_with<C: Count + Number>(stored: CountTable<C>, line_key: Int, key: Int) -> Int {
+  proved require line_key >= 0, 0 <= key <= stored.max_key
+  claim result == alternating_count(stored.keys, line_key, key)
+
   if line_key == 0 { return stored.count(key) / 2 }
 
   var with_line = 0
-  for short in key % line_key..key by line_key { with_line = stored.count(short) - with_line }
+  for step in reverse 0..key / line_key {
+    invariant with_line == alternating_count(stored.keys, line_key, key - step * line_key)
+
+    with_line = stored.count(key - (step + 1) * line_key) - with_line
+  }
+
   with_line
 }

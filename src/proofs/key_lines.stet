@@ -1,0 +1,293 @@
+// Why the search by keys finds the same common lines as the plain search.
+part of key_search
+
+spec fn holders(items: [Item], line: Int) -> Int { items.count(item => has_bit(item.lines, line)) }
+
+spec fn holds(items: [Item], line: Int) -> Bool {
+  any item in items { has_bit(item.lines, line) }
+}
+
+spec fn are_disjoint(items: [Item]) -> Bool {
+  every line in 0..64 { holders(items, line) <= 1 }
+}
+
+spec fn having(line: Int) -> Condition { Condition { line, is_present: true } }
+
+spec fn lacking(line: Int) -> Condition { Condition { line, is_present: false } }
+
+spec fn Tally.shows(self, c: Condition) -> Bool {
+  has_bit(if c.is_present { @present } else { @absent }, c.line)
+}
+
+// All that it shows is so.
+spec fn Tally.is_sound(self, puzzle: Puzzle) -> Bool {
+  @count == puzzle.count(no_condition()) and every c: Condition {
+    if @shows(c) { puzzle.count(c) > 0 }
+  }
+}
+
+// It shows all that's so of the lines that are in any solution, apart from these.
+spec fn Tally.is_complete(self, puzzle: Puzzle, unsettled: [Item]) -> Bool {
+  every c: Condition {
+    if puzzle.count(c) > 0 and puzzle.count(having(c.line)) > 0 {
+      @shows(c) or holds(unsettled, c.line)
+    }
+  }
+}
+
+proof fn single_lines_are_disjoint(lines: [Subset], items: [Item], line: Int) {
+  require are_single_lines(lines),
+    items.size == lines.size,
+    every i, item in items { item.lines == lines[i].lines }
+  claim holders(items, line) <= 1
+
+  if items.last() is some(last) {
+    n = items.size - 1
+    single_lines_are_disjoint(lines[..n], items[..n], line)
+    prove every item in items {
+      if has_bit(item.lines, line) { item.lines == LineSet(1) << line }
+    }
+  }
+}
+
+proof fn line_is_present_or_absent(items: [Item], key: Int, line: Int) {
+  claim solution_count(items, Goal { key, condition: having(line) })
+      + solution_count(items, Goal { key, condition: lacking(line) })
+    == solution_count(items, Goal { key, condition: no_condition() })
+  claim holds(items, line) or solution_count(items, Goal { key, condition: having(line) }) == 0
+
+  if items.last() is some(last) {
+    line_is_present_or_absent(items[..items.size - 1], key, line)
+    line_is_present_or_absent(items[..items.size - 1], key - last.key, line)
+  }
+}
+
+// The solutions that have an item are as many as the other items have for what it leaves.
+proof fn others_make_up_the_rest(items: [Item], item: Item, key: Int, line: Int) {
+  spec others = items.filter(other => other.lines != item.lines)
+
+  require are_disjoint(items), items.has(item), has_bit(item.lines, line)
+
+  claim solution_count(items, Goal { key, condition: having(line) })
+    == solution_count(others, Goal { key: key - item.key, condition: no_condition() })
+  claim solution_count(items, Goal { key, condition: lacking(line) })
+    == solution_count(others, Goal { key, condition: no_condition() })
+
+  if items.find_where(each => each == item) is some(at) {
+    prove holders(items.without(at), line) == 0
+    prove not holds(items.without(at), line)
+    prove items.without(at).filter(other => other.lines != item.lines) == items.without(at)
+    prove others == items.without(at)
+    any_item_can_go_last(items, at, Goal { key, condition: having(line) })
+    any_item_can_go_last(items, at, Goal { key, condition: lacking(line) })
+    line_is_present_or_absent(others, key, line)
+    line_is_present_or_absent(others, key - item.key, line)
+  }
+}
+
+// What `count_with` works out.
+spec fn alternating_count(keys: [Int], line_key: Int, key: Int) -> Int {
+  decreases max(key, 0)
+
+  if line_key <= 0 { return subset_count(keys, key) / 2 }
+  if key < line_key { return 0 }
+  subset_count(keys, key - line_key) - alternating_count(keys, line_key, key - line_key)
+}
+
+proof fn alternating_count_has_the_line(items: [Item], item: Item, key: Int, line: Int) {
+  require has_no_negative(items), are_disjoint(items), items.has(item), has_bit(item.lines, line)
+  decreases max(key, 0)
+  claim alternating_count(keys_of(items), item.key, key)
+    == solution_count(items, Goal { key, condition: having(line) })
+
+  short = key - item.key
+  others_make_up_the_rest(items, item, key, line)
+  others_make_up_the_rest(items, item, short, line)
+  line_is_present_or_absent(items, short, line)
+  table_counts_solutions(items, short)
+  negative_key_has_no_solution(items, Goal { key: short, condition: lacking(line) })
+  if item.key > 0 and short >= 0 { alternating_count_has_the_line(items, item, short, line) }
+}
+
+// Each solution is a part from each list and some of the stored items, and no line is in two of
+// those.
+spec fn Puzzle.is_split_into(self, stored: [Item], firsts: [Item], seconds: [Item]) -> Bool {
+  (every line in 0..64 {
+    Int(holds(stored, line)) + Int(holds(firsts, line)) + Int(holds(seconds, line)) <= 1
+  })
+    and every condition: Condition {
+      (@count(condition) > 0)
+        == has_solution(stored, firsts, seconds, Goal { key: @target, condition })
+    }
+}
+
+spec fn has_solution(stored: [Item], firsts: [Item], seconds: [Item], goal: Goal) -> Bool {
+  any first in firsts {
+    any second in seconds { solution_count(stored, goal.after(first).after(second)) > 0 }
+  }
+}
+
+proof fn some_pair_has_a_solution(stored: [Item], lows: [Item], highs: [Item], goal: Goal) {
+  claim (highs.sum(high => count_by_parts(stored, lows, goal.after(high))) > 0)
+    == has_solution(stored, highs, lows, goal)
+  claim has_solution(stored, lows, highs, goal) == has_solution(stored, highs, lows, goal)
+
+  prove every high in highs {
+    count_by_parts(stored, lows, goal.after(high)) >= 0
+      and (count_by_parts(stored, lows, goal.after(high)) > 0)
+        == any low in lows { solution_count(stored, goal.after(high).after(low)) > 0 }
+  }
+
+  prove every high in highs {
+    every low in lows { goal.after(high).after(low) == goal.after(low).after(high) }
+  }
+}
+
+proof fn halves_split_the_puzzle(
+  puzzle: Puzzle,
+  stored: Int,
+  middle: Int,
+  lows: [Item],
+  highs: [Item],
+) {
+  spec items = puzzle.items
+
+  require has_no_negative(items), are_disjoint(items), 0 <= stored <= middle <= items.size
+  require are_parts_of(lows, items[stored..middle], puzzle.target),
+    has_only_lines_of(lows, items[stored..middle])
+  require are_parts_of(highs, items[middle..], puzzle.target),
+    has_only_lines_of(highs, items[middle..])
+
+  claim puzzle.is_split_into(items[..stored], highs, lows)
+    and puzzle.is_split_into(items[..stored], lows, highs)
+
+  prove every line in 0..64 {
+    holders(items[..stored], line)
+        + holders(items[stored..middle], line)
+        + holders(items[middle..], line)
+      == holders(items, line)
+  }
+
+  prove every condition: Condition {
+    goal = Goal { key: puzzle.target, condition }
+    (puzzle.count(condition) > 0) == has_solution(items[..stored], highs, lows, goal)
+      and (puzzle.count(condition) > 0) == has_solution(items[..stored], lows, highs, goal)
+  } by {
+    lookups_add_up(items, stored, middle, lows, highs, Goal { key: puzzle.target, condition })
+    some_pair_has_a_solution(items[..stored], lows, highs, Goal { key: puzzle.target, condition })
+  }
+}
+
+spec fn has_only_lines_of(parts: [Item], items: [Item]) -> Bool {
+  every line in 0..64 {
+    if holds(parts, line) { holds(items, line) }
+  }
+}
+
+// One of the parts that's in a solution meets the condition.
+spec fn parts_show(parts: [Item], solutions: [Int], c: Condition) -> Bool {
+  any i in 0..min(parts.size, solutions.size) { solutions[i] != 0 and c.is_met_by(parts[i].lines) }
+}
+
+proof fn parts_settle_their_lines(
+  puzzle: Puzzle,
+  stored: [Item],
+  firsts: [Item],
+  seconds: [Item],
+  solutions: [Int],
+  c: Condition,
+) {
+  require puzzle.is_split_into(stored, firsts, seconds), solutions.size == firsts.size
+  require every i, first in firsts {
+    solutions[i] == seconds.sum(
+      second => subset_count(keys_of(stored), puzzle.target - first.key - second.key)
+    )
+  }
+
+  claim if holds(firsts, c.line) { (puzzle.count(c) > 0) == parts_show(firsts, solutions, c) }
+
+  if holds(firsts, c.line) {
+    goal = Goal { key: puzzle.target, condition: c }
+    prove every first in firsts {
+      every second in seconds {
+        solution_count(stored, goal.after(first).after(second))
+          == if c.is_met_by(first.lines) {
+            subset_count(keys_of(stored), puzzle.target - first.key - second.key)
+          } else {
+            0
+          }
+      }
+    } by {
+      line_is_present_or_absent(stored, puzzle.target - first.key - second.key, c.line)
+      table_counts_solutions(stored, puzzle.target - first.key - second.key)
+    }
+
+    prove every i, first in firsts {
+      (solutions[i] != 0) == any second in seconds {
+        subset_count(keys_of(stored), puzzle.target - first.key - second.key) > 0
+      }
+    }
+  }
+}
+
+// One of the lookups for these parts finds a stored subset that meets the condition.
+spec fn lookups_show(
+  stored: [Item],
+  lows: [Item],
+  highs: [Item],
+  target: Int,
+  condition: Condition,
+) -> Bool {
+  any high in highs {
+    any low in lows {
+      solution_count(stored, Goal { key: target - high.key - low.key, condition }) > 0
+    }
+  }
+}
+
+proof fn lookups_settle_other_lines(
+  puzzle: Puzzle,
+  stored: [Item],
+  lows: [Item],
+  highs: [Item],
+  c: Condition,
+) {
+  require puzzle.is_split_into(stored, highs, lows),
+    not holds(lows, c.line),
+    not holds(highs, c.line)
+  claim (puzzle.count(c) > 0) == lookups_show(stored, lows, highs, puzzle.target, c)
+  claim if c.is_present and puzzle.count(c) > 0 { holds(stored, c.line) }
+
+  prove every high in highs {
+    every low in lows {
+      goal = Goal { key: puzzle.target - high.key - low.key, condition: c }
+      Goal { key: puzzle.target, condition: c }.after(high).after(low) == goal
+        and (holds(stored, c.line) or not c.is_present or solution_count(stored, goal) == 0)
+    }
+  } by {
+    line_is_present_or_absent(stored, puzzle.target - high.key - low.key, c.line)
+  }
+}
+
+// Its unsettled items are among these, and include all that aren't known to be in doubt.
+spec fn Tally.leaves_unsettled(self, items: [Item]) -> Bool {
+  (every item in @unsettled { items.has(item) }) and every c: Condition {
+    if holds(items, c.line) { @shows(c) or holds(@unsettled, c.line) }
+  }
+}
+
+// It still shows all that it did, and anything more is what a lookup showed of an unsettled item.
+spec fn Tally.has_learned(self, before: Tally, lows: [Item], highs: [Item], target: Int) -> Bool {
+  @count == before.count and @leaves_unsettled(before.unsettled) and every c: Condition {
+    @shows(c) == before.shows(c)
+      or (@shows(c)
+        and holds(before.unsettled, c.line)
+        and lookups_show(before.unsettled, lows, highs, target, c))
+  }
+}
+
+spec fn Tally.has_noted(self, items: [Item], lows: [Item], highs: [Item], target: Int) -> Bool {
+  every c: Condition {
+    if holds(items, c.line) and lookups_show(items, lows, highs, target, c) { @shows(c) }
+  }
+}
