@@ -4,8 +4,11 @@
 // eight slots are kept apart, in one u64, so a lookup that misses usually reads only that word.
 //
 // Subsets with equal totals share a slot, so a million of them are as quick to count as one.
+part proofs/probing
+
 import ./amounts { Totals }
-import ./line_sets { LineSet, Subset, Summary }
+import ./line_sets { Condition, LineSet, Subset, Summary }
+import ./proofs/sums { Sum, need_of, sum_of }
 
 const bucket_size = 8
 const first_bucket_count = 4
@@ -18,39 +21,73 @@ pub type Group { pub readonly totals: Totals, pub readonly summary: Summary, las
 // A subset, and where the one before it in its group is.
 type Member { lines: LineSet, previous: Int }
 
-// The number of buckets is a power of two, and at least half of the slots are empty.
 pub type TotalsTable {
   pub readonly max_members: Int,  // A larger group is counted, but can't be listed.
-  tags: List<u64>,                // by bucket, with a zero byte for an empty slot
-  group_numbers: List<u32>,       // by slot
+  slots: Slots,
   groups: List<Group> = [],
   members: List<Member> = [],
+  pub readonly subsets: ProofOnly<List<Sum>> = proof_only([]),  // all since it was last cleared
 }
+  claim every j, group in @groups {
+    every i in 0..j { @groups[i].totals != group.totals }
+  }
+  claim every number, group in @groups { @slots.has(hash_of(group.totals), number) }
+  claim every group in @groups { group.describes(@subsets) }
+  claim every subset in @subsets {
+    any group in @groups {
+      group.totals.quantity.units == subset.quantity and group.totals.value.units == subset.value
+    }
+  }
+
+// Its summary is of just those subsets that have its totals.
+pub spec fn Group.describes(self, subsets: [Sum]) -> Bool {
+  every c: Condition { @summary.agrees(c, need_of(@totals, c).count_in(subsets)) }
+}
+
+// The number of buckets is a power of two, and at least half of the slots are empty.
+type Slots {
+  tags: List<u64>,           // by bucket, with a zero byte for an empty slot
+  group_numbers: List<u32>,  // by slot
+}
+  claim @tags.size > 0 and @group_numbers.size == @tags.size * bucket_size
 
 type Slot = taken(Int) | empty(Int)
 
-pub fn TotalsTable.new(max_members: Int) -> TotalsTable {
-  TotalsTable {
-    max_members,
-    tags: List.filled(first_bucket_count, u64(0)),
-    group_numbers: List.filled(first_bucket_count * bucket_size, u32(0)),
+fn Slots.new(bucket_count: Int) -> Slots {
+  require bucket_count > 0
+
+  Slots {
+    tags: List.filled(bucket_count, u64(0)),
+    group_numbers: List.filled(bucket_count * bucket_size, u32(0)),
   }
 }
 
+pub fn TotalsTable.new(max_members: Int) -> TotalsTable {
+  claim result.subsets.is_empty()
+
+  TotalsTable { max_members, slots: Slots.new(first_bucket_count) }
+}
+
 pub fn TotalsTable.clear(edit self) {
+  claim @subsets.is_empty()
+
   if @groups.is_empty() { return }
 
-  @tags.fill(0)
+  @slots.tags.fill(0)
   @groups.clear()
   @members.clear()
+  @subsets = proof_only([])
 }
 
 pub inline fn TotalsTable.find(self, totals: Totals) -> Group? {
-  // Totals that only hash alike are never taken for equal.
-  claim if result is some(group) { group.totals == totals }
+  // It finds all the subsets that were inserted with these totals, and none that only hash alike.
+  claim if result is some(group) { group.totals == totals and group.describes(@subsets) }
+  claim if result is none {
+    every c: Condition { need_of(totals, c).count_in(@subsets) == 0 }
+  }
 
-  :taken(slot) = @find_slot(totals, hash_of(totals)) else return none
-  @groups[@group_numbers[slot]]
+  :taken(slot) = @slots.find(@groups, totals, hash_of(totals)) else return none
+  @groups[@slots.group_numbers[slot]]
 }
 
 pub fn TotalsTable.each_member(self, group: Group, visit: fn(LineSet)) {
@@ -64,13 +101,19 @@ pub fn TotalsTable.each_member(self, group: Group, visit: fn(LineSet)) {
 }
 
 pub fn TotalsTable.insert(edit self, subset: Subset) {
-  if 2 * @groups.size == @group_numbers.size { @grow() }
+  claim @subsets == old @subsets + [sum_of(subset)]
 
-  number = @number_or(subset.totals, @groups.size)
+  if 2 * @groups.size == @slots.group_numbers.size { @slots.grow(@groups) }
+
+  number = @slots.number_or(@groups, subset.totals, @groups.size)
   if number == @groups.size {
+    prove every c: Condition { need_of(subset.totals, c).count_in(@subsets) == 0 }
     @groups.push(Group { totals: subset.totals, summary: Summary {}, last_member: 0 })
   }
 
+  prove @groups[number].totals == subset.totals
+    and every each in @groups { each.describes(@subsets) }
+  @subsets = proof_only(@subsets + [sum_of(subset)])
   edit group = @groups[number]
   group.summary.add(Summary.of(subset.lines))
   if group.summary.count <= @max_members {
@@ -79,46 +122,99 @@ pub fn TotalsTable.insert(edit self, subset: Subset) {
   }
 }
 
-fn TotalsTable.grow(edit self) {
-  @tags = List.filled(2 * @tags.size, u64(0))
-  @group_numbers = List.filled(@tags.size * bucket_size, u32(0))
-  for number in 0..@groups.size { _ = @number_or(@groups[number].totals, number) }
+fn Slots.grow(edit self, groups: [Group]) {
+  proved require every j, group in groups {
+    every i in 0..j { groups[i].totals != group.totals }
+  }
+
+  claim every number, group in groups { @has(hash_of(group.totals), number) }
+
+  self = Slots.new(2 * @tags.size)
+  for number, group in groups {
+    invariant every k in 0..number { @has(hash_of(groups[k].totals), k) }
+
+    _ = @number_or(groups, group.totals, number)
+  }
 }
 
 // Returns the number of the group that has these totals. If they're new, they get `new_number`.
-inline fn TotalsTable.number_or(edit self, totals: Totals, new_number: Int) -> Int {
+inline fn Slots.number_or(edit self, groups: [Group], totals: Totals, new_number: Int) -> Int {
+  claim @has(hash_of(totals), result) and @has_all_of(old self)
+  claim (0 <= result < groups.size and groups[result].totals == totals)
+    or (result == new_number and (old self).lacks(groups, totals, hash_of(totals)))
+
   hash = hash_of(totals)
-  match @find_slot(totals, hash) {
+  match @find(groups, totals, hash) {
     :taken(slot) => @group_numbers[slot]
     :empty(slot) => {
-      @tags[slot / bucket_size] |= u64(tag_of(hash)) << (8 * (slot % bucket_size))
+      @tags[slot / bucket_size] =
+        with_byte(@tags[slot / bucket_size], slot % bucket_size, tag_of(hash))
       @group_numbers[slot] = u32(new_number)
+      proof filling_a_slot_hides_none(old self, self, slot)
       new_number
     }
   }
 }
 
 // Returns the slot that has these totals, or else the empty one where they belong.
-inline fn TotalsTable.find_slot(self, totals: Totals, hash: u64) -> Slot {
+inline fn Slots.find(self, groups: [Group], totals: Totals, hash: u64) -> Slot {
+  claim if result is :taken(slot) {
+    @can_reach(hash, slot, tag_of(hash))
+      and @group_numbers[slot] < groups.size
+      and groups[@group_numbers[slot]].totals == totals
+  }
+
+  claim if result is :empty(slot) { @can_reach(hash, slot, 0) and @lacks(groups, totals, hash) }
+
   var bucket = @home_bucket(hash)
+  spec var steps = Steps { count: 0 }
   loop {
+    invariant bucket == probe(@tags.size, hash, steps.count) and @passes_full_buckets(hash, steps)
+    invariant every k in 0..steps.count {
+      @bucket_lacks(probe(@tags.size, hash, k), groups, totals, hash)
+    }
+
     var candidates = bytes_equal_to(@tags[bucket], tag_of(hash))
     while candidates != 0 {
+      invariant every k in 0..64 {
+        if has_bit(candidates, k) { byte_of(@tags[bucket], k / 8) == tag_of(hash) }
+      }
+
+      invariant every i in 0..8 {
+        if @is_slot_of(bucket * bucket_size + i, groups, totals, hash) {
+          has_bit(candidates, 8 * i + 7)
+        }
+      }
+
       slot = bucket * bucket_size + candidates.trailing_zeros() / 8
-      if @groups[@group_numbers[slot]].totals == totals { return :taken(slot) }
+      if groups[@group_numbers[slot]].totals == totals { return :taken(slot) }
       candidates &= candidates - 1  // This clears the lowest bit that's set.
     }
 
+    prove @bucket_lacks(bucket, groups, totals, hash)
     empties = bytes_equal_to(@tags[bucket], 0)
+    prove (empties == 0) == is_full(@tags[bucket])
     if empties != 0 {
+      proof search_ends_at_a_gap(self, groups, totals, hash, steps)
       return :empty(bucket * bucket_size + empties.trailing_zeros() / 8)
     }
 
     bucket = (bucket + 1) & (@tags.size - 1)
+    spec steps = Steps { count: steps.count + 1 }
   }
 }
 
-inline fn TotalsTable.home_bucket(self, hash: u64) -> Int { Int(hash >> 8) & (@tags.size - 1) }
+inline fn Slots.home_bucket(self, hash: u64) -> Int { Int(hash >> 8) & (@tags.size - 1) }
+
+// Fills in a byte that's zero.
+inline fn with_byte(word: u64, at: Int, byte: u8) -> u64 {
+  proved require 0 <= at < 8, byte_of(word, at) == 0
+  claim every i in 0..8 {
+    byte_of(result, i) == if i == at { byte } else { byte_of(word, i) }
+  } by bits
+
+  word | (u64(byte) << (8 * at))
+}
 
 inline fn tag_of(hash: u64) -> u8 { max(u8.wrap(hash), 1) }
 
@@ -126,6 +222,10 @@ inline fn tag_of(hash: u64) -> u8 { max(u8.wrap(hash), 1) }
 inline fn bytes_equal_to(word: u64, byte: u8) -> u64 {
   claim every i in 0..8 {
     u8.wrap(result >> (8 * i)) == if u8.wrap(word >> (8 * i)) == byte { 0x80 } else { 0 }
+  } by bits
+
+  claim every k in 0..64 {
+    has_bit(result, k) == (k % 8 == 7 and byte_of(word, k / 8) == byte)
   } by bits
 
   difference = word ^ (u64(byte) * low_bit_of_each_byte)

@@ -47,8 +47,8 @@ test "the last bucket overflows into the first" {
   for cents in 1..10_000 {
     subsets = plain_subsets(lines_of(List.filled_by(4, i => (1 << i, cents))))
     built = table_of(subsets, 1)
-    expect built.tags.size == 4
-    if subsets.count(subset => built.home_bucket(hash_of(subset.totals)) == 3) > bucket_size {
+    expect built.slots.tags.size == 4
+    if subsets.count(subset => built.slots.home_bucket(hash_of(subset.totals)) == 3) > bucket_size {
       expect_same_as_map(subsets)
       return
     }
