@@ -4,7 +4,7 @@
 // those are still too many, they're divided in the same way. Where matches are plentiful the first
 // ones end early, so those searches are small.
 import ./amounts { Totals }
-import ./line_sets { LineSet, Subset, Summary, are_single_lines, total_where }
+import ./line_sets { LineSet, Subset, Summary }
 import ./slice_search
 import ./tuning { Tuning }
 
@@ -17,12 +17,13 @@ pub type Batches {
   tuning: Tuning,
   pending: List<Batch> = [],  // with the lowest last
 }
-  claim are_single_lines(@lines)
 
 pub fn Batches.new(lines: [Subset], declared: Totals, summary: Summary, tuning: Tuning) -> Batches {
-  proved require are_single_lines(lines)
+  var common = Subset {}
+  for line in lines {
+    if line.lines & summary.in_every != 0 { common = common.plus(line) }
+  }
 
-  common = total_where(lines, line => line.lines & summary.in_every != 0)
   in_doubt = lines.filter(line => line.lines & summary.in_doubt() != 0)
   var batches = Batches { lines: in_doubt, declared, tuning }
   batches.divide(Batch { chosen: common, open_lines: batches.lines.size })

@@ -23,22 +23,7 @@ pub spec fn are_single_lines(subsets: [Subset]) -> Bool {
   }
 }
 
-pub spec fn is_one_line(set: LineSet) -> Bool { set != 0 and set & (set -% 1) == 0 }
-
-pub spec fn Subset.is_in(self, set: LineSet) -> Bool { @lines & set != 0 }
-
-pub spec fn quantity_in(lines: [Subset], set: LineSet) -> Int {
-  lines.sum(line => if line.is_in(set) { line.totals.quantity.units } else { 0 })
-}
-
-pub spec fn value_in(lines: [Subset], set: LineSet) -> Int {
-  lines.sum(line => if line.is_in(set) { line.totals.value.units } else { 0 })
-}
-
-pub spec fn is_match(lines: [Subset], set: LineSet, declared: Totals) -> Bool {
-  quantity_in(lines, set) == declared.quantity.units
-    and value_in(lines, set) == declared.value.units
-}
+spec fn is_one_line(set: LineSet) -> Bool { set != 0 and set & (set -% 1) == 0 }
 
 pub fn singletons(lines: [Totals]) -> List<Subset> {
   require lines.size <= max_lines
@@ -52,43 +37,6 @@ pub fn singletons(lines: [Totals]) -> List<Subset> {
 
 pub inline fn Subset.plus(self, other: Subset) -> Subset {
   Subset { lines: @lines ^ other.lines, totals: @totals.plus(other.totals) }
-}
-
-// Adds up the lines that pass the test.
-pub inline fn total_where(lines: [Subset], is_taken: fn(Subset) -> Bool) -> Subset {
-  proved require are_single_lines(lines)
-  claim every line in lines { line.is_in(result.lines) == is_taken(line) }
-  claim is_match(lines, result.lines, result.totals)
-
-  var total = Subset {}
-  for i, line in lines {
-    invariant every k, other in lines { other.is_in(total.lines) == (k < i and is_taken(other)) }
-    invariant is_match(lines, total.lines, total.totals)
-
-    if is_taken(line) {
-      proof line_joins(lines, i, total.lines)
-      total = total.plus(line)
-    }
-  }
-
-  total
-}
-
-proof fn line_joins(lines: [Subset], at: Int, set: LineSet) {
-  require are_single_lines(lines), 0 <= at < lines.size, not lines[at].is_in(set)
-  claim every k, line in lines {
-    line.is_in(set ^ lines[at].lines) == (k == at or line.is_in(set))
-  }
-
-  claim quantity_in(lines, set ^ lines[at].lines)
-    == quantity_in(lines, set) + lines[at].totals.quantity.units
-  claim value_in(lines, set ^ lines[at].lines)
-    == value_in(lines, set) + lines[at].totals.value.units
-}
-
-pub proof fn one_line_toggles(line: Subset, a: LineSet, b: LineSet) {
-  require is_one_line(line.lines)
-  claim line.is_in(a ^ b) == (line.is_in(a) != line.is_in(b))
 }
 
 // Adding this takes the subset's lines and totals away again.

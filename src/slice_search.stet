@@ -8,7 +8,7 @@ import ./amounts { Totals }
 import ./filter { Chunk, Filter, Hit }
 import ./half { Half }
 import ./hashing { Hashing, blindness_adds_up, find_blind }
-import ./line_sets { LineSet, Subset, Summary, are_single_lines }
+import ./line_sets { LineSet, Subset, Summary }
 import ./totals_table { Group, TotalsTable }
 import ./tuning { Tuning }
 import ./weights { Choice, Weighed, weigh }
@@ -19,8 +19,6 @@ pub data Found {
 }
 
 pub fn search(lines: [Subset], declared: Totals, tuning: Tuning) -> Found {
-  proved require are_single_lines(lines)
-
   var weighed = weigh(lines, declared) else return Found {}
   (hashing, extras) = choose_hashing(edit weighed, tuning)
   split = weights.split(weighed.choices, weighed.limit)

@@ -3,11 +3,12 @@
 // Weigh totals by any multiple of the quantity plus any multiple of the value, and a match weighs
 // what the declaration does. If no line weighs less than nothing, no part of a match weighs more.
 // So a line of negative weight is taken to begin with, and the choice is whether to put it back.
+part proofs/weighing
+
 import ./amounts { Factors, Totals }
-import ./line_sets {
-  LineSet, Subset, are_single_lines, is_match, is_one_line, quantity_in, value_in, total_where,
-  one_line_toggles,
-}
+import ./line_sets { Condition, Subset, match_count, no_condition }
+import ./proofs/choices { Scale, choice_count, negative_need_is_never_met, order_is_ignored }
+import ./proofs/sums { Need, Sum, need_of, sum_of }
 
 // Weights are scaled to fit in a byte. They're rounded down, which can't rule out a match.
 pub const too_heavy = 252
@@ -19,117 +20,80 @@ pub data Weighed {
   start: Subset,
   choices: List<Choice>,  // the lightest first
   limit: u8,
-}
-
-// The set is `start` plus some of the choices, which have its totals and are within the limit.
-spec fn Weighed.keeps(self, lines: [Subset], set: LineSet) -> Bool {
-  changed = set ^ @start.lines
-  has_choices(@choices, lines, changed)
-    and @start.totals.quantity.units + chosen_quantity(@choices, changed) == quantity_in(lines, set)
-    and @start.totals.value.units + chosen_value(@choices, changed) == value_in(lines, set)
-    and chosen_weight(@choices, changed) <= @limit
-}
-
-spec fn has_choices(choices: [Choice], lines: [Subset], set: LineSet) -> Bool {
-  every line in lines {
-    if line.is_in(set) {
-      any choice in choices { choice.subset.lines == line.lines }
-    }
-  }
-}
-
-spec fn chosen_quantity(choices: [Choice], set: LineSet) -> Int {
-  choices.sum(choice => if choice.subset.is_in(set) {
-    choice.subset.totals.quantity.units
-  } else {
-    0
-  })
-}
-
-spec fn chosen_value(choices: [Choice], set: LineSet) -> Int {
-  choices.sum(choice => if choice.subset.is_in(set) { choice.subset.totals.value.units } else { 0 })
-}
-
-spec fn chosen_weight(choices: [Choice], set: LineSet) -> Int {
-  choices.sum(choice => if choice.subset.is_in(set) { choice.weight } else { 0 })
+  scale: ProofOnly<Scale>,
 }
 
 // Returns none if that alone shows that there's no match.
 pub fn weigh(lines: [Subset], declared: Totals) -> Weighed? {
-  proved require are_single_lines(lines)
-
-  // No match is ruled out.
-  claim every set: LineSet {
-    if is_match(lines, set, declared) { result is some(weighed) and weighed.keeps(lines, set) }
+  // The choices have the same matches as the lines.
+  claim every c: Condition {
+    match_count(lines, declared.quantity.units, declared.value.units, c)
+      == if result is some(weighed) {
+        choice_count(weighed.choices, need_of(declared, c).after(sum_of(weighed.start)))
+      } else {
+        0
+      }
   }
 
-  claim if result is some(weighed) { weighed.limit < too_heavy }
+  // No part of a match is over the limit.
+  claim if result is some(weighed) {
+    weighed.scale.fits(weighed.choices)
+      and weighed.limit < too_heavy
+      and weighed.scale.allows(
+        need_of(declared, no_condition()).after(sum_of(weighed.start)),
+        weighed.limit,
+      )
+  }
 
   factors = best_factors(lines, declared)
-  start = total_where(lines, line => factors.times(line.totals) < 0)
+  var start = Subset {}
+  for i, line in lines {
+    invariant sum_of(start) == negative_sum(lines[..i], factors)
+
+    if factors.times(line.totals) < 0 { start = start.plus(line) }
+  }
+
   limit = factors.times(declared.minus(start.totals))
-  prove every set: LineSet {
-    if is_match(lines, set, declared) { weight_in(lines, set ^ start.lines, factors) == limit }
+  unit = max(limit, 0) / too_heavy + 1
+  spec scale = scale_of(factors, unit)
+  choices = choices_within(lines, factors, limit, unit)
+  prove every c: Condition {
+    rest = need_of(declared, c).after(sum_of(start))
+    scale.of_need(rest) == limit and (limit >= 0 or choice_count(choices, rest) == 0)
   } by {
-    changes_weigh_the_rest(lines, set, start.lines, factors)
+    negative_need_is_never_met(choices, need_of(declared, c).after(sum_of(start)), scale)
   }
 
   if limit < 0 { return none }
 
-  unit = limit / too_heavy + 1
+  Weighed { start, choices, limit: u8(limit / unit), scale: proof_only(scale) }
+}
+
+// Returns a choice for each line that isn't too heavy by itself, the lightest first.
+fn choices_within(lines: [Subset], factors: Factors, limit: i128, unit: i128) -> List<Choice> {
+  require unit > 0
+  claim scale_of(factors, unit).fits(result) and stand_for(result, lines, factors, limit)
+
   var choices = List<Choice>()
   for i, line in lines {
-    invariant every set: LineSet {
-      if is_match(lines, set, declared) {
-        changed = set ^ start.lines
-        has_choices(choices, lines[..i], changed)
-          and chosen_quantity(choices, changed)
-            == quantity_in(lines[..i], set) - quantity_in(lines[..i], start.lines)
-          and chosen_value(choices, changed)
-            == value_in(lines[..i], set) - value_in(lines[..i], start.lines)
-          and chosen_weight(choices, changed) * unit <= weight_in(lines[..i], changed, factors)
-      }
-    }
-
-    prove every set: LineSet {
-      line.is_in(set ^ start.lines) == (line.is_in(set) != line.is_in(start.lines))
-    } by {
-      one_line_toggles(line, set, start.lines)
-    }
+    invariant scale_of(factors, unit).fits(choices)
+      and stand_for(choices, lines[..i], factors, limit)
 
     weight = factors.times(line.totals)
-    prove every set: LineSet {
-      if line.is_in(set) { weight.abs() <= weight_in(lines, set, factors) }
+    subset = if weight < 0 { line.negated() } else { line }
+    proof next_line_is_a_choice(choices, lines[..i + 1], subset, factors, limit, unit)
+    if weight.abs() <= limit {
+      choices.push(Choice { subset, weight: u8(weight.abs() / unit) })
     }
-
-    if weight.abs() > limit { continue }
-    choices.push(Choice {
-      subset: if weight < 0 { line.negated() } else { line },
-      weight: u8(weight.abs() / unit),
-    })
   }
 
-  Weighed { start, choices: choices.sorted_by(choice => choice.weight), limit: u8(limit / unit) }
-}
-
-// What the set's lines weigh before they're rounded, and without their signs.
-spec fn weight_in(lines: [Subset], set: LineSet, factors: Factors) -> Int {
-  lines.sum(line => if line.is_in(set) { factors.exactly(line.totals).abs() } else { 0 })
-}
-
-proof fn changes_weigh_the_rest(lines: [Subset], set: LineSet, start: LineSet, factors: Factors) {
-  require every line in lines {
-    is_one_line(line.lines) and line.is_in(start) == (factors.exactly(line.totals) < 0)
+  spec unsorted = choices
+  choices.sort_by(choice => choice.weight)
+  prove every need: Need { choice_count(choices, need) == choice_count(unsorted, need) } by {
+    order_is_ignored(choices, unsorted, need)
   }
 
-  claim weight_in(lines, set ^ start, factors)
-    == factors.combine(quantity_in(lines, set), value_in(lines, set))
-      - factors.combine(quantity_in(lines, start), value_in(lines, start))
-
-  if lines.last() is some(last) {
-    changes_weigh_the_rest(lines[..lines.size - 1], set, start, factors)
-    one_line_toggles(last, set, start)
-  }
+  choices
 }
 
 const max_factor = 1 << 30
