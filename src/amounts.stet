@@ -14,11 +14,6 @@ pub fn Totals.minus(self, other: Totals) -> Totals {
   Totals { quantity: @quantity - other.quantity, value: @value - other.value }
 }
 
-pub spec fn Totals.is_sum_of(self, a: Totals, b: Totals) -> Bool {
-  @quantity.units == a.quantity.units + b.quantity.units
-    and @value.units == a.value.units + b.value.units
-}
-
 pub spec fn Totals.divides(self, other: Totals) -> Bool {
   is_multiple(other.quantity.units, @quantity.units)
     and is_multiple(other.value.units, @value.units)

@@ -6,8 +6,9 @@
 import masks
 import cpu/simd512
 import ./filter { Chunk, Hit, chunk_size, vector_size }
-import ./hashing { Hashing, Offset, Place, offset_bits, places_add_up, reduced }
+import ./hashing { Hashing, Offset, Place, offset_bits, reduced }
 import ./line_sets { Subset }
+import ./proofs/sums { sum_of }
 import ./weights { Choice, too_heavy }
 
 const max_inner_lines = 16
@@ -18,7 +19,7 @@ const row_size = 3 * vector_size
 type Part { subset: Subset, place: Place, weight: u8 }
 
 spec fn are_placed(parts: [Part], hashing: Hashing) -> Bool {
-  every part in parts { hashing.is_place_of(part.place, part.subset.totals) }
+  every part in parts { hashing.is_place_of(part.place, sum_of(part.subset)) }
 }
 
 fn all_parts(start: Subset, choices: [Choice], limit: u8, hashing: Hashing) -> List<Part> {
@@ -46,16 +47,8 @@ fn add_choice(edit parts: List<Part>, choice: Choice, limit: u8, hashing: Hashin
       weight: u8(weight),
     })
 
-    spec sum = parts[parts.size - 1]
-    proof places_add_up(
-      hashing,
-      parts[i].place,
-      place,
-      sum.place,
-      parts[i].subset.totals,
-      choice.subset.totals,
-      sum.subset.totals,
-    )
+    prove sum_of(parts[parts.size - 1].subset)
+      == sum_of(parts[i].subset).plus(sum_of(choice.subset))
   }
 }
 

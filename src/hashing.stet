@@ -1,6 +1,9 @@
 // A hash that adds up: the place of two subsets together follows from the place of each. So all the
 // subsets that fall in one slice of the hashes can be listed without looking at the others.
+part proofs/places
+
 import ./amounts { Factors, Totals }
+import ./proofs/sums { Sum, sum_of }
 
 // Totals are hashed to a multiple of the quantity plus a multiple of the value, modulo
 // `slice_count * offset_count`.
@@ -14,21 +17,37 @@ pub type Offset = u32 where it < 1 << offset_bits
 // A hash, as its remainder and its quotient by the number of slices.
 pub data Place { slice: u32 = 0, offset: Offset = 0 }
 
-spec fn Hashing.modulus(self) -> Int { max(@slice_count * @offset_count, 1) }
+spec fn Hashing.hash(self, sum: Sum) -> Int {
+  opaque
 
-// The place is the hash of totals that the factors take to this number.
-spec fn Hashing.is_place_of_number(self, place: Place, number: Int) -> Bool {
-  place.slice < @slice_count
+  @factors.combine(sum.quantity, sum.value).floor_mod(max(@slice_count * @offset_count, 1))
+}
+
+pub spec fn Hashing.slice_of(self, sum: Sum) -> Int {
+  opaque
+
+  @hash(sum) % max(@slice_count, 1)
+}
+
+pub spec fn Hashing.offset_of(self, sum: Sum) -> Int {
+  opaque
+
+  @hash(sum) / max(@slice_count, 1)
+}
+
+pub spec fn Hashing.is_place_of(self, place: Place, sum: Sum) -> Bool {
+  place.slice == @slice_of(sum)
+    and place.slice < @slice_count
+    and place.offset == @offset_of(sum)
     and place.offset < @offset_count
-    and place.slice + @slice_count * place.offset == number.floor_mod(@modulus())
 }
 
-pub spec fn Hashing.is_place_of(self, place: Place, totals: Totals) -> Bool {
-  @is_place_of_number(place, @factors.exactly(totals))
-}
-
-pub spec fn Hashing.is_blind_to(self, totals: Totals) -> Bool {
-  @factors.exactly(totals).floor_mod(@modulus()) == 0
+// Adding this to any totals leaves their place as it was.
+pub spec fn Hashing.is_blind_to(self, unseen: Sum) -> Bool {
+  every sum: Sum {
+    @slice_of(sum.plus(unseen)) == @slice_of(sum)
+      and @offset_of(sum.plus(unseen)) == @offset_of(sum)
+  }
 }
 
 // Returns a hashing with about this many slices, that spreads the lines' subsets among them.
@@ -59,10 +78,11 @@ pub data Blind { hashing: Hashing, unseen: List<Int> }
 // the modulus. So they have to differ enough in price, and a count of slices has to divide that.
 pub fn find_blind(lines: [Totals], slice_count: u32, min_places: Int) -> Blind? {
   claim if result is some(blind) {
-    blind.unseen is [j, i]
-      and 0 <= j < i < lines.size
-      and blind.hashing.is_blind_to(lines[i])
-      and blind.hashing.is_blind_to(lines[j])
+    blind.unseen is [j, i] and 0 <= j < i < lines.size and every sum: Sum {
+      if sum.has_totals(lines[i]) or sum.has_totals(lines[j]) {
+        blind.hashing.is_blind_to(sum.negated())
+      }
+    }
   }
 
   for i, first in lines {
@@ -82,6 +102,12 @@ pub fn find_blind(lines: [Totals], slice_count: u32, min_places: Int) -> Blind? 
       for count in slice_count..=slice_count + slice_count / 4 {
         if Int(places) % count != 0 { continue }
         hashing = Hashing { factors, slice_count: count, offset_count: u32(Int(places) / count) }
+        prove every sum: Sum {
+          if sum.has_totals(first) or sum.has_totals(second) { hashing.is_blind_to(sum.negated()) }
+        } by {
+          multiples_are_unseen(hashing, sum)
+        }
+
         if hashing.spreads(lines) { return Blind { hashing, unseen: [j, i] } }
       }
     }
@@ -103,85 +129,29 @@ fn Hashing.spreads(self, lines: [Totals]) -> Bool {
 }
 
 pub fn Hashing.place(self, totals: Totals) -> Place {
-  claim @is_place_of(result, totals)
+  claim every sum: Sum {
+    if sum.has_totals(totals) { @is_place_of(result, sum) }
+  }
 
   hash = Int(@factors.times(totals).floor_mod(Int(@slice_count) * @offset_count))
   Place { slice: u32(hash % @slice_count), offset: u32(hash / @slice_count) }
 }
 
 pub inline fn Hashing.add(self, a: Place, b: Place) -> Place {
-  claim @is_sum_of_places(result, a, b)
+  // The hash adds up, so a subset's place doesn't depend on the parts that it's built from.
+  claim every x: Sum {
+    every y: Sum {
+      if @is_place_of(a, x) and @is_place_of(b, y) { @is_place_of(result, x.plus(y)) }
+    }
+  } by {
+    places_add_up(self, x, y)
+  }
 
   carry = u32(a.slice + b.slice >= @slice_count)
   Place {
     slice: reduced(a.slice + b.slice, @slice_count),
     offset: reduced(a.offset + b.offset + carry, @offset_count),
   }
-}
-
-// Places add up as two-digit numbers do, with a carry from the slice to the offset.
-pub spec fn Hashing.is_sum_of_places(self, sum: Place, a: Place, b: Place) -> Bool {
-  carry = if a.slice + b.slice >= @slice_count { 1 } else { 0 }
-  offset = a.offset + b.offset + carry
-  if max(a.slice, b.slice) < @slice_count and max(a.offset, b.offset) < @offset_count {
-    sum.slice == a.slice + b.slice - carry * @slice_count
-      and sum.offset == if offset < @offset_count { offset } else { offset - @offset_count }
-  }
-}
-
-// The hash adds up, so a subset's place doesn't depend on the parts that it's built from.
-pub proof fn places_add_up(
-  hashing: Hashing,
-  a: Place,
-  b: Place,
-  sum: Place,
-  x: Totals,
-  y: Totals,
-  total: Totals,
-) {
-  require hashing.is_place_of(a, x), hashing.is_place_of(b, y)
-  require hashing.is_sum_of_places(sum, a, b), total.is_sum_of(x, y)
-  claim hashing.is_place_of(sum, total)
-
-  remainders_add_up(hashing, x, y, total)
-  prove sum.slice < hashing.slice_count and sum.offset < hashing.offset_count
-  prove sum.slice + hashing.slice_count * sum.offset < hashing.modulus()
-}
-
-// Totals that are equal, or only differ by some that it's blind to, have the same place.
-pub proof fn unseen_totals_keep_the_place(
-  hashing: Hashing,
-  before: Place,
-  after: Place,
-  x: Totals,
-  unseen: Totals,
-  total: Totals,
-) {
-  require hashing.is_blind_to(unseen), total.is_sum_of(x, unseen)
-  require hashing.is_place_of(before, x), hashing.is_place_of(after, total)
-  claim before == after
-
-  remainders_add_up(hashing, x, unseen, total)
-}
-
-pub proof fn blindness_adds_up(hashing: Hashing, x: Totals, y: Totals, total: Totals) {
-  require total.is_sum_of(x, y), hashing.is_blind_to(y)
-  claim hashing.is_blind_to(total) == hashing.is_blind_to(x)
-
-  remainders_add_up(hashing, x, y, total)
-}
-
-proof fn remainders_add_up(hashing: Hashing, x: Totals, y: Totals, total: Totals) {
-  spec modulus = hashing.modulus()
-  spec sum =
-    hashing.factors.exactly(x).floor_mod(modulus) + hashing.factors.exactly(y).floor_mod(modulus)
-
-  require total.is_sum_of(x, y)
-
-  claim hashing.factors.exactly(total).floor_mod(modulus)
-    == if sum < modulus { sum } else { sum - modulus }
-
-  prove hashing.factors.exactly(total) == hashing.factors.exactly(x) + hashing.factors.exactly(y)
 }
 
 // Returns `sum % modulus` for a sum below twice the modulus. If it's below the modulus itself, the

@@ -7,8 +7,9 @@
 import ./amounts { Totals }
 import ./filter { Chunk, Filter, Hit }
 import ./half { Half }
-import ./hashing { Hashing, blindness_adds_up, find_blind }
+import ./hashing { Hashing, find_blind }
 import ./line_sets { LineSet, Subset, Summary }
+import ./proofs/sums { Sum, sum_of }
 import ./totals_table { Group, TotalsTable }
 import ./tuning { Tuning }
 import ./weights { Choice, Weighed, weigh }
@@ -91,7 +92,7 @@ fn roomy_filter(hits: [Hit]) -> Filter {
 // subsets of those, negated. A small search isn't worth looking for such a hashing.
 fn choose_hashing(edit weighed: Weighed, tuning: Tuning) -> (Hashing, List<Subset>) {
   // So a need is in the same slice as what meets it, and has the same hash, whichever extra helps.
-  claim every extra in result.1 { result.0.is_blind_to(extra.totals) }
+  claim every extra in result.1 { result.0.is_blind_to(sum_of(extra)) }
 
   totals = weighed.choices.map(choice => choice.subset.totals)
   count = weights.split(weighed.choices[min(2, totals.size)..], weighed.limit).light_count
@@ -103,16 +104,18 @@ fn choose_hashing(edit weighed: Weighed, tuning: Tuning) -> (Hashing, List<Subse
     else return (Hashing.new(totals, u32(2 * count / tuning.slice_size)), extras)
 
   for i, position in reverse blind.unseen {
-    invariant every extra in extras { blind.hashing.is_blind_to(extra.totals) }
+    invariant every extra in extras { blind.hashing.is_blind_to(sum_of(extra)) }
     invariant every earlier in blind.unseen[..i] {
       earlier < weighed.choices.size and weighed.choices[earlier].subset.totals == totals[earlier]
     }
 
+    prove blind.hashing.is_blind_to(sum_of(weighed.choices[position].subset).negated())
     line = weighed.choices.remove(position).subset.negated()
-    proof blindness_adds_up(blind.hashing, line.totals, totals[position], Totals {})
     with_line = extras.map(extra => extra.plus(line))
-    prove every k, extra in with_line { blind.hashing.is_blind_to(extra.totals) } by {
-      blindness_adds_up(blind.hashing, extras[k].totals, line.totals, extra.totals)
+    prove every k, extra in with_line {
+      every sum: Sum {
+        sum.plus(sum_of(extra)) == sum.plus(sum_of(extras[k])).plus(sum_of(line))
+      }
     }
 
     extras += with_line

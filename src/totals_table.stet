@@ -34,9 +34,7 @@ pub type TotalsTable {
   claim every number, group in @groups { @slots.has(hash_of(group.totals), number) }
   claim every group in @groups { group.describes(@subsets) }
   claim every subset in @subsets {
-    any group in @groups {
-      group.totals.quantity.units == subset.quantity and group.totals.value.units == subset.value
-    }
+    any group in @groups { subset.has_totals(group.totals) }
   }
 
 // Its summary is of just those subsets that have its totals.

@@ -21,6 +21,12 @@ pub spec fn Sum.plus(self, other: Sum) -> Sum {
   }
 }
 
+pub spec fn Sum.negated(self) -> Sum { Sum { quantity: -@quantity, value: -@value, lines: @lines } }
+
+pub spec fn Sum.has_totals(self, totals: Totals) -> Bool {
+  @quantity == totals.quantity.units and @value == totals.value.units
+}
+
 // The totals that a subset has to have, and a condition on its lines.
 pub spec data Need { quantity: Int, value: Int, condition: Condition }
 
