@@ -18,6 +18,12 @@ pub data Chunk {
 // A hash that may be in a filter, and its position in the list.
 pub data Hit { hash: u32, position: u32 }
 
+pub spec fn are_rising(hits: [Hit]) -> Bool {
+  every j in 0..hits.size {
+    every i in 0..j { hits[i].position < hits[j].position }
+  }
+}
+
 // That's 32 KB, which fits in the processor's first cache.
 const max_index_bits = 13
 

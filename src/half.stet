@@ -3,12 +3,12 @@
 // A subset is an inner part, from the half's first lines, and an outer part from the rest. The
 // inner parts are sorted by slice, so those that take an outer part to a given slice are side by
 // side. They're called its run.
-part proofs/sorting
+part proofs/runs, proofs/sorting
 
 import masks
 import cpu/simd512
-import ./filter { Chunk, Hit, chunk_size, vector_size }
-import ./hashing { Hashing, Offset, Place, offset_bits, reduced }
+import ./filter { Chunk, Hit, are_rising, chunk_size, vector_size }
+import ./hashing { Hashing, Offset, Place, offset_bits, places_add_up, reduced }
 import ./line_sets { Subset }
 import ./proofs/sums { Sum, sum_of }
 import ./weights { Choice, too_heavy }
@@ -25,7 +25,7 @@ spec fn are_placed(parts: [Part], hashing: Hashing) -> Bool {
 }
 
 fn all_parts(start: Subset, choices: [Choice], limit: u8, hashing: Hashing) -> List<Part> {
-  claim are_placed(result, hashing)
+  claim are_placed(result, hashing) and every part in result { part.weight <= limit }
 
   var parts: List<Part> = [Part { subset: start, place: hashing.place(start.totals), weight: 0 }]
   for choice in choices { add_choice(edit parts, choice, limit, hashing) }
@@ -36,6 +36,9 @@ fn all_parts(start: Subset, choices: [Choice], limit: u8, hashing: Hashing) -> L
 fn add_choice(edit parts: List<Part>, choice: Choice, limit: u8, hashing: Hashing) {
   proved require are_placed(parts, hashing)
   claim are_placed(parts, hashing)
+  claim if every part in old parts { part.weight <= limit } {
+    every part in parts { part.weight <= limit }
+  }
 
   place = hashing.place(choice.subset.totals)
   for i in 0..parts.size {
@@ -197,12 +200,37 @@ inline fn Inner.subset(self, at: Int) -> Subset {
 }
 
 pub type Half {
-  hashing: Hashing,
+  pub readonly hashing: Hashing,
   limit: u8,
   inner: Inner,
   outer: List<Part>,     // the lightest first, so that each run is about as long as the last
   slice: u32 = 0,        // the last one that was hashed
   run_ends: List<Size>,  // by outer part, among that slice's hashes
+}
+  claim Layout { hashing: @hashing, limit: @limit, inner: @inner, outer: @outer }.is_valid()
+  claim @run_ends.size == @outer.size
+
+// The subsets that it lists for a slice, in order.
+pub spec fn Half.subsets(self, slice: Int) -> [Sum] { @layout().listed(slice, @outer.size) }
+
+pub spec fn Half.lists_the_same_as(self, other: Half) -> Bool {
+  identical(@layout(), other.layout())
+}
+
+// This is the last slice that it has hashed.
+pub spec fn Half.is_at(self, slice: Int) -> Bool {
+  @slice == slice
+    and slice < @hashing.slice_count
+    and every i, end in @run_ends { end == @layout().listed(slice, i + 1).size }
+}
+
+pub spec fn hash_of(hashing: Hashing, sum: Sum) -> u32 { scatter(u32.wrap(hashing.offset_of(sum))) }
+
+// The first `size` hashes in the chunk are those of the subsets from its start on.
+pub spec fn has_hashes(chunk: Chunk, size: Int, subsets: [Sum], hashing: Hashing) -> Bool {
+  0 <= size <= chunk_size and chunk.start + size <= subsets.size and every k in 0..size {
+    chunk.hashes[k] == hash_of(hashing, subsets[chunk.start + k])
+  }
 }
 
 // The half's subsets are `start` plus any choices whose weights add up to the limit at most. A few
@@ -212,6 +240,8 @@ pub fn Half.new(start: Subset, choices: [Choice], limit: u8, hashing: Hashing) -
 
   var outer = all_parts(start, [], limit, hashing), inner_lines = choices.size
   while inner_lines > max_inner_lines or is_outer_cheaper(outer.size, inner_lines, hashing) {
+    invariant are_placed(outer, hashing) and every part in outer { part.weight <= limit }
+
     inner_lines -= 1
     add_choice(edit outer, choices[inner_lines], limit, hashing)
   }
@@ -229,15 +259,32 @@ fn is_outer_cheaper(outer_count: Int, inner_lines: Int, hashing: Hashing) -> Boo
 
 // Visits the hashes of the subsets in a slice, a chunk at a time so that they stay in the cache.
 pub simd fn Half.each_chunk(edit self, slice: u32, edit chunk: Chunk, visit: fn(Chunk)) {
+  require slice < @hashing.slice_count
+  claim @lists_the_same_as(old self) and @is_at(slice)
+
   simd512.enable()
+  spec layout = @layout()
+  spec subsets = @subsets(slice)
   @slice = slice
   chunk.start = 0
   var size: Size = 0
   for i, outer in @outer {
+    invariant has_hashes(chunk, size, subsets, @hashing)
+      and chunk.start + size == layout.listed(slice, i).size
+    invariant every k in 0..i { @run_ends[k] == layout.listed(slice, k + 1).size }
+
+    proof run_is_in_place(layout, i, slice)
+    proof runs_follow_each_other(layout, i, slice)
+    spec start = layout.run_start(outer, slice)
     var at: Size = @run_start(outer)
     offset = outer.place.offset + u32(outer.place.slice > slice)
     heaviest = entry(u8(@limit - outer.weight), max_offset)
+    prove every k, found in @inner.entries { (found <= heaviest) == layout.takes(outer, k) }
     loop {
+      invariant has_hashes(chunk, size, subsets, @hashing)
+        and start <= at <= start + layout.run(outer, slice).size
+      invariant chunk.start + size == layout.listed(slice, i).size + at - start
+
       if size > chunk_size - row_size {
         chunk.size = size
         visit(chunk)
@@ -252,6 +299,12 @@ pub simd fn Half.each_chunk(edit self, slice: u32, edit chunk: Chunk, visit: fn(
         @hashing.offset_count,
         edit chunk.hashes[size..size + row_size],
       )
+      prove count == min(row_size, start + layout.run(outer, slice).size - at)
+      prove every k in size..size + count {
+        chunk.hashes[k]
+          == hash_of(@hashing, layout.sum(outer, layout.run(outer, slice)[at + k - size - start]))
+      }
+
       size += count
       if count < row_size { break }
       at += row_size
@@ -302,16 +355,38 @@ inline fn Half.run_start(self, outer: Part) -> u32 {
   @inner.starts[Int(@slice) - outer.place.slice + carry * @inner.starts.size]
 }
 
-// Visits the subsets that these hits stand for. They're from the last slice, and in rising order.
+// Visits the subsets that these hits stand for. They're from the last slice.
 pub inline fn Half.each_subset(self, hits: [Hit], visit: fn(Subset)) {
+  spec is_ready = @is_at(@slice) and are_rising(hits)
   var i = 0, start = 0
-  for hit in hits {
+  for done, hit in hits {
+    invariant if is_ready {
+      i >= 0
+        and start == @layout().listed(@slice, i).size
+        and (done == hits.size or start <= hits[done].position)
+    }
+
     while @run_ends[i] <= hit.position {
+      invariant if is_ready {
+        i >= 0 and start == @layout().listed(@slice, i).size and start <= hit.position
+      }
+
       start = @run_ends[i]
       i += 1
     }
 
-    inner = @inner.subset(@run_start(@outer[i]) + hit.position - start)
-    visit(@outer[i].subset.plus(inner))
+    visit(@subset_in_run(i, hit.position - start))
   }
+}
+
+inline fn Half.subset_in_run(self, i: Int, k: Int) -> Subset {
+  spec position = @layout().listed(@slice, i).size + k
+  require 0 <= i < @outer.size
+  claim if @is_at(@slice) and k >= 0 and position < @run_ends[i] {
+    @subsets(@slice).get(position) == sum_of(result)
+  }
+
+  proof if @is_at(@slice) { run_is_in_place(@layout(), i, @slice) }
+  proof runs_follow_each_other(@layout(), i, @slice)
+  @outer[i].subset.plus(@inner.subset(@run_start(@outer[i]) + k))
 }

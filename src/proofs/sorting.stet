@@ -145,8 +145,8 @@ spec fn Grid.slice_end(self, pairs: [Pair], hashing: Hashing, slice: Int) -> Int
   pairs.count(pair => 0 <= hashing.slice_of(@sum(pair)) <= slice) + slice
 }
 
-spec fn Grid.entry_of(self, pair: Pair, hashing: Hashing) -> Int {
-  @weight(pair) / 4 * (1 << offset_bits) + hashing.offset_of(@sum(pair))
+spec fn Grid.is_entry_of(self, found: Entry, pair: Pair, hashing: Hashing) -> Bool {
+  found >> offset_bits == @weight(pair) / 4 and found & max_offset == hashing.offset_of(@sum(pair))
 }
 
 // These pairs and their entries are at `start`, and a gap follows them.
@@ -162,7 +162,7 @@ spec fn Grid.is_laid_out(
     and start + run.size < min(pairs.size, entries.size)
     and entries[start + run.size] == gap
     and every at in start..start + run.size {
-      pairs[at] == run[at - start] and entries[at] == @entry_of(pairs[at], hashing)
+      pairs[at] == run[at - start] and @is_entry_of(entries[at], pairs[at], hashing)
     }
 }
 
