@@ -3,13 +3,16 @@
 // A subset is an inner part, from the half's first lines, and an outer part from the rest. The
 // inner parts are sorted by slice, so those that take an outer part to a given slice are side by
 // side. They're called its run.
-part proofs/runs, proofs/sorting
+part proofs/parts, proofs/runs, proofs/sorting
 
 import masks
 import cpu/simd512
 import ./filter { Chunk, Hit, are_rising, chunk_size, vector_size }
 import ./hashing { Hashing, Offset, Place, offset_bits, places_add_up, reduced }
 import ./line_sets { Subset }
+import ./proofs/choices {
+  Question, any_choice_can_go_last, choice_count, negative_need_is_never_met,
+}
 import ./proofs/sums { Sum, sum_of }
 import ./weights { Choice, too_heavy }
 
@@ -25,26 +28,45 @@ spec fn are_placed(parts: [Part], hashing: Hashing) -> Bool {
 }
 
 fn all_parts(start: Subset, choices: [Choice], limit: u8, hashing: Hashing) -> List<Part> {
+  claim are_parts_of(result, sum_of(start), choices, limit)
   claim are_placed(result, hashing) and every part in result { part.weight <= limit }
 
   var parts: List<Part> = [Part { subset: start, place: hashing.place(start.totals), weight: 0 }]
-  for choice in choices { add_choice(edit parts, choice, limit, hashing) }
+  for i, choice in choices {
+    invariant are_parts_of(parts, sum_of(start), choices[..i], limit)
+
+    spec before = parts
+    add_choice(edit parts, choice, limit, hashing)
+    proof parts_gain_a_choice(parts, before, sum_of(start), choices[..i + 1], i, limit)
+  }
+
   parts
 }
 
 // Adds each part again with the choice, unless that takes it over the limit.
 fn add_choice(edit parts: List<Part>, choice: Choice, limit: u8, hashing: Hashing) {
   proved require are_placed(parts, hashing)
-  claim are_placed(parts, hashing)
+  claim are_placed(parts, hashing) and are_extended(parts, old parts, old parts.size, choice, limit)
   claim if every part in old parts { part.weight <= limit } {
     every part in parts { part.weight <= limit }
   }
 
   place = hashing.place(choice.subset.totals)
   for i in 0..parts.size {
-    invariant are_placed(parts, hashing)
+    invariant are_placed(parts, hashing) and (old parts).is_prefix_of(parts)
+    invariant are_extended(parts, old parts, i, choice, limit)
 
     weight = Int(parts[i].weight) + choice.weight
+    spec sum = sum_of(parts[i].subset).plus(sum_of(choice.subset))
+    prove every q: Question {
+      q.count_after(sum) == q.after(sum_of(choice.subset)).count_after(sum_of(parts[i].subset))
+        and if weight > limit and q.suits(q.start, [choice], limit) and are_weighed(old parts, q) {
+          q.count_after(sum) == 0
+        }
+    } by {
+      heavy_part_is_no_use(q, sum, weight, limit)
+    }
+
     if weight > limit { continue }
     parts.push(Part {
       subset: parts[i].subset.plus(choice.subset),
@@ -52,8 +74,7 @@ fn add_choice(edit parts: List<Part>, choice: Choice, limit: u8, hashing: Hashin
       weight: u8(weight),
     })
 
-    prove sum_of(parts[parts.size - 1].subset)
-      == sum_of(parts[i].subset).plus(sum_of(choice.subset))
+    prove sum_of(parts[parts.size - 1].subset) == sum
   }
 }
 
@@ -81,7 +102,7 @@ type Inner {
 }
 
 fn Inner.new(choices: [Choice], limit: u8, hashing: Hashing) -> Inner {
-  claim result.is_sorted(limit, hashing)
+  claim result.is_sorted(limit, hashing) and result.grid().stands_for(choices, limit)
 
   low = all_parts(Subset {}, choices[..choices.size / 2], limit, hashing)
   high = all_parts(Subset {}, choices[choices.size / 2..], limit, hashing)
@@ -233,22 +254,48 @@ pub spec fn has_hashes(chunk: Chunk, size: Int, subsets: [Sum], hashing: Hashing
   }
 }
 
+// Each of its subsets is in its own slice, and together they give the question's answer.
+pub spec fn Half.answers(self, q: Question, choices: [Choice]) -> Bool {
+  range_list(0, @hashing.slice_count).sum(slice => q.count_by(@subsets(slice))) == q.answer(choices)
+    and every slice in 0..Int(@hashing.slice_count) {
+      every sum in @subsets(slice) {
+        @hashing.slice_of(sum) == slice and q.scale.of_sum(sum) >= q.scale.of_sum(q.start)
+      }
+    }
+}
+
 // The half's subsets are `start` plus any choices whose weights add up to the limit at most. A few
 // that are just over it are listed too.
 pub fn Half.new(start: Subset, choices: [Choice], limit: u8, hashing: Hashing) -> Half {
   require limit < too_heavy
+  claim result.hashing == hashing
+  claim every q: Question {
+    if q.suits(sum_of(start), choices, limit) { result.answers(q, choices) }
+  }
 
   var outer = all_parts(start, [], limit, hashing), inner_lines = choices.size
   while inner_lines > max_inner_lines or is_outer_cheaper(outer.size, inner_lines, hashing) {
     invariant are_placed(outer, hashing) and every part in outer { part.weight <= limit }
+    invariant 0 <= inner_lines <= choices.size
+      and are_parts_of(outer, sum_of(start), choices[inner_lines..], limit)
 
     inner_lines -= 1
+    spec before = outer
     add_choice(edit outer, choices[inner_lines], limit, hashing)
+    proof parts_gain_a_choice(outer, before, sum_of(start), choices[inner_lines..], 0, limit)
   }
 
   outer.sort_by(part => part.weight)
   inner = Inner.new(choices[..inner_lines], limit, hashing)
-  Half { hashing, limit, inner, run_ends: List.filled(outer.size, 0), outer }
+  prove are_parts_of(outer, sum_of(start), choices[inner_lines..], limit)
+  half = Half { hashing, limit, inner, run_ends: List.filled(outer.size, 0), outer }
+  prove every q: Question {
+    if q.suits(sum_of(start), choices, limit) { half.answers(q, choices) }
+  } by {
+    half_answers_the_question(half, choices, inner_lines, q)
+  }
+
+  half
 }
 
 // Says whether it would save time to double the outer parts and halve the inner ones. An inner part

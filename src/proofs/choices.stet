@@ -28,6 +28,30 @@ pub spec fn Scale.allows(self, need: Need, limit: u8) -> Bool {
   @of_need(need) < (limit + 1) * @unit
 }
 
+// In how many ways can `start`, some choices and some of the others meet the need?
+pub spec data Question { start: Sum, others: List<Choice>, need: Need, scale: Scale }
+
+pub spec fn Question.answer(self, choices: [Choice]) -> Int {
+  choice_count(@others + choices, @need.after(@start))
+}
+
+// Subsets of the choices that are over the limit make no difference to it.
+pub spec fn Question.suits(self, start: Sum, choices: [Choice], limit: u8) -> Bool {
+  @start == start
+    and @scale.fits(@others)
+    and @scale.fits(choices)
+    and @scale.allows(@need.after(start), limit)
+}
+
+pub spec fn Question.after(self, sum: Sum) -> Question {
+  Question { ..self, need: @need.after(sum) }
+}
+
+pub spec fn Question.count_after(self, sum: Sum) -> Int { choice_count(@others, @need.after(sum)) }
+
+// The answer, if these are `start` with each subset of the choices.
+pub spec fn Question.count_by(self, sums: [Sum]) -> Int { sums.sum(sum => @count_after(sum)) }
+
 pub proof fn negative_need_is_never_met(choices: [Choice], need: Need, scale: Scale) {
   require scale.fits(choices)
   claim if scale.of_need(need) < 0 { choice_count(choices, need) == 0 }
