@@ -111,6 +111,7 @@ pub spec fn Filter.hits_among(self, chunk: Chunk, count: Int) -> [Hit] {
 
 // Adds a hit for each of the chunk's hashes that may be in the filter.
 pub simd fn Filter.find_all(self, chunk: Chunk, edit hits: List<Hit>) {
+  require chunk.start + chunk.size <= 1 << 32
   claim hits == old hits + @hits_among(chunk, chunk.size)
 
   simd.enable_gathers()

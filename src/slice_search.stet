@@ -4,12 +4,14 @@
 // Equal totals hash to the same slice, so that's done a slice at a time, in a table that stays in
 // the processor's cache. Nearly every subset is in no match, so a filter on their hashes keeps out
 // of the table those that nothing needs, and another skips the lookups that can't succeed.
+part proofs/sifting
+
 import ./amounts { Totals }
-import ./filter { Chunk, Filter, Hit }
-import ./half { Half }
-import ./hashing { Hashing, find_blind }
-import ./line_sets { LineSet, Subset, Summary }
-import ./proofs/sums { Sum, sum_of }
+import ./filter { Chunk, Filter, Hit, are_rising }
+import ./half { Half, has_hashes, hash_of }
+import ./hashing { Hashing, find_blind, lines_are_ignored }
+import ./line_sets { Condition, LineSet, Subset, Summary }
+import ./proofs/sums { Need, Sum, sum_of }
 import ./totals_table { Group, TotalsTable }
 import ./tuning { Tuning }
 import ./weights { Choice, Weighed, weigh }
@@ -36,6 +38,8 @@ pub fn search(lines: [Subset], declared: Totals, tuning: Tuning) -> Found {
   var found = Found {}, stored = TotalsTable.new(tuning.max_kept)
   var sieve = Sieve { offered: Filter.new(split.light_count) }
   for slice in 0..hashing.slice_count {
+    invariant storing.hashing == hashing and seeking.hashing == hashing
+
     sieve.sift(slice, edit storing, edit seeking)
     stored.clear()
     storing.each_subset(sieve.offers, subset => stored.insert(subset))
@@ -67,17 +71,91 @@ type Sieve {
 
 // Keeps each subset in the slice whose hash the other half has too, and hardly any others.
 fn Sieve.sift(edit self, slice: u32, edit storing: Half, edit seeking: Half) {
+  spec hashing = old storing.hashing
+  spec offers = (old storing).subsets(slice)
+  spec seekers = (old seeking).subsets(slice)
+  proved require seeking.hashing == storing.hashing
+  claim storing.lists_the_same_as(old storing) and storing.is_at(slice) and are_rising(@offers)
+  claim seeking.lists_the_same_as(old seeking) and seeking.is_at(slice) and are_rising(@needs)
+
+  // No match is lost.
+  claim every m: Meeting {
+    if are_unseen(m.extras, hashing) {
+      m.count(picked(offers, @offers), picked(seekers, @needs)) == m.count(offers, seekers)
+    }
+  }
+
   @offers.clear()
   @needs.clear()
   @offered.clear()
-  storing.each_chunk(slice, edit @scratch, chunk => @offered.add_all(chunk))
-  seeking.each_chunk(slice, edit @scratch, chunk => @offered.find_all(chunk, edit @needs))
+  add_slice(edit @offered, edit storing, slice, edit @scratch)
+  find_in_slice(@offered, edit seeking, slice, edit @scratch, edit @needs)
+  spec hopeful = picked(seekers, @needs)
+  prove every m: Meeting {
+    if are_unseen(m.extras, hashing) { m.count(offers, hopeful) == m.count(offers, seekers) }
+  } by {
+    seekers_can_be_filtered(m, offers, seekers, @offered, hashing)
+  }
+
   if @needs.is_empty() { return }
 
   needed = roomy_filter(@needs)
-  storing.each_chunk(slice, edit @scratch, chunk => needed.find_all(chunk, edit @offers))
+  find_in_slice(needed, edit storing, slice, edit @scratch, edit @offers)
   still_offered = roomy_filter(@offers)
+  proof retained_hits_pass(@needs, seekers, still_offered, hashing)
+  prove all_pass(hopeful, needed, hashing)
+    and all_pass(picked(offers, @offers), still_offered, hashing)
   @needs.retain(need => still_offered.may_have(need.hash))
+  prove every m: Meeting {
+    if are_unseen(m.extras, hashing) {
+      m.count(picked(offers, @offers), picked(seekers, @needs)) == m.count(offers, hopeful)
+    }
+  } by {
+    offers_can_be_filtered(m, offers, hopeful, needed, hashing)
+    seekers_can_be_filtered(m, picked(offers, @offers), hopeful, still_offered, hashing)
+  }
+}
+
+inline fn add_slice(edit filter: Filter, edit half: Half, slice: u32, edit scratch: Chunk) {
+  spec subsets = (old half).subsets(slice)
+  claim half.lists_the_same_as(old half)
+    and half.is_at(slice)
+    and all_pass(subsets, filter, half.hashing)
+
+  half.each_chunk(slice, edit scratch, chunk => {
+    invariant every k, sum in subsets {
+      if k < scratch.start { filter.may_have(hash_of(old half.hashing, sum)) }
+    }
+
+    prove has_hashes(chunk, chunk.size, subsets, old half.hashing)
+    filter.add_all(chunk)
+    prove every k in chunk.start..chunk.start + chunk.size {
+      filter.may_have(chunk.hashes[k - chunk.start])
+        and filter.may_have(hash_of(old half.hashing, subsets[k]))
+    }
+  })
+}
+
+inline fn find_in_slice(
+  filter: Filter,
+  edit half: Half,
+  slice: u32,
+  edit scratch: Chunk,
+  edit hits: List<Hit>,
+) {
+  spec subsets = (old half).subsets(slice)
+  proved require hits.is_empty()
+  claim half.lists_the_same_as(old half)
+    and half.is_at(slice)
+    and are_found(hits, subsets, subsets.size, filter, half.hashing)
+
+  half.each_chunk(slice, edit scratch, chunk => {
+    invariant are_found(hits, subsets, scratch.start, filter, old half.hashing)
+
+    spec before = hits
+    filter.find_all(chunk, edit hits)
+    proof chunk_adds_its_hits(before, subsets, filter, old half.hashing, chunk, chunk.size)
+  })
 }
 
 fn roomy_filter(hits: [Hit]) -> Filter {
@@ -92,7 +170,7 @@ fn roomy_filter(hits: [Hit]) -> Filter {
 // subsets of those, negated. A small search isn't worth looking for such a hashing.
 fn choose_hashing(edit weighed: Weighed, tuning: Tuning) -> (Hashing, List<Subset>) {
   // So a need is in the same slice as what meets it, and has the same hash, whichever extra helps.
-  claim every extra in result.1 { result.0.is_blind_to(sum_of(extra)) }
+  claim are_unseen(result.1, result.0)
 
   totals = weighed.choices.map(choice => choice.subset.totals)
   count = weights.split(weighed.choices[min(2, totals.size)..], weighed.limit).light_count
@@ -104,7 +182,7 @@ fn choose_hashing(edit weighed: Weighed, tuning: Tuning) -> (Hashing, List<Subse
     else return (Hashing.new(totals, u32(2 * count / tuning.slice_size)), extras)
 
   for i, position in reverse blind.unseen {
-    invariant every extra in extras { blind.hashing.is_blind_to(sum_of(extra)) }
+    invariant are_unseen(extras, blind.hashing)
     invariant every earlier in blind.unseen[..i] {
       earlier < weighed.choices.size and weighed.choices[earlier].subset.totals == totals[earlier]
     }

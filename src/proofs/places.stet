@@ -78,3 +78,9 @@ proof fn multiples_are_unseen(hashing: Hashing, unseen: Sum) {
     }
   }
 }
+
+pub proof fn lines_are_ignored(hashing: Hashing, x: Sum, y: Sum) {
+  claim if x.quantity == y.quantity and x.value == y.value {
+    hashing.slice_of(x) == hashing.slice_of(y) and hashing.offset_of(x) == hashing.offset_of(y)
+  }
+}
