@@ -224,9 +224,9 @@ pub type Half {
   pub readonly hashing: Hashing,
   limit: u8,
   inner: Inner,
-  outer: List<Part>,     // the lightest first, so that each run is about as long as the last
-  slice: u32 = 0,        // the last one that was hashed
-  run_ends: List<Size>,  // by outer part, among that slice's hashes
+  outer: List<Part>,            // the lightest first, so that each run is about as long as the last
+  pub readonly slice: u32 = 0,  // the last one that was hashed
+  run_ends: List<Size>,         // by outer part, among that slice's hashes
 }
   claim Layout { hashing: @hashing, limit: @limit, inner: @inner, outer: @outer }.is_valid()
   claim @run_ends.size == @outer.size
@@ -264,14 +264,18 @@ pub spec fn Half.answers(self, q: Question, choices: [Choice]) -> Bool {
     }
 }
 
+pub spec fn Half.stands_for(self, start: Sum, choices: [Choice], limit: u8) -> Bool {
+  every q: Question {
+    if q.suits(start, choices, limit) { @answers(q, choices) }
+  }
+}
+
 // The half's subsets are `start` plus any choices whose weights add up to the limit at most. A few
 // that are just over it are listed too.
 pub fn Half.new(start: Subset, choices: [Choice], limit: u8, hashing: Hashing) -> Half {
   require limit < too_heavy
   claim result.hashing == hashing
-  claim every q: Question {
-    if q.suits(sum_of(start), choices, limit) { result.answers(q, choices) }
-  }
+  claim result.stands_for(sum_of(start), choices, limit)
 
   var outer = all_parts(start, [], limit, hashing), inner_lines = choices.size
   while inner_lines > max_inner_lines or is_outer_cheaper(outer.size, inner_lines, hashing) {
@@ -402,8 +406,8 @@ inline fn Half.run_start(self, outer: Part) -> u32 {
   @inner.starts[Int(@slice) - outer.place.slice + carry * @inner.starts.size]
 }
 
-// Visits the subsets that these hits stand for. They're from the last slice.
-pub inline fn Half.each_subset(self, hits: [Hit], visit: fn(Subset)) {
+// Visits each hit's index, and the subset that it stands for. They're from the last slice.
+pub inline fn Half.each_subset(self, hits: [Hit], visit: fn(Int, Subset)) {
   spec is_ready = @is_at(@slice) and are_rising(hits)
   var i = 0, start = 0
   for done, hit in hits {
@@ -422,7 +426,7 @@ pub inline fn Half.each_subset(self, hits: [Hit], visit: fn(Subset)) {
       i += 1
     }
 
-    visit(@subset_in_run(i, hit.position - start))
+    visit(done, @subset_in_run(i, hit.position - start))
   }
 }
 

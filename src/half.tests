@@ -27,7 +27,7 @@ fn expect_all_listed(choices: [Choice], limit: u8, slice_count: u32) {
       }
     })
 
-    half.each_subset(hits, subset => subsets.push(subset))
+    half.each_subset(hits, (_, subset) => subsets.push(subset))
     for i, subset in subsets {
       place = hashing.place(subset.totals)
       expect place.slice == slice and hits[i].hash == scatter(place.offset)

@@ -4,15 +4,16 @@
 // Equal totals hash to the same slice, so that's done a slice at a time, in a table that stays in
 // the processor's cache. Nearly every subset is in no match, so a filter on their hashes keeps out
 // of the table those that nothing needs, and another skips the lookups that can't succeed.
-part proofs/sifting
+part proofs/meeting, proofs/sifting
 
 import ./amounts { Totals }
 import ./filter { Chunk, Filter, Hit, are_rising }
 import ./half { Half, has_hashes, hash_of }
 import ./hashing { Hashing, find_blind, lines_are_ignored }
-import ./line_sets { Condition, LineSet, Subset, Summary }
-import ./proofs/sums { Need, Sum, sum_of }
-import ./totals_table { Group, TotalsTable }
+import ./line_sets { Condition, LineSet, Subset, Summary, match_count, no_condition }
+import ./proofs/choices { Question, Scale, any_choice_can_go_last, choice_count }
+import ./proofs/sums { Need, Sum, need_of, sum_of }
+import ./totals_table { TotalsTable }
 import ./tuning { Tuning }
 import ./weights { Choice, Weighed, weigh }
 
@@ -22,43 +23,104 @@ pub data Found {
 }
 
 pub fn search(lines: [Subset], declared: Totals, tuning: Tuning) -> Found {
+  claim result.summary.is_right(lines, declared)
+
   var weighed = weigh(lines, declared) else return Found {}
   (hashing, extras) = choose_hashing(edit weighed, tuning)
   split = weights.split(weighed.choices, weighed.limit)
   var storing = Half.new(weighed.start, weighed.choices[..split.at], weighed.limit, hashing)
 
   // The totals of this half's subsets are what they still need.
-  var seeking = Half.new(
-    Subset { totals: declared },
-    weighed.choices[split.at..].map(choice => Choice { ..choice, subset: choice.subset.negated() }),
-    weighed.limit,
-    hashing,
-  )
+  negated = weighed.choices.map(choice => Choice { ..choice, subset: choice.subset.negated() })
+  var seeking = Half.new(Subset { totals: declared }, negated[split.at..], weighed.limit, hashing)
+  spec plan = Plan { declared, weighed, negated, at: split.at, storing, seeking }
+  prove plan.is_valid()
 
   var found = Found {}, stored = TotalsTable.new(tuning.max_kept)
   var sieve = Sieve { offered: Filter.new(split.light_count) }
   for slice in 0..hashing.slice_count {
-    invariant storing.hashing == hashing and seeking.hashing == hashing
+    invariant storing.lists_the_same_as(plan.storing) and seeking.lists_the_same_as(plan.seeking)
+    invariant every c: Condition {
+      found.summary.agrees(c, plan.count(Meeting { extras, condition: c }, slice))
+    }
 
     sieve.sift(slice, edit storing, edit seeking)
-    stored.clear()
-    storing.each_subset(sieve.offers, subset => stored.insert(subset))
-
-    // Subsets that tie tend to come together, and need only one lookup.
-    var last_need: Totals? = none, completions = Summary {}
-    seeking.each_subset(sieve.needs, seeker => {
-      if last_need != seeker.totals {
-        (last_need, completions) = (seeker.totals, completions_of(seeker.totals, stored, extras))
-      }
-
-      if completions.count == 0 { return }
-      found.summary.add(completions.toggled(seeker.lines))
-      found.keep(seeker, stored, extras)
-    })
+    store(edit stored, storing, sieve.offers)
+    found.look_up(seeking, sieve.needs, stored, extras)
   }
 
   if edit found.kept is some(kept) { kept.sort() }
+  prove every c: Condition {
+    plan.count(Meeting { extras, condition: c }, hashing.slice_count)
+      == match_count(lines, declared.quantity.units, declared.value.units, c)
+  } by {
+    halves_meet(plan, Meeting { extras, condition: c })
+  }
+
   found
+}
+
+inline fn store(edit stored: TotalsTable, storing: Half, offers: [Hit]) {
+  spec subsets = picked(storing.subsets(storing.slice), offers)
+  proved require storing.is_at(storing.slice), are_rising(offers)
+  claim stored.subsets == subsets
+
+  stored.clear()
+  storing.each_subset(offers, (done, subset) => {
+    invariant stored.subsets == subsets[..done]
+
+    stored.insert(subset)
+  })
+}
+
+// Takes in the matches that each seeker makes with the stored subsets.
+inline fn Found.look_up(
+  edit self,
+  seeking: Half,
+  needs: [Hit],
+  stored: TotalsTable,
+  extras: [Subset],
+) {
+  spec seekers = picked(seeking.subsets(seeking.slice), needs)
+  proved require seeking.is_at(seeking.slice), are_rising(needs), @summary.is_consistent()
+  claim every c: Condition {
+    has_gained(
+      @summary,
+      old @summary,
+      c,
+      Meeting { extras, condition: c }.count(stored.subsets, seekers),
+    )
+  }
+
+  // Subsets that tie tend to come together, and need only one lookup.
+  var last_need: Totals? = none, completions = Summary {}
+  seeking.each_subset(needs, (done, seeker) => {
+    invariant if last_need is some(need) { are_completions(completions, need, stored, extras) }
+    invariant 0 <= done <= seekers.size and every c: Condition {
+      has_gained(
+        @summary,
+        old @summary,
+        c,
+        Meeting { extras, condition: c }.count(stored.subsets, seekers[..done]),
+      )
+    }
+
+    prove sum_of(seeker) == seekers[done]
+    if last_need != seeker.totals {
+      (last_need, completions) = (seeker.totals, completions_of(seeker.totals, stored, extras))
+    }
+
+    prove every c: Condition {
+      completions.agrees(
+        c.toggled(seeker.lines),
+        completion_count(stored.subsets, extras, need_of_seeker(sum_of(seeker), c)),
+      )
+    }
+
+    if completions.count == 0 { return }
+    @summary.add(completions.toggled(seeker.lines))
+    @keep(seeker, stored, extras)
+  })
 }
 
 // The subsets of each half that may be in a match, and the space to find them in.
@@ -169,8 +231,12 @@ fn roomy_filter(hits: [Hit]) -> Filter {
 // Takes out any choices that the hashing is blind to, and also returns the extras, which are the
 // subsets of those, negated. A small search isn't worth looking for such a hashing.
 fn choose_hashing(edit weighed: Weighed, tuning: Tuning) -> (Hashing, List<Subset>) {
+  proved require weighed.scale.fits(weighed.choices)
+
   // So a need is in the same slice as what meets it, and has the same hash, whichever extra helps.
   claim are_unseen(result.1, result.0)
+  claim stand_in(result.1, weighed.choices, old weighed.choices, weighed.scale)
+  claim identical(weighed, Weighed { ..old weighed, choices: weighed.choices })
 
   totals = weighed.choices.map(choice => choice.subset.totals)
   count = weights.split(weighed.choices[min(2, totals.size)..], weighed.limit).light_count
@@ -183,11 +249,13 @@ fn choose_hashing(edit weighed: Weighed, tuning: Tuning) -> (Hashing, List<Subse
 
   for i, position in reverse blind.unseen {
     invariant are_unseen(extras, blind.hashing)
+    invariant stand_in(extras, weighed.choices, old weighed.choices, weighed.scale)
     invariant every earlier in blind.unseen[..i] {
       earlier < weighed.choices.size and weighed.choices[earlier].subset.totals == totals[earlier]
     }
 
     prove blind.hashing.is_blind_to(sum_of(weighed.choices[position].subset).negated())
+    spec left = weighed.choices
     line = weighed.choices.remove(position).subset.negated()
     with_line = extras.map(extra => extra.plus(line))
     prove every k, extra in with_line {
@@ -196,6 +264,7 @@ fn choose_hashing(edit weighed: Weighed, tuning: Tuning) -> (Hashing, List<Subse
       }
     }
 
+    proof extras_gain_a_line(extras, with_line, left, position, old weighed.choices, weighed.scale)
     extras += with_line
   }
 
@@ -204,21 +273,21 @@ fn choose_hashing(edit weighed: Weighed, tuning: Tuning) -> (Hashing, List<Subse
 
 // Describes every way to meet the need, from a stored subset and an extra.
 inline fn completions_of(need: Totals, stored: TotalsTable, extras: [Subset]) -> Summary {
-  var completions = Summary {}
-  each_group(stored, need, extras, (extra, group) => completions.add(group.summary.toggled(extra)))
-  completions
-}
+  claim are_completions(result, need, stored, extras)
 
-// Visits each group that meets the need with the help of an extra, and that extra's lines.
-inline fn each_group(
-  stored: TotalsTable,
-  need: Totals,
-  extras: [Subset],
-  visit: fn(LineSet, Group),
-) {
-  for extra in extras {
-    if stored.find(need.plus(extra.totals)) is some(group) { visit(extra.lines, group) }
+  var completions = Summary {}
+  for i, extra in extras {
+    invariant are_completions(completions, need, stored, extras[..i])
+
+    wanted = need.plus(extra.totals)
+    prove every c: Condition {
+      with_help(need_of(need, c), extra) == need_of(wanted, c.toggled(extra.lines))
+    }
+
+    if stored.find(wanted) is some(group) { completions.add(group.summary.toggled(extra.lines)) }
   }
+
+  completions
 }
 
 // Holds the seeker's matches, which have been counted, unless that has made them too many.
@@ -229,7 +298,8 @@ inline fn Found.keep(edit self, seeker: Subset, stored: TotalsTable, extras: [Su
     return
   }
 
-  each_group(stored, seeker.totals, extras, (extra, group) => {
-    stored.each_member(group, member => kept.push(seeker.lines ^ extra ^ member))
-  })
+  for extra in extras {
+    group = stored.find(seeker.totals.plus(extra.totals)) else continue
+    stored.each_member(group, member => kept.push(seeker.lines ^ extra.lines ^ member))
+  }
 }
