@@ -1,11 +1,14 @@
 // Finds the matches for a declaration, and lists them in order.
+part proofs/combinations
+
 import ./amounts { Totals }
 import ./batches { Batches }
 import ./key_search
 import ./line_sets {
-  LineSet, Subset, Summary, Condition, are_single_lines, match_count, has_line, max_lines,
-  singletons,
+  LineSet, Subset, Summary, Condition, are_single_lines, match_count, no_condition, has_line,
+  max_lines, singletons,
 }
+import ./proofs/sums { Need, need_of, sum_of }
 import ./slice_search { Found }
 import ./tuning { Tuning }
 
@@ -14,21 +17,54 @@ import ./tuning { Tuning }
 pub type Matches {
   pub readonly summary: Summary,
   pub readonly declared: Totals,
-  lines: List<Totals>,
+  pub readonly lines: List<Totals>,
   kept: List<LineSet>?,  // every match in rising order, if the search held them
   batches: Batches,
+}
+  // Every match is counted once, and the common lines are those that are in all of them.
+  claim @lines.size <= max_lines and describes(@summary, all_matches(@lines, @declared))
+
+// Each number below 2^n stands for a different set of the n lines.
+pub spec fn all_matches(lines: [Totals], declared: Totals) -> [LineSet] {
+  range_list(0, 1 << lines.size)
+    .map(number => LineSet.wrap(number))
+    .filter(set => adds_up_to(lines, set, declared))
+}
+
+// The set's lines, each taken once, have exactly these totals.
+pub spec fn adds_up_to(lines: [Totals], set: LineSet, totals: Totals) -> Bool {
+  quantity_in(lines, set) == totals.quantity.units and value_in(lines, set) == totals.value.units
+}
+
+spec fn quantity_in(lines: [Totals], set: LineSet) -> Int {
+  range_list(0, lines.size).sum(i => if has_bit(set, i) { lines[i].quantity.units } else { 0 })
+}
+
+spec fn value_in(lines: [Totals], set: LineSet) -> Int {
+  range_list(0, lines.size).sum(i => if has_bit(set, i) { lines[i].value.units } else { 0 })
+}
+
+spec fn describes(summary: Summary, sets: [LineSet]) -> Bool {
+  summary.count == sets.size and every line in 0..64 {
+    has_bit(summary.in_any, line) == (any set in sets { has_bit(set, line) })
+      and has_bit(summary.in_every, line)
+        == (sets.size > 0 and every set in sets { has_bit(set, line) })
+  }
 }
 
 pub fn find_matches(lines: [Totals], declared: Totals, tuning: Tuning = Tuning {}) -> Matches {
   require lines.size <= max_lines
+  claim result.lines == lines and result.declared == declared
 
-  (subsets, target) = in_common_unit(singletons(lines), declared)
+  undivided = singletons(lines)
+  (subsets, target) = in_common_unit(undivided, declared)
   found = if key_search.search(subsets, target, tuning) is some(summary) {
     Found { summary, kept: none }
   } else {
     slice_search.search(subsets, target, tuning)
   }
 
+  proof summary_is_of_every_set(found.summary, lines, undivided, declared)
   batches = Batches.new(subsets, target, found.summary, tuning)
   Matches { summary: found.summary, declared, lines, kept: found.kept, batches }
 }
@@ -61,40 +97,6 @@ fn in_common_unit(lines: [Subset], declared: Totals) -> (List<Subset>, Totals) {
   }
 
   (divided, target)
-}
-
-proof fn scaling_keeps_matches(
-  small: [Subset],
-  large: [Subset],
-  unit: Totals,
-  quantity: Int,
-  value: Int,
-  c: Condition,
-) {
-  require small.size == large.size
-  require every i, line in large {
-    line.lines == small[i].lines and line.totals.is_product_of(small[i].totals, unit)
-  }
-
-  claim match_count(small, quantity, value, c) == match_count(
-    large,
-    quantity * max(unit.quantity.units, 1),
-    value * max(unit.value.units, 1),
-    c,
-  )
-
-  if small.last() is some(last) {
-    n = small.size - 1
-    scaling_keeps_matches(small[..n], large[..n], unit, quantity, value, c)
-    scaling_keeps_matches(
-      small[..n],
-      large[..n],
-      unit,
-      quantity - last.totals.quantity.units,
-      value - last.totals.value.units,
-      c.toggled(last.lines),
-    )
-  }
 }
 
 // Visits the first `limit` matches in rising order, so those that end on earlier lines come first.
@@ -131,12 +133,4 @@ fn add_up(lines: [Totals], set: LineSet) -> Totals {
   }
 
   sum
-}
-
-// The set's lines, each taken once, have exactly these totals.
-spec fn adds_up_to(lines: [Totals], set: LineSet, totals: Totals) -> Bool {
-  positions = range_list(0, lines.size)
-  quantity = positions.sum(i => if has_bit(set, i) { lines[i].quantity.units } else { 0 })
-  value = positions.sum(i => if has_bit(set, i) { lines[i].value.units } else { 0 })
-  quantity == totals.quantity.units and value == totals.value.units
 }
