@@ -55,6 +55,19 @@ fn read_lines(file: cli.FileOrDash?) -> List<Line> {
 }
 
 fn run(options: Options) -> u8 {
+  // The report is of a search of the lines and the declaration that were read.
+  claim before report.write(shown, found, _, _) {
+    (any read_lines returned given { given == shown })
+      and (any read_declaration returned given { given == found.declared })
+      and found.lines == shown.map(line => line.totals)
+  }
+
+  claim if succeeds {
+    any search.find_matches returned found {
+      result == if found.summary.count == 0 { 1 } else { 0 }
+    }
+  }
+
   declared = read_declaration(options)
   lines = read_lines(options.file)
   matches = search.find_matches(lines.map(line => line.totals), declared)

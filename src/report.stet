@@ -5,14 +5,25 @@ import unicode
 import ./amounts { Totals }
 import ./invoices { Line }
 import ./line_sets { LineSet, has_line }
-import ./search { Matches }
+import ./search { Matches, adds_up_to, all_matches, all_matches_has_every_set }
 
 // Writes the report a piece at a time, since a full list of matches may not fit in memory.
 pub fn write<E>(lines: [Line], matches: Matches, limit: Int, add: fn([u8]) fails E) {
+  // The two tables have just the lines that their headings say.
+  claim before section(heading, shown) {
+    if heading == "Lines in every match" { shown == lines_of(lines, matches.summary.in_every) }
+  }
+
+  claim before section(heading, shown) {
+    if heading == "Lines in only some matches" {
+      shown == lines_of(lines, matches.summary.in_any & ~matches.summary.in_every)
+    }
+  }
+
   (declared, summary) = (matches.declared, matches.summary)
   add("Declared: quantity {quantity_text(declared)}, value {value_text(declared)}\n")
   add("Searched every combination of {lines.size.with_noun("line")}.\n\n")
-  add("{verdict(summary.count)}\n")
+  add("{verdict(matches)}\n")
 
   if summary.count == 1 {
     // The summary has these lines too, but `each` checks that they add up.
@@ -50,9 +61,28 @@ fn match_row(number: Int, labels: [Text], found: LineSet) -> Text {
   row + "\n"
 }
 
-fn verdict(count: Int) -> Text {
-  claim (result == "Unique match.") == (count == 1)
+spec fn is_match(set: LineSet, matches: Matches) -> Bool {
+  set < 1 << matches.lines.size and adds_up_to(matches.lines, set, matches.declared)
+}
 
+fn verdict(matches: Matches) -> Text {
+  claim (result == "Unique match.") == (matches.summary.count == 1)
+  claim (result == "No match.") == (matches.summary.count == 0)
+
+  // Nobody is told that no lines add up when some do, or that a match is unique when there's
+  // another.
+  claim every a: LineSet {
+    every b: LineSet {
+      if is_match(a, matches) and is_match(b, matches) {
+        result != "No match." and (a == b or result != "Unique match.")
+      }
+    }
+  } by {
+    all_matches_has_every_set(matches.lines, matches.declared, a)
+    all_matches_has_every_set(matches.lines, matches.declared, b)
+  }
+
+  count = matches.summary.count
   match count {
     0 => "No match."
     1 => "Unique match."
@@ -72,7 +102,14 @@ fn section(heading: Str, lines: [Line]) -> Text {
   "\n{heading}:\n{unicode.format_table(rows, [:left, :left, :right, :right])}"
 }
 
+spec fn lines_of(lines: [Line], set: LineSet) -> [Line] {
+  last = lines.last() else return []
+  lines_of(lines[..lines.size - 1], set) + if has_bit(set, lines.size - 1) { [last] } else { [] }
+}
+
 fn lines_in(lines: [Line], set: LineSet) -> List<Line> {
+  claim result == lines_of(lines, set)
+
   var chosen = List<Line>()
   for i, line in lines {
     if has_line(set, i) { chosen.push(line) }

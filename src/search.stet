@@ -101,20 +101,39 @@ fn in_common_unit(lines: [Subset], declared: Totals) -> (List<Subset>, Totals) {
 
 // Visits the first `limit` matches in rising order, so those that end on earlier lines come first.
 pub fn Matches.each<E>(self, limit: Int, visit: fn(LineSet) fails E) {
-  var wanted = min(limit, @summary.count)
-  var batches = copy @batches
-  while wanted > 0 {
+  // Only the limit leaves any out, and none is listed twice.
+  claim if succeeds {
+    Matches.checked_match.calls.size == max(min(limit, @summary.count), 0)
+  }
+
+  claim before Matches.checked_match(_, _, previous) {
+    every Matches.checked_match returned earlier { previous is some(last) and earlier <= last }
+  }
+
+  wanted = min(limit, @summary.count)
+  var batches = copy @batches, listed = 0, previous: LineSet? = none
+  while listed < wanted {
+    invariant Matches.checked_match.calls.size == listed <= max(wanted, 0)
+
     batch = @kept else batches.next() else panic("fewer matches were found than counted")
-    for found in batch.first_items(wanted) { visit(@checked_match(found)) }
-    wanted -= batch.size
+    for found in batch.first_items(wanted - listed) {
+      visit(@checked_match(found, previous))
+      previous = found
+      listed += 1
+    }
   }
 }
 
-// Adds the match up again from the lines, without the table.
-fn Matches.checked_match(self, found: LineSet) -> LineSet {
-  claim adds_up_to(@lines, result, @declared)
+// The count is proved, but how the matches are listed isn't. So each is added up again from the
+// lines, without the table.
+fn Matches.checked_match(self, found: LineSet, previous: LineSet?) -> LineSet {
+  claim result == found and all_matches(@lines, @declared).has(result)
+  claim if previous is some(earlier) { earlier < result }
 
+  if previous is some(earlier) and found <= earlier { panic("a match is repeated or out of order") }
+  if found >= LineSet(1) << @lines.size { panic("a match has a line that isn't in the file") }
   if add_up(@lines, found) != @declared { panic("a match doesn't add up to the declaration") }
+  proof all_matches_has_every_set(@lines, @declared, found)
   found
 }
 

@@ -122,3 +122,14 @@ proof fn scaling_keeps_matches(
     )
   }
 }
+
+// A set of the lines is among `all_matches` exactly when it adds up.
+pub proof fn all_matches_has_every_set(lines: [Totals], declared: Totals, set: LineSet) {
+  require lines.size <= max_lines
+  claim all_matches(lines, declared).has(set)
+    == (set < 1 << lines.size and adds_up_to(lines, set, declared))
+
+  prove if set < 1 << lines.size {
+    range_list(0, 1 << lines.size).map(number => LineSet.wrap(number))[set] == set
+  }
+}
