@@ -29,3 +29,41 @@ test "an amount reads back as it was printed" (high: i32, low: u16) {
   expect parse<Money>(amount.text()) == amount
   expect parse<Money>(amount.text().with_commas()) == amount
 }
+
+// The plain version, which goes by where each character is. It returns the cents.
+fn plain_cents(text: Str) -> Int? {
+  start = Int(text.starts_with("-")) + Int(text.starts_with("$") or text.starts_with("-$"))
+  point = text.find('.') else text.size
+  is_grouped = text.has(',')
+  var cents = 0, digit_count = 0
+  for at in start..text.size {
+    if at == point { continue }
+    if is_grouped and start < at < point and (point - at) % 4 == 0 {
+      if text[at] != ',' or text[start] == '0' or (point - start) % 4 == 0 { return none }
+      continue
+    }
+
+    digit = Int(try text[at].to_digit(10))
+    digit_count += 1
+    match at - point {
+      1 => cents += 10 * digit
+      2 => cents += digit
+      else => if at < point { cents = 10 * cents + 100 * digit } else if digit != 0 { return none }
+    }
+  }
+
+  if digit_count == 0 { none } else if text.starts_with("-") { -cents } else { cents }
+}
+
+fn expect_same_as_plain(text: Str, more_characters: Int) {
+  expect (text, some(parse<Money>(text).units) catch _ { none }) == (text, plain_cents(text))
+  if more_characters == 0 { return }
+
+  for next in ["0", "7", ",", ".", "-", "$"] {
+    expect_same_as_plain(text + next, more_characters - 1)
+  }
+}
+
+test "every short text is read exactly or refused, as the plain version has it" {
+  expect_same_as_plain(each("", "12", "-$1,", "12,34"), 5)
+}

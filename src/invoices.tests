@@ -33,7 +33,12 @@ test "an invoice line that's listed twice is refused, whatever its amounts" {
     == "row 4: this invoice line is already in row 2"
 }
 
+test "invoice and line numbers are compared as text" {
+  expect parse(header + "A,1,5,1\nA,01,5,1\nA1,1,5,1\nA,11,5,1").size == 4
+}
+
 test "a bad row is named" {
+  expect refusal(header + "A,1,5,1\nA,2,5").starts_with("row 3: ")
   expect refusal(header + "A,1,5,1\nTotal,,5,1") == "row 3: the line is blank"
   expect refusal(header + "A,1,,1") == "row 2: the quantity is blank"
   expect refusal(header + "\nA,1,x,1") == "row 3: the quantity isn't a number like 1,234.50"

@@ -27,7 +27,8 @@ test "a unique match" with scenarios {
 
     """
   with_tool(() => {
-    expect run_command("sample.csv --quantity 650 --value 9,054.25") == CommandResult { stdout }
+    expect run_command("sample.csv --quantity 650 --value 9,054.25" + each("", " --limit 0"))
+      == CommandResult { stdout }
   })
 }
 

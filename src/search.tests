@@ -121,6 +121,19 @@ test "it agrees with a plain search on the largest amounts" (figures: List<(Smal
   }))
 }
 
+// The proofs say nothing of a search that stops at a guard, as an overflow would.
+test "it agrees with a plain search when tiny and huge amounts are mixed" (seed: u32) {
+  var rng = random.new(seed)
+  scales = List.filled_by(2, _ => (10.pow(rng.below(18)), 10.pow(rng.below(17))))
+  expect_same_as_plain_search(List.filled_by(Sim.below(13), _ => {
+    (most_units, most_cents) = scales[rng.below(2)]
+    Totals {
+      quantity: Quantity.units(rng.below(2 * most_units - 1) - most_units + 1),
+      value: Money.units(rng.below(2 * most_cents - 1) - most_cents + 1),
+    }
+  }))
+}
+
 test "a line isn't used twice to reach double its amounts" {
   lines = [totals_of(5, 100), totals_of(7, 300), totals_of(90, 9000)]
   line = lines[each(0..3)]

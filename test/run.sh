@@ -28,5 +28,10 @@ expect_text out 'No match.'
 expect_exit 2 "$PROGRAM" missing -q 1 -v 1
 expect_text err 'no such file or folder'
 
+if [ -c /dev/full ]; then
+  expect_exit 2 sh -c '"$PROGRAM" in -q 12 -v 0.30 > /dev/full'
+  expect_text err 'the output is incomplete'
+fi
+
 expect_exit 0 "$PROGRAM" --help
 expect_text out usage
