@@ -46,7 +46,7 @@ proof fn counts_are_symmetric(keys: [Int], key: Int) {
   claim subset_count(keys, key) == subset_count(keys, keys.sum() - key)
 }
 
-pub proof fn counts_end_at_the_total(keys: [Int], key: Int) {
+proof fn counts_end_at_the_total(keys: [Int], key: Int) {
   require every each in keys { each >= 0 }
   claim if key < 0 or key > keys.sum() { subset_count(keys, key) == 0 }
 }
@@ -76,10 +76,6 @@ pub fn CountTable.new<C: Count + Number>(keys: [Int], max_key: Int, one: C) -> C
       counts[k].number() == subset_count(keys[..i], k)
     } by {
       counts_are_symmetric(keys[..i], k)
-      counts_end_at_the_total(keys[..i], k)
-    }
-
-    prove every k in -key..0 { subset_count(keys[..i], k) == 0 } by {
       counts_end_at_the_total(keys[..i], k)
     }
 
@@ -116,10 +112,6 @@ simd fn mirror<C: Number>(edit counts: [C], start: Int, total: Int) {
 
   var at = start
   while at + row_size <= counts.size {
-    invariant at >= start and every i, count in counts {
-      count == (old counts)[if start <= i < at { total - i } else { i }]
-    }
-
     var row: [C; row_size] = [0; row_size]
     twins = counts[total - at + 1 - row_size..][..row_size]
     for k in 0..row_size { row[k] = twins[row_size - 1 - k] }
@@ -151,8 +143,6 @@ simd fn add_shifted<C: Count + Number>(edit counts: [C], key: Size) -> C {
 
   var most: C = 0
   for i in reverse key..end {
-    invariant is_shifted(counts, old counts, key, i)
-
     counts[i] += counts[i - key]
     if most < counts[i] { most = counts[i] }
   }

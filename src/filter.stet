@@ -72,9 +72,6 @@ pub simd fn Filter.add_all(edit self, chunk: Chunk) {
   simd512.enable()
   var bits = [u32(0); block_size], words = [u32(0); block_size]
   for block in 0..chunk.size.ceil_div(block_size) {
-    invariant @words.size == old @words.size and @has_all_of(old self)
-    invariant every k in 0..block * block_size { @may_have(chunk.hashes[k]) }
-
     for k in 0..block_size {
       invariant every j in 0..k {
         bits[j] == bits_of(chunk.hashes[block * block_size + j])
@@ -88,7 +85,6 @@ pub simd fn Filter.add_all(edit self, chunk: Chunk) {
 
     // Reading four indexes first keeps each from waiting for the store before it.
     for i in 0..block_size / 4 {
-      invariant @words.size == old @words.size and @has_all_of(old self)
       invariant every k in 0..block * block_size + 4 * i { @may_have(chunk.hashes[k]) }
 
       (a, b, c, d) = (words[4 * i], words[4 * i + 1], words[4 * i + 2], words[4 * i + 3])
@@ -141,7 +137,6 @@ pub simd fn Filter.find_all(self, chunk: Chunk, edit hits: List<Hit>) {
     invariant every k in done..next_vector * vector_size { not @may_have(chunk.hashes[k]) }
 
     vector = masks.first_set_bit(vectors)
-    prove every k in done..vector * vector_size { not @may_have(chunk.hashes[k]) }
     spec next_vector = vector + 1
     var lanes = u64(present[vector])
     while lanes != 0 {

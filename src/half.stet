@@ -33,8 +33,6 @@ fn all_parts(start: Subset, choices: [Choice], limit: u8, hashing: Hashing) -> L
 
   var parts: List<Part> = [Part { subset: start, place: hashing.place(start.totals), weight: 0 }]
   for i, choice in choices {
-    invariant are_parts_of(parts, sum_of(start), choices[..i], limit)
-
     spec before = parts
     add_choice(edit parts, choice, limit, hashing)
     proof parts_gain_a_choice(parts, before, sum_of(start), choices[..i + 1], i, limit)
@@ -169,10 +167,6 @@ fn pairs_by_weight(low: [Part], high: [Part], limit: u8) -> List<Pair> {
 
   var starts = [u32(0); 2 * too_heavy]
   for i, a in high {
-    invariant every weight, start in starts {
-      start == grid.count_at(grid.pairs_before(i, 0), weight)
-    }
-
     for j, b in low {
       invariant every weight, start in starts {
         start == grid.count_at(grid.pairs_before(i, j), weight)
@@ -197,8 +191,6 @@ fn pairs_by_weight(low: [Part], high: [Part], limit: u8) -> List<Pair> {
     invariant grid.is_partly_sorted(pairs, starts, grid.pairs_before(i, 0))
 
     for j, b in low {
-      invariant grid.is_partly_sorted(pairs, starts, grid.pairs_before(i, j))
-
       pair = Pair { low: u8(j), high: u8(i) }
       proof earlier_pairs_come_first(grid, i, j + 1)
       proof if grid.weight(pair) < starts.size and starts[grid.weight(pair)] > 0 {
@@ -322,7 +314,6 @@ pub simd fn Half.each_chunk(edit self, slice: u32, edit chunk: Chunk, visit: fn(
   for i, outer in @outer {
     invariant has_hashes(chunk, size, subsets, @hashing)
       and chunk.start + size == layout.listed(slice, i).size
-    invariant every k in 0..i { @run_ends[k] == layout.listed(slice, k + 1).size }
 
     proof run_is_in_place(layout, i, slice)
     proof runs_follow_each_other(layout, i, slice)
@@ -350,11 +341,6 @@ pub simd fn Half.each_chunk(edit self, slice: u32, edit chunk: Chunk, visit: fn(
         @hashing.offset_count,
         edit chunk.hashes[size..size + row_size],
       )
-      prove count == min(row_size, start + layout.run(outer, slice).size - at)
-      prove every k in size..size + count {
-        chunk.hashes[k]
-          == hash_of(@hashing, layout.sum(outer, layout.run(outer, slice)[at + k - size - start]))
-      }
 
       size += count
       if count < row_size { break }

@@ -4,7 +4,7 @@
 part proofs/key_counts, proofs/key_lines
 
 import ./amounts { Totals }
-import ./count_table { Count, CountTable, counts_end_at_the_total, size_for, subset_count }
+import ./count_table { Count, CountTable, size_for, subset_count }
 import ./keys { is_perfect, perfect_keys }
 import ./line_sets {
   LineSet, Subset, Summary, Condition, are_single_lines, match_count, no_condition,
@@ -343,12 +343,10 @@ fn Tally.settle<C: Count + Number>(
 
   var steps = 0
   for i, high in highs {
-    invariant @has_learned(old self, lows, highs, target)
     invariant @has_noted(items, lows, highs[..i], target)
 
     if by_high[i] == 0 { continue }
     for j, low in lows {
-      invariant @has_learned(old self, lows, highs, target)
       invariant @has_noted(items, lows, highs[..i], target)
         and @has_noted(items, lows[..j], [high], target)
 
@@ -356,7 +354,6 @@ fn Tally.settle<C: Count + Number>(
       if stored.count(key) == 0 { continue }
       if @unsettled.is_empty() or steps >= max_steps { return }
 
-      proof counts_end_at_the_total(stored.keys, key)
       steps += @unsettled.sum(item => key / max(item.key, 1) + 1)
       @note_stored(stored, proof_only(items), key)
     }
@@ -435,16 +432,10 @@ fn count_solutions<C: Count + Number>(
       by_high[k] == lows.sum(low => subset_count(stored.keys, target - highs[k].key - low.key))
     }
 
-    spec before = by_low
     var solutions = 0
     for i, low in lows {
       invariant solutions
         == lows[..i].sum(each => subset_count(stored.keys, target - high.key - each.key))
-      invariant by_low.size == lows.size and every k, each in lows {
-        by_low[k]
-          == before[k]
-            + if k < i { subset_count(stored.keys, target - high.key - each.key) } else { 0 }
-      }
 
       count = stored.count(target - high.key - low.key)
       by_low[i] += count
@@ -500,7 +491,6 @@ fn parts_within(items: [Item], target: Int) -> List<Item> {
       taken = Question { ..q, goal: q.goal.after(item) }
       prove count_by_parts(taken.items, before, taken.goal)
         == solution_count(q.items + items[..j], taken.goal)
-      prove (q.items + items[..j + 1])[..q.items.size + j] == q.items + items[..j]
     }
   }
 

@@ -89,6 +89,7 @@ proof fn low_price_is_perfect(
       value - last.value.units,
     )
   } else {
+    // With the key met, each unit of quantity that's left over would be a whole step out.
     prove if value == quantity * price { excess.combine(quantity, value) == -quantity * step }
   }
 }

@@ -189,12 +189,7 @@ inline fn add_slice(edit filter: Filter, edit half: Half, slice: u32, edit scrat
       if k < scratch.start { filter.may_have(hash_of(old half.hashing, sum)) }
     }
 
-    prove has_hashes(chunk, chunk.size, subsets, old half.hashing)
     filter.add_all(chunk)
-    prove every k in chunk.start..chunk.start + chunk.size {
-      filter.may_have(chunk.hashes[k - chunk.start])
-        and filter.may_have(hash_of(old half.hashing, subsets[k]))
-    }
   })
 }
 
@@ -212,8 +207,6 @@ inline fn find_in_slice(
     and are_found(hits, subsets, subsets.size, filter, half.hashing)
 
   half.each_chunk(slice, edit scratch, chunk => {
-    invariant are_found(hits, subsets, scratch.start, filter, old half.hashing)
-
     spec before = hits
     filter.find_all(chunk, edit hits)
     proof chunk_adds_its_hits(before, subsets, filter, old half.hashing, chunk, chunk.size)

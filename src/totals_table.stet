@@ -128,11 +128,7 @@ fn Slots.grow(edit self, groups: [Group]) {
   claim every number, group in groups { @has(hash_of(group.totals), number) }
 
   self = Slots.new(2 * @tags.size)
-  for number, group in groups {
-    invariant every k in 0..number { @has(hash_of(groups[k].totals), k) }
-
-    _ = @number_or(groups, group.totals, number)
-  }
+  for number, group in groups { _ = @number_or(groups, group.totals, number) }
 }
 
 // Returns the number of the group that has these totals. If they're new, they get `new_number`.
@@ -193,7 +189,6 @@ inline fn Slots.find(self, groups: [Group], totals: Totals, hash: u64) -> Slot {
     empties = bytes_equal_to(@tags[bucket], 0)
     prove (empties == 0) == is_full(@tags[bucket])
     if empties != 0 {
-      proof search_ends_at_a_gap(self, groups, totals, hash, steps)
       return :empty(bucket * bucket_size + empties.trailing_zeros() / 8)
     }
 

@@ -76,9 +76,6 @@ fn choices_within(lines: [Subset], factors: Factors, limit: i128, unit: i128) ->
 
   var choices = List<Choice>()
   for i, line in lines {
-    invariant scale_of(factors, unit).fits(choices)
-      and stand_for(choices, lines[..i], factors, limit)
-
     weight = factors.times(line.totals)
     subset = if weight < 0 { line.negated() } else { line }
     proof next_line_is_a_choice(choices, lines[..i + 1], subset, factors, limit, unit)

@@ -71,8 +71,6 @@ pub proof fn any_choice_can_go_last(choices: [Choice], at: Int, need: Need) {
   n = choices.size - 1
   if at < n {
     (moved, last) = (sum_of(choices[at].subset), sum_of(choices[n].subset))
-    prove choices.without(at)[..n - 1] == choices[..n].without(at)
-    prove need.after(moved).after(last) == need.after(last).after(moved)
     any_choice_can_go_last(choices[..n], at, need)
     any_choice_can_go_last(choices[..n], at, need.after(last))
   }
@@ -82,8 +80,6 @@ pub proof fn order_is_ignored(a: [Choice], b: [Choice], need: Need) {
   require is_permutation(a, b)
   claim choice_count(a, need) == choice_count(b, need)
 
-  permutation_size(a, b)
-  permutation_has_same_items(a, b)
   if a.last() is some(last) and b.find_where(choice => choice == last) is some(at) {
     any_choice_can_go_last(b, at, need)
     order_is_ignored(a[..a.size - 1], b.without(at), need)

@@ -55,13 +55,7 @@ proof fn lookups_add_up(
     == highs.sum(high => count_by_parts(items[..stored], lows, goal.after(high)))
 
   whole = Question { items: items[..middle], goal }
-  prove whole.items + items[middle..] == items
-    and items[..stored] + items[stored..middle] == items[..middle]
   prove count_by_parts(whole.items, highs, whole.goal) == solution_count(items, goal)
-  prove every high in highs {
-    rest = Question { items: items[..stored], goal: goal.after(high) }
-    count_by_parts(rest.items, lows, rest.goal) == solution_count(items[..middle], goal.after(high))
-  }
 }
 
 proof fn table_counts_solutions(items: [Item], key: Int) {
@@ -70,7 +64,6 @@ proof fn table_counts_solutions(items: [Item], key: Int) {
 
   if items.last() is some(last) {
     earlier = items[..items.size - 1]
-    prove keys_of(items)[..items.size - 1] == keys_of(earlier)
     table_counts_solutions(earlier, key)
     table_counts_solutions(earlier, key - last.key)
   }
@@ -100,8 +93,6 @@ proof fn any_item_can_go_last(items: [Item], at: Int, goal: Goal) {
 
   n = items.size - 1
   if at < n {
-    prove items.without(at)[..n - 1] == items[..n].without(at)
-    prove goal.after(items[at]).after(items[n]) == goal.after(items[n]).after(items[at])
     any_item_can_go_last(items[..n], at, goal)
     any_item_can_go_last(items[..n], at, goal.after(items[n]))
   }
@@ -111,8 +102,6 @@ proof fn order_is_ignored(a: [Item], b: [Item], goal: Goal) {
   require is_permutation(a, b)
   claim solution_count(a, goal) == solution_count(b, goal)
 
-  permutation_size(a, b)
-  permutation_has_same_items(a, b)
   if a.last() is some(last) and b.find_where(item => item == last) is some(at) {
     any_item_can_go_last(b, at, goal)
     order_is_ignored(a[..a.size - 1], b.without(at), goal)
@@ -139,7 +128,6 @@ proof fn complements_are_as_many(items: [Item], goal: Goal) {
   if items.last() is some(last) {
     earlier = items[..items.size - 1]
     prove complement(items, goal) == complement(earlier, goal.after(last))
-    prove complement(items, goal).after(last) == complement(earlier, goal)
     complements_are_as_many(earlier, goal)
     complements_are_as_many(earlier, goal.after(last))
   }
@@ -180,7 +168,6 @@ proof fn solutions_are_matches(
 
   if lines.last() is some(last) {
     n = lines.size - 1
-    prove lines.map(line => line.totals)[..n] == lines[..n].map(line => line.totals)
     solutions_are_matches(lines[..n], keys[..n], items[..n], quantity, value, key, c)
     solutions_are_matches(
       lines[..n],

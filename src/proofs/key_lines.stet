@@ -76,7 +76,6 @@ proof fn others_make_up_the_rest(items: [Item], item: Item, key: Int, line: Int)
   if items.find_where(each => each == item) is some(at) {
     prove holders(items.without(at), line) == 0
     prove not holds(items.without(at), line)
-    prove items.without(at).filter(other => other.lines != item.lines) == items.without(at)
     prove others == items.without(at)
     any_item_can_go_last(items, at, Goal { key, condition: having(line) })
     any_item_can_go_last(items, at, Goal { key, condition: lacking(line) })
@@ -127,22 +126,6 @@ spec fn has_solution(stored: [Item], firsts: [Item], seconds: [Item], goal: Goal
   }
 }
 
-proof fn some_pair_has_a_solution(stored: [Item], lows: [Item], highs: [Item], goal: Goal) {
-  claim (highs.sum(high => count_by_parts(stored, lows, goal.after(high))) > 0)
-    == has_solution(stored, highs, lows, goal)
-  claim has_solution(stored, lows, highs, goal) == has_solution(stored, highs, lows, goal)
-
-  prove every high in highs {
-    count_by_parts(stored, lows, goal.after(high)) >= 0
-      and (count_by_parts(stored, lows, goal.after(high)) > 0)
-        == any low in lows { solution_count(stored, goal.after(high).after(low)) > 0 }
-  }
-
-  prove every high in highs {
-    every low in lows { goal.after(high).after(low) == goal.after(low).after(high) }
-  }
-}
-
 proof fn halves_split_the_puzzle(
   puzzle: Puzzle,
   stored: Int,
@@ -174,7 +157,6 @@ proof fn halves_split_the_puzzle(
       and (puzzle.count(condition) > 0) == has_solution(items[..stored], lows, highs, goal)
   } by {
     lookups_add_up(items, stored, middle, lows, highs, Goal { key: puzzle.target, condition })
-    some_pair_has_a_solution(items[..stored], lows, highs, Goal { key: puzzle.target, condition })
   }
 }
 
@@ -220,12 +202,6 @@ proof fn parts_settle_their_lines(
     } by {
       line_is_present_or_absent(stored, puzzle.target - first.key - second.key, c.line)
       table_counts_solutions(stored, puzzle.target - first.key - second.key)
-    }
-
-    prove every i, first in firsts {
-      (solutions[i] != 0) == any second in seconds {
-        subset_count(keys_of(stored), puzzle.target - first.key - second.key) > 0
-      }
     }
   }
 }

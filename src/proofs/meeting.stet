@@ -54,12 +54,6 @@ proof fn extras_gain_a_line(
     } by {
       any_choice_can_go_last(left, at, with_help(need, extra))
     }
-
-    prove every n in 0..=extras.size {
-      extras[..n].sum(extra => choice_count(left, with_help(need, extra)))
-        == extras[..n].sum(extra => choice_count(left.without(at), with_help(need, extra)))
-          + with_line[..n].sum(extra => choice_count(left.without(at), with_help(need, extra)))
-    }
   }
 }
 
@@ -132,7 +126,6 @@ proof fn one_slice_has_all_the_offers(plan: Plan, need: Need, slice: Int) {
     == choice_count(plan.weighed.choices[..plan.at], need.after(start))
 
   q = Question { start, others: [], need, scale: plan.weighed.scale }
-  prove q.suits(start, plan.weighed.choices[..plan.at], plan.weighed.limit)
   prove plan.storing.answers(q, plan.weighed.choices[..plan.at])
   prove every other in 0..Int(plan.storing.hashing.slice_count) {
     q.count_by(plan.storing.subsets(other)) == need.count_in(plan.storing.subsets(other))

@@ -65,9 +65,6 @@ proof fn parts_gain_a_choice(
   } by {
     prove q.suits(start, choices.without(at), limit)
       and q.after(added).suits(start, choices.without(at), limit)
-    prove count_by_parts(q.after(added), before) == q.after(added).answer(choices.without(at))
-    prove (q.others + choices).without(q.others.size + at) == q.others + choices.without(at)
-    prove q.need.after(added).after(start) == q.need.after(start).after(added)
     any_choice_can_go_last(q.others + choices, q.others.size + at, q.need.after(start))
   }
 }
@@ -114,7 +111,6 @@ proof fn pairs_answer_the_question(grid: Grid, choices: [Choice], limit: u8, q: 
 
   (lows, highs) = (choices[..choices.size / 2], choices[choices.size / 2..])
   with_lows = Question { ..q, others: q.others + lows }
-  prove q.suits(Sum {}, lows, limit) and with_lows.suits(Sum {}, highs, limit)
   prove are_weighed(grid.low, q) and are_weighed(grid.high, with_lows)
   prove every part in grid.high {
     rest = q.after(sum_of(part.subset))
@@ -122,7 +118,6 @@ proof fn pairs_answer_the_question(grid: Grid, choices: [Choice], limit: u8, q: 
       and count_by_parts(rest, grid.low) == with_lows.count_after(sum_of(part.subset))
   }
 
-  prove with_lows.others + highs == q.others + choices
   prove count_by_parts(with_lows, grid.high) == choice_count(q.others + choices, q.need)
   pairs_add_up_by_rows(grid, q, grid.high.size, 0)
 }
@@ -143,10 +138,7 @@ proof fn runs_share_out_the_pairs(layout: Layout, q: Question, outer: Part, slic
     }
   })
 
-  if slice_count > 0 {
-    runs_share_out_the_pairs(layout, q, outer, slice_count - 1)
-    unfold layout.run(outer, slice_count - 1)
-  }
+  if slice_count > 0 { runs_share_out_the_pairs(layout, q, outer, slice_count - 1) }
 }
 
 proof fn runs_answer_the_question(layout: Layout, choices: [Choice], q: Question, i: Int) {

@@ -12,8 +12,6 @@ proof fn hashes_add_up(hashing: Hashing, x: Sum, y: Sum) {
     hashing.factors.combine(y.quantity, y.value),
     modulus,
   )
-  prove hashing.factors.combine(x.quantity + y.quantity, x.value + y.value)
-    == hashing.factors.combine(x.quantity, x.value) + hashing.factors.combine(y.quantity, y.value)
 }
 
 proof fn remainders_add_up(a: Int, b: Int, modulus: Int) {
@@ -22,13 +20,6 @@ proof fn remainders_add_up(a: Int, b: Int, modulus: Int) {
     == a.floor_mod(modulus)
       + b.floor_mod(modulus)
       - if a.floor_mod(modulus) + b.floor_mod(modulus) < modulus { 0 } else { modulus }
-}
-
-proof fn place_has_the_digits(hashing: Hashing, sum: Sum) {
-  require hashing.slice_count > 0, hashing.offset_count > 0
-  claim 0 <= hashing.slice_of(sum) < hashing.slice_count
-    and 0 <= hashing.offset_of(sum) < hashing.offset_count
-  claim hashing.hash(sum) == hashing.slice_of(sum) + hashing.slice_count * hashing.offset_of(sum)
 }
 
 proof fn digits_are_the_place(hashing: Hashing, sum: Sum, slice: Int, offset: Int) {
@@ -55,8 +46,6 @@ pub proof fn places_add_up(hashing: Hashing, x: Sum, y: Sum) {
     == if offset < hashing.offset_count { offset } else { offset - hashing.offset_count }
 
   hashes_add_up(hashing, x, y)
-  place_has_the_digits(hashing, x)
-  place_has_the_digits(hashing, y)
   digits_are_the_place(
     hashing,
     x.plus(y),
@@ -70,7 +59,6 @@ proof fn multiples_are_unseen(hashing: Hashing, unseen: Sum) {
 
   if hashing.hash(unseen) == 0 {
     hashes_add_up(hashing, unseen, unseen.negated())
-    prove hashing.hash(unseen.negated()) == 0
     prove every sum: Sum {
       hashing.hash(sum.plus(unseen.negated())) == hashing.hash(sum)
     } by {

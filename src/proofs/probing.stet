@@ -67,21 +67,6 @@ spec fn Slots.bucket_lacks(self, bucket: Int, groups: [Group], totals: Totals, h
   }
 }
 
-proof fn search_ends_at_a_gap(
-  slots: Slots,
-  groups: [Group],
-  totals: Totals,
-  hash: u64,
-  steps: Steps,
-) {
-  require steps.count >= 0, not is_full(slots.tags[probe(slots.tags.size, hash, steps.count)])
-  require every k in 0..=steps.count {
-    slots.bucket_lacks(probe(slots.tags.size, hash, k), groups, totals, hash)
-  }
-
-  claim slots.lacks(groups, totals, hash)
-}
-
 proof fn filling_a_slot_hides_none(before: Slots, after: Slots, slot: Int) {
   require before.tags.size == after.tags.size, before.has_tag(slot, 0)
   require every bucket, tags in before.tags {

@@ -109,8 +109,6 @@ proof fn run_is_in_place(layout: Layout, i: Int, slice: Int) {
       == if sum < layout.hashing.offset_count { sum } else { sum - layout.hashing.offset_count }
   }
 
-  unfold layout.is_valid()
-  unfold layout.run(outer, slice)
   (grid, hashing) = (layout.inner.grid(), layout.hashing)
   in_slice = grid.in_slice(layout.inner.by_weight, hashing, layout.inner_slice(outer, slice))
   prove every pair: Pair {

@@ -128,8 +128,6 @@ proof fn seekers_can_be_filtered(
       } by {
         partners_hash_alike(hashing, seeker, extra, m.condition)
       }
-
-      prove completion_count(offers, m.extras, need_of_seeker(seeker, m.condition)) == 0
     }
   }
 }
@@ -153,8 +151,5 @@ proof fn offers_can_be_filtered(
     } by {
       partners_hash_alike(hashing, seeker, extra, m.condition)
     }
-
-    prove completion_count(passing(offers, filter, hashing), m.extras, need)
-      == completion_count(offers, m.extras, need)
   }
 }

@@ -130,7 +130,6 @@ proof fn light_pairs_come_first(grid: Grid, pairs: [Pair], starts: [u32], limit:
 
   end = grid.weight_end(limit)
   prove is_permutation(pairs, grid.pairs())
-  permutation_filter(pairs, grid.pairs(), pair => grid.weight(pair) <= limit)
   prove pairs[..end].filter(pair => grid.weight(pair) <= limit) == pairs[..end]
   prove pairs[end..].count(pair => grid.weight(pair) <= limit) == 0
   prove pairs.filter(pair => grid.weight(pair) <= limit) == pairs[..end]
