@@ -5,8 +5,8 @@ import ./amounts { Totals }
 import ./batches { Batches }
 import ./key_search
 import ./line_sets {
-  LineSet, Subset, Summary, Condition, are_single_lines, match_count, no_condition, has_line,
-  max_lines, singletons,
+  Condition, LineSet, Subset, Summary, are_single_lines, has_line, match_count, max_lines,
+  no_condition, singletons,
 }
 import ./proofs/sums { Need, need_of, sum_of }
 import ./slice_search { Found }
