@@ -60,12 +60,16 @@ A search by slices holds up to 16,384 matches. Any others are listed by searchin
 | File | What it has |
 |-|-|
 | src/search.stet, src/batches.stet | Choosing the search, and listing and checking its matches |
-| src/key_search.stet, src/keys.stet, src/count_table.stet | The search for one price, its perfect hash and its table |
+| src/key_search.stet, src/tally.stet | The search for one price, and its common lines |
+| src/keys.stet, src/count_table.stet | Its perfect hash and its table |
 | src/slice_search.stet, src/hashing.stet, src/totals_table.stet | The search by slices, its hash and its table |
-| src/weights.stet, src/half.stet, src/filter.stet | Ruling subsets out, listing a slice of them, and filtering it |
+| src/weights.stet, src/half.stet, src/inner.stet, src/filter.stet | Ruling subsets out, listing a slice of them, and filtering it |
 | src/line_sets.stet, src/tuning.stet | Sets of lines, and the sizes that were chosen by timing |
 | src/amounts.stet, src/invoices.stet | Reading amounts and the CSV |
 | src/report.stet, src/main.stet | The report and the command line |
+| src/proofs/ | The lemmas, and the terms that they use. None of it is compiled |
+
+`stet doc FILE --code` prints a source file without its proofs.
 
 ## Speed
 bench/backlog.py writes a backlog of 66 declarations, which took about 75 ms in all, and at most
@@ -80,17 +84,34 @@ Files are slowest when most subsets tie although the prices differ. With 48 such
 up to 1.1 s and 90 MB.
 
 ## What's proved, checked and tested
-**Checked on every run:** each match is added up again from its lines before it's printed, and the
-program stops if it isn't exact.
+**Proved,** for any lines, declaration and tuning, in both forms of the search:
+- The count is the number of sets of the lines that add up to the declaration, in both units and
+  cents. None is missed or counted twice, even if others have the same totals.
+- The verdict is "Unique match." exactly when there's one such set, and "No match." exactly when
+  there's none. After a report, the exit code is 1 if there's none, and otherwise 0.
+- The lines that are chosen for "Lines in every match" and "Lines in only some matches" are exactly
+  those, going by all the matches, listed or not.
+- The search is of the lines and the declaration that were read.
 
-**Proved:**
-- A match that passes that check adds up in both units and cents, with each of its lines taken once.
-- The verdict is "Unique match." exactly when the count is 1. The count itself is only tested.
-- In the search by slices, a lookup never takes totals for equal just because they hash alike, and
-  the bit trick that compares eight tags at once agrees with comparing them one at a time.
+The claim on `Matches` in src/search.stet says what's proved of the search, by trying every set of
+the lines. To trust it you needn't read the rest, which proves each shortcut on the way: the common
+unit, the perfect hash, the rounded weights, the blind hash, the slices, the filters and both tables.
 
-**Only tested:** that every match is found and counted once, that only a match has the declaration's
-perfect hash, and that the common lines are right. The answers are compared with trying every
-combination, for up to 17 lines, and with a plain search, on generated invoices of up to 18 lines and
-on saved reports for 40 and 48. Others are known from arithmetic, for up to 48. Reading the input and
-printing the report are only tested too.
+The proofs start from the amounts that were read, and end before a number or a table is written out.
+They're about a run that finishes. That the search never hangs, or stops at an overflow or another
+run-time check, is only tested.
+
+**Checked on every run:** how the matches are listed isn't proved. So before each is printed, it's
+added up again from its lines, and has to come after the one before it. The program stops if it
+doesn't pass, or if the matches run out before the count or the limit. It's proved that those that
+pass are real matches, with no line used twice, that they're all different, and that they're as many
+as the count or the limit. So a list that `--all` finishes has every match, once.
+
+**Only tested:**
+- That the list passes those checks, and that a shortened one has the first matches. It's compared
+  with trying every combination, for up to 17 lines, and with plain searches for up to 48. Those
+  cover credits, zero lines, repeated amounts, fractional quantities and very large amounts. Other
+  answers are known from arithmetic.
+- Reading the file and the command line, which includes refusing an invoice line that's listed twice
+  and never rounding an amount.
+- How the counts, the tables and the list are written out.
