@@ -150,3 +150,26 @@ test "every way to choose 18 of 36 equal lines is counted" {
   expect matches.summary == Summary { count: 9_075_135_300, in_any: (1 << 36) - 1 }
   expect matches.first(1) == [(1 << 18) - 1]
 }
+
+test "a few small lines among huge ones are searched in little memory" {
+  huge = 100_000_000_000
+  lines = [1, 2, huge, huge + 10, huge + 25].map(units => totals_of(units, 100 * units))
+  expect_exactly(find_matches(lines, lines[0].plus(lines[4])), [0b10001])
+}
+
+test "lines of zeros among huge ones are searched in little memory" {
+  lines = [
+    (1_579_495_143, 14),
+    (1_293_896_650, 0),
+    (1_579_495_143, 0),
+    (0, 0),
+    (0, 0),
+    (0, 0),
+    (1_010_876_883, 0),
+    (0, 0),
+    (902_568_653, 13),
+    (902_568_653, 11),
+    (14, 3),
+  ]
+  expect_same_as_plain(lines, lines[0])
+}
