@@ -7,6 +7,9 @@ import cpu/simd512
 
 const row_size = 64
 
+// That's 16 MB of wide counts.
+pub const max_table_size = 1 << 22
+
 pub trait Count {
   number(self) -> Int
   can_double(self) -> Bool
@@ -59,6 +62,7 @@ pub fn size_for(total: Int, max_key: Int) -> Int { min(total / 2, max_key) + 1 }
 pub fn CountTable.new<C: Count + Number>(keys: [Int], max_key: Int, one: C) -> CountTable<C> {
   require max_key >= 0, keys.all(key => key >= 0)
   proved require one.number() == 1
+  proved require size_for(keys.sum(), max_key) <= max_table_size
   claim 0 <= result.line_count <= keys.size
   claim result.keys == keys[..result.line_count] and result.max_key == max_key
 

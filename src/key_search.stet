@@ -4,15 +4,12 @@
 part tally, proofs/key_counts, proofs/key_lines
 
 import ./amounts { Totals }
-import ./count_table { Count, CountTable, size_for, subset_count }
+import ./count_table { Count, CountTable, max_table_size, size_for, subset_count }
 import ./keys { is_perfect, perfect_keys }
 import ./line_sets {
   Condition, LineSet, Subset, Summary, are_single_lines, match_count, no_condition,
 }
 import ./tuning { Tuning }
-
-// That's 16 MB of wide counts.
-const max_table_size = 1 << 22
 
 // A longer table is tried with narrow counts first.
 const max_wide_size = 8192

@@ -134,6 +134,17 @@ test "it agrees with a plain search when tiny and huge amounts are mixed" (seed:
   }))
 }
 
+test "it agrees with a plain search when tiny and huge lines have one price" (seed: u32) {
+  var rng = random.new(seed)
+  (huge, price) = (each(5_000_000, 100_000_000_000), rng.below(100))
+  for size in 0..9 {
+    expect_same_as_plain_search(List.filled_by(size, _ => {
+      units = huge * rng.below(2) + rng.below(4)
+      totals_of(units, units * price)
+    }))
+  }
+}
+
 test "a line isn't used twice to reach double its amounts" {
   lines = [totals_of(5, 100), totals_of(7, 300), totals_of(90, 9000)]
   line = lines[each(0..3)]
