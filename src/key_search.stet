@@ -203,14 +203,20 @@ fn Puzzle.tally(self, max_steps: Int) -> Tally {
   @look_up(CountTable.new(keys, @target, u32(1)), max_steps)
 }
 
-// The stored half gets another line for as long as that saves more lookups than it costs. The
-// ratio comes from timing.
+// While the table has room, it gets half of the lines, and then another for as long as that saves
+// more lookups than it costs. The ratio comes from timing.
 fn Puzzle.stored_lines(self) -> Int {
-  var total = @items[..@items.size / 2].sum(item => item.key)
-  for count in @items.size / 2..@items.size {
-    total += @items[count].key
+  claim 0 <= result <= @items.size
+    and size_for(keys_of(@items[..result]).sum(), @target) <= max_table_size
+
+  var total = 0
+  for count, item in @items {
+    invariant total == keys_of(@items[..count]).sum() and size_for(total, @target) <= max_table_size
+
+    total += item.key
     size = size_for(total, @target)
-    if size > max_table_size or size / 4 > 1 << (@items.size - count) { return count }
+    if size > max_table_size { return count }
+    if count >= @items.size / 2 and size / 4 > 1 << (@items.size - count) { return count }
   }
 
   @items.size
