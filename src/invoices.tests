@@ -33,6 +33,11 @@ test "an invoice line that's listed twice is refused, whatever its amounts" {
     == "row 4: this invoice line is already in row 2"
 }
 
+test "a line that was pasted in again with an unseen character is refused" {
+  again = each("\u{200e}F 7,1,5,1", "F\u{a0}7,1,5,1")
+  expect refusal(header + "F 7,1,5,1\n" + again) == "row 3: this invoice line is already in row 2"
+}
+
 test "invoice and line numbers are compared as text" {
   expect parse(header + "A,1,5,1\nA,01,5,1\nA1,1,5,1\nA,11,5,1").size == 4
 }
