@@ -1,3 +1,5 @@
+import random { Rng }
+
 const header = "invoice,line,quantity,value\n"
 
 fn refusal(text: Str) -> Text {
@@ -36,6 +38,41 @@ test "an invoice line that's listed twice is refused, whatever its amounts" {
 test "a line that was pasted in again with an unseen character is refused" {
   again = each("\u{200e}F 7,1,5,1", "F\u{a0}7,1,5,1")
   expect refusal(header + "F 7,1,5,1\n" + again) == "row 3: this invoice line is already in row 2"
+}
+
+const gaps: List<Text> = [" ", "  ", "\t", "\u{a0}", "\u{202f}"]
+const unseen: List<Text> = ["", "\u{ad}", "\u{200b}", "\u{200e}", "\u{202c}", "\u{feff}"]
+
+fn pick(edit rng: Rng, texts: [Text]) -> Text { texts[rng.below(texts.size)] }
+
+// Returns text that a person would read as the same.
+fn disguised(edit rng: Rng, text: Str) -> Text {
+  var written = ""
+  for c in (" ".repeat(rng.below(2)) + text + " ".repeat(rng.below(2))).chars {
+    written.add(pick(edit rng, unseen))
+    written.add(pick(edit rng, if c == ' ' { gaps } else { ["{c}", unicode.upper("{c}")] }))
+  }
+
+  written + pick(edit rng, unseen)
+}
+
+test "two lines are the same exactly when their numbers read the same" (seed: u32) {
+  var rng = random.new(seed)
+  numbers = List.filled_by(4, _ => pick(edit rng, ["ñ 7", "ñ7", "n 7"]))
+  cells = numbers.map(number => disguised(edit rng, number))
+  expect refusal(header + "{cells[0]},{cells[1]},5,1\n{cells[2]},{cells[3]},5,1")
+    == if numbers[..2] == numbers[2..] {
+      "row 3: this invoice line is already in row 2"
+    } else {
+      "accepted"
+    }
+}
+
+test "a number with nothing to see is blank" (seed: u32) {
+  var rng = random.new(seed)
+  blank = disguised(edit rng, "")
+  expect refusal(header + "{blank},1,5,1") == "row 2: the invoice is blank"
+  expect refusal(header + "Total,{blank},5,1") == "row 2: the line is blank"
 }
 
 test "invoice and line numbers are compared as text" {
