@@ -26,7 +26,8 @@
 - Two lines with equal amounts are different lines, so swapping one for the other is another match.
 - A line whose quantity and value are both zero can join any match, so it doubles the count.
 - An invoice line that's listed twice is refused. Invoice and line numbers are compared as text,
-  ignoring case and the spaces around them, so lines 1 and 01 are different.
+  ignoring case. They're shown and compared without invisible characters or the spaces around them,
+  and with one plain space for any gap inside them.
 - Empty rows are skipped. Any other row needs all four cells, so a row of totals with no line number
   is refused, and so is a file with no lines.
 - An amount has at most 14 digits before the point, so that no sum can overflow.

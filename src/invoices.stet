@@ -78,7 +78,7 @@ fn english_name(heading: Str) -> Text {
 
 fn read_line(reader: csv.Reader) -> Line {
   Line {
-    label: "{read_cell(reader, :invoice)}#{read_cell(reader, :line)}",
+    label: "{as_seen(read_cell(reader, :invoice))}#{as_seen(read_cell(reader, :line))}",
     totals: Totals {
       quantity: read_amount<Quantity>(reader, :quantity),
       value: read_amount<Money>(reader, :value),
@@ -93,6 +93,13 @@ fn read_amount<D: Decimal>(reader: csv.Reader, column: Column) -> D {
 
 fn read_cell(reader: csv.Reader, column: Column) -> Str {
   cell = unicode.trim(reader.get(column.name) else panic("the header has every column"))
-  if cell.is_empty() { fail Problem.blank(reader.line, column) }
+  if as_seen(cell).is_empty() { fail Problem.blank(reader.line, column) }
   cell
+}
+
+// Returns the words that a person would see, with one space between them. Pasted text often has
+// invisible characters or no-break spaces.
+fn as_seen(text: Str) -> Text {
+  visible = unicode.split_where(text, unicode.is_default_ignorable).join("")
+  unicode.words(visible).join(" ")
 }
