@@ -25,6 +25,20 @@ test "a spreadsheet's export is read, with Spanish headings, other columns and e
   expect parse(text) == [Line { label: "F-7#3", totals: Totals { quantity: 1000, value: 1234.50 } }]
 }
 
+test "other columns are ignored, even if they share a name" {
+  expect refusal("Factura,Partida,Cantidad,Unidad,Valor,Peso,Unidad\nA,1,5,pza,1,2,kg")
+    == "accepted"
+}
+
+test "an empty row is skipped, even if it's short or above the headings" {
+  text = each(header + "A,1,5,1\n \n", header + ",,\nA,1,5,1", ",,,\n" + header + "A,1,5,1")
+  expect refusal(text) == "accepted"
+}
+
+test "a heading may end with a no-break space" {
+  expect refusal("invoice,line,quantity\u{a0},value\nA,1,5,1") == "accepted"
+}
+
 test "a file that isn't UTF-8 is read as Latin-1" {
   expect parse(concat([header, "A", [0xd1], "O,1,1,1"]))[0].label == "AÑO#1"
 }
