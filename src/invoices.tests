@@ -129,3 +129,45 @@ test "a damaged file never causes a panic" (changes: List<(u8, u8)>) {
   for (position, byte) in changes.first_items(3) { bytes[Int(position) % bytes.size] = byte }
   _ = parse(bytes) catch _ {}
 }
+
+// Returns a file's columns in any order, each with its heading first.
+fn columns_for(edit rng: Rng, lines: [Line]) -> List<List<Text>> {
+  var columns = [
+    lines.map(line => "{line.label.cut('#').0}"),
+    lines.map(line => "{line.label.cut('#').1 else ""}"),
+    lines.map(line => line.totals.quantity.text()),
+    lines.map(line => "\"{line.totals.value.text().with_commas()}\""),
+  ].list()
+  english = ["invoice", "line", "quantity", "value"]
+  for i, spanish in ["factura", "partida", "cantidad", "valor"] {
+    columns[i].insert(0, disguised(edit rng, pick(edit rng, [english[i], spanish])))
+  }
+
+  others: List<Text> = ["", " ", "Unidad", "Valor unitario", "7", "\"1/2\"\",\nrojo\""]
+  for _ in 0..rng.below(6) {
+    columns.push(List.filled_by(lines.size + 1, _ => pick(edit rng, others)))
+  }
+
+  rng.shuffle(edit columns)
+  columns
+}
+
+test "the same lines are read however the file is laid out" (seed: u32) {
+  var rng = random.new(seed)
+  lines = List.filled_by(1 + rng.below(48), i => Line {
+    label: "Ñ-{i / 4}#{i % 4}",
+    totals: Totals {
+      quantity: Quantity.units(rng.below(10_000_000) - 1_000_000),
+      value: Money.units(rng.below(10_000_000) - 1_000_000),
+    },
+  })
+
+  columns = columns_for(edit rng, lines)
+  var rows = List.filled_by(lines.size + 1, i => columns.map(column => column[i]).join(","))
+  for _ in 0..rng.below(8) {
+    empty_row = List.filled_by(rng.below(12), _ => disguised(edit rng, "")).join(",")
+    rows.insert(rng.below(rows.size + 1), empty_row)
+  }
+
+  expect parse(rows.join(each("\n", "\r\n"))) == lines
+}
