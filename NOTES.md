@@ -28,8 +28,9 @@
 - An invoice line that's listed twice is refused. Invoice and line numbers are compared as text,
   ignoring case. They're shown and compared without invisible characters or the spaces around them,
   and with one plain space for any gap inside them.
-- Empty rows are skipped. Any other row needs all four cells, so a row of totals with no line number
-  is refused, and so is a file with no lines.
+- Empty rows are skipped, even above the headings. Any other row needs a cell for each heading, with
+  the four that are read filled in. So a row of totals with no line number is refused.
+- A file is refused if it has no lines, or names one of the four columns twice.
 - An amount has at most 14 digits before the point, so that no sum can overflow.
 - A comma in an amount can only be between thousands. 12,50 is refused, and so is an exponent.
 - A file that isn't UTF-8 is read as Latin-1, which covers the Spanish letters in Excel's plain CSV.

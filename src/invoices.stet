@@ -43,16 +43,12 @@ pub fn parse(bytes: [u8]) -> List<Line> {
 }
 
 fn read_lines(text: Str) -> List<Line> {
-  var reader = csv.named_reader(text, ',')
-  reader.rename_columns(english_name)
-  for column in Column.all {
-    if not reader.names.has(column.name) { fail Problem.missing_column(column) }
-  }
+  var reader = csv.reader(text, ',')
+  names = read_column_names(edit reader)
 
   var lines = List<Line>(), rows_by_label = Map<Text, Int>()
-  while reader.next() {
-    if reader.row.all(cell => cell.is_blank()) { continue }
-    line = read_line(reader)
+  while next_filled_row(edit reader) {
+    line = read_line(reader, names)
 
     // A line that was pasted in twice could be used twice in one match.
     key = unicode.name_key(line.label)
@@ -67,8 +63,30 @@ fn read_lines(text: Str) -> List<Line> {
   lines
 }
 
+fn next_filled_row(edit reader: csv.Reader) -> Bool {
+  while reader.next() {
+    if not reader.row.all(cell => as_seen(cell).is_empty()) { return true }
+  }
+
+  false
+}
+
+// Only the columns that are read need names of their own, so this doesn't use `csv.named_reader`.
+fn read_column_names(edit reader: csv.Reader) -> List<Text> {
+  names = if next_filled_row(edit reader) { reader.row.map(cell => english_name(cell)) } else { [] }
+  for column in Column.all {
+    count = names.count(name => name == column.name)
+    if count == 0 { fail Problem.missing_column(column) }
+    if count > 1 {
+      fail csv.ParseError { line: reader.line, kind: :duplicate_column }
+    }
+  }
+
+  names
+}
+
 fn english_name(heading: Str) -> Text {
-  name = heading.trim().lower_ascii()
+  name = as_seen(heading).lower_ascii()
   if Column.all.first_where(column => column.spanish == name) is some(known) {
     known.name
   } else {
@@ -76,23 +94,30 @@ fn english_name(heading: Str) -> Text {
   }
 }
 
-fn read_line(reader: csv.Reader) -> Line {
+fn read_line(reader: csv.Reader, names: [Text]) -> Line {
+  // Otherwise an amount could be cut short at a comma, or be read from another column.
+  if reader.row.size != names.size {
+    fail csv.ParseError { line: reader.line, kind: :wrong_cell_count }
+  }
+
+  (invoice, line) = (read_cell(reader, names, :invoice), read_cell(reader, names, :line))
   Line {
-    label: "{as_seen(read_cell(reader, :invoice))}#{as_seen(read_cell(reader, :line))}",
+    label: "{as_seen(invoice)}#{as_seen(line)}",
     totals: Totals {
-      quantity: read_amount<Quantity>(reader, :quantity),
-      value: read_amount<Money>(reader, :value),
+      quantity: read_amount<Quantity>(reader, names, :quantity),
+      value: read_amount<Money>(reader, names, :value),
     },
   }
 }
 
-fn read_amount<D: Decimal>(reader: csv.Reader, column: Column) -> D {
-  cell = read_cell(reader, column)
+fn read_amount<D: Decimal>(reader: csv.Reader, names: [Text], column: Column) -> D {
+  cell = read_cell(reader, names, column)
   amounts.parse<D>(cell) catch error { fail Problem.bad_amount(reader.line, column, error) }
 }
 
-fn read_cell(reader: csv.Reader, column: Column) -> Str {
-  cell = unicode.trim(reader.get(column.name) else panic("the header has every column"))
+fn read_cell(reader: csv.Reader, names: [Text], column: Column) -> Str {
+  position = names.find(column.name) else panic("the header has every column")
+  cell = unicode.trim(reader.row[position])
   if as_seen(cell).is_empty() { fail Problem.blank(reader.line, column) }
   cell
 }
