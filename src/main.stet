@@ -62,6 +62,12 @@ fn run(options: Options) -> u8 {
       and found.lines == shown.map(line => line.totals)
   }
 
+  // With --all, the limit leaves no match out.
+  claim before report.write(_, found, most, _) {
+    if options.all { most >= found.summary.count } else { most == options.limit }
+  }
+
+  claim if succeeds { report.write returned _ }
   claim if succeeds {
     any search.find_matches returned found {
       result == if found.summary.count == 0 { 1 } else { 0 }

@@ -9,15 +9,25 @@ import ./search { Matches, adds_up_to, all_matches, all_matches_has_every_set }
 
 // Writes the report a piece at a time, since a full list of matches may not fit in memory.
 pub fn write<E>(lines: [Line], matches: Matches, limit: Int, add: fn([u8]) fails E) {
-  // The two tables have just the lines that their headings say.
+  // Each table has just the lines that its heading says.
   claim before section(heading, shown) {
-    if heading == "Lines in every match" { shown == lines_of(lines, matches.summary.in_every) }
+    if heading == "Lines in every match" {
+      shown == lines_of(lines, matches.summary.in_every)
+    } else if heading == "Lines in only some matches" {
+      shown == lines_of(lines, matches.summary.in_any & ~matches.summary.in_every)
+    } else {
+      matches.summary.count == 1
+        and any Matches.checked_match returned only { shown == lines_of(lines, only) }
+    }
   }
 
-  claim before section(heading, shown) {
-    if heading == "Lines in only some matches" {
-      shown == lines_of(lines, matches.summary.in_any & ~matches.summary.in_every)
-    }
+  // No part of the report is left out.
+  claim if succeeds { verdict.calls.size == 1 }
+  claim if succeeds and matches.summary.count == 1 { section called }
+  claim if succeeds and matches.summary.count > 1 {
+    section(heading: "Lines in every match") called
+      and section(heading: "Lines in only some matches") called
+      and match_row.calls.size == max(min(limit, matches.summary.count), 0)
   }
 
   (declared, summary) = (matches.declared, matches.summary)
@@ -36,6 +46,13 @@ pub fn write<E>(lines: [Line], matches: Matches, limit: Int, add: fn([u8]) fails
 }
 
 fn list_matches<E>(lines: [Line], matches: Matches, limit: Int, add: fn([u8]) fails E) {
+  // Each match that passes the checks gets one row.
+  claim before match_row(_, _, shown) {
+    last Matches.checked_match returned checked and checked == shown
+  }
+
+  claim before match_row(_, _, _) { Matches.checked_match.calls.size == match_row.calls.size + 1 }
+
   labels = lines.map(line => printf.replace_control_chars(line.label))
   var listed = 0
   add("\nMatches:\n")
