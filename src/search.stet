@@ -111,6 +111,8 @@ pub fn Matches.each<E>(self, limit: Int, visit: fn(LineSet) fails E) {
   }
 
   wanted = min(limit, @summary.count)
+  if @kept is some(kept) and kept.size < wanted { panic("fewer matches were kept than counted") }
+
   var batches = copy @batches, listed = 0, previous: LineSet? = none
   while listed < wanted {
     invariant Matches.checked_match.calls.size == listed <= max(wanted, 0)

@@ -1,5 +1,6 @@
 import random
 import sim
+import tasks
 import ./amounts { Money, Quantity }
 import ./helpers { Small, plain_subsets, totals_of }
 
@@ -183,4 +184,12 @@ test "lines of zeros among huge ones are searched in little memory" {
     (14, 3),
   ]
   expect_same_as_plain(lines, lines[0])
+}
+
+test "a list that's short, repeated, out of order or wrong stops the program" {
+  matches = find_matches([totals_of(1, 1), totals_of(1, 1)], totals_of(1, 1))
+  faulty: List<List<LineSet>> = [[], [1], [1, 1], [2, 1], [1, 3], [1, 6]]
+  damaged = Matches { ..matches, kept: faulty[each(0..faulty.size)] }
+  sim.allow_panics(1)
+  expect tasks.isolated(() => damaged.first(2)) fails tasks.StopReport { reason: :panic, .. }
 }
