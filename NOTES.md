@@ -1,6 +1,10 @@
 # Notes
 
 ## Open questions about the spec
+- **Are lines 1 and 001 of an invoice the same line?** They're taken as different, as are an invoice's
+  spellings in UTF-8 and in Latin-1, in a file that mixes the two. So if two exports are joined and
+  write one line in both ways, a match can use it twice. The alternative is to refuse such files,
+  along with any in which 1 and 001 really are different lines.
 - **How many is "about forty"?** Up to 48 lines are taken, and more are refused. Each two lines
   can double the search's time.
 - **Do the halves need equal numbers of lines?** No. They're chosen to be equal in work, so where the
@@ -31,6 +35,8 @@
 - Empty rows are skipped, even above the headings. Any other row needs a cell for each heading, with
   the four that are read filled in. So a row of totals with no line number is refused.
 - A file is refused if it has no lines, or names one of the four columns twice.
+- A message's row number counts the lines of the file, so it's higher than a spreadsheet's if an
+  earlier cell has a line break.
 - An amount has at most 14 digits before the point, so that no sum can overflow.
 - A comma in an amount can only be between thousands. 12,50 is refused, and so is an exponent.
 - A file that isn't UTF-8 is read as Latin-1, which covers the Spanish letters in Excel's plain CSV.

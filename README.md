@@ -80,8 +80,9 @@ bench/backlog.py writes a backlog of 66 declarations, which took about 75 ms in 
 | 40 | 1.0 ms | 0.8 ms | 0.5 ms |
 | 48 | 13 ms | 1.2 ms | 0.5 ms |
 
-Files are slowest when most subsets tie although the prices differ. With 48 such lines, trials took
-up to 1.1 s and 90 MB.
+Files are slowest when the prices differ, and yet most subsets tie or most lines have exactly one
+price. In trials of such files, 40 lines took up to 0.3 s and 30 MB, and 48 took up to 1.4 s and
+350 MB.
 
 ## What's proved, checked and tested
 **Proved,** for any lines, declaration and tuning, in both forms of the search:
@@ -92,6 +93,7 @@ up to 1.1 s and 90 MB.
 - The lines that are chosen for "Lines in every match" and "Lines in only some matches" are exactly
   those, going by all the matches, listed or not.
 - The search is of the lines and the declaration that were read.
+- A table of counts never takes more than 16 MB. No limit is proved for the search's other memory.
 
 The claim on `Matches` in src/search.stet says what's proved of the search, by trying every set of
 the lines. To trust it you needn't read the rest, which proves each shortcut on the way: the common
@@ -105,7 +107,8 @@ run-time check, is only tested.
 added up again from its lines, and has to come after the one before it. The program stops if it
 doesn't pass, or if the matches run out before the count or the limit. It's proved that those that
 pass are real matches, with no line used twice, that they're all different, and that they're as many
-as the count or the limit. So a list that `--all` finishes has every match, once.
+as the count or the limit. A row is made for each, so a list that `--all` finishes has one row for
+every match.
 
 **Only tested:**
 - That the list passes those checks, and that a shortened one has the first matches. It's compared
@@ -114,4 +117,5 @@ as the count or the limit. So a list that `--all` finishes has every match, once
   answers are known from arithmetic.
 - Reading the file and the command line, which includes refusing an invoice line that's listed twice
   and never rounding an amount.
-- How the counts, the tables and the list are written out.
+- How the counts, the tables and the list are worded, and that each part of the report is printed
+  once it's made.
