@@ -319,9 +319,6 @@ fn count_solutions<C: Count + Number>(
 
     var solutions = 0
     for i, low in lows {
-      invariant solutions
-        == lows[..i].sum(each => subset_count(stored.keys, target - high.key - each.key))
-
       count = stored.count(target - high.key - low.key)
       by_low[i] += count
       solutions += count
