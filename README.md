@@ -93,7 +93,8 @@ price. In trials of such files, 40 lines took up to 0.3 s and 30 MB, and 48 took
 - The lines that are chosen for "Lines in every match" and "Lines in only some matches" are exactly
   those, going by all the matches, listed or not.
 - The search is of the lines and the declaration that were read.
-- A table of counts never takes more than 16 MB. No limit is proved for the search's other memory.
+- The search never asks for a table of counts that's over its limit, which is set at 16 MB. No limit
+  is proved for the rest of its memory.
 
 The claim on `Matches` in src/search.stet says what's proved of the search, by trying every set of
 the lines. To trust it you needn't read the rest, which proves each shortcut on the way: the common
