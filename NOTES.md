@@ -5,18 +5,6 @@
   spellings in UTF-8 and in Latin-1, in a file that mixes the two. So if two exports are joined and
   write one line in both ways, a match can use it twice. The alternative is to refuse such files,
   along with any in which 1 and 001 really are different lines.
-- **How many is "about forty"?** Up to 48 lines are taken, and more are refused. Each two lines
-  can double the search's time.
-- **Do the halves need equal numbers of lines?** No. They're chosen to be equal in work, so where the
-  lines have one price, and subsets are cheap to store, the stored half has most of them.
-- **Should every match be listed, however many there are?** Forty equal lines can have 137 billion.
-  The first 50 are listed unless the user asks for more or for all. The count and the common lines
-  always cover every match.
-- **Are units always whole?** Goods are also declared by weight or length, so a quantity may have
-  three decimal places.
-- **Can a line be negative?** Yes, for a credit note or a return.
-- **Does "no lines at all" match a declaration of nothing?** A declaration whose quantity and value
-  are both zero is refused, so every match has at least one line.
 
 ## Rules that must always hold
 1. Every match adds up exactly to the declaration, in both units and cents.
@@ -27,6 +15,15 @@
 6. No amount is rounded or guessed. If it can't be read exactly, it's refused.
 
 ## Other rules
+The owner has settled these six:
+- "About forty" lines means up to 48, and more are refused.
+- The halves are equal in work, and needn't have equal numbers of lines.
+- The first 50 matches are listed, unless the user asks for another number or for all.
+- A quantity may have three decimal places, since goods are also declared by weight or length.
+- A line may be negative, for a credit note or a return.
+- A declaration whose quantity and value are both zero is refused, so every match has a line.
+
+The rest:
 - Two lines with equal amounts are different lines, so swapping one for the other is another match.
 - A line whose quantity and value are both zero can join any match, so it doubles the count.
 - An invoice line that's listed twice is refused. Invoice and line numbers are compared as text,
