@@ -106,6 +106,38 @@ test "bad input is refused" with scenarios {
   })
 }
 
+test "ditto marks that would merge two rows are refused" with scenarios {
+  in_the_middle = "invoice,line,description,quantity,value\nF-1,1,Bolt,10,100.00\n"
+    + "F-1,2,\",20,250.00\nF-1,3,\",30,475.00\n"
+  at_the_end = "invoice,line,quantity,value,description\r\nF-1,1,10,100.00,Bolt\r\n"
+    + "F-1,2,20,250.00,\"\r\nF-1,3,20,250.00,\"\r\n"
+  refusal = refused("row 3: a ditto mark (\") would merge this row with the next")
+  with_tool(() => {
+    expect run_command("-q 30 -v 475.00", input: in_the_middle) == refusal
+    expect run_command("-q 20 -v 250.00", input: at_the_end) == refusal
+  })
+}
+
+test "a saved ditto mark and other quoted cells are read" with scenarios {
+  input = "invoice,line,description,quantity,value\nF-1,1,\"Bolt,\nzinc\",10,100.00\n"
+    + "F-1,2,\"\"\"\",20,250.00\nF-1,3,\", spare\",30,475.00\n"
+  stdout = """
+    Declared: quantity 40, value 575.00
+    Searched every combination of 3 lines.
+
+    Unique match.
+
+    Lines in the match:
+      Line   Quantity   Value
+      F-1#1        10  100.00
+      F-1#3        30  475.00
+
+    """
+  with_tool(() => {
+    expect run_command("-q 40 -v 575.00", input: input) == CommandResult { stdout }
+  })
+}
+
 test "a limit shortens the list, and changes neither the verdict nor the common lines"
     with scenarios {
   with_tool(() => {
