@@ -171,3 +171,61 @@ test "the same lines are read however the file is laid out" (seed: u32) {
 
   expect parse(rows.join(each("\n", "\r\n"))) == lines
 }
+
+const padding: List<Text> = ["", "", " ", "  ", "\t", "\u{a0}", " \u{200b}"]
+
+const good_notes: List<Text> = [
+  "",
+  "Bolt",
+  `""`,
+  `""""`,
+  `", spare"`,
+  "\"Bolt,\nzinc\"",
+  "\"\"\",\n\"",
+]
+
+test "every row keeps its own amounts, unless a bare ditto mark gets the file refused" (seed: u32) {
+  var rng = random.new(seed)
+  lines = List.filled_by(2 + rng.below(4), i => Line {
+    label: "A#{i}",
+    totals: Totals { quantity: Quantity(i), value: Money(10 + i) },
+  })
+
+  // The cells with even positions are notes.
+  var rows: List<List<Text>> = [["", "invoice", "", "line", "", "quantity", "", "value", ""]]
+  for i in 0..lines.size {
+    rows.push(["", "A", "", "{i}", "", "{i}", "", "{10 + i}", ""])
+  }
+
+  for edit row in rows { row[2 * rng.below(5)] = pick(edit rng, good_notes) }
+
+  (ditto_count, usual_column) = (each(0..5), rng.below(9))
+  for _ in 0..ditto_count {
+    column = if rng.below(4) == 0 { rng.below(9) } else { usual_column }
+    rows[rng.below(rows.size)][column] = "\"" + pick(edit rng, padding)
+  }
+
+  text = rows.map(row => row.join(",")).join(pick(edit rng, ["\n", "\r\n"]))
+  if ditto_count == 0 { expect parse(text) == lines } else { expect refusal(text) != "accepted" }
+}
+
+test "a cell with a line break is a ditto mark exactly when it starts with a comma or the break" {
+  (line_end, start) = (each("\n", "\r\n", "\r"), each("", ",", ",x", "x", "x,", `""`, `"",`))
+  cell = "\"{each("", " ", " \t\u{a0}\u{200b}")}{start}{line_end}y\""
+
+  // The earlier cells that have line breaks mustn't upset the row's number.
+  (text, row) = each(
+    ("invoice,line,quantity,value,{cell}\nA,1,5,1,", 1),
+    (header + "{cell},1,5,1", 2),
+    (header + "\"A\nB\",1,5,1\n\n\"C\nD\",{cell},5,1", 5),
+  )
+  expect refusal(text) == if start is "" | "," | ",x" { ditto_refusal(row) } else { "accepted" }
+}
+
+test "ditto marks are named even if the merged row is empty or has the wrong width" {
+  expect refusal(header + each("\"\n\"\nA,1,5,1", "A,\",5,1\n\",2,5,1")) == ditto_refusal(2)
+}
+
+fn ditto_refusal(row: Int) -> Text {
+  "row {row}: a ditto mark (\") would merge this row with the next"
+}
