@@ -5,6 +5,10 @@
   spellings in UTF-8 and in Latin-1, in a file that mixes the two. So if two exports are joined and
   write one line in both ways, a match can use it twice. The alternative is to refuse such files,
   along with any in which 1 and 001 really are different lines.
+- **Should a quote that someone forgot to close be refused too?** If one row has `"Bolt` and a later
+  one has a ditto mark or `1/2"` in that column, they're valid CSV for one long cell. The later row
+  then vanishes, and the first takes its amounts. It's read that way, since the owner's rule for
+  ditto marks leaves other cells with line breaks alone. The alternative is to refuse them all.
 
 ## Rules that must always hold
 1. Every match adds up exactly to the declaration, in both units and cents.
@@ -13,6 +17,7 @@
 4. A match is called unique only when the completed search found no other.
 5. A line is called common only if it's in every match, listed or not, and no such line is left out.
 6. No amount is rounded or guessed. If it can't be read exactly, it's refused.
+7. A bare ditto mark never makes a row vanish or take another row's amounts.
 
 ## Other rules
 The owner has settled these six:
@@ -31,6 +36,8 @@ The rest:
   and with one plain space for any gap inside them.
 - Empty rows are skipped, even above the headings. Any other row needs a cell for each heading, with
   the four that are read filled in. So a row of totals with no line number is refused.
+- In the rule for ditto marks, tabs, no-break spaces and invisible characters count as spaces, and a
+  lone CR ends a line. It covers the headings and empty rows too.
 - A file is refused if it has no lines, or names one of the four columns twice.
 - A message's row number counts the lines of the file, so it's higher than a spreadsheet's if an
   earlier cell has a line break.

@@ -43,6 +43,16 @@ Give it up to 48 lines, as comma-separated values in a file or on standard input
   have three decimal places, and a value two. Leave the `$` off on the command line, where the shell
   would take it for a variable.
 
+**Ditto marks.** CSV takes a bare `"` for the start of a long cell, which would merge rows. So a file
+is refused if a quoted cell, in any column, runs over more than one line, and its opening quote is
+followed, apart from spaces, by a comma or the end of the line. The message gives the row where the
+merged row begins.
+- A real cell is refused too if it starts with a line break, or has one and starts with a comma.
+- Other cells with line breaks are read. So a quote that's left open, as in `"Bolt`, can still merge
+  its row with a later one that has a quote, even a ditto mark. Only the count of lines shows it.
+- A ditto mark that a spreadsheet saved as `""""` is read as the text `"`. It never stands for the
+  cell above.
+
 ## How it works
 The subsets of one half of the lines go into a hash table by their totals, and each subset of the
 other half looks up what it still needs. Subsets with equal totals share a slot, so billions of

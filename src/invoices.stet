@@ -17,6 +17,7 @@ pub table Column | spanish: Str {
 // A row is a line of the file, counted from 1.
 pub type Problem =
   | bad_csv(csv.ParseError)
+  | ditto_mark(row: Int)
   | missing_column(Column)
   | blank(row: Int, Column)
   | bad_amount(row: Int, Column, AmountError)
@@ -27,6 +28,7 @@ pub type Problem =
 pub fn Problem.message(self) -> Text {
   match self {
     :bad_csv(error) => "row {error.line}: {error.kind.message()}"
+    :ditto_mark(row) => "row {row}: a ditto mark (\") would merge this row with the next"
     :missing_column(column) => "the first row has no column named {column.name} or {column.spanish}"
     :blank(row, column) => "row {row}: the {column.name} is blank"
     :bad_amount(row, column, error) => "row {row}: the {column.name} {error.message}"
@@ -65,10 +67,24 @@ fn read_lines(text: Str) -> List<Line> {
 
 fn next_filled_row(edit reader: csv.Reader) -> Bool {
   while reader.next() {
+    if reader.row.any(cell => is_opened_by_ditto_mark(cell)) {
+      fail Problem.ditto_mark(reader.line)
+    }
+
     if not reader.row.all(cell => as_seen(cell).is_empty()) { return true }
   }
 
   false
+}
+
+const line_ends = ascii_set("\r\n")
+
+// CSV takes a bare ditto mark for an opening quote. The cell then starts with the comma or the line
+// end that came after the mark, and runs on to a quote in a later row.
+fn is_opened_by_ditto_mark(cell: Str) -> Bool {
+  (first_line, some(_)) = cell.cut_in(line_ends) else return false
+  (before_comma, _) = first_line.cut(',')
+  as_seen(before_comma).is_empty()
 }
 
 // Only the columns that are read need names of their own, so this doesn't use `csv.named_reader`.
