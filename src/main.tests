@@ -138,6 +138,60 @@ test "a saved ditto mark and other quoted cells are read" with scenarios {
   })
 }
 
+test "a line that's repeated with other leading zeros is refused" with scenarios {
+  short = header + "F-1041,1,500,6250.00\nF-1041,001,500,6250.00\n"
+  long = header
+    + "F-7,1,3,9.00\n0012345678901234567890123,000010,500,6250.00\n"
+    + "12345678901234567890123,10,400,5000.00\n"
+  with_tool(() => {
+    expect run_command("-q 1000 -v 12500.00", input: short)
+      == refused("row 3: this invoice line is already in row 2")
+    expect run_command("-q 900 -v 11250.00", input: long)
+      == refused("row 4: this invoice line is already in row 3")
+  })
+}
+
+test "other zeros tell lines apart, and all are shown as written" with scenarios {
+  input = header
+    + "F-001,1,1,10.00\nF-1,1,2,20.00\nF-1,010,4,40.00\nF-1,100,8,80.00\n"
+    + "F-1,1.1,16,160.00\nF-1,1.10,32,320.00\n0041,000,64,640.00\n"
+  stdout = """
+    Declared: quantity 101, value 1,010.00
+    Searched every combination of 7 lines.
+
+    Unique match.
+
+    Lines in the match:
+      Line      Quantity   Value
+      F-001#1          1   10.00
+      F-1#010          4   40.00
+      F-1#1.10        32  320.00
+      0041#000        64  640.00
+
+    """
+  with_tool(() => {
+    expect run_command("-q 101 -v 1010.00", input: input) == CommandResult { stdout }
+  })
+}
+
+test "two different lines may have the same label" with scenarios {
+  input = header + "A#1,2,5,10.00\nA,1#2,6,12.00\nB,1,7,15.00\n"
+  stdout = """
+    Declared: quantity 7, value 15.00
+    Searched every combination of 3 lines.
+
+    Unique match.
+
+    Lines in the match:
+      Line  Quantity  Value
+      B#1          7  15.00
+
+    """
+  with_tool(() => {
+    expect run_command("-q 7 -v 15.00", input: input) == CommandResult { stdout }
+  })
+}
+
 test "a limit shortens the list, and changes neither the verdict nor the common lines"
     with scenarios {
   with_tool(() => {
