@@ -82,6 +82,49 @@ test "two lines are the same exactly when their numbers read the same" (seed: u3
     }
 }
 
+// No two of these are the same number. The long ones differ by 2^64 and by 1.
+const plain_numbers: List<Text> = [
+  "0",
+  "1",
+  "10",
+  "11",
+  "101",
+  "18446744073709551617",
+  "9".repeat(60),
+  "9".repeat(59) + "8",
+]
+
+const other_numbers: List<Text> = [
+  "f-1", "f-001", "1.1", "1.10", "01.1", "1.0", "1a", "01a", "+1", "-1", "-01", "0 1", "1e1", "١",
+  "0١", "１", "1#1", "#", "0#",
+]
+
+fn respelled(edit rng: Rng, number: Text) -> Text {
+  zeros = if plain_numbers.has(number) { pick(edit rng, ["", "0", "0".repeat(30)]) } else { "" }
+  disguised(edit rng, zeros + number)
+}
+
+test "two rows are one line exactly when both numbers agree, apart from leading zeros" (seed: u32) {
+  var rng = random.new(seed)
+  all = plain_numbers + other_numbers
+  one = pick(edit rng, all)
+  for other in all {
+    numbers = List.filled_by(4, _ => pick(edit rng, [one, other]))
+    cells = numbers.map(number => respelled(edit rng, number))
+    expect refusal(header + "{cells[0]},{cells[1]},5,1\n{cells[2]},{cells[3]},6,2")
+      == if numbers[..2] == numbers[2..] {
+        "row 3: this invoice line is already in row 2"
+      } else {
+        "accepted"
+      }
+  }
+}
+
+test "no character can blur where the invoice's number ends and the line's begins" {
+  between = each("", "{Char(u8(each(0..128)))}").replace(`"`, `""`)
+  expect refusal(header + "\"1{between}2\",3,5,1\n1,\"2{between}3\",5,1") == "accepted"
+}
+
 test "a number with nothing to see is blank" (seed: u32) {
   var rng = random.new(seed)
   blank = disguised(edit rng, "")
