@@ -1,10 +1,6 @@
 # Notes
 
 ## Open questions about the spec
-- **Are lines 1 and 001 of an invoice the same line?** They're taken as different, as are an invoice's
-  spellings in UTF-8 and in Latin-1, in a file that mixes the two. So if two exports are joined and
-  write one line in both ways, a match can use it twice. The alternative is to refuse such files,
-  along with any in which 1 and 001 really are different lines.
 - **Should a quote that someone forgot to close be refused too?** If one row has `"Bolt` and a later
   one has a ditto mark or `1/2"` in that column, they're valid CSV for one long cell. The later row
   then vanishes, and the first takes its amounts. It's read that way, since the owner's rule for
@@ -12,12 +8,13 @@
 
 ## Rules that must always hold
 1. Every match adds up exactly to the declaration, in both units and cents.
-2. No match uses an invoice line twice.
+2. No match uses an invoice line twice, even if its two rows differ in leading zeros.
 3. Every match is counted once, even when different sets of lines have equal totals.
 4. A match is called unique only when the completed search found no other.
 5. A line is called common only if it's in every match, listed or not, and no such line is left out.
 6. No amount is rounded or guessed. If it can't be read exactly, it's refused.
 7. A bare ditto mark never makes a row vanish or take another row's amounts.
+8. Two different lines are never refused as one.
 
 ## Other rules
 The owner has settled these six:
@@ -31,9 +28,9 @@ The owner has settled these six:
 The rest:
 - Two lines with equal amounts are different lines, so swapping one for the other is another match.
 - A line whose quantity and value are both zero can join any match, so it doubles the count.
-- An invoice line that's listed twice is refused. Invoice and line numbers are compared as text,
-  ignoring case. They're shown and compared without invisible characters or the spaces around them,
-  and with one plain space for any gap inside them.
+- Invoice and line numbers are shown and compared without invisible characters or the spaces around
+  them, and with one plain space for any gap inside them.
+- Line 2 of invoice A#1 and line 1#2 of invoice A are different, though both are shown as A#1#2.
 - Empty rows are skipped, even above the headings. Any other row needs a cell for each heading, with
   the four that are read filled in. So a row of totals with no line number is refused.
 - In the rule for ditto marks, tabs, no-break spaces and invisible characters count as spaces, and a

@@ -53,6 +53,14 @@ merged row begins.
 - A ditto mark that a spreadsheet saved as `""""` is read as the text `"`. It never stands for the
   cell above.
 
+**Repeated lines.** Two rows are the same line when their invoice numbers agree and their line numbers
+agree. The second is then refused, whatever its amounts. A number that has only the digits 0 to 9 is
+compared without its leading zeros, though reports show them. Any other is compared as text, ignoring
+case.
+- A line that's written in two other ways isn't noticed as a repeat, so a match can use both rows.
+  F-001 and F-1 differ, as do 1.1 and 1.10, or a long number and a spreadsheet's 1.23E+22 for it.
+- If 1 and 001 really are different lines of one invoice, give one of them another number.
+
 ## How it works
 The subsets of one half of the lines go into a hash table by their totals, and each subset of the
 other half looks up what it still needs. Subsets with equal totals share a slot, so billions of

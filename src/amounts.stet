@@ -100,4 +100,4 @@ fn without_commas(whole: Str) -> Text? {
   whole.replace(",", "")
 }
 
-fn is_digits(text: Str) -> Bool { not text.is_empty() and text.bytes.all(c => c.is_digit()) }
+pub fn is_digits(text: Str) -> Bool { not text.is_empty() and text.bytes.all(c => c.is_digit()) }

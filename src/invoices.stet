@@ -7,6 +7,10 @@ import ./line_sets { max_lines }
 // The label is the invoice's number and the line's, as in F-1042#3.
 pub data Line { label: Text, totals: Totals }
 
+// Two rows are the same invoice line exactly when their keys are equal. Their labels don't tell,
+// since a label keeps leading zeros, and either of its numbers may have a # of its own.
+data LineKey { invoice: Text, line: Text }
+
 pub table Column | spanish: Str {
   invoice        | "factura"
   line           | "partida"
@@ -48,14 +52,14 @@ fn read_lines(text: Str) -> List<Line> {
   var reader = csv.reader(text, ',')
   names = read_column_names(edit reader)
 
-  var lines = List<Line>(), rows_by_label = Map<Text, Int>()
+  var lines = List<Line>(), rows_by_key = Map<LineKey, Int>()
   while next_filled_row(edit reader) {
     line = read_line(reader, names)
 
     // A line that was pasted in twice could be used twice in one match.
-    key = unicode.name_key(line.label)
-    if rows_by_label.get(key) is some(first_row) { fail Problem.repeated(reader.line, first_row) }
-    rows_by_label[key] = reader.line
+    key = read_key(reader, names)
+    if rows_by_key.get(key) is some(first_row) { fail Problem.repeated(reader.line, first_row) }
+    rows_by_key[key] = reader.line
 
     if lines.size == max_lines { fail Problem.too_many_lines }
     lines.push(line)
@@ -124,6 +128,19 @@ fn read_line(reader: csv.Reader, names: [Text]) -> Line {
       value: read_amount<Money>(reader, names, :value),
     },
   }
+}
+
+fn read_key(reader: csv.Reader, names: [Text]) -> LineKey {
+  LineKey {
+    invoice: number_key(read_cell(reader, names, :invoice)),
+    line: number_key(read_cell(reader, names, :line)),
+  }
+}
+
+// Spreadsheets drop the leading zeros of a number that has only digits.
+fn number_key(cell: Str) -> Text {
+  number = as_seen(cell)
+  if amounts.is_digits(number) { number.trim_start_chars("0") } else { unicode.name_key(number) }
 }
 
 fn read_amount<D: Decimal>(reader: csv.Reader, names: [Text], column: Column) -> D {

@@ -132,8 +132,8 @@ test "a number with nothing to see is blank" (seed: u32) {
   expect refusal(header + "Total,{blank},5,1") == "row 2: the line is blank"
 }
 
-test "invoice and line numbers are compared as text" {
-  expect parse(header + "A,1,5,1\nA,01,5,1\nA1,1,5,1\nA,11,5,1").size == 4
+test "numbers that aren't just digits are compared as text" {
+  expect parse(header + "A,1,5,1\nA01,1,5,1\nA1,1,5,1\nA,11,5,1").size == 4
 }
 
 test "a bad row is named" {
