@@ -192,6 +192,22 @@ test "two different lines may have the same label" with scenarios {
   })
 }
 
+test "a line that's repeated in another encoding is refused" with scenarios {
+  input = concat([header, "AÑO-7,1,5,10.00\nA", [0xd1], "O-7,1,5,10.00\n"])
+  with_tool(() => {
+    expect run_command("-q 10 -v 20.00", input: input)
+      == refused("row 3: this invoice line is already in row 2")
+  })
+}
+
+test "a dash from Windows is shown as a dash" with scenarios {
+  input = concat([header, "F", [0x96], "1041,1,5,10.00\n"])
+  with_tool(() => {
+    expect run_command("-q 5 -v 10.00", input: input).stdout
+      .ends_with("\n  F\u{2013}1041#1         5  10.00\n")
+  })
+}
+
 test "a limit shortens the list, and changes neither the verdict nor the common lines"
     with scenarios {
   with_tool(() => {
