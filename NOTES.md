@@ -8,7 +8,7 @@
 
 ## Rules that must always hold
 1. Every match adds up exactly to the declaration, in both units and cents.
-2. No match uses an invoice line twice, even if its two rows differ in leading zeros.
+2. No match uses an invoice line twice, even if its two rows differ in leading zeros or in encoding.
 3. Every match is counted once, even when different sets of lines have equal totals.
 4. A match is called unique only when the completed search found no other.
 5. A line is called common only if it's in every match, listed or not, and no such line is left out.
@@ -40,6 +40,5 @@ The rest:
   earlier cell has a line break.
 - An amount has at most 14 digits before the point, so that no sum can overflow.
 - A comma in an amount can only be between thousands. 12,50 is refused, and so is an exponent.
-- A file that isn't UTF-8 is read as Latin-1, which covers the Spanish letters in Excel's plain CSV.
 - Matches that end on an earlier line of the file are listed first.
 - A unique match is always shown, even with `--limit 0`.

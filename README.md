@@ -61,6 +61,12 @@ case.
   F-001 and F-1 differ, as do 1.1 and 1.10, or a long number and a spreadsheet's 1.23E+22 for it.
 - If 1 and 001 really are different lines of one invoice, give one of them another number.
 
+**Encodings.** Each line of the file is read as UTF-8 if it's valid UTF-8, and otherwise as
+Windows-1252. The five bytes that Windows-1252 leaves undefined are read as in Latin-1, and shown as
+U+FFFD. These lines are misread, so a label can be garbled, and a repeat of it missed:
+- One in any other encoding, such as Mac Roman, or one that mixes the two.
+- One in Windows-1252 that happens to be valid UTF-8, as when it's all ASCII apart from `Ñ–`.
+
 ## How it works
 The subsets of one half of the lines go into a hash table by their totals, and each subset of the
 other half looks up what it still needs. Subsets with equal totals share a slot, so billions of
@@ -83,7 +89,7 @@ A search by slices holds up to 16,384 matches. Any others are listed by searchin
 | src/slice_search.stet, src/hashing.stet, src/totals_table.stet | The search by slices, its hash and its table |
 | src/weights.stet, src/half.stet, src/inner.stet, src/filter.stet | Ruling subsets out, listing a slice of them, and filtering it |
 | src/line_sets.stet, src/tuning.stet | Sets of lines, and the sizes that were chosen by timing |
-| src/amounts.stet, src/invoices.stet | Reading amounts and the CSV |
+| src/amounts.stet, src/encoding.stet, src/invoices.stet | Reading amounts, text and the CSV |
 | src/report.stet, src/main.stet | The report and the command line |
 | src/proofs/ | The lemmas, and the terms that they use. None of it is compiled |
 

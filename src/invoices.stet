@@ -2,6 +2,7 @@
 import csv
 import unicode
 import ./amounts { AmountError, Money, Quantity, Totals }
+import ./encoding
 import ./line_sets { max_lines }
 
 // The label is the invoice's number and the line's, as in F-1042#3.
@@ -43,9 +44,7 @@ pub fn Problem.message(self) -> Text {
 }
 
 pub fn parse(bytes: [u8]) -> List<Line> {
-  // Excel's plain CSV is in Windows-1252, which agrees with Latin-1 on every Spanish letter.
-  text: Text = if bytes.utf8() is some(utf8) { utf8 } else { Text.from_latin1(bytes) }
-  read_lines(text) catch csv.ParseError(error) { fail Problem.bad_csv(error) }
+  read_lines(encoding.decode(bytes)) catch csv.ParseError(error) { fail Problem.bad_csv(error) }
 }
 
 fn read_lines(text: Str) -> List<Line> {

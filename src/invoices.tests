@@ -39,7 +39,7 @@ test "a heading may end with a no-break space" {
   expect refusal("invoice,line,quantity\u{a0},value\nA,1,5,1") == "accepted"
 }
 
-test "a file that isn't UTF-8 is read as Latin-1" {
+test "a line that isn't UTF-8 is read as Windows-1252" {
   expect parse(concat([header, "A", [0xd1], "O,1,1,1"]))[0].label == "AÑO#1"
 }
 
