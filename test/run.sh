@@ -31,6 +31,9 @@ expect_text err 'no such file or folder'
 if [ -c /dev/full ]; then
   expect_exit 2 sh -c '"$PROGRAM" in -q 12 -v 0.30 > /dev/full'
   expect_text err 'the output is incomplete'
+
+  expect_exit 2 sh -c '"$PROGRAM" --help > /dev/full'
+  expect_text err 'the output is incomplete'
 fi
 
 expect_exit 0 "$PROGRAM" --help
