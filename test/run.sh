@@ -28,13 +28,19 @@ expect_text out 'No match.'
 expect_exit 2 "$PROGRAM" missing -q 1 -v 1
 expect_text err 'no such file or folder'
 
-if [ -c /dev/full ]; then
-  expect_exit 2 sh -c '"$PROGRAM" in -q 12 -v 0.30 > /dev/full'
+# Runs the program with the arguments and the redirection in $1.
+expect_lost_output() {
+  expect_exit 2 sh -c "\"\$PROGRAM\" $1"
   expect_text err 'the output is incomplete'
+}
 
-  expect_exit 2 sh -c '"$PROGRAM" --help > /dev/full'
-  expect_text err 'the output is incomplete'
-fi
+# These print each kind of report, one that's longer than any buffer, and the help.
+{ echo invoice,line,quantity,value; seq -f 'A,%g,1,1' 20; } > equal
+for arguments in 'in -q 12 -v 0.30' 'in -q 12 -v 0.31' 'equal -q 1 -v 1' 'equal -q 10 -v 10 --all' \
+  --help -h 'in -q 12 -v 0.30 --help'; do
+  if [ -c /dev/full ]; then expect_lost_output "$arguments > /dev/full"; fi
+  expect_lost_output "$arguments >&-"
+done
 
 expect_exit 0 "$PROGRAM" --help
 expect_text out usage
