@@ -79,18 +79,33 @@ fn run(options: Options) -> u8 {
   matches = search.find_matches(lines.map(line => line.totals), declared)
   limit = if options.all { matches.summary.count } else { options.limit }
   io.with_stdout(add => report.write(lines, matches, limit, add)) catch error {
-    fail Failure { message: "the output is incomplete: {error}" }
+    fail lost_output(error)
   }
 
   if matches.summary.count == 0 { 1 } else { 0 }
 }
 
-fn main() -> u8 {
-  options = cli.read<Options>("invoice-finder", reject_repeats: true) catch e {
-    return cli.report(e)
+fn print_help(help: [LogLine]) -> u8 {
+  io.with_stdout(add => for line in help { add("{line}\n") }) catch error {
+    return report_failure(lost_output(error))
   }
 
-  run(options) catch failure {
-    io.report(2, "invoice-finder: {system.unquoted_line(failure.message)}")
+  0
+}
+
+fn lost_output(error: io.Error) -> Failure {
+  Failure { message: "the output is incomplete: {error}" }
+}
+
+fn report_failure(failure: Failure) -> u8 {
+  io.report(2, "invoice-finder: {system.unquoted_line(failure.message)}")
+}
+
+fn main() -> u8 {
+  // If cli printed the help itself, losing it would exit with 101.
+  options = cli.read<Options>("invoice-finder", reject_repeats: true, prints_help: false) catch e {
+    return if e.reason is :help { print_help(e.help) } else { cli.report(e) }
   }
+
+  run(options) catch failure { report_failure(failure) }
 }

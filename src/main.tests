@@ -91,6 +91,15 @@ test "credits and fractions are matched, from standard input" with scenarios {
   })
 }
 
+test "the help is printed whole" with scenarios {
+  with_tool(() => {
+    outcome = run_command(each("--help", "-h"))
+    expect outcome.exit_code == 0 and outcome.stderr == ""
+    expect outcome.stdout.starts_with("usage: invoice-finder [options] [FILE]\nFinds which")
+    expect outcome.stdout.ends_with("whatever the limit\n  -h, --help\n")
+  })
+}
+
 test "bad input is refused" with scenarios {
   with_tool(() => {
     expect run_command("x -q 1 -v 1") == refused("\"x\": no such file or folder")
