@@ -4,7 +4,8 @@
 - **Should a quote that someone forgot to close be refused too?** If one row has `"Bolt` and a later
   one has a ditto mark or `1/2"` in that column, they're valid CSV for one long cell. The later row
   then vanishes, and the first takes its amounts. It's read that way, since the owner's rule for
-  ditto marks leaves other cells with line breaks alone. The alternative is to refuse them all.
+  ditto marks leaves other cells with line breaks alone. Rule 7 is taken not to cover it, as the
+  open quote is at fault. The alternative is to refuse every cell that has a line break.
 
 ## Rules that must always hold
 1. Every match adds up exactly to the declaration, in both units and cents.

@@ -140,7 +140,9 @@ every match.
   with trying every combination, for up to 17 lines, and with plain searches for up to 48. Those
   cover credits, zero lines, repeated amounts, fractional quantities and very large amounts. Other
   answers are known from arithmetic.
-- Reading the file and the command line, which includes refusing an invoice line that's listed twice
-  and never rounding an amount.
+- Reading the file and the command line, which includes never rounding an amount, and the rules for
+  ditto marks, repeated lines and encodings. The proofs take each row that was read to be a different
+  invoice line.
+- That lost output exits with 2, whether it's a report or the help.
 - How the counts, the tables and the list are worded, and that each part of the report is printed
   once it's made.
