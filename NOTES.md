@@ -1,11 +1,7 @@
 # Notes
 
 ## Open questions about the spec
-- **Should a quote that someone forgot to close be refused too?** If one row has `"Bolt` and a later
-  one has a ditto mark or `1/2"` in that column, they're valid CSV for one long cell. The later row
-  then vanishes, and the first takes its amounts. It's read that way, since the owner's rule for
-  ditto marks leaves other cells with line breaks alone. Rule 7 is taken not to cover it, as the
-  open quote is at fault. The alternative is to refuse every cell that has a line break.
+None.
 
 ## Rules that must always hold
 1. Every match adds up exactly to the declaration, in both units and cents.
@@ -16,15 +12,20 @@
 6. No amount is rounded or guessed. If it can't be read exactly, it's refused.
 7. A bare ditto mark never makes a row vanish or take another row's amounts.
 8. Two different lines are never refused as one.
+9. The matches under some conditions are exactly those of the matches without them that meet every
+   condition. None is lost, added or counted twice. Rules 3 to 5 then go by those matches.
+10. A report never gives a verdict that rests on conditions without stating them all.
 
 ## Other rules
-The owner has settled these six:
+The owner has settled these seven:
 - "About forty" lines means up to 48, and more are refused.
 - The halves are equal in work, and needn't have equal numbers of lines.
 - The first 50 matches are listed, unless the user asks for another number or for all.
 - A quantity may have three decimal places, since goods are also declared by weight or length.
 - A line may be negative, for a credit note or a return.
 - A declaration whose quantity and value are both zero is refused, so every match has a line.
+- A quote that's left open is read as CSV has it, even if that merges rows. README.md gives that
+  limit, and rule 7 doesn't cover it.
 
 The rest:
 - Two lines with equal amounts are different lines, so swapping one for the other is another match.
@@ -43,3 +44,9 @@ The rest:
 - A comma in an amount can only be between thousands. 12,50 is refused, and so is an exponent.
 - Matches that end on an earlier line of the file are listed first.
 - A unique match is always shown, even with `--limit 0`.
+- A NAME is tried as an invoice, and as a line at each of its #s. A blank number fits nothing, so
+  `A#` names neither invoice A nor its line 0.
+- "With" shows just the lines that were named, and not those that `--whole-invoices` brings along.
+- A condition that was given is stated even if it rules nothing out, as with `--max-lines 48`.
+- `--max-lines` or `--whole-invoices` is refused if it's given twice, as other options are.
+- A fault in the file is reported before one in a NAME, and that before a line that's on both sides.
