@@ -1,16 +1,16 @@
-// Reads the candidate invoice lines from a CSV file.
+// Reads the candidate invoice lines from a CSV file, and finds them by name.
 import csv
 import unicode
 import ./amounts { AmountError, Money, Quantity, Totals }
 import ./encoding
-import ./line_sets { max_lines }
+import ./line_sets { LineSet, max_lines }
 
 // The label is the invoice's number and the line's, as in F-1042#3.
-pub data Line { label: Text, totals: Totals }
+pub data Line { label: Text, key: LineKey, totals: Totals }
 
 // Two rows are the same invoice line exactly when their keys are equal. Their labels don't tell,
 // since a label keeps leading zeros, and either of its numbers may have a # of its own.
-data LineKey { invoice: Text, line: Text }
+pub data LineKey { invoice: Text, line: Text }
 
 pub table Column | spanish: Str {
   invoice        | "factura"
@@ -56,9 +56,8 @@ fn read_lines(text: Str) -> List<Line> {
     line = read_line(reader, names)
 
     // A line that was pasted in twice could be used twice in one match.
-    key = read_key(reader, names)
-    if rows_by_key.get(key) is some(first_row) { fail Problem.repeated(reader.line, first_row) }
-    rows_by_key[key] = reader.line
+    if rows_by_key.get(line.key) is some(first) { fail Problem.repeated(reader.line, first) }
+    rows_by_key[line.key] = reader.line
 
     if lines.size == max_lines { fail Problem.too_many_lines }
     lines.push(line)
@@ -122,17 +121,11 @@ fn read_line(reader: csv.Reader, names: [Text]) -> Line {
   (invoice, line) = (read_cell(reader, names, :invoice), read_cell(reader, names, :line))
   Line {
     label: "{as_seen(invoice)}#{as_seen(line)}",
+    key: LineKey { invoice: number_key(invoice), line: number_key(line) },
     totals: Totals {
       quantity: read_amount<Quantity>(reader, names, :quantity),
       value: read_amount<Money>(reader, names, :value),
     },
-  }
-}
-
-fn read_key(reader: csv.Reader, names: [Text]) -> LineKey {
-  LineKey {
-    invoice: number_key(read_cell(reader, names, :invoice)),
-    line: number_key(read_cell(reader, names, :line)),
   }
 }
 
@@ -159,4 +152,40 @@ fn read_cell(reader: csv.Reader, names: [Text], column: Column) -> Str {
 fn as_seen(text: Str) -> Text {
   visible = unicode.split_where(text, unicode.is_default_ignorable).join("")
   unicode.words(visible).join(" ")
+}
+
+pub table NameError | message: Str {
+  unknown           | "fits no invoice or line"
+  ambiguous         | "fits more than one invoice or line"
+}
+
+// Returns the one line that has this name, or all the lines of the one invoice that has it.
+pub fn lines_named(lines: [Line], name: Str) -> LineSet {
+  claim if succeeds { result != 0 }
+
+  var invoice: LineSet = 0, fits = List<LineSet>()
+  for i, line in lines {
+    if has_key(name, line.key.invoice) { invoice |= LineSet(1) << i }
+    if is_name_of(name, line.key) { fits.push(LineSet(1) << i) }
+  }
+
+  if invoice != 0 { fits.push(invoice) }
+  if fits.size > 1 { fail NameError.ambiguous }
+  fits.first() else fail NameError.unknown
+}
+
+// Any # in the name may be the one between the two numbers.
+fn is_name_of(name: Str, key: LineKey) -> Bool {
+  for at, byte in name.bytes {
+    if byte == '#' and has_key(name[..at], key.invoice) and has_key(name[at + 1..], key.line) {
+      return true
+    }
+  }
+
+  false
+}
+
+// A blank would have the key of the number 0.
+fn has_key(number: Str, key: Str) -> Bool {
+  not as_seen(number).is_empty() and number_key(number) == key
 }

@@ -11,10 +11,16 @@ fn numbered_lines(count: Size) -> Text {
   header + List.filled_by(count, i => "A,{i},1,1\n").join("")
 }
 
+// For numbers that have no leading zeros or unseen characters.
+fn line_of(invoice: Str, number: Int, totals: Totals) -> Line {
+  key = LineKey { invoice: unicode.lower(invoice), line: if number == 0 { "" } else { "{number}" } }
+  Line { label: "{invoice}#{number}", key, totals }
+}
+
 test "lines are read in order" {
   expect parse(header + "A,1,5,1.50\nA,2,-0.5,-3") == [
-    Line { label: "A#1", totals: Totals { quantity: 5, value: 1.50 } },
-    Line { label: "A#2", totals: Totals { quantity: -0.5, value: -3 } },
+    line_of("A", 1, Totals { quantity: 5, value: 1.50 }),
+    line_of("A", 2, Totals { quantity: -0.5, value: -3 }),
   ]
 }
 
@@ -22,7 +28,7 @@ test "a spreadsheet's export is read, with Spanish headings, other columns and e
   text = "\u{feff}Valor, CANTIDAD ,Descripción,Factura,Partida,,\r\n"
     + ",,,,,,\r\n"
     + "\"$1,234.50\",\"1,000\",\"Arnés, 2 m\", F-7 ,3,,\r\n\r\n"
-  expect parse(text) == [Line { label: "F-7#3", totals: Totals { quantity: 1000, value: 1234.50 } }]
+  expect parse(text) == [line_of("F-7", 3, Totals { quantity: 1000, value: 1234.50 })]
 }
 
 test "other columns are ignored, even if they share a name" {
@@ -222,13 +228,10 @@ fn columns_for(edit rng: Rng, lines: [Line]) -> List<List<Text>> {
 
 test "the same lines are read however the file is laid out" (seed: u32) {
   var rng = random.new(seed)
-  lines = List.filled_by(1 + rng.below(48), i => Line {
-    label: "Ñ-{i / 4}#{i % 4}",
-    totals: Totals {
-      quantity: Quantity.units(rng.below(10_000_000) - 1_000_000),
-      value: Money.units(rng.below(10_000_000) - 1_000_000),
-    },
-  })
+  lines = List.filled_by(1 + rng.below(48), i => line_of("Ñ-{i / 4}", i % 4, Totals {
+    quantity: Quantity.units(rng.below(10_000_000) - 1_000_000),
+    value: Money.units(rng.below(10_000_000) - 1_000_000),
+  }))
 
   columns = columns_for(edit rng, lines)
   var rows = List.filled_by(lines.size + 1, i => columns.map(column => column[i]).join(","))
@@ -254,10 +257,10 @@ const good_notes: List<Text> = [
 
 test "every row keeps its own amounts, unless a bare ditto mark gets the file refused" (seed: u32) {
   var rng = random.new(seed)
-  lines = List.filled_by(2 + rng.below(4), i => Line {
-    label: "A#{i}",
-    totals: Totals { quantity: Quantity(i), value: Money(10 + i) },
-  })
+  lines = List.filled_by(2 + rng.below(4), i => line_of("A", i, Totals {
+    quantity: Quantity(i),
+    value: Money(10 + i),
+  }))
 
   // The cells with even positions are notes.
   var rows: List<List<Text>> = [["", "invoice", "", "line", "", "quantity", "", "value", ""]]
@@ -296,4 +299,34 @@ test "ditto marks are named even if the merged row is empty or has the wrong wid
 
 fn ditto_refusal(row: Int) -> Text {
   "row {row}: a ditto mark (\") would merge this row with the next"
+}
+
+// Each row is an invoice's number and a line's, with a comma between them.
+fn named(rows: [Str], name: Str) -> LineSet {
+  lines_named(parse(header + rows.map(row => "{row},1,1\n").join("")), name)
+}
+
+test "a name is one line, or all of an invoice's wherever they are" {
+  rows: List<Str> = ["F-1,1", "F-11,1", "f-1,2", "0041,1", "41,02", "AÑO 7,b"]
+  expect named(rows, each("F-1#2", "f-1#02", " F-1 # 2\u{200b}")) == 0b100
+  expect named(rows, each("F-1", "f-1\u{a0}")) == 0b101
+  expect named(rows, each("41", "041")) == 0b11000
+  expect named(rows, "00041#2") == 0b10000
+  expect named(rows, each("año  7", "an\u{303}o 7#B")) == 0b100000
+  expect named(rows, each("F", "F-01", "F-1#3", "F-1#1#1", "1", "#1", "F-1#")) fails :unknown
+}
+
+test "a blank doesn't name the number 0" {
+  rows: List<Str> = ["0,0", "A,000"]
+  expect named(rows, each("00", "0#00")) == 0b1 and named(rows, "A#0") == 0b10
+  expect named(rows, each("", " ", "#", "0#", "#0", "A#", "A# ")) fails :unknown
+}
+
+test "a name with a # in a number has to fit just one invoice or line" {
+  expect named(["A#1,2", "A#1,3", "A,2"], "A#1") == 0b11
+  expect named(["A,1", "A#1,2"], "A#1") fails :ambiguous
+  expect named(["A,1", "A#1,2"], "A#01") == 0b1
+  expect named(["A#1,2", "A,1#2"], "A#1#2") fails :ambiguous
+  expect named(["A#1,2", "A,1#2"], "A#1#02") == 0b1
+  expect named(["A#1,3", "A,1#2"], "A#1#2") == 0b10
 }
