@@ -18,6 +18,8 @@ pub type Batches {
   pending: List<Batch> = [],  // with the lowest last
 }
 
+// The summary's common lines may include some that aren't in `lines`, and that `declared` leaves
+// out.
 pub fn Batches.new(lines: [Subset], declared: Totals, summary: Summary, tuning: Tuning) -> Batches {
   var common = Subset {}
   for line in lines {
@@ -26,7 +28,11 @@ pub fn Batches.new(lines: [Subset], declared: Totals, summary: Summary, tuning: 
 
   in_doubt = lines.filter(line => line.lines & summary.in_doubt() != 0)
   var batches = Batches { lines: in_doubt, declared, tuning }
-  batches.divide(Batch { chosen: common, open_lines: batches.lines.size })
+  batches.divide(Batch {
+    chosen: Subset { ..common, lines: summary.in_every },
+    open_lines: batches.lines.size,
+  })
+
   batches
 }
 

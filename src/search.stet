@@ -3,6 +3,7 @@ part proofs/combinations
 
 import ./amounts { Totals }
 import ./batches { Batches }
+import ./conditions { Conditions }
 import ./key_search
 import ./line_sets {
   Condition, LineSet, Subset, Summary, are_single_lines, has_line, match_count, max_lines,
@@ -18,11 +19,22 @@ pub type Matches {
   pub readonly summary: Summary,
   pub readonly declared: Totals,
   pub readonly lines: List<Totals>,
+  pub readonly conditions: Conditions = Conditions {},
+  pub readonly count_without_conditions: Int,
   kept: List<LineSet>?,  // every match in rising order, if the search held them
   batches: Batches,
 }
-  // Every match is counted once, and the common lines are those that are in all of them.
-  claim @lines.size <= max_lines and describes(@summary, all_matches(@lines, @declared))
+  // Every match that meets the conditions is counted once, and the common lines are those that are
+  // in all of them.
+  claim @lines.size <= max_lines
+    and describes(@summary, matches_under(@conditions, @lines, @declared))
+    and @count_without_conditions == all_matches(@lines, @declared).size
+
+pub spec fn matches_under(conditions: Conditions, lines: [Totals], declared: Totals) -> [LineSet] {
+  claim if conditions == Conditions {} { result == all_matches(lines, declared) }
+
+  all_matches(lines, declared).filter(set => conditions.allow(set))
+}
 
 // Each number below 2^n stands for a different set of the n lines.
 pub spec fn all_matches(lines: [Totals], declared: Totals) -> [LineSet] {
@@ -54,7 +66,7 @@ spec fn describes(summary: Summary, sets: [LineSet]) -> Bool {
 
 pub fn find_matches(lines: [Totals], declared: Totals, tuning: Tuning = Tuning {}) -> Matches {
   require lines.size <= max_lines
-  claim result.lines == lines and result.declared == declared
+  claim result.lines == lines and result.declared == declared and result.conditions == Conditions {}
 
   undivided = singletons(lines)
   (subsets, target) = in_common_unit(undivided, declared)
@@ -66,7 +78,31 @@ pub fn find_matches(lines: [Totals], declared: Totals, tuning: Tuning = Tuning {
 
   proof summary_is_of_every_set(found.summary, lines, undivided, declared)
   batches = Batches.new(subsets, target, found.summary, tuning)
-  Matches { summary: found.summary, declared, lines, kept: found.kept, batches }
+  Matches {
+    summary: found.summary,
+    declared,
+    lines,
+    count_without_conditions: found.summary.count,
+    kept: found.kept,
+    batches,
+  }
+}
+
+// There can be too many matches to test each, so this searches again. It takes the lines that it
+// has to, and looks for the rest of the declaration with each open bundle as one line.
+pub fn Matches.under(take self, conditions: Conditions, tuning: Tuning = Tuning {}) -> Matches {
+  claim result.lines == old @lines
+    and result.declared == old @declared
+    and result.conditions == conditions
+
+  if conditions == @conditions { return self }
+
+  bundles = conditions.bundles(@lines.size)
+  undivided = bundles.open.map(bundle => Subset { lines: bundle, totals: add_up(@lines, bundle) })
+  (subsets, target) = in_common_unit(undivided, @declared.minus(add_up(@lines, bundles.taken)))
+  found = slice_search.search(subsets, target, tuning).joined_by(bundles.taken)
+  batches = Batches.new(subsets, target, found.summary, tuning)
+  Matches { ..self, summary: found.summary, conditions, kept: found.kept, batches }
 }
 
 // The search counts in the largest units that it can, such as packs of 50.
@@ -127,14 +163,15 @@ pub fn Matches.each<E>(self, limit: Int, visit: fn(LineSet) fails E) {
 }
 
 // The count is proved, but how the matches are listed isn't. So each is added up again from the
-// lines, without the table.
+// lines, without the table, and tested against the conditions.
 fn Matches.checked_match(self, found: LineSet, previous: LineSet?) -> LineSet {
-  claim result == found and all_matches(@lines, @declared).has(result)
+  claim result == found and all_matches(@lines, @declared).has(result) and @conditions.allow(result)
   claim if previous is some(earlier) { earlier < result }
 
   if previous is some(earlier) and found <= earlier { panic("a match is repeated or out of order") }
   if found >= LineSet(1) << @lines.size { panic("a match has a line that isn't in the file") }
   if add_up(@lines, found) != @declared { panic("a match doesn't add up to the declaration") }
+  if not @conditions.are_met_by(found) { panic("a match doesn't meet the conditions") }
   proof all_matches_has_every_set(@lines, @declared, found)
   found
 }

@@ -1,4 +1,4 @@
-import random
+import random { Rng }
 import sim
 import tasks
 import ./amounts { Money, Quantity }
@@ -184,6 +184,84 @@ test "lines of zeros among huge ones are searched in little memory" {
     (14, 3),
   ]
   expect_same_as_plain(lines, lines[0])
+}
+
+// The conditions, in the words of their specification.
+fn plainly_meets(conditions: Conditions, set: u64) -> Bool {
+  if conditions.required & ~set != 0 or conditions.ruled_out & set != 0 { return false }
+
+  var invoices = Map<Text, u64>()
+  for i, invoice in conditions.whole_invoices else [] {
+    invoices.get_or_insert(invoice, 0) |= (u64(1) << i) & ~conditions.ruled_out
+  }
+
+  invoices.all((_, lines) => set & lines == 0 or set & lines == lines)
+}
+
+fn random_conditions(edit rng: Rng, line_count: Int) -> Conditions {
+  var required: LineSet = 0, ruled_out: LineSet = 0
+  rarity = 4 << rng.below(4)
+  for i in 0..line_count {
+    match rng.below(rarity) {
+      0 => required |= LineSet(1) << i
+      1 => ruled_out |= LineSet(1) << i
+      else => {}
+    }
+  }
+
+  invoice_count = 1 + rng.below(2 * line_count + 1)
+  invoices = List.filled_by(line_count, _ => "F-{rng.below(invoice_count)}")
+  Conditions {
+    required,
+    ruled_out,
+    whole_invoices: if rng.below(2) == 0 { invoices } else { none },
+  }
+}
+
+fn expect_narrowed_as_plain(edit rng: Rng, lines: [Totals]) {
+  declared = add_up(lines, u64(rng.below(1 << lines.size)))
+  (unnarrowed, matches) = (plain_search(lines, declared), find_matches(lines, declared))
+  for _ in 0..4 {
+    conditions = random_conditions(edit rng, lines.size)
+    expected = unnarrowed.filter(set => plainly_meets(conditions, set))
+
+    // The other tunings only change the search for one price, which isn't run again.
+    for tuning in [tunings[0], tunings[2]] {
+      narrowed = matches.under(conditions, tuning)
+      expect narrowed.count_without_conditions == unnarrowed.size
+      expect_exactly(narrowed, expected)
+    }
+  }
+}
+
+test "conditions leave just the matches that meet them, among credits and zero lines" (seed: u32) {
+  var rng = random.new(seed)
+  lines = List.filled_by(rng.below(13), _ => totals_of(rng.below(4) - 1, rng.below(2)))
+  expect_narrowed_as_plain(edit rng, lines)
+}
+
+test "conditions leave just the matches that meet them, among a few products" (seed: u32) {
+  var rng = random.new(seed)
+  largest = each(10, 1000, 10.pow(16))
+  products = List.filled_by(1 + rng.below(4), _ => Totals {
+    quantity: Quantity.units(10 * rng.below(largest)),
+    value: Money.units(rng.below(largest)),
+  })
+
+  lines = List.filled_by(rng.below(14), _ => products[rng.below(products.size)])
+  expect_narrowed_as_plain(edit rng, lines)
+}
+
+test "a listed match that breaks a condition stops the program" {
+  conditions = each(
+    Conditions { required: 0b100 },
+    Conditions { ruled_out: 0b1 },
+    Conditions { whole_invoices: ["A", "A", "B"] },
+  )
+  matches = find_matches(List.filled(3, totals_of(1, 1)), totals_of(1, 1)).under(conditions)
+  damaged = Matches { ..matches, kept: [0b1] }
+  sim.allow_panics(1)
+  expect tasks.isolated(() => damaged.first(1)) fails tasks.StopReport { reason: :panic, .. }
 }
 
 test "a list that's short, repeated, out of order or wrong stops the program" {

@@ -22,6 +22,11 @@ pub data Found {
   kept: List<LineSet>? = List(),  // every match, or none if there are too many
 }
 
+// The same matches, each with some more lines that weren't in the search.
+pub fn Found.joined_by(self, lines: LineSet) -> Found {
+  Found { summary: @summary.toggled(lines), kept: @kept.map(kept => kept.map(set => set | lines)) }
+}
+
 pub fn search(lines: [Subset], declared: Totals, tuning: Tuning) -> Found {
   claim result.summary.is_right(lines, declared)
 

@@ -1,0 +1,74 @@
+// What staff already know about the lines that a declaration covered.
+import ./line_sets { LineSet, has_line, max_lines }
+
+pub data Conditions {
+  required: LineSet = 0,
+  ruled_out: LineSet = 0,
+  whole_invoices: List<Text>? = none,  // each line's invoice, if a match has to take them whole
+} where required & ruled_out == 0
+
+pub fn Conditions.is_empty(self) -> Bool { self == Conditions {} }
+
+// The set meets every condition.
+pub spec fn Conditions.allow(self, set: LineSet) -> Bool {
+  invoices = @whole_invoices else []
+  (every i in 0..64 {
+    if has_bit(@required, i) { has_bit(set, i) }
+  })
+    and (every i in 0..64 {
+      if has_bit(@ruled_out, i) { not has_bit(set, i) }
+    })
+    and every i, invoice in invoices {
+      every j, other in invoices {
+        if has_bit(set, i) and other == invoice and not has_bit(@ruled_out, j) { has_bit(set, j) }
+      }
+    }
+}
+
+pub fn Conditions.are_met_by(self, set: LineSet) -> Bool {
+  claim result == @allow(set)
+
+  if set & @required != @required or set & @ruled_out != 0 { return false }
+
+  invoices = @whole_invoices else return true
+  for i, invoice in invoices {
+    if not has_line(set, i) { continue }
+    for j, other in invoices {
+      if not has_line(set | @ruled_out, j) and other == invoice { return false }
+    }
+  }
+
+  true
+}
+
+// The lines that aren't ruled out. A match has all that are taken, and all or none of each open
+// bundle.
+pub data Bundles {
+  taken: LineSet = 0,
+  open: List<LineSet> = [],  // in order of their last lines, which is how matches are ordered
+}
+
+pub fn Conditions.bundles(self, line_count: Int) -> Bundles {
+  require 0 <= line_count <= max_lines
+
+  var bundles = Bundles {}
+  for line in 0..line_count {
+    bundle = @bundle_of(line)
+    if bundle >> line != 1 { continue }  // Each is added at its last line.
+    if bundle & @required != 0 { bundles.taken |= bundle } else { bundles.open.push(bundle) }
+  }
+
+  bundles
+}
+
+// The lines that a match has if it has this one.
+fn Conditions.bundle_of(self, line: Int) -> LineSet {
+  var bundle = LineSet(1) << line
+  if @whole_invoices is some(invoices) {
+    for i, invoice in invoices {
+      if invoice == invoices[line] { bundle |= LineSet(1) << i }
+    }
+  }
+
+  bundle & ~@ruled_out
+}
