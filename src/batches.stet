@@ -14,20 +14,27 @@ type Batch { chosen: Subset, open_lines: Int }
 pub type Batches {
   lines: List<Subset>,  // those that are in some matches but not all
   declared: Totals,
+  max_size: Int,
   tuning: Tuning,
   pending: List<Batch> = [],  // with the lowest last
 }
 
 // The summary's common lines may include some that aren't in `lines`, and that `declared` leaves
 // out.
-pub fn Batches.new(lines: [Subset], declared: Totals, summary: Summary, tuning: Tuning) -> Batches {
+pub fn Batches.new(
+  lines: [Subset],
+  declared: Totals,
+  max_size: Int,
+  summary: Summary,
+  tuning: Tuning,
+) -> Batches {
   var common = Subset {}
   for line in lines {
     if line.lines & summary.in_every != 0 { common = common.plus(line) }
   }
 
   in_doubt = lines.filter(line => line.lines & summary.in_doubt() != 0)
-  var batches = Batches { lines: in_doubt, declared, tuning }
+  var batches = Batches { lines: in_doubt, declared, max_size, tuning }
   batches.divide(Batch {
     chosen: Subset { ..common, lines: summary.in_every },
     open_lines: batches.lines.size,
@@ -40,8 +47,8 @@ pub fn Batches.new(lines: [Subset], declared: Totals, summary: Summary, tuning: 
 pub fn Batches.next(edit self) -> List<LineSet>? {
   loop {
     batch = try @pending.pop()
-    needed = @declared.minus(batch.chosen.totals)
-    found = slice_search.search(@lines[..batch.open_lines], needed, @tuning)
+    (needed, room) = (@declared.minus(batch.chosen.totals), @max_size - batch.chosen.size)
+    found = slice_search.search(@lines[..batch.open_lines], needed, room, @tuning)
     if found.kept is some(kept) { return kept.map(set => set | batch.chosen.lines) }
     @divide(batch)
   }

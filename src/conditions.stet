@@ -1,10 +1,13 @@
 // What staff already know about the lines that a declaration covered.
 import ./line_sets { LineSet, has_line, max_lines }
 
+pub type LineCount = Int where 1 <= it <= max_lines
+
 pub data Conditions {
   required: LineSet = 0,
   ruled_out: LineSet = 0,
   whole_invoices: List<Text>? = none,  // each line's invoice, if a match has to take them whole
+  line_limit: LineCount? = none,
 } where required & ruled_out == 0
 
 pub fn Conditions.is_empty(self) -> Bool { self == Conditions {} }
@@ -18,6 +21,7 @@ pub spec fn Conditions.allow(self, set: LineSet) -> Bool {
     and (every i in 0..64 {
       if has_bit(@ruled_out, i) { not has_bit(set, i) }
     })
+    and (if @line_limit is some(most) { count_of_lines(set) <= most })
     and every i, invoice in invoices {
       every j, other in invoices {
         if has_bit(set, i) and other == invoice and not has_bit(@ruled_out, j) { has_bit(set, j) }
@@ -25,10 +29,13 @@ pub spec fn Conditions.allow(self, set: LineSet) -> Bool {
     }
 }
 
+pub spec fn count_of_lines(set: LineSet) -> Int { range_list(0, 64).count(i => has_bit(set, i)) }
+
 pub fn Conditions.are_met_by(self, set: LineSet) -> Bool {
   claim result == @allow(set)
 
   if set & @required != @required or set & @ruled_out != 0 { return false }
+  if @line_limit is some(most) and set.count_ones() > most { return false }
 
   invoices = @whole_invoices else return true
   for i, invoice in invoices {
@@ -39,6 +46,11 @@ pub fn Conditions.are_met_by(self, set: LineSet) -> Bool {
   }
 
   true
+}
+
+// What the lines count for in a search, which is quicker if they count for nothing.
+pub fn Conditions.size_of(self, lines: LineSet) -> Int {
+  if @line_limit is none { 0 } else { lines.count_ones() }
 }
 
 // The lines that aren't ruled out. A match has all that are taken, and all or none of each open

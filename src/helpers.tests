@@ -19,6 +19,7 @@ pub fn plain_subsets(lines: [Subset]) -> List<Subset> {
     subsets += subsets.map(subset => Subset {
       lines: subset.lines | line.lines,
       totals: subset.totals.plus(line.totals),
+      size: subset.size + line.size,
     })
   }
 

@@ -14,7 +14,11 @@ pub fn has_line(set: LineSet, line: Int) -> Bool {
 
 // Some lines, and what they add up to. A search is given each line as a subset of one, so that it
 // can reorder them or leave some out.
-pub data Subset { lines: LineSet = 0, totals: Totals = Totals {} }
+pub data Subset {
+  lines: LineSet = 0,
+  totals: Totals = Totals {},
+  size: Int = 0,  // how many lines, if a match's are limited. Otherwise it's 0, so that more tie
+}
 
 // Each subset is one line, and no two are the same line.
 pub spec fn are_single_lines(subsets: [Subset]) -> Bool {
@@ -36,11 +40,17 @@ pub fn singletons(lines: [Totals]) -> List<Subset> {
 }
 
 pub inline fn Subset.plus(self, other: Subset) -> Subset {
-  Subset { lines: @lines ^ other.lines, totals: @totals.plus(other.totals) }
+  Subset {
+    lines: @lines ^ other.lines,
+    totals: @totals.plus(other.totals),
+    size: @size + other.size,
+  }
 }
 
 // Adding this takes the subset's lines and totals away again.
-pub fn Subset.negated(self) -> Subset { Subset { lines: @lines, totals: Totals {}.minus(@totals) } }
+pub fn Subset.negated(self) -> Subset {
+  Subset { lines: @lines, totals: Totals {}.minus(@totals), size: -@size }
+}
 
 // That a set has a certain line, or that it lacks it. Counting the matches that meet each condition
 // says all that a summary does.

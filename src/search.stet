@@ -73,11 +73,11 @@ pub fn find_matches(lines: [Totals], declared: Totals, tuning: Tuning = Tuning {
   found = if key_search.search(subsets, target, tuning) is some(summary) {
     Found { summary, kept: none }
   } else {
-    slice_search.search(subsets, target, tuning)
+    slice_search.search(subsets, target, 0, tuning)
   }
 
   proof summary_is_of_every_set(found.summary, lines, undivided, declared)
-  batches = Batches.new(subsets, target, found.summary, tuning)
+  batches = Batches.new(subsets, target, 0, found.summary, tuning)
   Matches {
     summary: found.summary,
     declared,
@@ -98,10 +98,16 @@ pub fn Matches.under(take self, conditions: Conditions, tuning: Tuning = Tuning 
   if conditions == @conditions { return self }
 
   bundles = conditions.bundles(@lines.size)
-  undivided = bundles.open.map(bundle => Subset { lines: bundle, totals: add_up(@lines, bundle) })
+  undivided = bundles.open.map(bundle => Subset {
+    lines: bundle,
+    totals: add_up(@lines, bundle),
+    size: conditions.size_of(bundle),
+  })
+
   (subsets, target) = in_common_unit(undivided, @declared.minus(add_up(@lines, bundles.taken)))
-  found = slice_search.search(subsets, target, tuning).joined_by(bundles.taken)
-  batches = Batches.new(subsets, target, found.summary, tuning)
+  room = (conditions.line_limit else 0) - conditions.size_of(bundles.taken)
+  found = slice_search.search(subsets, target, room, tuning).joined_by(bundles.taken)
+  batches = Batches.new(subsets, target, room, found.summary, tuning)
   Matches { ..self, summary: found.summary, conditions, kept: found.kept, batches }
 }
 

@@ -189,6 +189,7 @@ test "lines of zeros among huge ones are searched in little memory" {
 // The conditions, in the words of their specification.
 fn plainly_meets(conditions: Conditions, set: u64) -> Bool {
   if conditions.required & ~set != 0 or conditions.ruled_out & set != 0 { return false }
+  if set.count_ones() > (conditions.line_limit else 48) { return false }
 
   var invoices = Map<Text, u64>()
   for i, invoice in conditions.whole_invoices else [] {
@@ -215,6 +216,7 @@ fn random_conditions(edit rng: Rng, line_count: Int) -> Conditions {
     required,
     ruled_out,
     whole_invoices: if rng.below(2) == 0 { invoices } else { none },
+    line_limit: if rng.below(3) > 0 { 1 + rng.below(line_count + 1) } else { none },
   }
 }
 
@@ -254,12 +256,13 @@ test "conditions leave just the matches that meet them, among a few products" (s
 
 test "a listed match that breaks a condition stops the program" {
   conditions = each(
-    Conditions { required: 0b100 },
+    Conditions { required: 0b10 },
     Conditions { ruled_out: 0b1 },
-    Conditions { whole_invoices: ["A", "A", "B"] },
+    Conditions { whole_invoices: ["A", "A", "B", "C"] },
+    Conditions { line_limit: 1 },
   )
-  matches = find_matches(List.filled(3, totals_of(1, 1)), totals_of(1, 1)).under(conditions)
-  damaged = Matches { ..matches, kept: [0b1] }
+  matches = find_matches([1, 1, 1, 2].map(n => totals_of(n, n)), totals_of(2, 2)).under(conditions)
+  damaged = Matches { ..matches, kept: [0b101] }
   sim.allow_panics(1)
   expect tasks.isolated(() => damaged.first(1)) fails tasks.StopReport { reason: :panic, .. }
 }

@@ -13,7 +13,7 @@ import ./hashing { Hashing, find_blind, lines_are_ignored }
 import ./line_sets { Condition, LineSet, Subset, Summary, match_count, no_condition }
 import ./proofs/choices { Question, Scale, any_choice_can_go_last, choice_count }
 import ./proofs/sums { Need, Sum, need_of, sum_of }
-import ./totals_table { TotalsTable }
+import ./totals_table { GroupKey, TotalsTable }
 import ./tuning { Tuning }
 import ./weights { Choice, Weighed, weigh }
 
@@ -27,7 +27,8 @@ pub fn Found.joined_by(self, lines: LineSet) -> Found {
   Found { summary: @summary.toggled(lines), kept: @kept.map(kept => kept.map(set => set | lines)) }
 }
 
-pub fn search(lines: [Subset], declared: Totals, tuning: Tuning) -> Found {
+// Only counts the matches whose lines' sizes add up to `max_size` at most.
+pub fn search(lines: [Subset], declared: Totals, max_size: Int, tuning: Tuning) -> Found {
   claim result.summary.is_right(lines, declared)
 
   var weighed = weigh(lines, declared) else return Found {}
@@ -35,9 +36,10 @@ pub fn search(lines: [Subset], declared: Totals, tuning: Tuning) -> Found {
   split = weights.split(weighed.choices, weighed.limit)
   var storing = Half.new(weighed.start, weighed.choices[..split.at], weighed.limit, hashing)
 
-  // The totals of this half's subsets are what they still need.
+  // The totals of this half's subsets are what they still need, and a size is the room that's left.
   negated = weighed.choices.map(choice => Choice { ..choice, subset: choice.subset.negated() })
-  var seeking = Half.new(Subset { totals: declared }, negated[split.at..], weighed.limit, hashing)
+  target = Subset { totals: declared, size: max_size }
+  var seeking = Half.new(target, negated[split.at..], weighed.limit, hashing)
   spec plan = Plan { declared, weighed, negated, at: split.at, storing, seeking }
   prove plan.is_valid()
 
@@ -98,9 +100,9 @@ inline fn Found.look_up(
   }
 
   // Subsets that tie tend to come together, and need only one lookup.
-  var last_need: Totals? = none, completions = Summary {}
+  var last_need: GroupKey? = none, completions = Summary {}
   seeking.each_subset(needs, (done, seeker) => {
-    invariant if last_need is some(need) { are_completions(completions, need, stored, extras) }
+    invariant if last_need is some(last) { are_completions(completions, last, stored, extras) }
     invariant 0 <= done <= seekers.size and every c: Condition {
       has_gained(
         @summary,
@@ -111,8 +113,9 @@ inline fn Found.look_up(
     }
 
     prove sum_of(seeker) == seekers[done]
-    if last_need != seeker.totals {
-      (last_need, completions) = (seeker.totals, completions_of(seeker.totals, stored, extras))
+    need = GroupKey { totals: seeker.totals, size: seeker.size }
+    if last_need != need {
+      (last_need, completions) = (need, completions_of(need, stored, extras))
     }
 
     prove every c: Condition {
@@ -269,20 +272,21 @@ fn choose_hashing(edit weighed: Weighed, tuning: Tuning) -> (Hashing, List<Subse
   (blind.hashing, extras)
 }
 
-// Describes every way to meet the need, from a stored subset and an extra.
-inline fn completions_of(need: Totals, stored: TotalsTable, extras: [Subset]) -> Summary {
+// Describes every way to meet the need, from a stored subset and an extra, in its size or less.
+inline fn completions_of(need: GroupKey, stored: TotalsTable, extras: [Subset]) -> Summary {
   claim are_completions(result, need, stored, extras)
 
   var completions = Summary {}
   for i, extra in extras {
     invariant are_completions(completions, need, stored, extras[..i])
 
-    wanted = need.plus(extra.totals)
+    wanted = need.totals.plus(extra.totals)
     prove every c: Condition {
-      with_help(need_of(need, c), extra) == need_of(wanted, c.toggled(extra.lines))
+      with_help(need_of(need.totals, c), extra) == need_of(wanted, c.toggled(extra.lines))
     }
 
-    if stored.find(wanted) is some(group) { completions.add(group.summary.toggled(extra.lines)) }
+    summary = stored.summary_within(wanted, need.size + extra.size)
+    if summary.count > 0 { completions.add(summary.toggled(extra.lines)) }
   }
 
   completions
@@ -297,7 +301,9 @@ inline fn Found.keep(edit self, seeker: Subset, stored: TotalsTable, extras: [Su
   }
 
   for extra in extras {
-    group = stored.find(seeker.totals.plus(extra.totals)) else continue
-    stored.each_member(group, member => kept.push(seeker.lines ^ extra.lines ^ member))
+    wanted = seeker.plus(extra)
+    stored.each_group_within(wanted.totals, wanted.size, group => {
+      stored.each_member(group, member => kept.push(wanted.lines ^ member))
+    })
   }
 }

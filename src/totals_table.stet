@@ -1,9 +1,9 @@
-// A compact hash table from totals to all the subsets that have them.
+// A compact hash table from totals and a size to all the subsets that have them.
 //
 // A slot is just a group's number and a tag, which is a byte of the hash. The tags of a bucket's
 // eight slots are kept apart, in one u64, so a lookup that misses usually reads only that word.
 //
-// Subsets with equal totals share a slot, so a million of them are as quick to count as one.
+// Subsets that tie in both share a slot, so a million of them are as quick to count as one.
 part proofs/probing
 
 import ./amounts { Totals }
@@ -15,31 +15,37 @@ const first_bucket_count = 4
 const low_bit_of_each_byte: u64 = 0x0101_0101_0101_0101
 const top_bit_of_each_byte: u64 = 0x8080_8080_8080_8080
 
-// All the subsets that have the same totals.
-pub type Group { pub readonly totals: Totals, pub readonly summary: Summary, last_member: Int }
+pub data GroupKey { totals: Totals, size: Int = 0 }
+
+// All the subsets that have the same key.
+pub type Group { pub readonly key: GroupKey, pub readonly summary: Summary, last_member: Int }
 
 // A subset, and where the one before it in its group is.
 type Member { lines: LineSet, previous: Int }
 
 pub type TotalsTable {
-  pub readonly max_members: Int,  // A larger group is counted, but can't be listed.
+  pub readonly max_members: Int,   // A larger group is counted, but can't be listed.
+  pub readonly min_size: Int = 0,  // No subset is smaller,
+  pub readonly max_size: Int = 0,  // or larger than this.
   slots: Slots,
   groups: List<Group> = [],
   members: List<Member> = [],
   pub readonly subsets: ProofOnly<List<Sum>> = proof_only([]),  // all since it was last cleared
 }
   claim every j, group in @groups {
-    every i in 0..j { @groups[i].totals != group.totals }
+    every i in 0..j { @groups[i].key != group.key }
   }
-  claim every number, group in @groups { @slots.has(hash_of(group.totals), number) }
+  claim every number, group in @groups { @slots.has(hash_of(group.key), number) }
   claim every group in @groups { group.describes(@subsets) }
   claim every subset in @subsets {
-    any group in @groups { subset.has_totals(group.totals) }
+    any group in @groups { subset.has_totals(group.key.totals) }
   }
 
-// Its summary is of just those subsets that have its totals.
+// Its summary is of just those subsets that have its key.
 pub spec fn Group.describes(self, subsets: [Sum]) -> Bool {
-  every c: Condition { @summary.agrees(c, need_of(@totals, c).count_in(subsets)) }
+  every c: Condition {
+    @summary.agrees(c, need_of(@key.totals, c).count_in(subsets))
+  }
 }
 
 // The number of buckets is a power of two, and at least half of the slots are empty.
@@ -77,15 +83,28 @@ pub fn TotalsTable.clear(edit self) {
   @subsets = proof_only([])
 }
 
-pub inline fn TotalsTable.find(self, totals: Totals) -> Group? {
-  // It finds all the subsets that were inserted with these totals, and none that only hash alike.
-  claim if result is some(group) { group.totals == totals and group.describes(@subsets) }
+pub inline fn TotalsTable.find(self, key: GroupKey) -> Group? {
+  // It finds all the subsets that were inserted with this key, and none that only hash alike.
+  claim if result is some(group) { group.key == key and group.describes(@subsets) }
   claim if result is none {
-    every c: Condition { need_of(totals, c).count_in(@subsets) == 0 }
+    every c: Condition { need_of(key.totals, c).count_in(@subsets) == 0 }
   }
 
-  :taken(slot) = @slots.find(@groups, totals, hash_of(totals)) else return none
+  :taken(slot) = @slots.find(@groups, key, hash_of(key)) else return none
   @groups[@slots.group_numbers[slot]]
+}
+
+// Describes all the subsets that have these totals, and this size or less.
+pub inline fn TotalsTable.summary_within(self, totals: Totals, room: Int) -> Summary {
+  var summary = Summary {}
+  @each_group_within(totals, room, group => summary.add(group.summary))
+  summary
+}
+
+pub inline fn TotalsTable.each_group_within(self, totals: Totals, room: Int, visit: fn(Group)) {
+  for size in @min_size..min(room, @max_size) + 1 {
+    if @find(GroupKey { totals, size }) is some(group) { visit(group) }
+  }
 }
 
 pub fn TotalsTable.each_member(self, group: Group, visit: fn(LineSet)) {
@@ -103,14 +122,15 @@ pub fn TotalsTable.insert(edit self, subset: Subset) {
 
   if 2 * @groups.size == @slots.group_numbers.size { @slots.grow(@groups) }
 
-  number = @slots.number_or(@groups, subset.totals, @groups.size)
+  key = GroupKey { totals: subset.totals, size: subset.size }
+  number = @slots.number_or(@groups, key, @groups.size)
   if number == @groups.size {
     prove every c: Condition { need_of(subset.totals, c).count_in(@subsets) == 0 }
-    @groups.push(Group { totals: subset.totals, summary: Summary {}, last_member: 0 })
+    @groups.push(Group { key, summary: Summary {}, last_member: 0 })
+    (@min_size, @max_size) = (min(@min_size, key.size), max(@max_size, key.size))
   }
 
-  prove @groups[number].totals == subset.totals
-    and every each in @groups { each.describes(@subsets) }
+  prove @groups[number].key == key and every each in @groups { each.describes(@subsets) }
   @subsets = proof_only(@subsets + [sum_of(subset)])
   edit group = @groups[number]
   group.summary.add(Summary.of(subset.lines))
@@ -122,23 +142,23 @@ pub fn TotalsTable.insert(edit self, subset: Subset) {
 
 fn Slots.grow(edit self, groups: [Group]) {
   proved require every j, group in groups {
-    every i in 0..j { groups[i].totals != group.totals }
+    every i in 0..j { groups[i].key != group.key }
   }
 
-  claim every number, group in groups { @has(hash_of(group.totals), number) }
+  claim every number, group in groups { @has(hash_of(group.key), number) }
 
   self = Slots.new(2 * @tags.size)
-  for number, group in groups { _ = @number_or(groups, group.totals, number) }
+  for number, group in groups { _ = @number_or(groups, group.key, number) }
 }
 
-// Returns the number of the group that has these totals. If they're new, they get `new_number`.
-inline fn Slots.number_or(edit self, groups: [Group], totals: Totals, new_number: Int) -> Int {
-  claim @has(hash_of(totals), result) and @has_all_of(old self)
-  claim (0 <= result < groups.size and groups[result].totals == totals)
-    or (result == new_number and (old self).lacks(groups, totals, hash_of(totals)))
+// Returns the number of the group that has this key. If it's new, it gets `new_number`.
+inline fn Slots.number_or(edit self, groups: [Group], key: GroupKey, new_number: Int) -> Int {
+  claim @has(hash_of(key), result) and @has_all_of(old self)
+  claim (0 <= result < groups.size and groups[result].key == key)
+    or (result == new_number and (old self).lacks(groups, key, hash_of(key)))
 
-  hash = hash_of(totals)
-  match @find(groups, totals, hash) {
+  hash = hash_of(key)
+  match @find(groups, key, hash) {
     :taken(slot) => @group_numbers[slot]
     :empty(slot) => {
       @tags[slot / bucket_size] =
@@ -150,22 +170,22 @@ inline fn Slots.number_or(edit self, groups: [Group], totals: Totals, new_number
   }
 }
 
-// Returns the slot that has these totals, or else the empty one where they belong.
-inline fn Slots.find(self, groups: [Group], totals: Totals, hash: u64) -> Slot {
+// Returns the slot that has this key, or else the empty one where it belongs.
+inline fn Slots.find(self, groups: [Group], key: GroupKey, hash: u64) -> Slot {
   claim if result is :taken(slot) {
     @can_reach(hash, slot, tag_of(hash))
       and @group_numbers[slot] < groups.size
-      and groups[@group_numbers[slot]].totals == totals
+      and groups[@group_numbers[slot]].key == key
   }
 
-  claim if result is :empty(slot) { @can_reach(hash, slot, 0) and @lacks(groups, totals, hash) }
+  claim if result is :empty(slot) { @can_reach(hash, slot, 0) and @lacks(groups, key, hash) }
 
   var bucket = @home_bucket(hash)
   spec var steps = Steps { count: 0 }
   loop {
     invariant bucket == probe(@tags.size, hash, steps.count) and @passes_full_buckets(hash, steps)
     invariant every k in 0..steps.count {
-      @bucket_lacks(probe(@tags.size, hash, k), groups, totals, hash)
+      @bucket_lacks(probe(@tags.size, hash, k), groups, key, hash)
     }
 
     var candidates = bytes_equal_to(@tags[bucket], tag_of(hash))
@@ -175,17 +195,17 @@ inline fn Slots.find(self, groups: [Group], totals: Totals, hash: u64) -> Slot {
       }
 
       invariant every i in 0..8 {
-        if @is_slot_of(bucket * bucket_size + i, groups, totals, hash) {
+        if @is_slot_of(bucket * bucket_size + i, groups, key, hash) {
           has_bit(candidates, 8 * i + 7)
         }
       }
 
       slot = bucket * bucket_size + candidates.trailing_zeros() / 8
-      if groups[@group_numbers[slot]].totals == totals { return :taken(slot) }
+      if groups[@group_numbers[slot]].key == key { return :taken(slot) }
       candidates &= candidates - 1  // This clears the lowest bit that's set.
     }
 
-    prove @bucket_lacks(bucket, groups, totals, hash)
+    prove @bucket_lacks(bucket, groups, key, hash)
     empties = bytes_equal_to(@tags[bucket], 0)
     prove (empties == 0) == is_full(@tags[bucket])
     if empties != 0 {
@@ -227,9 +247,11 @@ inline fn bytes_equal_to(word: u64, byte: u8) -> u64 {
 }
 
 // The quantity is mixed before the value joins it. On real invoices one is often a multiple of the
-// other, and a linear hash would keep that pattern.
-inline fn hash_of(totals: Totals) -> u64 {
-  mix(mix(u64.wrap(totals.quantity.units)) ^ u64.wrap(totals.value.units))
+// other, and a linear hash would keep that pattern. Each size goes in the bucket after the last,
+// with another tag, since a search looks them up in turn.
+inline fn hash_of(key: GroupKey) -> u64 {
+  mix(mix(u64.wrap(key.totals.quantity.units)) ^ u64.wrap(key.totals.value.units))
+    +% (u64.wrap(key.size) *% 0x101)
 }
 
 inline fn mix(word: u64) -> u64 {

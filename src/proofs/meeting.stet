@@ -10,12 +10,12 @@ spec fn has_gained(summary: Summary, before: Summary, c: Condition, count: Int) 
 
 spec fn are_completions(
   summary: Summary,
-  need: Totals,
+  need: GroupKey,
   stored: TotalsTable,
   extras: [Subset],
 ) -> Bool {
   every c: Condition {
-    summary.agrees(c, completion_count(stored.subsets, extras, need_of(need, c)))
+    summary.agrees(c, completion_count(stored.subsets, extras, need_of(need.totals, c)))
   }
 }
 

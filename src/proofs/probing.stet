@@ -51,19 +51,19 @@ spec fn Slots.has_all_of(self, other: Slots) -> Bool {
   }
 }
 
-spec fn Slots.lacks(self, groups: [Group], totals: Totals, hash: u64) -> Bool {
-  every number, group in groups { group.totals != totals or not @has(hash, number) }
+spec fn Slots.lacks(self, groups: [Group], key: GroupKey, hash: u64) -> Bool {
+  every number, group in groups { group.key != key or not @has(hash, number) }
 }
 
-spec fn Slots.is_slot_of(self, slot: Int, groups: [Group], totals: Totals, hash: u64) -> Bool {
+spec fn Slots.is_slot_of(self, slot: Int, groups: [Group], key: GroupKey, hash: u64) -> Bool {
   @has_tag(slot, tag_of(hash))
     and @group_numbers[slot] < groups.size
-    and groups[@group_numbers[slot]].totals == totals
+    and groups[@group_numbers[slot]].key == key
 }
 
-spec fn Slots.bucket_lacks(self, bucket: Int, groups: [Group], totals: Totals, hash: u64) -> Bool {
+spec fn Slots.bucket_lacks(self, bucket: Int, groups: [Group], key: GroupKey, hash: u64) -> Bool {
   every slot in bucket * bucket_size..(bucket + 1) * bucket_size {
-    not @is_slot_of(slot, groups, totals, hash)
+    not @is_slot_of(slot, groups, key, hash)
   }
 }
 
