@@ -1,29 +1,42 @@
 // invoice-finder [FILE] --quantity UNITS --value AMOUNT [--limit N | --all]
+//   [--with NAME]... [--without NAME]... [--whole-invoices] [--max-lines N]
 //
 // Exits with 0 if there's a match, 1 if there's none, and 2 for bad input or lost output.
 import cli
 import io
+import masks
 import system
 import ./amounts { Money, Quantity, Totals }
+import ./conditions { Conditions, LineCount }
 import ./invoices { Line }
+import ./line_sets { LineSet }
 import ./report
 import ./search
 
 // Finds which invoice lines add up to a customs declaration. FILE, or else standard input, is a CSV
-// with the columns invoice, line, quantity and value, and up to 48 lines.
+// with the columns invoice, line, quantity and value, and up to 48 lines. To narrow the matches,
+// give any of the conditions --with, --without, --whole-invoices and --max-lines, which the report
+// then states. A NAME is one line, as in F-1041#2, or an invoice number, which means all its lines.
 data Options {
   file: cli.FileOrDash?,
-  quantity: Text,    // the declared quantity
-  value: Text,       // the declared value
-  limit: Size = 50,  // list at most N matches
-  all: Bool,         // list every match, whatever the limit
+  quantity: Text,         // the declared quantity
+  value: Text,            // the declared value
+  limit: Size = 50,       // list at most N matches
+  all: Bool,              // list every match, whatever the limit
+  required: List<Text>,   // a match must have these lines
+  ruled_out: List<Text>,  // a match must have none of these lines
+  whole_invoices: Bool,   // a match has all or none of an invoice's lines that aren't ruled out
+  max_lines: LineCount?,  // a match has at most N lines in all
 }
 
 Options is cli.Cli {
   file as "FILE",
   quantity as "-q --quantity UNITS",
   value as "-v --value AMOUNT",
-  limit as "-n --limit N"
+  limit as "-n --limit N",
+  required as "--with NAME",
+  ruled_out as "--without NAME",
+  max_lines as "--max-lines N"
 }
 
 type Failure { message: Text }
@@ -54,11 +67,39 @@ fn read_lines(file: cli.FileOrDash?) -> List<Line> {
   invoices.parse(bytes) catch problem { fail Failure { message: problem.message() } }
 }
 
+fn read_conditions(options: Options, lines: [Line]) -> Conditions {
+  required = read_names("--with", options.required, lines)
+  ruled_out = read_names("--without", options.ruled_out, lines)
+  if required & ruled_out != 0 {
+    first = lines[masks.first_set_bit(required & ruled_out)]
+    fail Failure { message: "{report.label_of(first)} is both required and ruled out" }
+  }
+
+  Conditions {
+    required,
+    ruled_out,
+    whole_invoices: if options.whole_invoices { lines.map(line => line.key.invoice) } else { none },
+    line_limit: options.max_lines,
+  }
+}
+
+fn read_names(option: Str, names: [Text], lines: [Line]) -> LineSet {
+  var named: LineSet = 0
+  for name in names {
+    named |= invoices.lines_named(lines, name) catch error {
+      fail Failure { message: "{option} \"{name}\" {error.message}" }
+    }
+  }
+
+  named
+}
+
 fn run(options: Options) -> u8 {
-  // The report is of a search of the lines and the declaration that were read.
+  // The report is of a search of the lines, the declaration and the conditions that were read.
   claim before report.write(shown, found, _, _) {
     (any read_lines returned given { given == shown })
       and (any read_declaration returned given { given == found.declared })
+      and (any read_conditions returned given { given == found.conditions })
       and found.lines == shown.map(line => line.totals)
   }
 
@@ -69,14 +110,15 @@ fn run(options: Options) -> u8 {
 
   claim if succeeds { report.write returned _ }
   claim if succeeds {
-    any search.find_matches returned found {
+    any search.Matches.under returned found {
       result == if found.summary.count == 0 { 1 } else { 0 }
     }
   }
 
   declared = read_declaration(options)
   lines = read_lines(options.file)
-  matches = search.find_matches(lines.map(line => line.totals), declared)
+  known = read_conditions(options, lines)
+  matches = search.find_matches(lines.map(line => line.totals), declared).under(known)
   limit = if options.all { matches.summary.count } else { options.limit }
   io.with_stdout(add => report.write(lines, matches, limit, add)) catch error {
     fail lost_output(error)

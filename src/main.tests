@@ -96,7 +96,8 @@ test "the help is printed whole" with scenarios {
     outcome = run_command(each("--help", "-h"))
     expect outcome.exit_code == 0 and outcome.stderr == ""
     expect outcome.stdout.starts_with("usage: invoice-finder [options] [FILE]\nFinds which")
-    expect outcome.stdout.ends_with("whatever the limit\n  -h, --help\n")
+    expect outcome.stdout.contains("whatever the limit\n  --with NAME ")
+    expect outcome.stdout.ends_with("at most N lines in all (1 to 48)\n  -h, --help\n")
   })
 }
 
@@ -270,5 +271,223 @@ test "it prints the verdict and the matches that trying every combination gives"
       expect outcome.stdout.contains("Ambiguous: {rows.size} matches.")
       expect outcome.stdout.ends_with("\nMatches:\n" + rows.join(""))
     }
+  })
+}
+
+test "named lines are required or ruled out, and each is stated once" with scenarios {
+  stdout = """
+    Declared: quantity 2,000, value 7,535.50
+    Searched every combination of 8 lines.
+
+    Conditions:
+      With: F-1041#1, F-1041#2
+      Without: F-1043#1, F-1043#2
+    Matches without these conditions: 3
+
+    Unique match under these conditions.
+
+    Lines in the match:
+      Line      Quantity     Value
+      F-1041#1       500  6,250.00
+      F-1041#2     1,200    414.00
+      F-1042#1       300    871.50
+
+    """
+  command = "sample.csv -q 2000 -v 7535.50 --with f-1041#02 --with F-1041 --without F-1043"
+  with_tool(() => { expect run_command(command) == CommandResult { stdout } })
+}
+
+test "an invoice is taken whole, wherever its rows are" with scenarios {
+  input = header + "0041,1,10,20.00\n42,1,10,20.00\n43,1,30,60.00\n42,2,20,40.00\n41,2,20,40.00\n"
+  stdout = """
+    Declared: quantity 30, value 60.00
+    Searched every combination of 5 lines.
+
+    Conditions:
+      Whole invoices only
+    Matches without these conditions: 5
+
+    Ambiguous: 3 matches under these conditions.
+
+    Lines in every match: none
+
+    Lines in only some matches:
+      Line    Quantity  Value
+      0041#1        10  20.00
+      42#1          10  20.00
+      43#1          30  60.00
+      42#2          20  40.00
+      41#2          20  40.00
+
+    Matches:
+      1. 43#1
+      2. 42#1, 42#2
+      3. 0041#1, 41#2
+
+    """
+  command = "-q 30 -v 60.00 --whole-invoices"
+  with_tool(() => {
+    expect run_command(command, input: input) == CommandResult { stdout }
+  })
+}
+
+test "all four conditions work together, and an invoice is whole without a line that's ruled out"
+    with scenarios {
+  input =
+    header + "A,1,10,20.00\nA,2,20,40.00\nA,3,0,15.00\nB,1,30,60.00\nC,1,10,20.00\nC,2,20,40.00\n"
+  stdout = """
+    Declared: quantity 60, value 120.00
+    Searched every combination of 6 lines.
+
+    Conditions:
+      With: A#1
+      Without: A#3
+      Whole invoices only
+      At most 3 lines
+    Matches without these conditions: 5
+
+    Unique match under these conditions.
+
+    Lines in the match:
+      Line  Quantity  Value
+      A#1         10  20.00
+      A#2         20  40.00
+      B#1         30  60.00
+
+    """
+  command = "-q 60 -v 120.00 --max-lines 3 --whole-invoices --without A#3 --with A#1"
+  with_tool(() => {
+    expect run_command(command, input: input) == CommandResult { stdout }
+  })
+}
+
+test "credits, zero lines and required lines all count toward the most lines" with scenarios {
+  input = header + "A,1,5,10.00\nB,1,10,20.00\nNC,1,-5,-10.00\nC,1,0,0.00\nD,1,5,10.00\n"
+  stdout = """
+    Declared: quantity 10, value 20.00
+    Searched every combination of 5 lines.
+
+    Conditions:
+      With: B#1
+      At most 3 lines
+    Matches without these conditions: 8
+
+    Ambiguous: 4 matches under these conditions.
+
+    Lines in every match:
+      Line  Quantity  Value
+      B#1         10  20.00
+
+    Lines in only some matches:
+      Line  Quantity   Value
+      A#1          5   10.00
+      NC#1        -5  -10.00
+      C#1          0    0.00
+      D#1          5   10.00
+
+    Matches:
+      1. B#1
+      2. A#1, B#1, NC#1
+      3. B#1, C#1
+      ... and 1 more, which --all lists.
+
+    """
+  command = "-q 10 -v 20.00 --with B --max-lines 3 -n 3"
+  with_tool(() => {
+    expect run_command(command, input: input) == CommandResult { stdout }
+  })
+}
+
+test "conditions may leave no match" with scenarios {
+  stdout = """
+    Declared: quantity 2,000, value 7,535.50
+    Searched every combination of 8 lines.
+
+    Conditions:
+      At most 1 line
+    Matches without these conditions: 3
+
+    No match under these conditions.
+
+    """
+  command = "sample.csv -q 2000 -v 7535.50 --max-lines 1"
+  with_tool(() => {
+    expect run_command(command) == CommandResult { exit_code: 1, stdout }
+  })
+}
+
+test "conditions that can't be met give no match, and aren't refused" with scenarios {
+  (arguments, count) = each(
+    ("-v 2 --without A", 2),
+    ("-v 2 --with A --max-lines 1", 2),
+    ("-v 2 --with A#1 --whole-invoices", 2),
+    ("-v 3 --max-lines 48", 0),
+  )
+  with_tool(() => {
+    outcome = run_command("-q 1 {arguments}", input: header + "A,1,1,2\nA,2,1,2")
+    expect outcome.exit_code == 1
+    expect outcome.stdout.ends_with("conditions: {count}\n\nNo match under these conditions.\n")
+  })
+}
+
+test "a name has to fit just one invoice or line" with scenarios {
+  (option, input) = (each("--with", "--without"), header + "A,1,5,10.00\nA#1,2,6,12.00\n")
+  with_tool(() => {
+    expect run_command("-q 5 -v 10.00 {option} A#1", input: input)
+      == refused("{option} \"A#1\" fits more than one invoice or line")
+    expect run_command("-q 5 -v 10.00 {option} A {option} a#02", input: input)
+      == refused("{option} \"a#02\" fits no invoice or line")
+  })
+}
+
+test "the first line that's both required and ruled out is refused" with scenarios {
+  names = each(
+    "--with F-1042 --without f-1042#002",
+    "--without F-1044 --with F-1044#1 --with F-1041 --with f-1042#2 --without F-1042",
+  )
+  with_tool(() => {
+    expect run_command("sample.csv -q 2000 -v 7535.50 {names}")
+      == refused("F-1042#2 is both required and ruled out")
+  })
+}
+
+test "the most lines is a whole number from 1 to 48" with scenarios {
+  most = each(
+    "0",
+    "49",
+    "-1",
+    "2.5",
+    "x",
+    "",
+    "1e1",
+    "0x3",
+    "1_0",
+    "18446744073709551617",
+    "2 --max-lines 3",
+  )
+  with_tool(() => {
+    outcome = run_command("sample.csv -q 2000 -v 7535.50 --max-lines={most}")
+    expect outcome.exit_code == 2
+      and outcome.stdout == ""
+      and outcome.stderr.contains("--max-lines")
+  })
+}
+
+test "lines that are ruled out are still checked and counted" with scenarios {
+  too_many = header + "B,1,1,1\n" + List.filled_by(48, i => "A,{i},1,1\n").join("")
+  with_tool(() => {
+    expect run_command("-q 1 -v 1 --without B", input: too_many)
+      == refused("there are more than 48 invoice lines")
+    expect run_command("-q 1 -v 1 --without B", input: header + "A,1,1,1\nB,1,1,")
+      == refused("row 3: the value is blank")
+  })
+}
+
+test "a named line can't send commands to the terminal" with scenarios {
+  input = header + "A,\u{1b}[2J,1,1"
+  with_tool(() => {
+    expect run_command("-q 1 -v 1 --with A", input: input).stdout.contains("With: A#\u{fffd}[2J\n")
+    expect run_command("-q 1 -v 1 --with A --without A", input: input)
+      == refused("A#\u{fffd}[2J is both required and ruled out")
   })
 }

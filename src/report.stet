@@ -3,6 +3,7 @@ import masks
 import printf
 import unicode
 import ./amounts { Totals }
+import ./conditions { Conditions }
 import ./invoices { Line }
 import ./line_sets { LineSet, has_line }
 import ./search { Matches, adds_up_to, all_matches, all_matches_has_every_set }
@@ -33,7 +34,7 @@ pub fn write<E>(lines: [Line], matches: Matches, limit: Int, add: fn([u8]) fails
   (declared, summary) = (matches.declared, matches.summary)
   add("Declared: quantity {quantity_text(declared)}, value {value_text(declared)}\n")
   add("Searched every combination of {lines.size.with_noun("line")}.\n\n")
-  add("{verdict(matches)}\n")
+  add(finding(lines, matches))
 
   if summary.count == 1 {
     // The summary has these lines too, but `each` checks that they add up.
@@ -53,7 +54,7 @@ fn list_matches<E>(lines: [Line], matches: Matches, limit: Int, add: fn([u8]) fa
 
   claim before match_row(_, _, _) { Matches.checked_match.calls.size == match_row.calls.size + 1 }
 
-  labels = lines.map(line => printf.replace_control_chars(line.label))
+  labels = lines.map(line => label_of(line))
   var listed = 0
   add("\nMatches:\n")
   matches.each(limit, found => {
@@ -67,6 +68,8 @@ fn list_matches<E>(lines: [Line], matches: Matches, limit: Int, add: fn([u8]) fa
   }
 }
 
+pub fn label_of(line: Line) -> Text { printf.replace_control_chars(line.label) }
+
 fn match_row(number: Int, labels: [Text], found: LineSet) -> Text {
   var row = "  {number}.", separator: Str = " ", left = found
   while left != 0 {
@@ -76,6 +79,28 @@ fn match_row(number: Int, labels: [Text], found: LineSet) -> Text {
   }
 
   row + "\n"
+}
+
+// The verdict, below all that it assumes.
+fn finding(lines: [Line], matches: Matches) -> Text {
+  if matches.conditions.is_empty() { return "{verdict(matches)}\n" }
+
+  "Conditions:\n{condition_rows(lines, matches.conditions)}"
+    + "Matches without these conditions: {matches.count_without_conditions.with_commas()}\n\n"
+    + "{verdict(matches)}\n"
+}
+
+fn condition_rows(lines: [Line], given: Conditions) -> Text {
+  var rows = ""
+  if given.required != 0 { rows.add("  With: {labels_in(lines, given.required)}\n") }
+  if given.ruled_out != 0 { rows.add("  Without: {labels_in(lines, given.ruled_out)}\n") }
+  if given.whole_invoices is not none { rows.add("  Whole invoices only\n") }
+  if given.line_limit is some(most) { rows.add("  At most {most.with_noun("line")}\n") }
+  rows
+}
+
+fn labels_in(lines: [Line], set: LineSet) -> Text {
+  lines_in(lines, set).map(line => label_of(line)).join(", ")
 }
 
 spec fn is_match(set: LineSet, matches: Matches) -> Bool {
@@ -99,10 +124,11 @@ fn verdict(matches: Matches) -> Text {
   }
 
   count = matches.summary.count
+  ending = if matches.conditions.is_empty() { "." } else { " under these conditions." }
   match count {
-    0 => "No match."
-    1 => "Unique match."
-    else => "Ambiguous: {count.with_commas()} matches."
+    0 => "No match{ending}"
+    1 => "Unique match{ending}"
+    else => "Ambiguous: {count.with_commas()} matches{ending}"
   }
 }
 
