@@ -260,8 +260,9 @@ inline fn Half.run_start(self, outer: Part) -> u32 {
 // rising order.
 pub inline fn Half.each_subset(self, hits: [Hit], visit: fn(Int, Subset)) {
   spec is_ready = @is_at(@slice) and are_rising(hits)
-  var i = 0, start = 0
+  var i = 0, start = 0, first = @run_start(@outer[0])
   for done, hit in hits {
+    invariant 0 <= i < @outer.size and first == @run_start(@outer[i])
     invariant if is_ready {
       i >= 0
         and start == @layout().listed(@slice, i).size
@@ -269,26 +270,31 @@ pub inline fn Half.each_subset(self, hits: [Hit], visit: fn(Int, Subset)) {
     }
 
     while @run_ends[i] <= hit.position {
+      invariant 0 <= i < @outer.size and first == @run_start(@outer[i])
       invariant if is_ready {
         i >= 0 and start == @layout().listed(@slice, i).size and start <= hit.position
       }
 
       start = @run_ends[i]
       i += 1
+      first = @run_start(@outer[i])
     }
 
-    visit(done, @subset_in_run(i, hit.position - start))
+    visit(done, @subset_in_run(i, first, hit.position - start))
   }
 }
 
-inline fn Half.subset_in_run(self, i: Int, k: Int) -> Subset {
+inline fn Half.subset_in_run(self, i: Int, first: u32, k: Int) -> Subset {
   spec position = @layout().listed(@slice, i).size + k
   require 0 <= i < @outer.size
-  claim if @is_at(@slice) and k >= 0 and position < @run_ends[i] {
+  claim if @is_at(@slice)
+      and first == @run_start(@outer[i])
+      and k >= 0
+      and position < @run_ends[i] {
     @subsets(@slice).get(position) == sum_of(result)
   }
 
   proof if @is_at(@slice) { run_is_in_place(@layout(), i, @slice) }
   proof runs_follow_each_other(@layout(), i, @slice)
-  @outer[i].subset.plus(@inner.subset(@run_start(@outer[i]) + k))
+  @outer[i].subset.plus(@inner.subset(first + k))
 }
