@@ -491,3 +491,46 @@ test "a named line can't send commands to the terminal" with scenarios {
       == refused("A#\u{fffd}[2J is both required and ruled out")
   })
 }
+
+test "it states every condition, and lists just the matches that meet them all" with scenarios {
+  labels: List<Text> = ["A#1", "B#1", "a#2", "C#1", "B#2", "D#1", "A#3", "E#1"]
+  units = [1, 2, 1, -1, 0, 1, 0, 2]
+  input = header + List.filled_by(8, i => "{labels[i].replace("#", ",")},{units[i]},0\n").join("")
+  invoice_sets = [0b0100_0101, 0b0001_0010]
+
+  // Each choice has its arguments, its row of the report, and what it means.
+  required = each(("", "", 0), (" --with d --with b#2", "  With: B#2, D#1\n", 0b11_0000))
+  ruled_out = each(("", "", 0), (" --without A#2 --without A#02", "  Without: a#2\n", 0b100))
+  whole = each(("", "", false), (" --whole-invoices", "  Whole invoices only\n", true))
+  most = each(("", "", 8), (" --max-lines 4", "  At most 4 lines\n", 4))
+
+  var unnarrowed = 0, rows = List<Text>()
+  for set in 0..256 {
+    chosen = List.filled_by(8, i => i).filter(i => (set >> i) & 1 == 1)
+    if chosen.sum(i => units[i]) != 3 { continue }
+    unnarrowed += 1
+    if required.2 & ~set != 0 or ruled_out.2 & set != 0 or chosen.size > most.2 { continue }
+    if whole.2 and invoice_sets.any(all => set & all != 0 and (set | ruled_out.2) & all != all) {
+      continue
+    }
+
+    rows.push("  {rows.size + 1}. {chosen.map(i => labels[i]).join(", ")}\n")
+  }
+
+  stated = "{required.1}{ruled_out.1}{whole.1}{most.1}"
+  verdict: Text = if rows.size == 1 { "Unique match" } else { "Ambiguous: {rows.size} matches" }
+  finding = if stated == "" {
+    "{verdict}."
+  } else {
+    "Conditions:\n{stated}Matches without these conditions: {unnarrowed}\n\n"
+      + "{verdict} under these conditions."
+  }
+
+  with_tool(() => {
+    outcome = run_command("-q 3 -v 0 --all{most.0}{ruled_out.0}{whole.0}{required.0}", input: input)
+    expect outcome.stdout.contains("of 8 lines.\n\n{finding}\n")
+    if rows.size > 1 {
+      expect outcome.stdout.ends_with("\nMatches:\n" + rows.join(""))
+    }
+  })
+}

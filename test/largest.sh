@@ -48,3 +48,51 @@ largest=99999999999999
 write_lines 48 'i <= 24 ? largest : -largest' 'i <= 24 ? largest : -largest'
 "$PROGRAM" in -q $largest -v $largest > out
 expect_line 'Ambiguous: 30,957,699,535,776 matches.'
+
+# A limit on the lines doesn't overflow either. There are 24 single charges, and 276 pairs of them that
+# can each take any of the 24 credits.
+"$PROGRAM" in -q $largest -v $largest --max-lines 4 > out
+expect_line 'Ambiguous: 6,648 matches under these conditions.'
+
+# With conditions, 40 lines have to be done in 10 seconds.
+narrow() { (ulimit -t 10; exec "$PROGRAM" in "$@") > out; }
+
+# Billions of sets add up, and the few that are short all end on the last two lines.
+write_lines 38 1 2
+printf 'Q,1,10,20.00\nR,1,10,20.00\n' >> in
+narrow -q 20 -v 40.00 --max-lines 10
+diff - out << END
+Declared: quantity 20, value 40.00
+Searched every combination of 40 lines.
+
+Conditions:
+  At most 10 lines
+Matches without these conditions: 34,523,468,123
+
+Unique match under these conditions.
+
+Lines in the match:
+  Line  Quantity  Value
+  Q#1         10  20.00
+  R#1         10  20.00
+END
+
+# Now either of those can also go with any 10 of the 38.
+narrow -q 20 -v 40.00 --max-lines 19
+expect_line 'Ambiguous: 945,467,513 matches under these conditions.'
+expect_line "  1. $(seq -f 'A#%g' -s ', ' 10), Q#1"
+
+# These leave 36 choose 19.
+narrow -q 20 -v 40.00 --with A#38 --without A#1 --without Q --without R
+expect_line 'Ambiguous: 8,597,496,600 matches under these conditions.'
+expect_section 'Lines in every match' 38
+expect_section 'Lines in only some matches' "$(seq 2 37)"
+expect_line "  1. $(seq -f 'A#%g' -s ', ' 2 20), A#38"
+
+# Invoice A has the first and last lines, and each line of zeros is an invoice. Up to 18 of those 37
+# may join it, as half of their sets do.
+{ echo invoice,line,quantity,value; echo A,1,1,1; seq -f '%g,1,0,0' 38; echo A,2,0,0; } > in
+narrow -q 1 -v 1 --whole-invoices --without 1 --max-lines 20
+expect_line 'Ambiguous: 68,719,476,736 matches under these conditions.'
+expect_section 'Lines in every match' "$(seq 2)"
+expect_line '  50. A#1, 2#1, 6#1, 7#1, A#2'
