@@ -33,7 +33,7 @@ pub fn singletons(lines: [Totals]) -> List<Subset> {
   require lines.size <= max_lines
   claim are_single_lines(result) and result.size == lines.size
   claim every i, subset in result {
-    subset.lines == LineSet(1) << i and subset.totals == lines[i]
+    subset.lines == LineSet(1) << i and subset.totals == lines[i] and subset.size == 0
   }
 
   List.filled_by(lines.size, i => Subset { lines: LineSet(1) << i, totals: lines[i] })
@@ -53,7 +53,7 @@ pub fn Subset.negated(self) -> Subset {
 }
 
 // That a set has a certain line, or that it lacks it. Counting the matches that meet each condition
-// says all that a summary does.
+// says all that a summary does. It's only for proofs, unlike the user's `Conditions`.
 pub spec data Condition { line: Int, is_present: Bool }
 
 // Every set lacks line -1.

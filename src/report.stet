@@ -23,7 +23,7 @@ pub fn write<E>(lines: [Line], matches: Matches, limit: Int, add: fn([u8]) fails
   }
 
   // No part of the report is left out.
-  claim if succeeds { verdict.calls.size == 1 }
+  claim if succeeds { finding.calls.size == 1 and verdict.calls.size == 1 }
   claim if succeeds and matches.summary.count == 1 { section called }
   claim if succeeds and matches.summary.count > 1 {
     section(heading: "Lines in every match") called
@@ -83,6 +83,12 @@ fn match_row(number: Int, labels: [Text], found: LineSet) -> Text {
 
 // The verdict, below all that it assumes.
 fn finding(lines: [Line], matches: Matches) -> Text {
+  claim if matches.conditions != Conditions {} {
+    any condition_rows(_, given) returned rows {
+      given == matches.conditions and result.starts_with("Conditions:\n{rows}")
+    }
+  }
+
   if matches.conditions.is_empty() { return "{verdict(matches)}\n" }
 
   "Conditions:\n{condition_rows(lines, matches.conditions)}"
@@ -91,6 +97,21 @@ fn finding(lines: [Line], matches: Matches) -> Text {
 }
 
 fn condition_rows(lines: [Line], given: Conditions) -> Text {
+  // There's a row for each condition, which has the right lines.
+  claim result.is_empty() == (given == Conditions {})
+  claim if given.required != 0 {
+    result.contains("  With: {labels_in(lines, given.required)}\n")
+  }
+
+  claim if given.ruled_out != 0 {
+    result.contains("  Without: {labels_in(lines, given.ruled_out)}\n")
+  }
+
+  claim if given.whole_invoices is not none { result.contains("  Whole invoices only\n") }
+  claim if given.line_limit is some(most) {
+    result.contains("  At most {most.with_noun("line")}\n")
+  }
+
   var rows = ""
   if given.required != 0 { rows.add("  With: {labels_in(lines, given.required)}\n") }
   if given.ruled_out != 0 { rows.add("  Without: {labels_in(lines, given.ruled_out)}\n") }
@@ -108,8 +129,13 @@ spec fn is_match(set: LineSet, matches: Matches) -> Bool {
 }
 
 fn verdict(matches: Matches) -> Text {
-  claim (result == "Unique match.") == (matches.summary.count == 1)
-  claim (result == "No match.") == (matches.summary.count == 0)
+  spec is_plain = matches.conditions == Conditions {}
+  claim (result == "Unique match.") == (is_plain and matches.summary.count == 1)
+  claim (result == "No match.") == (is_plain and matches.summary.count == 0)
+  claim (result == "Unique match under these conditions.")
+    == (not is_plain and matches.summary.count == 1)
+  claim (result == "No match under these conditions.")
+    == (not is_plain and matches.summary.count == 0)
 
   // Nobody is told that no lines add up when some do, or that a match is unique when there's
   // another.
@@ -120,6 +146,22 @@ fn verdict(matches: Matches) -> Text {
       }
     }
   } by {
+    all_matches_has_every_set(matches.lines, matches.declared, b)
+  }
+
+  // Nor do the conditions hide a match that meets them.
+  claim every a: LineSet {
+    every b: LineSet {
+      if is_match(a, matches)
+          and is_match(b, matches)
+          and matches.conditions.allow(a)
+          and matches.conditions.allow(b) {
+        result != "No match under these conditions."
+          and (a == b or result != "Unique match under these conditions.")
+      }
+    }
+  } by {
+    all_matches_has_every_set(matches.lines, matches.declared, a)
     all_matches_has_every_set(matches.lines, matches.declared, b)
   }
 

@@ -1,15 +1,15 @@
 // Finds the matches for a declaration, and lists them in order.
-part proofs/combinations
+part proofs/combinations, proofs/narrowing
 
 import ./amounts { Totals }
 import ./batches { Batches }
-import ./conditions { Conditions }
+import ./conditions { Bundles, Conditions, count_of_lines, last_bundle_is_out_or_in }
 import ./key_search
 import ./line_sets {
   Condition, LineSet, Subset, Summary, are_single_lines, has_line, match_count, max_lines,
   no_condition, singletons,
 }
-import ./proofs/sums { Need, need_of, sum_of }
+import ./proofs/sums { Need, Sum, is_right_within, need_of, sized_count, sum_of }
 import ./slice_search { Found }
 import ./tuning { Tuning }
 
@@ -76,6 +76,16 @@ pub fn find_matches(lines: [Totals], declared: Totals, tuning: Tuning = Tuning {
     slice_search.search(subsets, target, 0, tuning)
   }
 
+  prove every c: Condition {
+    found.summary.agrees(
+      c,
+      match_count(undivided, declared.quantity.units, declared.value.units, c),
+    )
+  } by {
+    sizes_of_zero_are_ignored(subsets, need_of(target, 0, c))
+    sizes_of_zero_are_ignored(undivided, need_of(declared, 0, c))
+  }
+
   proof summary_is_of_every_set(found.summary, lines, undivided, declared)
   batches = Batches.new(subsets, target, 0, found.summary, tuning)
   Matches {
@@ -91,6 +101,7 @@ pub fn find_matches(lines: [Totals], declared: Totals, tuning: Tuning = Tuning {
 // There can be too many matches to test each, so this searches again. It takes the lines that it
 // has to, and looks for the rest of the declaration with each open bundle as one line.
 pub fn Matches.under(take self, conditions: Conditions, tuning: Tuning = Tuning {}) -> Matches {
+  require conditions.are_about(@lines.size)
   claim result.lines == old @lines
     and result.declared == old @declared
     and result.conditions == conditions
@@ -104,9 +115,29 @@ pub fn Matches.under(take self, conditions: Conditions, tuning: Tuning = Tuning 
     size: conditions.size_of(bundle),
   })
 
-  (subsets, target) = in_common_unit(undivided, @declared.minus(add_up(@lines, bundles.taken)))
+  prove stand_for(undivided, conditions, @lines, bundles)
+  needed = @declared.minus(add_up(@lines, bundles.taken))
+  (subsets, target) = in_common_unit(undivided, needed)
   room = (conditions.line_limit else 0) - conditions.size_of(bundles.taken)
-  found = slice_search.search(subsets, target, room, tuning).joined_by(bundles.taken)
+  rest = slice_search.search(subsets, target, room, tuning)
+  found = rest.joined_by(bundles.taken)
+  prove every c: Condition {
+    found.summary.agrees(
+      c,
+      matches_under(conditions, @lines, @declared).count(set => c.is_met_by(set)),
+    )
+  } by {
+    bundles_make_each_match_once(conditions, @lines, @declared, bundles, undivided, c)
+    prove need_of(needed, room, c.toggled(bundles.taken))
+      == need_of(@declared, conditions.line_limit else 0, c)
+        .after(sum_in(conditions, @lines, bundles.taken))
+    prove rest.summary.agrees(
+      c.toggled(bundles.taken),
+      sized_count(undivided, need_of(needed, room, c.toggled(bundles.taken))),
+    )
+  }
+
+  proof counts_say_it_all(found.summary, matches_under(conditions, @lines, @declared))
   batches = Batches.new(subsets, target, room, found.summary, tuning)
   Matches { ..self, summary: found.summary, conditions, kept: found.kept, batches }
 }
@@ -115,11 +146,15 @@ pub fn Matches.under(take self, conditions: Conditions, tuning: Tuning = Tuning 
 fn in_common_unit(lines: [Subset], declared: Totals) -> (List<Subset>, Totals) {
   // Nothing is lost in the division, so the matches are the same.
   claim every c: Condition {
-    match_count(result.0, result.1.quantity.units, result.1.value.units, c)
-      == match_count(lines, declared.quantity.units, declared.value.units, c)
+    every room: Int {
+      sized_count(result.0, need_of(result.1, room, c))
+        == sized_count(lines, need_of(declared, room, c))
+    }
   }
 
-  claim result.0.size == lines.size and every i, line in lines { result.0[i].lines == line.lines }
+  claim result.0.size == lines.size and every i, line in lines {
+    result.0[i].lines == line.lines and result.0[i].size == line.size
+  }
 
   var unit = declared
   for i, line in lines {
@@ -132,10 +167,12 @@ fn in_common_unit(lines: [Subset], declared: Totals) -> (List<Subset>, Totals) {
   divided = lines.map(line => Subset { ..line, totals: line.totals.in_units_of(unit) })
   target = declared.in_units_of(unit)
   prove every c: Condition {
-    match_count(divided, target.quantity.units, target.value.units, c)
-      == match_count(lines, declared.quantity.units, declared.value.units, c)
+    every room: Int {
+      sized_count(divided, need_of(target, room, c))
+        == sized_count(lines, need_of(declared, room, c))
+    }
   } by {
-    scaling_keeps_matches(divided, lines, unit, target.quantity.units, target.value.units, c)
+    scaling_keeps_matches(divided, lines, unit, need_of(target, room, c))
   }
 
   (divided, target)

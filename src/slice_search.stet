@@ -10,9 +10,9 @@ import ./amounts { Totals }
 import ./filter { Chunk, Filter, Hit, are_rising }
 import ./half { Half, has_hashes, hash_of }
 import ./hashing { Hashing, find_blind, lines_are_ignored }
-import ./line_sets { Condition, LineSet, Subset, Summary, match_count, no_condition }
+import ./line_sets { Condition, LineSet, Subset, Summary, no_condition }
 import ./proofs/choices { Question, Scale, any_choice_can_go_last, choice_count }
-import ./proofs/sums { Need, Sum, need_of, sum_of }
+import ./proofs/sums { Bound, Need, Sum, is_right_within, need_of, sized_count, sum_of }
 import ./totals_table { GroupKey, TotalsTable }
 import ./tuning { Tuning }
 import ./weights { Choice, Weighed, weigh }
@@ -29,7 +29,7 @@ pub fn Found.joined_by(self, lines: LineSet) -> Found {
 
 // Only counts the matches whose lines' sizes add up to `max_size` at most.
 pub fn search(lines: [Subset], declared: Totals, max_size: Int, tuning: Tuning) -> Found {
-  claim result.summary.is_right(lines, declared)
+  claim is_right_within(result.summary, lines, declared, max_size)
 
   var weighed = weigh(lines, declared) else return Found {}
   (hashing, extras) = choose_hashing(edit weighed, tuning)
@@ -40,7 +40,7 @@ pub fn search(lines: [Subset], declared: Totals, max_size: Int, tuning: Tuning) 
   negated = weighed.choices.map(choice => Choice { ..choice, subset: choice.subset.negated() })
   target = Subset { totals: declared, size: max_size }
   var seeking = Half.new(target, negated[split.at..], weighed.limit, hashing)
-  spec plan = Plan { declared, weighed, negated, at: split.at, storing, seeking }
+  spec plan = Plan { target, weighed, negated, at: split.at, storing, seeking }
   prove plan.is_valid()
 
   var found = Found {}, stored = TotalsTable.new(tuning.max_kept)
@@ -59,7 +59,7 @@ pub fn search(lines: [Subset], declared: Totals, max_size: Int, tuning: Tuning) 
   if edit found.kept is some(kept) { kept.sort() }
   prove every c: Condition {
     plan.count(Meeting { extras, condition: c }, hashing.slice_count)
-      == match_count(lines, declared.quantity.units, declared.value.units, c)
+      == sized_count(lines, need_of(declared, max_size, c))
   } by {
     halves_meet(plan, Meeting { extras, condition: c })
   }
@@ -280,12 +280,13 @@ inline fn completions_of(need: GroupKey, stored: TotalsTable, extras: [Subset]) 
   for i, extra in extras {
     invariant are_completions(completions, need, stored, extras[..i])
 
-    wanted = need.totals.plus(extra.totals)
+    (wanted, room) = (need.totals.plus(extra.totals), need.size + extra.size)
     prove every c: Condition {
-      with_help(need_of(need.totals, c), extra) == need_of(wanted, c.toggled(extra.lines))
+      with_help(need_of(need.totals, need.size, c), extra)
+        == need_of(wanted, room, c.toggled(extra.lines))
     }
 
-    summary = stored.summary_within(wanted, need.size + extra.size)
+    summary = stored.summary_within(wanted, room)
     if summary.count > 0 { completions.add(summary.toggled(extra.lines)) }
   }
 

@@ -8,7 +8,7 @@ part proofs/probing
 
 import ./amounts { Totals }
 import ./line_sets { Condition, LineSet, Subset, Summary }
-import ./proofs/sums { Sum, need_of, sum_of }
+import ./proofs/sums { Need, Sum, need_of, sum_of }
 
 const bucket_size = 8
 const first_bucket_count = 4
@@ -24,9 +24,9 @@ pub type Group { pub readonly key: GroupKey, pub readonly summary: Summary, last
 type Member { lines: LineSet, previous: Int }
 
 pub type TotalsTable {
-  pub readonly max_members: Int,   // A larger group is counted, but can't be listed.
-  pub readonly min_size: Int = 0,  // No subset is smaller,
-  pub readonly max_size: Int = 0,  // or larger than this.
+  pub readonly max_members: Int,  // A larger group is counted, but can't be listed.
+  min_size: Int = 0,              // No subset is smaller,
+  max_size: Int = 0,              // or larger than this.
   slots: Slots,
   groups: List<Group> = [],
   members: List<Member> = [],
@@ -38,14 +38,19 @@ pub type TotalsTable {
   claim every number, group in @groups { @slots.has(hash_of(group.key), number) }
   claim every group in @groups { group.describes(@subsets) }
   claim every subset in @subsets {
-    any group in @groups { subset.has_totals(group.key.totals) }
+    any group in @groups {
+      subset.has_totals(group.key.totals) and subset.size == group.key.size
+    }
   }
+  claim every group in @groups { @min_size <= group.key.size <= @max_size }
+
+pub spec fn GroupKey.need(self, c: Condition) -> Need {
+  Need { ..need_of(@totals, @size, c), bound: :exactly }
+}
 
 // Its summary is of just those subsets that have its key.
 pub spec fn Group.describes(self, subsets: [Sum]) -> Bool {
-  every c: Condition {
-    @summary.agrees(c, need_of(@key.totals, c).count_in(subsets))
-  }
+  every c: Condition { @summary.agrees(c, @key.need(c).count_in(subsets)) }
 }
 
 // The number of buckets is a power of two, and at least half of the slots are empty.
@@ -87,7 +92,7 @@ pub inline fn TotalsTable.find(self, key: GroupKey) -> Group? {
   // It finds all the subsets that were inserted with this key, and none that only hash alike.
   claim if result is some(group) { group.key == key and group.describes(@subsets) }
   claim if result is none {
-    every c: Condition { need_of(key.totals, c).count_in(@subsets) == 0 }
+    every c: Condition { key.need(c).count_in(@subsets) == 0 }
   }
 
   :taken(slot) = @slots.find(@groups, key, hash_of(key)) else return none
@@ -96,8 +101,26 @@ pub inline fn TotalsTable.find(self, key: GroupKey) -> Group? {
 
 // Describes all the subsets that have these totals, and this size or less.
 pub inline fn TotalsTable.summary_within(self, totals: Totals, room: Int) -> Summary {
+  claim every c: Condition {
+    result.agrees(c, need_of(totals, room, c).count_in(@subsets))
+  }
+
   var summary = Summary {}
-  @each_group_within(totals, room, group => summary.add(group.summary))
+  prove every subset in @subsets { @min_size <= subset.size <= @max_size }
+  for size in @min_size..min(room, @max_size) + 1 {
+    invariant every c: Condition {
+      summary.agrees(c, need_of(totals, size - 1, c).count_in(@subsets))
+    }
+
+    key = GroupKey { totals, size }
+    prove every c: Condition {
+      need_of(totals, size, c).count_in(@subsets)
+        == need_of(totals, size - 1, c).count_in(@subsets) + key.need(c).count_in(@subsets)
+    }
+
+    if @find(key) is some(group) { summary.add(group.summary) }
+  }
+
   summary
 }
 
@@ -125,7 +148,7 @@ pub fn TotalsTable.insert(edit self, subset: Subset) {
   key = GroupKey { totals: subset.totals, size: subset.size }
   number = @slots.number_or(@groups, key, @groups.size)
   if number == @groups.size {
-    prove every c: Condition { need_of(subset.totals, c).count_in(@subsets) == 0 }
+    prove every c: Condition { key.need(c).count_in(@subsets) == 0 }
     @groups.push(Group { key, summary: Summary {}, last_member: 0 })
     (@min_size, @max_size) = (min(@min_size, key.size), max(@max_size, key.size))
   }

@@ -6,9 +6,9 @@
 part proofs/weighing
 
 import ./amounts { Factors, Totals }
-import ./line_sets { Condition, Subset, match_count, no_condition }
+import ./line_sets { Condition, Subset, no_condition }
 import ./proofs/choices { Scale, choice_count, negative_need_is_never_met, order_is_ignored }
-import ./proofs/sums { Need, Sum, need_of, sum_of }
+import ./proofs/sums { Need, Sum, need_of, sized_count, sum_of }
 
 // Weights are scaled to fit in a byte. They're rounded down, which can't rule out a match.
 pub const too_heavy = 252
@@ -27,12 +27,15 @@ pub data Weighed {
 pub fn weigh(lines: [Subset], declared: Totals) -> Weighed? {
   // The choices have the same matches as the lines.
   claim every c: Condition {
-    match_count(lines, declared.quantity.units, declared.value.units, c)
-      == if result is some(weighed) {
-        choice_count(weighed.choices, need_of(declared, c).after(sum_of(weighed.start)))
-      } else {
-        0
-      }
+    every room: Int {
+      need = need_of(declared, room, c)
+      sized_count(lines, need)
+        == if result is some(weighed) {
+          choice_count(weighed.choices, need.after(sum_of(weighed.start)))
+        } else {
+          0
+        }
+    }
   }
 
   // No part of a match is over the limit.
@@ -40,7 +43,7 @@ pub fn weigh(lines: [Subset], declared: Totals) -> Weighed? {
     weighed.scale.fits(weighed.choices)
       and weighed.limit < too_heavy
       and weighed.scale.allows(
-        need_of(declared, no_condition()).after(sum_of(weighed.start)),
+        need_of(declared, 0, no_condition()).after(sum_of(weighed.start)),
         weighed.limit,
       )
   }
@@ -58,10 +61,12 @@ pub fn weigh(lines: [Subset], declared: Totals) -> Weighed? {
   spec scale = scale_of(factors, unit)
   choices = choices_within(lines, factors, limit, unit)
   prove every c: Condition {
-    rest = need_of(declared, c).after(sum_of(start))
-    scale.of_need(rest) == limit and (limit >= 0 or choice_count(choices, rest) == 0)
+    every room: Int {
+      rest = need_of(declared, room, c).after(sum_of(start))
+      scale.of_need(rest) == limit and (limit >= 0 or choice_count(choices, rest) == 0)
+    }
   } by {
-    negative_need_is_never_met(choices, need_of(declared, c).after(sum_of(start)), scale)
+    negative_need_is_never_met(choices, need_of(declared, room, c).after(sum_of(start)), scale)
   }
 
   if limit < 0 { return none }

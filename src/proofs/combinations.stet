@@ -75,10 +75,17 @@ proof fn summary_is_of_every_set(
 
   matches = all_matches(lines, declared)
   prove every c: Condition { summary.agrees(c, matches.count(set => c.is_met_by(set))) } by {
-    plain_search_tries_every_set(lines, subsets, need_of(declared, c))
+    plain_search_tries_every_set(lines, subsets, need_of(declared, 0, c))
     prove matches.count(set => c.is_met_by(set))
-      == count_among(lines, 0, 1 << lines.size, need_of(declared, c))
+      == count_among(lines, 0, 1 << lines.size, need_of(declared, 0, c))
   }
+
+  counts_say_it_all(summary, matches)
+}
+
+proof fn counts_say_it_all(summary: Summary, matches: [LineSet]) {
+  require every c: Condition { summary.agrees(c, matches.count(set => c.is_met_by(set))) }
+  claim describes(summary, matches)
 
   prove summary.agrees(no_condition(), matches.size)
   prove every line in 0..64 {
@@ -89,37 +96,39 @@ proof fn summary_is_of_every_set(
   }
 }
 
-proof fn scaling_keeps_matches(
-  small: [Subset],
-  large: [Subset],
-  unit: Totals,
-  quantity: Int,
-  value: Int,
-  c: Condition,
-) {
+proof fn sizes_of_zero_are_ignored(lines: [Subset], need: Need) {
+  require need.size == 0, every line in lines { line.size == 0 }
+  claim sized_count(lines, need) == match_count(lines, need.quantity, need.value, need.condition)
+
+  if lines.last() is some(last) {
+    sizes_of_zero_are_ignored(lines[..lines.size - 1], need)
+    sizes_of_zero_are_ignored(lines[..lines.size - 1], need.after(sum_of(last)))
+  }
+}
+
+spec fn scaled(need: Need, unit: Totals) -> Need {
+  Need {
+    ..need,
+    quantity: need.quantity * max(unit.quantity.units, 1),
+    value: need.value * max(unit.value.units, 1),
+  }
+}
+
+proof fn scaling_keeps_matches(small: [Subset], large: [Subset], unit: Totals, need: Need) {
   require small.size == large.size
   require every i, line in large {
-    line.lines == small[i].lines and line.totals.is_product_of(small[i].totals, unit)
+    line.lines == small[i].lines
+      and line.size == small[i].size
+      and line.totals.is_product_of(small[i].totals, unit)
   }
 
-  claim match_count(small, quantity, value, c) == match_count(
-    large,
-    quantity * max(unit.quantity.units, 1),
-    value * max(unit.value.units, 1),
-    c,
-  )
+  claim sized_count(small, need) == sized_count(large, scaled(need, unit))
 
   if small.last() is some(last) {
     n = small.size - 1
-    scaling_keeps_matches(small[..n], large[..n], unit, quantity, value, c)
-    scaling_keeps_matches(
-      small[..n],
-      large[..n],
-      unit,
-      quantity - last.totals.quantity.units,
-      value - last.totals.value.units,
-      c.toggled(last.lines),
-    )
+    scaling_keeps_matches(small[..n], large[..n], unit, need)
+    scaling_keeps_matches(small[..n], large[..n], unit, need.after(sum_of(last)))
+    prove scaled(need.after(sum_of(last)), unit) == scaled(need, unit).after(sum_of(large[n]))
   }
 }
 

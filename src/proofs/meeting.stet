@@ -15,7 +15,7 @@ spec fn are_completions(
   extras: [Subset],
 ) -> Bool {
   every c: Condition {
-    summary.agrees(c, completion_count(stored.subsets, extras, need_of(need.totals, c)))
+    summary.agrees(c, completion_count(stored.subsets, extras, need_of(need.totals, need.size, c)))
   }
 }
 
@@ -65,7 +65,13 @@ spec fn are_negated(negated: [Choice], choices: [Choice]) -> Bool {
 }
 
 spec fn opposite(need: Need) -> Need {
-  Need { ..need, quantity: -need.quantity, value: -need.value }
+  bound: Bound = match need.bound {
+    :at_most => :at_least
+    :exactly => :exactly
+    :at_least => :at_most
+  }
+
+  Need { ..need, quantity: -need.quantity, value: -need.value, bound, size: -need.size }
 }
 
 proof fn negating_keeps_the_count(negated: [Choice], choices: [Choice], need: Need) {
@@ -81,7 +87,7 @@ proof fn negating_keeps_the_count(negated: [Choice], choices: [Choice], need: Ne
 
 // What `search` has set up, before it looks at any slice.
 spec data Plan {
-  declared: Totals,
+  target: Subset,
   weighed: Weighed,
   negated: List<Choice>,
   at: Int,
@@ -91,14 +97,15 @@ spec data Plan {
 
 spec fn Plan.is_valid(self) -> Bool {
   0 <= @at <= @weighed.choices.size
+    and @target.lines == 0
     and are_negated(@negated, @weighed.choices)
     and @weighed.scale.fits(@weighed.choices)
     and @weighed.scale.allows(
-      need_of(@declared, no_condition()).after(sum_of(@weighed.start)),
+      need_of(@target.totals, 0, no_condition()).after(sum_of(@weighed.start)),
       @weighed.limit,
     )
     and @storing.stands_for(sum_of(@weighed.start), @weighed.choices[..@at], @weighed.limit)
-    and @seeking.stands_for(sum_of(Subset { totals: @declared }), @negated[@at..], @weighed.limit)
+    and @seeking.stands_for(sum_of(@target), @negated[@at..], @weighed.limit)
     and @seeking.hashing == @storing.hashing
 }
 
@@ -141,7 +148,7 @@ proof fn one_slice_has_all_the_offers(plan: Plan, need: Need, slice: Int) {
 proof fn halves_meet_with_an_extra(plan: Plan, extra: Subset, c: Condition) {
   spec slice_count = Int(plan.storing.hashing.slice_count)
   spec start = sum_of(plan.weighed.start)
-  spec whole = with_help(need_of(plan.declared, c).after(start), extra)
+  spec whole = with_help(need_of(plan.target.totals, plan.target.size, c).after(start), extra)
 
   require plan.is_valid(),
     plan.storing.hashing.is_blind_to(sum_of(extra)),
@@ -153,9 +160,9 @@ proof fn halves_meet_with_an_extra(plan: Plan, extra: Subset, c: Condition) {
   // The seeking half is asked with every sign changed.
   scale = plan.weighed.scale
   q = Question {
-    start: sum_of(Subset { totals: plan.declared }),
+    start: sum_of(plan.target),
     others: plan.negated[..plan.at],
-    need: opposite(with_help(need_of(Totals {}, c).after(start), extra)),
+    need: opposite(with_help(need_of(Totals {}, 0, c).after(start), extra)),
     scale: Scale { quantity: -scale.quantity, value: -scale.value, unit: scale.unit },
   }
 
@@ -183,7 +190,8 @@ proof fn halves_meet_with_an_extra(plan: Plan, extra: Subset, c: Condition) {
 
 proof fn halves_meet(plan: Plan, m: Meeting) {
   spec slice_count = Int(plan.storing.hashing.slice_count)
-  spec whole = need_of(plan.declared, m.condition).after(sum_of(plan.weighed.start))
+  spec whole =
+    need_of(plan.target.totals, plan.target.size, m.condition).after(sum_of(plan.weighed.start))
 
   require plan.is_valid(),
     are_unseen(m.extras, plan.storing.hashing),

@@ -81,6 +81,8 @@ spec fn need_of_seeker(seeker: Sum, condition: Condition) -> Need {
   Need {
     quantity: seeker.quantity,
     value: seeker.value,
+    bound: :at_most,
+    size: seeker.size,
     condition: condition.toggled(seeker.lines),
   }
 }

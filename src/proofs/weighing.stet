@@ -17,7 +17,7 @@ spec fn stand_for(choices: [Choice], lines: [Subset], factors: Factors, limit: I
   every need: Need {
     rest = need.after(negative_sum(lines, factors))
     if factors.combine(rest.quantity, rest.value) <= limit {
-      match_count(lines, need.quantity, need.value, need.condition) == choice_count(choices, rest)
+      sized_count(lines, need) == choice_count(choices, rest)
     }
   }
 }
@@ -45,8 +45,7 @@ proof fn next_line_is_a_choice(
     rest = need.after(negative_sum(lines, factors))
     with_line = choice_count(choices, rest.after(sum_of(subset)))
     if factors.combine(rest.quantity, rest.value) <= limit {
-      match_count(lines, need.quantity, need.value, need.condition)
-          == choice_count(choices, rest) + with_line
+      sized_count(lines, need) == choice_count(choices, rest) + with_line
         and (factors.exactly(lines[n].totals).abs() <= limit or with_line == 0)
     }
   } by {
