@@ -45,8 +45,6 @@ fn count_lines(set: LineSet) -> Int {
 
   var count = 0
   for line in 0..64 {
-    invariant count == range_list(0, line).count(i => has_bit(set, i))
-
     if (set >> line) & 1 == 1 { count += 1 }
   }
 
@@ -88,6 +86,7 @@ pub fn Conditions.bundles(self, line_count: Int) -> Bundles {
 
   var bundles = Bundles {}
   for line in 0..line_count {
+    // Each line that isn't ruled out is in one bundle, once that bundle's last line is passed.
     invariant bundles.are_separate() and @end_before(bundles.lines(), line)
     invariant every set: LineSet { @allow_among(set, bundles.lines()) == bundles.admit(set) }
 

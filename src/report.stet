@@ -162,7 +162,6 @@ fn verdict(matches: Matches) -> Text {
     }
   } by {
     all_matches_has_every_set(matches.lines, matches.declared, a)
-    all_matches_has_every_set(matches.lines, matches.declared, b)
   }
 
   count = matches.summary.count

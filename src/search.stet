@@ -82,6 +82,7 @@ pub fn find_matches(lines: [Totals], declared: Totals, tuning: Tuning = Tuning {
       match_count(undivided, declared.quantity.units, declared.value.units, c),
     )
   } by {
+    // The search for one price knows nothing of sizes, and here none are counted.
     sizes_of_zero_are_ignored(subsets, need_of(target, 0, c))
     sizes_of_zero_are_ignored(undivided, need_of(declared, 0, c))
   }
@@ -115,7 +116,6 @@ pub fn Matches.under(take self, conditions: Conditions, tuning: Tuning = Tuning 
     size: conditions.size_of(bundle),
   })
 
-  prove stand_for(undivided, conditions, @lines, bundles)
   needed = @declared.minus(add_up(@lines, bundles.taken))
   (subsets, target) = in_common_unit(undivided, needed)
   room = (conditions.line_limit else 0) - conditions.size_of(bundles.taken)
@@ -128,9 +128,6 @@ pub fn Matches.under(take self, conditions: Conditions, tuning: Tuning = Tuning 
     )
   } by {
     bundles_make_each_match_once(conditions, @lines, @declared, bundles, undivided, c)
-    prove need_of(needed, room, c.toggled(bundles.taken))
-      == need_of(@declared, conditions.line_limit else 0, c)
-        .after(sum_in(conditions, @lines, bundles.taken))
     prove rest.summary.agrees(
       c.toggled(bundles.taken),
       sized_count(undivided, need_of(needed, room, c.toggled(bundles.taken))),

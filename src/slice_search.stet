@@ -41,12 +41,10 @@ pub fn search(lines: [Subset], declared: Totals, max_size: Int, tuning: Tuning) 
   target = Subset { totals: declared, size: max_size }
   var seeking = Half.new(target, negated[split.at..], weighed.limit, hashing)
   spec plan = Plan { target, weighed, negated, at: split.at, storing, seeking }
-  prove plan.is_valid()
 
   var found = Found {}, stored = TotalsTable.new(tuning.max_kept)
   var sieve = Sieve { offered: Filter.new(split.light_count) }
   for slice in 0..hashing.slice_count {
-    invariant storing.lists_the_same_as(plan.storing) and seeking.lists_the_same_as(plan.seeking)
     invariant every c: Condition {
       found.summary.agrees(c, plan.count(Meeting { extras, condition: c }, slice))
     }
@@ -250,7 +248,6 @@ fn choose_hashing(edit weighed: Weighed, tuning: Tuning) -> (Hashing, List<Subse
 
   for i, position in reverse blind.unseen {
     invariant are_unseen(extras, blind.hashing)
-    invariant stand_in(extras, weighed.choices, old weighed.choices, weighed.scale)
     invariant every earlier in blind.unseen[..i] {
       earlier < weighed.choices.size and weighed.choices[earlier].subset.totals == totals[earlier]
     }

@@ -106,7 +106,6 @@ pub inline fn TotalsTable.summary_within(self, totals: Totals, room: Int) -> Sum
   }
 
   var summary = Summary {}
-  prove every subset in @subsets { @min_size <= subset.size <= @max_size }
   for size in @min_size..min(room, @max_size) + 1 {
     invariant every c: Condition {
       summary.agrees(c, need_of(totals, size - 1, c).count_in(@subsets))

@@ -160,7 +160,6 @@ proof fn every_bundle_has_ended(given: Conditions, done: LineSet, line_count: In
       given.allow_lines_of(set) == (set & ~done == 0 and given.allow_among(set, done))
     }
   } by {
-    sets_go_by_their_lines(set, done)
     prove every i in 0..64 {
       if i >= line_count { not has_bit(set, i) and not has_bit(given.required, i) }
     }

@@ -87,7 +87,6 @@ proof fn counts_say_it_all(summary: Summary, matches: [LineSet]) {
   require every c: Condition { summary.agrees(c, matches.count(set => c.is_met_by(set))) }
   claim describes(summary, matches)
 
-  prove summary.agrees(no_condition(), matches.size)
   prove every line in 0..64 {
     summary.has_one(Condition { line, is_present: true })
         == (any set in matches { has_bit(set, line) })
@@ -128,7 +127,6 @@ proof fn scaling_keeps_matches(small: [Subset], large: [Subset], unit: Totals, n
     n = small.size - 1
     scaling_keeps_matches(small[..n], large[..n], unit, need)
     scaling_keeps_matches(small[..n], large[..n], unit, need.after(sum_of(last)))
-    prove scaled(need.after(sum_of(last)), unit) == scaled(need, unit).after(sum_of(large[n]))
   }
 }
 

@@ -176,7 +176,6 @@ proof fn halves_meet_with_an_extra(plan: Plan, extra: Subset, c: Condition) {
         == q.count_after(seeker)
     } by {
       need = with_help(need_of_seeker(seeker, c), extra)
-      prove opposite(need.after(start)) == q.need.after(seeker)
       partners_hash_alike(plan.storing.hashing, seeker, extra, c)
       one_slice_has_all_the_offers(plan, need, slice)
       negating_keeps_the_count(q.others, plan.weighed.choices[..plan.at], need.after(start))

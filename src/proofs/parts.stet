@@ -214,8 +214,6 @@ proof fn slices_answer_the_question(
         and every pair in layout.run(outer, slice) {
           layout.hashing.slice_of(layout.sum(outer, pair)) == slice
         }
-    } by {
-      unfold layout.run(outer, slice)
     }
   }
 }
