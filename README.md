@@ -34,6 +34,37 @@ The first 50 matches are listed, unless you give `--limit N` or `--all`. The cou
 always cover every match. The exit code is 0 if there's a match, 1 if there's none, and 2 for bad
 input or lost output.
 
+## Conditions
+If you already know something about the declaration, narrow the matches by any of these.
+
+| Option | A match has |
+|-|-|
+| `--with NAME` | all of these lines |
+| `--without NAME` | none of these lines |
+| `--whole-invoices` | all of an invoice's lines or none, once those in `--without` are set aside |
+| `--max-lines N` | at most N lines, from 1 to 48, counting credits, zero lines and those in `--with` |
+
+NAME is one line, as in `F-1041#2`, or an invoice number, which means all its lines. `--with` and
+`--without` may be repeated. Numbers are compared as they are for repeated lines, below, so
+`f-1041#02` is that line too, and 41 and 0041 are one invoice.
+
+    tmp/invoice-finder sample.csv -q 2000 -v 7535.50 --with F-1041 --without F-1043#1 --max-lines 4
+
+The report then states what was assumed:
+
+    Conditions:
+      With: F-1041#1, F-1041#2
+      Without: F-1043#1
+      At most 4 lines
+    Matches without these conditions: 3
+
+    Unique match under these conditions.
+
+The count, the tables, the list and the exit code go by just the matches that meet every condition.
+A NAME is refused if it fits nothing, or more than one invoice or line, as it can when a number has a
+`#`. So is a line that's both required and ruled out. Other conditions that can't be met give no
+match. The whole file is still checked, and lines that are ruled out count toward its 48.
+
 ## Input
 Give it up to 48 lines, as comma-separated values in a file or on standard input.
 - The first row names the columns `invoice`, `line`, `quantity` and `value`, or `factura`, `partida`,
@@ -81,15 +112,20 @@ lines. The table takes one of two forms.
 
 A search by slices holds up to 16,384 matches. Any others are listed by searching again.
 
+Conditions get a second search, by slices. It leaves out the lines that are required or ruled out,
+and treats a whole invoice as one line. With `--max-lines`, subsets share a slot only if they also
+have equally many lines.
+
 | File | What it has |
 |-|-|
 | src/search.stet, src/batches.stet | Choosing the search, and listing and checking its matches |
+| src/conditions.stet | What the conditions mean, and which lines they keep together |
 | src/key_search.stet, src/tally.stet | The search for one price, and its common lines |
 | src/keys.stet, src/count_table.stet | Its perfect hash and its table |
 | src/slice_search.stet, src/hashing.stet, src/totals_table.stet | The search by slices, its hash and its table |
 | src/weights.stet, src/half.stet, src/inner.stet, src/filter.stet | Ruling subsets out, listing a slice of them, and filtering it |
 | src/line_sets.stet, src/tuning.stet | Sets of lines, and the sizes that were chosen by timing |
-| src/amounts.stet, src/encoding.stet, src/invoices.stet | Reading amounts, text and the CSV |
+| src/amounts.stet, src/encoding.stet, src/invoices.stet | Reading amounts, text, the CSV and names |
 | src/report.stet, src/main.stet | The report and the command line |
 | src/proofs/ | The lemmas, and the terms that they use. None of it is compiled |
 
@@ -108,41 +144,54 @@ Files are slowest when the prices differ, and yet most subsets tie or most lines
 price. In trials of such files, 40 lines took up to 0.3 s and 30 MB, and 48 took up to 1.4 s and
 350 MB.
 
+With conditions, they're slowest when `--max-lines` is high and most subsets tie. In trials, 40 lines
+took up to 0.6 s, even with billions of matches, and 48 took up to 9 s.
+
 ## What's proved, checked and tested
 **Proved,** for any lines, declaration and tuning, in both forms of the search:
 - The count is the number of sets of the lines that add up to the declaration, in both units and
   cents. None is missed or counted twice, even if others have the same totals.
-- The verdict is "Unique match." exactly when there's one such set, and "No match." exactly when
-  there's none. After a report, the exit code is 1 if there's none, and otherwise 0.
+- With conditions, it's the number of those sets that meet them all, in any combination, and the
+  rest of this list goes by those. The count without the conditions is right too.
+- The verdict is "Unique match" exactly when there's one such set, and "No match" exactly when
+  there's none. Either ends in "under these conditions" exactly when there are any.
+- After a report, the exit code is 1 if there's none, and otherwise 0.
 - The lines that are chosen for "Lines in every match" and "Lines in only some matches" are exactly
   those, going by all the matches, listed or not.
-- The search is of the lines and the declaration that were read.
+- The search is of the lines, the declaration and the conditions that were read.
+- If it had conditions, the text that's made for the verdict starts with a row for each of them.
 - The search never asks for a table of counts that's over its limit, which is set at 16 MB. No limit
   is proved for the rest of its memory.
 
 The claim on `Matches` in src/search.stet says what's proved of the search, by trying every set of
-the lines. To trust it you needn't read the rest, which proves each shortcut on the way: the common
-unit, the perfect hash, the rounded weights, the blind hash, the slices, the filters and both tables.
+the lines, and `Conditions.allow` in src/conditions.stet says which sets meet the conditions. To trust
+those you needn't read the rest, which proves each shortcut on the way: the common unit, the perfect
+hash, the rounded weights, the blind hash, the slices, the filters, both tables, and treating an
+invoice as one line.
 
 The proofs start from the amounts that were read, and end before a number or a table is written out.
 They're about a run that finishes. That the search never hangs, or stops at an overflow or another
 run-time check, is only tested.
 
 **Checked on every run:** how the matches are listed isn't proved. So before each is printed, it's
-added up again from its lines, and has to come after the one before it. The program stops if it
-doesn't pass, or if the matches run out before the count or the limit. It's proved that those that
-pass are real matches, with no line used twice, that they're all different, and that they're as many
-as the count or the limit. A row is made for each, so a list that `--all` finishes has one row for
-every match.
+added up again from its lines and tested against the conditions, and has to come after the one before
+it. The program stops if it doesn't pass, or if the matches run out before the count or the limit.
+It's proved that those that pass are real matches that meet the conditions, with no line used twice,
+that they're all different, and that they're as many as the count or the limit. A row is made for
+each, so a list that `--all` finishes has one row for every match.
 
 **Only tested:**
 - That the list passes those checks, and that a shortened one has the first matches. It's compared
   with trying every combination, for up to 17 lines, and with plain searches for up to 48. Those
   cover credits, zero lines, repeated amounts, fractional quantities and very large amounts. Other
-  answers are known from arithmetic.
+  answers are known from arithmetic. With conditions, it's compared with testing each match for up to
+  13 lines, and with known answers for 40.
+- Turning the options into conditions: which lines a NAME means, which rows are one invoice, and what's
+  refused.
+- That 40 lines with conditions take under 10 seconds.
 - Reading the file and the command line, which includes never rounding an amount, and the rules for
   ditto marks, repeated lines and encodings. The proofs take each row that was read to be a different
   invoice line.
 - That lost output exits with 2, whether it's a report or the help.
-- How the counts, the tables and the list are worded, and that each part of the report is printed
-  once it's made.
+- How the counts, the named lines, the tables and the list are worded, and that each part of the
+  report is printed once it's made.
