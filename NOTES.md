@@ -1,7 +1,10 @@
 # Notes
 
 ## Open questions about the spec
-None.
+- What if a file with semicolons fits both styles, with different amounts? A quantity of 1.200 is 1.2
+  or 1200, and the other amounts may all be whole. Choosing would break rule 6, so it's refused.
+- Should the limits on digits be enough to settle the style? They are today. A value of 1.234 has too
+  many places for ours, so it's read as 1234 if the rest of a file with semicolons allows that.
 
 ## Rules that must always hold
 1. Every match adds up exactly to the declaration, in both units and cents.
@@ -15,6 +18,9 @@ None.
 9. The matches under some conditions are exactly those of the matches without them that meet every
    condition. None is lost, added or counted twice. Rules 3 to 5 then go by those matches.
 10. A report never gives a verdict that rests on conditions without stating them all.
+11. A file whose headings name all four columns when divided at commas is divided at commas, and takes
+    only our style of amounts, whatever semicolons it has.
+12. A report on a file with semicolons is the one that the same lines give in a file with commas.
 
 ## Other rules
 The owner has settled these seven:
@@ -41,7 +47,14 @@ The rest:
 - A message's row number counts the lines of the file, so it's higher than a spreadsheet's if an
   earlier cell has a line break.
 - An amount has at most 14 digits before the point, so that no sum can overflow.
-- A comma in an amount can only be between thousands. 12,50 is refused, and so is an exponent.
+- In our style a comma can only be between thousands, and in the swapped style a point. So 12,50 and
+  0,125 fit only the swapped style. An exponent fits neither.
+- If neither commas nor semicolons give all four headings, the message goes by whichever gives more
+  of them, or by commas in a tie.
+- Whether a row is empty goes by the file's own separator, so `,,,` isn't in a file with semicolons.
+- If a file fits neither style, the message names the first amount by which both are ruled out. If it
+  fits both, it names the first on which they differ, unless the file has another fault.
+- The declaration and the conditions never help to choose a file's style.
 - Matches that end on an earlier line of the file are listed first.
 - A unique match is always shown, even with `--limit 0`.
 - A NAME is tried as an invoice, and as a line at each of its #s. A blank number fits nothing, so
