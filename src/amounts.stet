@@ -70,34 +70,44 @@ pub fn Factors.times(self, totals: Totals) -> i128 {
 // With this many digits before the point, 92 amounts can be added up without overflow.
 const max_whole_digits = 14
 
-pub table AmountError | message: Str {
-  malformed           | "isn't a number like 1,234.50"
-  too_precise         | "has too many decimal places"
-  too_large           | "has more than 14 digits before the point"
+// Ours is how amounts are written in Mexico. Suppliers in Europe and Brazil swap the two marks.
+pub table Style | decimal_mark: Ascii | thousands_mark: Ascii | example: Str {
+  ours          | '.'                 | ','                   | "1,234.50"
+  swapped       | ','                 | '.'                   | "1.234,50"
 }
 
-// Reads an amount as it's written in Mexico, such as 1234.5 or -$1,234.50. An exponent is refused,
-// since a spreadsheet that writes 1.23E+11 has already dropped digits.
-pub fn parse<D: Decimal>(text: Str) -> D {
+pub type AmountError = malformed(Style) | too_precise | too_large
+
+pub fn AmountError.message(self) -> Text {
+  match self {
+    :malformed(style) => "isn't a number like {style.example}"
+    :too_precise => "has too many decimal places"
+    :too_large => "has more than {max_whole_digits} digits before the point"
+  }
+}
+
+// Reads an amount such as 1234.5 or -$1,234.50, with the marks of the given style. An exponent is
+// refused, since a spreadsheet that writes 1.23E+11 has already dropped digits.
+pub fn parse<D: Decimal>(text: Str, style: Style = :ours) -> D {
   signed = text.trim()
   sign = if signed.starts_with("-") { "-" } else { "" }
-  (grouped, after_point) = signed.trim_prefix("-").trim_prefix("$").cut('.')
-  whole = without_commas(grouped) else fail AmountError.malformed
-  fraction = after_point else ""
-  if not is_digits(whole + fraction) { fail AmountError.malformed }
+  (grouped, after_mark) = signed.trim_prefix("-").trim_prefix("$").cut(style.decimal_mark)
+  whole = ungrouped(grouped, style.thousands_mark) else fail AmountError.malformed(style)
+  fraction = after_mark else ""
+  if not is_digits(whole + fraction) { fail AmountError.malformed(style) }
   if whole.size > max_whole_digits { fail AmountError.too_large }
 
   D.read("{sign}{whole}.{fraction}") else fail AmountError.too_precise
 }
 
-// Returns none unless the commas are between thousands. The one in 12,50 or 0,125 is a decimal
+// Returns none unless the marks are between thousands. The one in 12,50 or 0,125 is a decimal
 // comma, and dropping it would change the amount.
-fn without_commas(whole: Str) -> Text? {
-  (first, some(rest)) = whole.cut(',') else return whole
+fn ungrouped(whole: Str, mark: Ascii) -> Text? {
+  (first, some(rest)) = whole.cut(mark) else return whole
   if not (1 <= first.size <= 3) or first.starts_with("0") { return none }
-  if rest.split(',').any(group => group.size != 3) { return none }
+  if rest.split(mark).any(group => group.size != 3) { return none }
 
-  whole.replace(",", "")
+  whole.split(mark).list().join("")
 }
 
 pub fn is_digits(text: Str) -> Bool { not text.is_empty() and text.bytes.all(c => c.is_digit()) }

@@ -1,3 +1,5 @@
+import ./helpers { swap_marks }
+
 test "amounts are read as people write them" {
   expect parse<Money>(each("1234.5", "1,234.50", " $1,234.50 ", "1234.5000")) == 1234.50
   expect parse<Money>(each("-0.05", "-$.05")) == -0.05
@@ -7,11 +9,13 @@ test "amounts are read as people write them" {
 
 test "what might mean another amount is refused" {
   text = each("12,50", "0,125", "1.234,50", "1234,567", ",123", "1,", "1.23E+11", "1 000", "(5)")
-  expect parse<Money>(text) fails :malformed
+  expect parse<Money>(text) fails :malformed(:ours)
 }
 
 test "what isn't a number is refused" {
-  expect parse<Money>(each("", "-", "$", ".", "--1", "$$1", "1.2.3", "ten", "１")) fails :malformed
+  expect parse<Money>(each("", "-", "$", ".", "--1", "$$1", "1.2.3", "ten", "１")) fails :malformed(
+    :ours
+  )
 }
 
 test "nothing is rounded" {
@@ -28,6 +32,17 @@ test "an amount reads back as it was printed" (high: i32, low: u16) {
   amount = Money.units(Int(high) * 65_536 + low)
   expect parse<Money>(amount.text()) == amount
   expect parse<Money>(amount.text().with_commas()) == amount
+}
+
+test "the swapped style has the same signs and limits" {
+  expect parse<Money>(each("1234,5", "1.234,50", " $1.234,50 ", "1234,5000"), :swapped) == 1234.50
+  expect parse<Money>("-$1.234.567,89", :swapped) == -1_234_567.89
+  expect parse<Quantity>("99.999.999.999.999,999", :swapped).units == 99_999_999_999_999_999
+  expect parse<Quantity>("100.000.000.000.000", :swapped) fails :too_large
+  expect parse<Money>("1,005", :swapped) fails :too_precise
+  expect parse<Money>(each("12.50", "0.125", "1,234.50", "1,23E+11"), :swapped) fails :malformed(
+    :swapped
+  )
 }
 
 // The plain version, which goes by where each character is. It returns the cents.
@@ -57,6 +72,9 @@ fn plain_cents(text: Str) -> Int? {
 
 fn expect_same_as_plain(text: Str, more_characters: Int) {
   expect (text, some(parse<Money>(text).units) catch _ { none }) == (text, plain_cents(text))
+  swapped = swap_marks(text)
+  expect (swapped, some(parse<Money>(swapped, :swapped).units) catch _ { none })
+    == (swapped, plain_cents(text))
   if more_characters == 0 { return }
 
   for next in ["0", "7", ",", ".", "-", "$"] {

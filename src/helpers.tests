@@ -25,3 +25,8 @@ pub fn plain_subsets(lines: [Subset]) -> List<Subset> {
 
   subsets
 }
+
+// Turns each comma into a point, and each point into a comma.
+pub fn swap_marks(amount: Str) -> Text {
+  amount.split(',').map(piece => piece.replace(".", ",")).join(".")
+}

@@ -36,7 +36,7 @@ pub fn Problem.message(self) -> Text {
     :ditto_mark(row) => "row {row}: a ditto mark (\") would merge this row with the next"
     :missing_column(column) => "the first row has no column named {column.name} or {column.spanish}"
     :blank(row, column) => "row {row}: the {column.name} is blank"
-    :bad_amount(row, column, error) => "row {row}: the {column.name} {error.message}"
+    :bad_amount(row, column, error) => "row {row}: the {column.name} {error.message()}"
     :repeated(row, first_row) => "row {row}: this invoice line is already in row {first_row}"
     :no_lines => "there are no invoice lines"
     :too_many_lines => "there are more than {max_lines} invoice lines"

@@ -56,7 +56,7 @@ fn read_declaration(options: Options) -> Totals {
 }
 
 fn read_amount<D: Decimal>(option: Str, text: Str) -> D {
-  amounts.parse<D>(text) catch error { fail Failure { message: "{option} {error.message}" } }
+  amounts.parse<D>(text) catch error { fail Failure { message: "{option} {error.message()}" } }
 }
 
 fn read_lines(file: cli.FileOrDash?) -> List<Line> {
