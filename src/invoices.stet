@@ -44,15 +44,36 @@ pub fn Problem.message(self) -> Text {
 }
 
 pub fn parse(bytes: [u8]) -> List<Line> {
-  read_lines(encoding.decode(bytes)) catch csv.ParseError(error) { fail Problem.bad_csv(error) }
+  text = encoding.decode(bytes)
+  read_lines(text, separator_of(text)) catch csv.ParseError(error) { fail Problem.bad_csv(error) }
 }
 
-fn read_lines(text: Str) -> List<Line> {
-  var reader = csv.reader(text, ',')
-  names = read_column_names(edit reader)
+// If neither separator gives all the columns, the one that gives more shows which is really
+// missing.
+fn separator_of(text: Str) -> csv.Separator {
+  at_commas = count_named_columns(text, ',')
+  if at_commas < Column.all.size and count_named_columns(text, ';') > at_commas { ';' } else { ',' }
+}
+
+// The wrong separator can make quoted headings invalid, and then they name nothing.
+fn count_named_columns(text: Str, separator: csv.Separator) -> Size {
+  var reader = csv.reader(text, separator)
+  while (reader.next() catch _ { false }) {
+    if is_empty_row(reader.row) { continue }
+
+    names = reader.row.map(cell => english_name(cell))
+    return Column.all.count(column => names.has(column.name))
+  }
+
+  0
+}
+
+fn read_lines(text: Str, separator: csv.Separator) -> List<Line> {
+  var reader = csv.reader(text, separator)
+  names = read_column_names(edit reader, separator)
 
   var lines = List<Line>(), rows_by_key = Map<LineKey, Int>()
-  while next_filled_row(edit reader) {
+  while next_filled_row(edit reader, separator) {
     line = read_line(reader, names)
 
     // A line that was pasted in twice could be used twice in one match.
@@ -67,31 +88,38 @@ fn read_lines(text: Str) -> List<Line> {
   lines
 }
 
-fn next_filled_row(edit reader: csv.Reader) -> Bool {
+fn next_filled_row(edit reader: csv.Reader, separator: csv.Separator) -> Bool {
   while reader.next() {
-    if reader.row.any(cell => is_opened_by_ditto_mark(cell)) {
+    if reader.row.any(cell => is_opened_by_ditto_mark(cell, separator)) {
       fail Problem.ditto_mark(reader.line)
     }
 
-    if not reader.row.all(cell => as_seen(cell).is_empty()) { return true }
+    if not is_empty_row(reader.row) { return true }
   }
 
   false
 }
 
+fn is_empty_row(cells: [Text]) -> Bool { cells.all(cell => as_seen(cell).is_empty()) }
+
 const line_ends = ascii_set("\r\n")
 
-// CSV takes a bare ditto mark for an opening quote. The cell then starts with the comma or the line
-// end that came after the mark, and runs on to a quote in a later row.
-fn is_opened_by_ditto_mark(cell: Str) -> Bool {
+// CSV takes a bare ditto mark for an opening quote. The cell then starts with the separator or the
+// line end that came after the mark, and runs on to a quote in a later row.
+fn is_opened_by_ditto_mark(cell: Str, separator: csv.Separator) -> Bool {
   (first_line, some(_)) = cell.cut_in(line_ends) else return false
-  (before_comma, _) = first_line.cut(',')
-  as_seen(before_comma).is_empty()
+  (before_separator, _) = first_line.cut(separator)
+  as_seen(before_separator).is_empty()
 }
 
 // Only the columns that are read need names of their own, so this doesn't use `csv.named_reader`.
-fn read_column_names(edit reader: csv.Reader) -> List<Text> {
-  names = if next_filled_row(edit reader) { reader.row.map(cell => english_name(cell)) } else { [] }
+fn read_column_names(edit reader: csv.Reader, separator: csv.Separator) -> List<Text> {
+  names = if next_filled_row(edit reader, separator) {
+    reader.row.map(cell => english_name(cell))
+  } else {
+    []
+  }
+
   for column in Column.all {
     count = names.count(name => name == column.name)
     if count == 0 { fail Problem.missing_column(column) }

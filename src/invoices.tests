@@ -1,6 +1,7 @@
 import random { Rng }
 
 const header = "invoice,line,quantity,value\n"
+const semicolon_header = "invoice;line;quantity;value\n"
 
 fn refusal(text: Str) -> Text {
   _ = parse(text) catch problem { return problem.message() }
@@ -276,11 +277,12 @@ test "every row keeps its own amounts, unless a bare ditto mark gets the file re
     rows[rng.below(rows.size)][column] = "\"" + pick(edit rng, padding)
   }
 
-  text = rows.map(row => row.join(",")).join(pick(edit rng, ["\n", "\r\n"]))
+  text =
+    rows.map(row => row.join(",")).join(pick(edit rng, ["\n", "\r\n"])).replace(",", each(",", ";"))
   if ditto_count == 0 { expect parse(text) == lines } else { expect refusal(text) != "accepted" }
 }
 
-test "a cell with a line break is a ditto mark exactly when it starts with a comma or the break" {
+test "a cell with a line break is a ditto mark exactly when it starts with it or a separator" {
   (line_end, start) = (each("\n", "\r\n", "\r"), each("", ",", ",x", "x", "x,", `""`, `"",`))
   cell = "\"{each("", " ", " \t\u{a0}\u{200b}")}{start}{line_end}y\""
 
@@ -290,7 +292,8 @@ test "a cell with a line break is a ditto mark exactly when it starts with a com
     (header + "{cell},1,5,1", 2),
     (header + "\"A\nB\",1,5,1\n\n\"C\nD\",{cell},5,1", 5),
   )
-  expect refusal(text) == if start is "" | "," | ",x" { ditto_refusal(row) } else { "accepted" }
+  expect refusal(text.replace(",", each(",", ";")))
+    == if start is "" | "," | ",x" { ditto_refusal(row) } else { "accepted" }
 }
 
 test "ditto marks are named even if the merged row is empty or has the wrong width" {
@@ -329,4 +332,46 @@ test "a name with a # in a number has to fit just one invoice or line" {
   expect named(["A#1,2", "A,1#2"], "A#1#2") fails :ambiguous
   expect named(["A#1,2", "A,1#2"], "A#1#02") == 0b1
   expect named(["A#1,3", "A,1#2"], "A#1#2") == 0b10
+}
+
+test "with semicolons, a comma needs no quotes, and a quoted cell may have a semicolon" {
+  start = each("", "\u{feff}", ";;;\r\n", "\n \n\"\";\"\"\n")
+  headings =
+    each("Factura; LINE ;Note, long;quantity;valor", `"invoice";"line";"a;b";"quantity";"value"`)
+  expect parse("{start}{headings}\r\nF,1;1;Bolt, zinc;5;1\n;;\n\"F;2\";1,5;;6;2")
+      .map(line => line.label)
+    == ["F,1#1", "F;2#1,5"]
+}
+
+test "commas win if the headings name every column both ways" {
+  both = "invoice,line,quantity,value,;invoice;line;quantity;value;"
+  expect parse(both + "\nA,1,5,1,;B;2;6;2;") == [line_of("A", 1, Totals { quantity: 5, value: 1 })]
+
+  // Each of these could be read with semicolons.
+  expect refusal(both + "\nA,1,5,,;B;2;6;2;") == "row 2: the value is blank"
+  expect parse(both + ",valor\n;B;2;6;2;") fails :bad_csv(csv.ParseError {
+    line: 1,
+    kind: :duplicate_column,
+  })
+}
+
+test "every row is divided as the headings are" {
+  text = each(header + "A,1,5,1\nA;2;5;1", semicolon_header + "A;1;5;1\nA,2,5,1")
+  expect parse(text) fails :bad_csv(csv.ParseError { line: 3, kind: :wrong_cell_count })
+}
+
+test "headings with semicolons need each column just once" {
+  expect refusal(
+    each("invoice;line;value", `"invoice";"line";"value"`, "invoice,line,;quantity;value")
+  ) == "the first row has no column named quantity or cantidad"
+  expect parse("invoice;line;quantity;value;valor") fails :bad_csv(csv.ParseError {
+    line: 1,
+    kind: :duplicate_column,
+  })
+
+  expect parse("invoice\tline\tquantity\tvalue") fails :missing_column(:invoice)
+}
+
+test "a cell that starts with the other separator isn't a ditto mark" {
+  expect refusal(each(header + "\";\nA\",1,5,1", semicolon_header + "\",\nA\";1;5;1")) == "accepted"
 }

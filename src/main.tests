@@ -534,3 +534,50 @@ test "it states every condition, and lists just the matches that meet them all" 
     }
   })
 }
+
+test "semicolons are read from standard input, with amounts in our style" with scenarios {
+  input = "\"Valor\";\"Cantidad\";\"Factura\";\"Partida\"\n6,250.00;500;F-1;1\n"
+    + "414.00;1200;F-1;2\n;;;\n414;1200;F-2;1\n"
+  stdout = """
+    Declared: quantity 1,700, value 6,664.00
+    Searched every combination of 3 lines.
+
+    Ambiguous: 2 matches.
+
+    Lines in every match:
+      Line   Quantity     Value
+      F-1#1       500  6,250.00
+
+    Lines in only some matches:
+      Line   Quantity   Value
+      F-1#2     1,200  414.00
+      F-2#1     1,200  414.00
+
+    Matches:
+      1. F-1#1, F-1#2
+      2. F-1#1, F-2#1
+
+    """
+  with_tool(() => {
+    expect run_command("-q 1700 -v 6664.00", input: input) == CommandResult { stdout }
+  })
+}
+
+test "a file with commas may have more semicolons than commas" with scenarios {
+  input = "invoice,line,part;size;finish;lot;bin;box,quantity,value\n"
+    + "F-1,1,Bolt;M6;zinc;7;2;9,10,12.50\nF-1,2,Nut;M6;zinc;7;2;9,20,8.00\n"
+  stdout = """
+    Declared: quantity 10, value 12.50
+    Searched every combination of 2 lines.
+
+    Unique match.
+
+    Lines in the match:
+      Line   Quantity  Value
+      F-1#1        10  12.50
+
+    """
+  with_tool(() => {
+    expect run_command("-q 10 -v 12.50", input: input) == CommandResult { stdout }
+  })
+}
