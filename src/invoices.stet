@@ -1,7 +1,7 @@
 // Reads the candidate invoice lines from a CSV file, and finds them by name.
 import csv
 import unicode
-import ./amounts { AmountError, Money, Quantity, Totals }
+import ./amounts { AmountError, Money, Quantity, Style, Totals }
 import ./encoding
 import ./line_sets { LineSet, max_lines }
 
@@ -12,6 +12,9 @@ pub data Line { label: Text, key: LineKey, totals: Totals }
 // since a label keeps leading zeros, and either of its numbers may have a # of its own.
 pub data LineKey { invoice: Text, line: Text }
 
+// An invoice line, and where it is in the file.
+data Row { number: Int, line: Line }
+
 pub table Column | spanish: Str {
   invoice        | "factura"
   line           | "partida"
@@ -19,13 +22,16 @@ pub table Column | spanish: Str {
   value          | "valor"
 }
 
+pub data BadAmount { row: Int, column: Column, error: AmountError }
+
 // A row is a line of the file, counted from 1.
 pub type Problem =
   | bad_csv(csv.ParseError)
   | ditto_mark(row: Int)
   | missing_column(Column)
   | blank(row: Int, Column)
-  | bad_amount(row: Int, Column, AmountError)
+  | bad_amount(BadAmount)
+  | unclear_style(row: Int, Column)
   | repeated(row: Int, first_row: Int)
   | no_lines
   | too_many_lines
@@ -36,7 +42,9 @@ pub fn Problem.message(self) -> Text {
     :ditto_mark(row) => "row {row}: a ditto mark (\") would merge this row with the next"
     :missing_column(column) => "the first row has no column named {column.name} or {column.spanish}"
     :blank(row, column) => "row {row}: the {column.name} is blank"
-    :bad_amount(row, column, error) => "row {row}: the {column.name} {error.message()}"
+    :bad_amount(bad) => "row {bad.row}: the {bad.column.name} {bad.error.message()}"
+    :unclear_style(row, column) => "row {row}: the {column.name} could have decimals or thousands, "
+      + "so write one value with its cents, as in 414.00 or 414,00"
     :repeated(row, first_row) => "row {row}: this invoice line is already in row {first_row}"
     :no_lines => "there are no invoice lines"
     :too_many_lines => "there are more than {max_lines} invoice lines"
@@ -45,11 +53,15 @@ pub fn Problem.message(self) -> Text {
 
 pub fn parse(bytes: [u8]) -> List<Line> {
   text = encoding.decode(bytes)
-  read_lines(text, separator_of(text)) catch csv.ParseError(error) { fail Problem.bad_csv(error) }
+  rows = read_file(text) catch csv.ParseError(error) { fail Problem.bad_csv(error) }
+  rows.map(row => row.line)
 }
 
-// If neither separator gives all the columns, the one that gives more shows which is really
-// missing.
+fn read_file(text: Str) -> List<Row> {
+  if separator_of(text) == ',' { read_rows(text, ',', :ours) } else { read_in_either_style(text) }
+}
+
+// If neither gives all the columns, the one that gives more shows which is really missing.
 fn separator_of(text: Str) -> csv.Separator {
   at_commas = count_named_columns(text, ',')
   if at_commas < Column.all.size and count_named_columns(text, ';') > at_commas { ';' } else { ',' }
@@ -68,24 +80,57 @@ fn count_named_columns(text: Str, separator: csv.Separator) -> Size {
   0
 }
 
-fn read_lines(text: Str, separator: csv.Separator) -> List<Line> {
+// Reads a file that has semicolons. An amount such as 1.200 fits both styles, so only the whole
+// file can show which it has.
+fn read_in_either_style(text: Str) -> List<Row> {
+  ours = read_rows(text, ';', :ours) catch Problem.bad_amount(as_ours) {
+    return read_rows(text, ';', :swapped) catch Problem.bad_amount(as_swapped) {
+      fail Problem.bad_amount(
+        if as_swapped.progress() > as_ours.progress() { as_swapped } else { as_ours }
+      )
+    }
+  }
+
+  swapped = read_rows(text, ';', :swapped) catch Problem.bad_amount(_) { return ours }
+  if swapped != ours { fail first_difference(ours, swapped) }
+
+  ours
+}
+
+fn first_difference(ours: [Row], swapped: [Row]) -> Problem {
+  for i, row in ours {
+    (one, other) = (row.line.totals, swapped[i].line.totals)
+    if one.quantity != other.quantity { return Problem.unclear_style(row.number, :quantity) }
+    if one.value != other.value { return Problem.unclear_style(row.number, :value) }
+  }
+
+  panic("the styles differ only in their amounts")
+}
+
+// How far a style got through the file. The one that got further is likelier to be the file's own.
+fn BadAmount.progress(self) -> (Int, Int, Bool) {
+  (@row, Int(@column), @error is not :malformed(_))
+}
+
+fn read_rows(text: Str, separator: csv.Separator, style: Style) -> List<Row> {
   var reader = csv.reader(text, separator)
   names = read_column_names(edit reader, separator)
 
-  var lines = List<Line>(), rows_by_key = Map<LineKey, Int>()
+  var rows = List<Row>()
   while next_filled_row(edit reader, separator) {
-    line = read_line(reader, names)
+    line = read_line(reader, names, style)
 
     // A line that was pasted in twice could be used twice in one match.
-    if rows_by_key.get(line.key) is some(first) { fail Problem.repeated(reader.line, first) }
-    rows_by_key[line.key] = reader.line
+    if rows.first_where(row => row.line.key == line.key) is some(first) {
+      fail Problem.repeated(reader.line, first.number)
+    }
 
-    if lines.size == max_lines { fail Problem.too_many_lines }
-    lines.push(line)
+    if rows.size == max_lines { fail Problem.too_many_lines }
+    rows.push(Row { number: reader.line, line })
   }
 
-  if lines.is_empty() { fail Problem.no_lines }
-  lines
+  if rows.is_empty() { fail Problem.no_lines }
+  rows
 }
 
 fn next_filled_row(edit reader: csv.Reader, separator: csv.Separator) -> Bool {
@@ -140,7 +185,7 @@ fn english_name(heading: Str) -> Text {
   }
 }
 
-fn read_line(reader: csv.Reader, names: [Text]) -> Line {
+fn read_line(reader: csv.Reader, names: [Text], style: Style) -> Line {
   // Otherwise an amount could be cut short at a comma, or be read from another column.
   if reader.row.size != names.size {
     fail csv.ParseError { line: reader.line, kind: :wrong_cell_count }
@@ -151,8 +196,8 @@ fn read_line(reader: csv.Reader, names: [Text]) -> Line {
     label: "{as_seen(invoice)}#{as_seen(line)}",
     key: LineKey { invoice: number_key(invoice), line: number_key(line) },
     totals: Totals {
-      quantity: read_amount<Quantity>(reader, names, :quantity),
-      value: read_amount<Money>(reader, names, :value),
+      quantity: read_amount<Quantity>(reader, names, :quantity, style),
+      value: read_amount<Money>(reader, names, :value, style),
     },
   }
 }
@@ -163,9 +208,11 @@ fn number_key(cell: Str) -> Text {
   if amounts.is_digits(number) { number.trim_start_chars("0") } else { unicode.name_key(number) }
 }
 
-fn read_amount<D: Decimal>(reader: csv.Reader, names: [Text], column: Column) -> D {
+fn read_amount<D: Decimal>(reader: csv.Reader, names: [Text], column: Column, style: Style) -> D {
   cell = read_cell(reader, names, column)
-  amounts.parse<D>(cell) catch error { fail Problem.bad_amount(reader.line, column, error) }
+  amounts.parse<D>(cell, style) catch error {
+    fail Problem.bad_amount(BadAmount { row: reader.line, column, error })
+  }
 }
 
 fn read_cell(reader: csv.Reader, names: [Text], column: Column) -> Str {

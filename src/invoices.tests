@@ -1,4 +1,5 @@
 import random { Rng }
+import ./helpers { swap_marks }
 
 const header = "invoice,line,quantity,value\n"
 const semicolon_header = "invoice;line;quantity;value\n"
@@ -206,13 +207,17 @@ test "a damaged file never causes a panic" (changes: List<(u8, u8)>) {
 }
 
 // Returns a file's columns in any order, each with its heading first.
-fn columns_for(edit rng: Rng, lines: [Line]) -> List<List<Text>> {
+fn columns_for(edit rng: Rng, lines: [Line], style: Style) -> List<List<Text>> {
   var columns = [
     lines.map(line => "{line.label.cut('#').0}"),
     lines.map(line => "{line.label.cut('#').1 else ""}"),
     lines.map(line => line.totals.quantity.text()),
     lines.map(line => "\"{line.totals.value.text().with_commas()}\""),
   ].list()
+  if style is :swapped {
+    for i in 2..4 { columns[i] = columns[i].map(amount => swap_marks(amount)) }
+  }
+
   english = ["invoice", "line", "quantity", "value"]
   for i, spanish in ["factura", "partida", "cantidad", "valor"] {
     columns[i].insert(0, disguised(edit rng, pick(edit rng, [english[i], spanish])))
@@ -234,10 +239,11 @@ test "the same lines are read however the file is laid out" (seed: u32) {
     value: Money.units(rng.below(10_000_000) - 1_000_000),
   }))
 
-  columns = columns_for(edit rng, lines)
-  var rows = List.filled_by(lines.size + 1, i => columns.map(column => column[i]).join(","))
+  (separator, style) = each((",", Style.ours), (";", Style.ours), (";", Style.swapped))
+  columns = columns_for(edit rng, lines, style)
+  var rows = List.filled_by(lines.size + 1, i => columns.map(column => column[i]).join(separator))
   for _ in 0..rng.below(8) {
-    empty_row = List.filled_by(rng.below(12), _ => disguised(edit rng, "")).join(",")
+    empty_row = List.filled_by(rng.below(12), _ => disguised(edit rng, "")).join(separator)
     rows.insert(rng.below(rows.size + 1), empty_row)
   }
 
@@ -374,4 +380,97 @@ test "headings with semicolons need each column just once" {
 
 test "a cell that starts with the other separator isn't a ditto mark" {
   expect refusal(each(header + "\";\nA\",1,5,1", semicolon_header + "\",\nA\";1;5;1")) == "accepted"
+}
+
+// Each row is a quantity and a value, with a semicolon between them.
+fn with_amounts(rows: [Str]) -> Text {
+  semicolon_header + List.filled_by(rows.size, i => "A;{i};{rows[i]}\n").join("")
+}
+
+// What each text means in our style and in the swapped one, in thousandths.
+const meanings: List<(Text, Int?, Int?)> = [
+  ("40", 40_000, 40_000),
+  ("2.5", 2_500, none),
+  ("2,5", none, 2_500),
+  ("0,120", none, 120),
+  ("0.000", 0, none),
+  ("1.200", 1_200, 1_200_000),
+  ("-$1,000", -1_000_000, -1_000),
+  ("1.234", 1_234, 1_234_000),
+  ("1,234", 1_234_000, 1_234),
+  ("1.000.000", none, 1_000_000_000),
+  ("1.2.3", none, none),
+]
+
+// The figures are quantities and values in turn. Returns none unless they can all be read exactly.
+fn exact_figures(figures: [Int?]) -> List<Int>? {
+  var exact = List<Int>()
+  for i, figure in figures {
+    exact.push(try figure)
+    if i % 2 == 1 and exact[i] % 10 != 0 { return none }
+  }
+
+  exact
+}
+
+test "a file with semicolons is read exactly when its amounts have just one meaning" {
+  for choice in 0..meanings.size.pow(4) {
+    cells = List.filled_by(4, i => meanings[choice / meanings.size.pow(i) % meanings.size])
+    text = with_amounts(["{cells[0].0};{cells[1].0}", "{cells[2].0};{cells[3].0}"])
+    var readings = [cells.map(cell => cell.1), cells.map(cell => cell.2)].filter_map(
+      figures => exact_figures(figures)
+    )
+    readings.dedup()
+    match readings.size {
+      0 => expect parse(text) fails :bad_amount(_)
+      1 => expect parse(text)
+          .flat_map(line => [line.totals.quantity.units, 10 * line.totals.value.units])
+        == readings[0]
+      else => expect parse(text) fails :unclear_style(_, _)
+    }
+  }
+}
+
+test "the last amount of 48 lines can settle the style" {
+  (last, quantity) = each(("1;0.50", 1_200), ("1;0,50", 1_200_000))
+  var rows = List<Str>()
+  rows.grow_to(47, "1.200;7")
+  rows.push(last)
+  expect parse(with_amounts(rows))[0].totals.quantity.units == quantity
+}
+
+test "only amounts can settle the style, and the first that's in doubt is named" {
+  expect parse("invoice;line;quantity;value;price\n2,5;2,5;1.200;7;2,50") fails :unclear_style(
+    2,
+    :quantity,
+  )
+  expect parse(
+    semicolon_header + "\"A\nB\";1;5;7\n\nA;2;5;6,250\nA;3;1,200;7"
+  ) fails :unclear_style(5, :value)
+}
+
+test "a fault is named where it is, and not where the other style stopped" {
+  expect refusal(with_amounts(["2,5;1", "1;1", "1;8.75"]))
+    == "row 4: the value isn't a number like 1.234,50"
+  expect refusal(with_amounts(["2.5;1", "1;1", "1;8,75"]))
+    == "row 4: the value isn't a number like 1,234.50"
+  expect refusal(with_amounts(["2,5;8.75"])) == "row 2: the value isn't a number like 1.234,50"
+  expect refusal(with_amounts(["x;8,75"])) == "row 2: the quantity isn't a number like 1,234.50"
+
+  mark = each(".", ",")
+  expect refusal(with_amounts(["1;0{mark}125"])) == "row 2: the value has too many decimal places"
+  expect refusal(with_amounts(["100000000000000{mark}5;1"]))
+    .starts_with("row 2: the quantity has more than 14")
+
+  start = with_amounts(["2{mark}5;1"])
+  expect parse(start + "A;1;;1") fails :blank(3, :quantity)
+  expect parse(start + "a;00;1;1") fails :repeated(3, 2)
+  expect parse(start + "A;1;1") fails :bad_csv(csv.ParseError { line: 3, kind: :wrong_cell_count })
+  expect parse(start + List.filled_by(48, i => "B;{i};1;1\n").join("")) fails :too_many_lines
+}
+
+test "a damaged file with semicolons never causes a panic" (changes: List<(u8, u8)>) {
+  var bytes = concat([semicolon_header, "A;1;\"1.000\";-$2,500\r\nÑ;2;3;4\n"])
+  for (position, byte) in changes.first_items(3) { bytes[Int(position) % bytes.size] = byte }
+  _ = parse(bytes) catch _ {}
 }

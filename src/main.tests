@@ -4,6 +4,7 @@ import ./helpers { Small }
 
 const sample: [u8] = embed "../sample.csv"
 const header = "invoice,line,quantity,value\n"
+const semicolon_header = "invoice;line;quantity;value\n"
 
 fn with_tool(scene: fn()) {
   scenarios.run(main, autostart: false, files: [("sample.csv", sample.utf8_lossy())], scene)
@@ -579,5 +580,99 @@ test "a file with commas may have more semicolons than commas" with scenarios {
     """
   with_tool(() => {
     expect run_command("-q 10 -v 12.50", input: input) == CommandResult { stdout }
+  })
+}
+
+test "a supplier's file is read with its decimal commas" with scenarios {
+  supplier =
+    "invoice;line;description;quantity;value\r\nF-1041;1;Wire harness, long;500;6.250,00\r\n"
+      + "F-1041;2;Connector;1200;414,00\r\nF-1042;1;\"Relay; 12 V\";300;871,50\r\n"
+  stdout = """
+    Declared: quantity 800, value 7,121.50
+    Searched every combination of 3 lines.
+
+    Unique match.
+
+    Lines in the match:
+      Line      Quantity     Value
+      F-1041#1       500  6,250.00
+      F-1042#1       300    871.50
+
+    """
+  with_tool(() => {
+    scenarios.write_file("supplier.csv", supplier)
+    expect run_command("supplier.csv -q 800 -v 7121.50") == CommandResult { stdout }
+  })
+}
+
+test "swapped amounts are reported in our style, and line numbers as they were written"
+    with scenarios {
+  input = semicolon_header + "R-7;1.1;2,5;$1.234.567,89\nR-7;1.2;10;40\nNC-3;1;-0,25;-$1.234,50\n"
+  stdout = """
+    Declared: quantity 2.25, value 1,233,333.39
+    Searched every combination of 3 lines.
+
+    Unique match.
+
+    Lines in the match:
+      Line     Quantity         Value
+      R-7#1.1       2.5  1,234,567.89
+      NC-3#1      -0.25     -1,234.50
+
+    """
+  with_tool(() => {
+    expect run_command("-q 2.25 -v 1233333.39", input: input) == CommandResult { stdout }
+  })
+}
+
+test "conditions work on a file with semicolons" with scenarios {
+  input = semicolon_header + "A;1;10;25,50\nA;2;20;51,00\nB;1;30;76,50\nB;2;5;12,75\n"
+  stdout = """
+    Declared: quantity 30, value 76.50
+    Searched every combination of 4 lines.
+
+    Conditions:
+      Whole invoices only
+    Matches without these conditions: 2
+
+    Unique match under these conditions.
+
+    Lines in the match:
+      Line  Quantity  Value
+      A#1         10  25.50
+      A#2         20  51.00
+
+    """
+  with_tool(() => {
+    expect run_command("-q 30 -v 76.50 --whole-invoices", input: input) == CommandResult { stdout }
+  })
+}
+
+test "a file that mixes the styles, or could have either, is refused" with scenarios {
+  with_tool(() => {
+    expect run_command(
+      "-q 10 -v 12.50",
+      input: semicolon_header + "F-1;1;10;12,50\nF-1;2;20;8.75\n",
+    ) == refused("row 3: the value isn't a number like 1.234,50")
+    expect run_command(
+      "-q {each("1200", "1.2")} -v 414",
+      input: semicolon_header + "F-1;1;1.200;414\n",
+    )
+      == refused(
+        "row 2: the quantity could have decimals or thousands, "
+          + "so write one value with its cents, as in 414.00 or 414,00"
+      )
+  })
+}
+
+test "a file with commas and the declaration take only our style" with scenarios {
+  input = semicolon_header + "F-1;1;10;12,50\n"
+  with_tool(() => {
+    expect run_command("-q 10 -v 12.50", input: header + "F-1,1,10,\"12,50\"\n")
+      == refused("row 2: the value isn't a number like 1,234.50")
+    expect run_command("-q 10 -v 12,50", input: input)
+      == refused("--value isn't a number like 1,234.50")
+    expect run_command("-q 10,0 -v 12.50", input: input)
+      == refused("--quantity isn't a number like 1,234.50")
   })
 }
