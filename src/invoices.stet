@@ -58,7 +58,25 @@ pub fn parse(bytes: [u8]) -> List<Line> {
 }
 
 fn read_file(text: Str) -> List<Row> {
+  // A file with commas is only read in our style, and one with semicolons in a style that it fits.
+  claim if succeeds {
+    reading(text, separator_of(text), :ours) == some(result)
+      or (separator_of(text) == ';' and reading(text, ';', :swapped) == some(result))
+  }
+
+  // Nothing is guessed, since no style that fits the file would give other amounts.
+  claim if succeeds and separator_of(text) == ';' {
+    every style: Style {
+      if reading(text, ';', style) is some(rows) { rows == result }
+    }
+  }
+
   if separator_of(text) == ',' { read_rows(text, ',', :ours) } else { read_in_either_style(text) }
+}
+
+// The file's rows, if it fits this separator and style.
+spec fn reading(text: Str, separator: csv.Separator, style: Style) -> List<Row>? {
+  some(read_rows(text, separator, style)) catch _ { none }
 }
 
 // If neither gives all the columns, the one that gives more shows which is really missing.
