@@ -54,6 +54,12 @@ expect_line 'Ambiguous: 30,957,699,535,776 matches.'
 "$PROGRAM" in -q $largest -v $largest --max-lines 4 > out
 expect_line 'Ambiguous: 6,648 matches under these conditions.'
 
+# Those lines give the same report with semicolons, in either style.
+for amount in 99,999,999,999,999.00 99.999.999.999.999,00; do
+  sed "s/,/;/g; s/$largest/$amount/g" in | "$PROGRAM" -q $largest -v $largest --max-lines 4 > again
+  diff out again
+done
+
 # With conditions, 40 lines have to be done in 10 seconds.
 narrow() { (ulimit -t 10; exec "$PROGRAM" in "$@") > out; }
 
