@@ -66,7 +66,7 @@ A NAME is refused if it fits nothing, or more than one invoice or line, as it ca
 match. The whole file is still checked, and lines that are ruled out count toward its 48.
 
 ## Input
-Give it up to 48 lines, as comma-separated values in a file or on standard input.
+Give it up to 48 lines, as CSV with commas or semicolons, in a file or on standard input.
 - The first row names the columns `invoice`, `line`, `quantity` and `value`, or `factura`, `partida`,
   `cantidad` and `valor`, in any order. Other columns are ignored.
 - The value is the whole line's, not the price of a unit, and is in the declaration's currency.
@@ -74,11 +74,24 @@ Give it up to 48 lines, as comma-separated values in a file or on standard input
   have three decimal places, and a value two. Leave the `$` off on the command line, where the shell
   would take it for a variable.
 
+**Semicolons.** Files from suppliers in Europe and Brazil are read as they come. If the headings name
+all four columns only when they're divided at semicolons, every row is divided there. A comma then
+needs no quotes, and a quoted cell may have a semicolon.
+- Such a file has all its amounts in our style, as in `6,250.00`, or all with the comma and the point
+  swapped, as in `6.250,00`. The minus sign, the `$` and the limits on digits are the same in both.
+- A file that fits neither style, such as one that mixes them, is refused. The message gives a row.
+- So is one that fits both with different amounts, as when a quantity is `1.200` and the other amounts
+  have no comma or point. That could be 1.2 or 1200. To settle it, write any one value with its cents
+  in the supplier's style, as in `414.00` or `414,00`.
+- A value can't have three decimal places, so `1.234` there fits only the swapped style, and `1,234`
+  only ours. Either means 1234.
+- Files with commas, `--quantity` and `--value` take only our style, and reports are written in it.
+
 **Ditto marks.** CSV takes a bare `"` for the start of a long cell, which would merge rows. So a file
 is refused if a quoted cell, in any column, runs over more than one line, and its opening quote is
-followed, apart from spaces, by a comma or the end of the line. The message gives the row where the
-merged row begins.
-- A real cell is refused too if it starts with a line break, or has one and starts with a comma.
+followed, apart from spaces, by the file's separator or the end of the line. The message gives the row
+where the merged row begins.
+- A real cell is refused too if it starts with a line break, or has one and starts with the separator.
 - Other cells with line breaks are read. So a quote that's left open, as in `"Bolt`, can still merge
   its row with a later one that has a quote, even a ditto mark. Only the count of lines shows it.
 - A ditto mark that a spreadsheet saved as `""""` is read as the text `"`. It never stands for the
@@ -169,8 +182,13 @@ those you needn't read the rest, which proves each shortcut on the way: the comm
 hash, the rounded weights, the blind hash, the slices, the filters, both tables, and treating an
 invoice as one line.
 
-The proofs start from the amounts that were read, and end before a number or a table is written out.
-They're about a run that finishes. That the search never hangs, or stops at an overflow or another
+It's also proved that a file's style is never guessed. If a file with semicolons is accepted, it was
+read whole in one style, and reading it in the other either fails or gives the same lines. A file with
+commas is only read in ours. Choosing the separator, reading a file in a given style, and that a good
+file is accepted are only tested.
+
+The other proofs start from the amounts that were read, and end before a number or a table is written
+out. All are about a run that finishes. That the search never hangs, or stops at an overflow or another
 run-time check, is only tested.
 
 **Checked on every run:** how the matches are listed isn't proved. So before each is printed, it's
@@ -192,6 +210,7 @@ each, so a list that `--all` finishes has one row for every match.
 - Reading the file and the command line, which includes never rounding an amount, and the rules for
   ditto marks, repeated lines and encodings. The proofs take each row that was read to be a different
   invoice line.
+- That the same lines give the same report with commas or with semicolons, in either style.
 - That lost output exits with 2, whether it's a report or the help.
 - How the counts, the named lines, the tables and the list are worded, and that each part of the
   report is printed once it's made.

@@ -14,9 +14,11 @@ import ./report
 import ./search
 
 // Finds which invoice lines add up to a customs declaration. FILE, or else standard input, is a CSV
-// with the columns invoice, line, quantity and value, and up to 48 lines. To narrow the matches,
-// give any of the conditions --with, --without, --whole-invoices and --max-lines, which the report
-// then states. A NAME is one line, as in F-1041#2, or an invoice number, which means all its lines.
+// with the columns invoice, line, quantity and value, and up to 48 lines. It may have commas or
+// semicolons between its cells. Amounts are written as 1,234.50, but a file with semicolons may
+// have them all as 1.234,50 instead. To narrow the matches, give any of the conditions --with,
+// --without, --whole-invoices and --max-lines, which the report then states. A NAME is one line, as
+// in F-1041#2, or an invoice number, which means all its lines.
 data Options {
   file: cli.FileOrDash?,
   quantity: Text,         // the declared quantity

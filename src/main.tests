@@ -97,6 +97,7 @@ test "the help is printed whole" with scenarios {
     outcome = run_command(each("--help", "-h"))
     expect outcome.exit_code == 0 and outcome.stderr == ""
     expect outcome.stdout.starts_with("usage: invoice-finder [options] [FILE]\nFinds which")
+    expect outcome.stdout.contains("semicolons") and outcome.stdout.contains("1.234,50")
     expect outcome.stdout.contains("whatever the limit\n  --with NAME ")
     expect outcome.stdout.ends_with("at most N lines in all (1 to 48)\n  -h, --help\n")
   })
