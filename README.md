@@ -161,42 +161,43 @@ With conditions, they're slowest when `--max-lines` is high and most subsets tie
 took up to 0.6 s, even with billions of matches, and 48 took up to 9 s.
 
 ## What's proved, checked and tested
-**Proved,** for any lines, declaration and tuning, in both forms of the search:
+**Proved,** for any lines and declaration:
 - The count is the number of sets of the lines that add up to the declaration, in both units and
   cents. None is missed or counted twice, even if others have the same totals.
-- With conditions, it's the number of those sets that meet them all, in any combination, and the
-  rest of this list goes by those. The count without the conditions is right too.
+- With conditions, it's the number of those sets that meet them all, and the rest of this list goes
+  by those. The count without the conditions is right too.
 - The verdict is "Unique match" exactly when there's one such set, and "No match" exactly when
   there's none. Either ends in "under these conditions" exactly when there are any.
-- After a report, the exit code is 1 if there's none, and otherwise 0.
-- The lines that are chosen for "Lines in every match" and "Lines in only some matches" are exactly
-  those, going by all the matches, listed or not.
-- The search is of the lines, the declaration and the conditions that were read.
-- If it had conditions, the text that's made for the verdict starts with a row for each of them.
-- The search never asks for a table of counts that's over its limit, which is set at 16 MB. No limit
-  is proved for the rest of its memory.
+- After a report, the exit code is 1 if there's no match, and otherwise 0.
+- The lines that are chosen for "Lines in every match" and "Lines in only some matches" are the right
+  ones, going by all the matches, listed or not.
+- The search uses the lines, the declaration and the conditions that were read.
+- Each of those conditions gets a row above the verdict.
+- When the lines have about one price, the search never asks for a table of counts of over 16 MB. No
+  other limit on memory is proved.
 
-The claim on `Matches` in src/search.stet says what's proved of the search, by trying every set of
-the lines, and `Conditions.allow` in src/conditions.stet says which sets meet the conditions. To trust
-those you needn't read the rest, which proves each shortcut on the way: the common unit, the perfect
-hash, the rounded weights, the blind hash, the slices, the filters, both tables, and treating an
-invoice as one line.
+To check these, start with the claim on `Matches` in src/search.stet, which compares the search with
+trying every set of the lines, and `Conditions.allow` in src/conditions.stet, which says which sets
+meet the conditions. You needn't read the proofs of the search's shortcuts.
 
-It's also proved that a file's style is never guessed. If a file with semicolons is accepted, it was
-read whole in one style, and reading it in the other either fails or gives the same lines. A file with
-commas is only read in ours. Choosing the separator, reading a file in a given style, and that a good
-file is accepted are only tested.
+**Proved of a file's style:**
+- If a file with semicolons is accepted, it was read whole in one style, and reading it in the other
+  either fails or gives the same lines.
+- A file with commas is only read in our style.
 
-The other proofs start from the amounts that were read, and end before a number or a table is written
-out. All are about a run that finishes. That the search never hangs, or stops at an overflow or another
-run-time check, is only tested.
+That doesn't prove that the style is the one the supplier meant, and which amounts fit a style is only
+tested. Take care with values that have three digits after their only mark. With semicolons, `12,345`
+can only be read as 12345, but `6.250` is read as 6.25 if another value is `414.00`.
 
-**Checked on every run:** how the matches are listed isn't proved. So before each is printed, it's
+**Where the proofs stop.** Apart from those on style, they start from the amounts that were read, and
+end before a number, a table or a match is written out. All are about a run that finishes. That the
+search never hangs, or stops at an overflow or another run-time check, is only tested.
+
+**Checked on every run:** finding the matches to list isn't proved. So before each is printed, it's
 added up again from its lines and tested against the conditions, and has to come after the one before
-it. The program stops if it doesn't pass, or if the matches run out before the count or the limit.
-It's proved that those that pass are real matches that meet the conditions, with no line used twice,
-that they're all different, and that they're as many as the count or the limit. A row is made for
-each, so a list that `--all` finishes has one row for every match.
+it. The program stops if one doesn't pass, or if the matches run out early. It's proved that these
+checks are enough: a list that finishes has only real matches that meet the conditions, each once and
+with no line used twice, and only the limit leaves any out.
 
 **Only tested:**
 - That the list passes those checks, and that a shortened one has the first matches. It's compared
@@ -207,9 +208,9 @@ each, so a list that `--all` finishes has one row for every match.
 - Turning the options into conditions: which lines a NAME means, which rows are one invoice, and what's
   refused.
 - That 40 lines with conditions take under 10 seconds.
-- Reading the file and the command line, which includes never rounding an amount, and the rules for
-  ditto marks, repeated lines and encodings. The proofs take each row that was read to be a different
-  invoice line.
+- Reading the file and the command line. That includes accepting a good file, choosing the separator,
+  never rounding an amount, and the rules for ditto marks, repeated lines and encodings. The proofs
+  take each row that was read to be a different invoice line.
 - That the same lines give the same report with commas or with semicolons, in either style.
 - That lost output exits with 2, whether it's a report or the help.
 - How the counts, the named lines, the tables and the list are worded, and that each part of the
