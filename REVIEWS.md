@@ -51,3 +51,44 @@ behind the first five. A `/` divides rows.
    for `414,00`, the first is a unique match. Only the missing line end shows it, and CSV allows that.
 7. **Two slips in a row can cancel.** Under `invoice,line,quantity,value,note`, the typed row
    `F,2,20,1,250.00` has no quotes and no note. Its value is read as 1.00.
+
+## 2027-01-08, of 037b085
+A second review, of what the first left out. No new bug. The one above, with `6.250`, is still there.
+
+**What I tried**
+- 5,600 files of 18 to 48 lines, with and without conditions, against a separate search. The whole
+  report always agreed, including the order of up to 40,000 listed matches. Over 1,400 had more matches
+  than a search holds. Another 188 agreed under valgrind, without AVX-512 and with no memory error.
+- 224,000 small files against a separate reader, with odd amounts, quoting, column orders, a CSV inside
+  a cell, and NAMEs with `#`, zeros or accents. The amounts, the named lines, the refusals and the row
+  given for a wrong or unclear style all agreed. That reader allowed extra zeros, as in `6.250`.
+  The 74,000 with commas gave the same output as 5529596, from before semicolons were read.
+- 18,000 files that were made or mutated to be slow, such as those whose first matches end late. With
+  `--max-lines`, 40 lines took up to 1.2 s and 48 up to 17 s (13 s on an idle machine), where
+  README.md's trials have 0.6 s and 9 s. The slowest had 32 equal lines mixed with 11 credits, and
+  5 larger lines last. Without conditions, none took over 1.4 s.
+- By hand: odd options, negative declarations, a million empty rows, 16,384 columns, signals, slow
+  pipes, a limit on the output's size, a file replaced during a run, and listing 20 million matches.
+
+### For the owner to decide
+I saw the first five give a misleading verdict with no warning. A `/` divides rows.
+1. **Following the program's own advice can give a false unique match.** With `-q 1200 -v 414`,
+   `F-1;1;1.200;414 / F-2;1;800;276 / F-2;2;400;138` is refused: "write one value with its cents, as in
+   414.00 or 414,00". Staff who write `414.00`, their own style, turn 1.200 into 1.2. They get a unique
+   match of F-2's lines, in a report that doesn't show F-1#1. With `414,00` there are two matches. Only
+   README.md says to use the supplier's style. Should the message say what each choice means?
+2. **A subtotal is read as a line if it has anything in the line column.** With
+   `A,1,5,10 / A,2,7,20 / A,Total,12,30`, `-q 17 -v 40` gives a unique match of A#1 and A#Total, which
+   counts line 1's goods twice. `-q 12 -v 30 --whole-invoices` gives no match, though that's invoice A.
+3. **The gaps in comparing invoice numbers also reach the conditions,** though README.md warns only of
+   repeats. With `F-1,1,5,10 / F–1,2,7,20`, where the second has a long dash, line 2 alone is a unique
+   match under `--without F-1` or `--whole-invoices`. The other way round, two long numbers that a
+   spreadsheet saved as `1.23E+22` become one invoice, and `--whole-invoices` loses a match.
+4. **The declaration takes extra zeros too.** `-v 6.250`, as a European supplier writes 6250, is read as
+   6.25 and gives "No match.", while `-v 6.251` is refused. Only "Declared" shows it. This is best
+   settled along with the bug above.
+5. **Currencies are added together.** README.md asks for one currency, but a `currency` column is
+   ignored like any other, so 10 EUR and 20 USD are a unique match for a value of 30.
+6. **Some exports are refused with "the first row has no column named invoice",** though the headings
+   look right in a spreadsheet: one in UTF-16, or one that starts with Excel's `sep=;` line. That's
+   safe, but staff may go on retyping them, as they may files with `€` or `R$`, which are refused too.
