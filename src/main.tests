@@ -677,3 +677,15 @@ test "a file with commas and the declaration take only our style" with scenarios
       == refused("--quantity isn't a number like 1,234.50")
   })
 }
+
+test "the refusal of an unclear style says what each choice means" with scenarios {
+  input = semicolon_header + "F-1;1;1.200;414\nF-2;1;800;276\nF-2;2;400;138\n"
+  with_tool(() => {
+    expect run_command("-q 1200 -v 414", input: input) == refused(
+      "row 2: the quantity 1.200 could have decimals or thousands. Write one value with its "
+        + "cents: as in 414,00 if the supplier means thousands, or 414.00 if decimals"
+    )
+    expect run_command("-q 1200 -v 414", input: input.replace(";414", ";414,00")).stdout
+      .contains("Ambiguous: 2 matches.")
+  })
+}
