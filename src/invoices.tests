@@ -474,3 +474,30 @@ test "a damaged file with semicolons never causes a panic" (changes: List<(u8, u
   for (position, byte) in changes.first_items(3) { bytes[Int(position) % bytes.size] = byte }
   _ = parse(bytes) catch _ {}
 }
+
+// Returns what stands between two pieces of a message.
+fn quoted(message: Str, before: Str, after: Str) -> Text? {
+  (inside, rest) = (try message.cut_text(before).1).cut_text(after)
+  if rest is none { none } else { inside }
+}
+
+test "following a refusal's advice gives the amount the meaning that was chosen" (seed: u32) {
+  var rng = random.new(seed)
+  digits = 1000 + rng.below(each(9_000, 999_000))
+  (prefix, sign) = each(("", 1), ("$", 1), ("-$", -1))
+  written = "{prefix}{digits / 1000}{each(".", ",")}{(digits % 1000).zero_pad(3)}"
+  at = rng.below(5)
+  text = semicolon_header
+    + List.filled_by(at, i => "A;{i};5;7\n").join("")
+    + "B;1; {written} ;7\nB;2;9.999;7\n"
+
+  message = refusal(text)
+  expect quoted(message, "row {at + 2}: the quantity ", " could") == written
+
+  (example, thousandths) = each(
+    (quoted(message, "as in ", " if the supplier means thousands"), 1000 * digits),
+    (quoted(message, "thousands, or ", " if decimals"), digits),
+  )
+  lines = parse("{text}C;1;1;{example else panic("the advice has both choices")}")
+  expect lines[at].totals.quantity.units == sign * thousandths
+}
