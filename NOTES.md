@@ -52,8 +52,9 @@ The rest:
 - If neither commas nor semicolons give all four headings, the message goes by whichever gives more
   of them, or by commas in a tie.
 - Whether a row is empty goes by the file's own separator, so `,,,` isn't in a file with semicolons.
-- If a file fits neither style, the message names the first amount by which both are ruled out. If it
-  fits both, it names the first on which they differ, unless the file has another fault.
+- If a file fits neither style, the message names the first amount by which both are ruled out.
+- A file's other faults are reported before an unclear style. Of two two-way amounts in one row, the
+  quantity counts as the first, whatever the order of the columns.
 - The declaration and the conditions never help to choose a file's style.
 - Matches that end on an earlier line of the file are listed first.
 - A unique match is always shown, even with `--limit 0`.

@@ -81,8 +81,9 @@ needs no quotes, and a quoted cell may have a semicolon.
   swapped, as in `6.250,00`. The minus sign, the `$` and the limits on digits are the same in both.
 - A file that fits neither style, such as one that mixes them, is refused. The message gives a row.
 - So is one that fits both with different amounts, as when a quantity is `1.200` and the other amounts
-  have no comma or point. That could be 1.2 or 1200. To settle it, write any one value with its cents
-  in the supplier's style, as in `414.00` or `414,00`.
+  have no comma or point. That could be 1.2 or 1200. The message names the first such amount. To settle
+  it, write any one value with its cents in the supplier's style. For `1.200`, that's `414,00` if the
+  supplier means thousands, or `414.00` if decimals. For `1,200`, it's the other way round.
 - A value can't have three decimal places, so `1.234` there fits only the swapped style, and `1,234`
   only ours. Either means 1234.
 - Files with commas, `--quantity` and `--value` take only our style, and reports are written in it.

@@ -89,9 +89,8 @@ pub fn AmountError.message(self) -> Text {
 // Reads an amount such as 1234.5 or -$1,234.50, with the marks of the given style. An exponent is
 // refused, since a spreadsheet that writes 1.23E+11 has already dropped digits.
 pub fn parse<D: Decimal>(text: Str, style: Style = :ours) -> D {
-  signed = text.trim()
-  sign = if signed.starts_with("-") { "-" } else { "" }
-  (grouped, after_mark) = signed.trim_prefix("-").trim_prefix("$").cut(style.decimal_mark)
+  sign = if text.trim().starts_with("-") { "-" } else { "" }
+  (grouped, after_mark) = unsigned(text).cut(style.decimal_mark)
   whole = ungrouped(grouped, style.thousands_mark) else fail AmountError.malformed(style)
   fraction = after_mark else ""
   if not is_digits(whole + fraction) { fail AmountError.malformed(style) }
@@ -100,14 +99,27 @@ pub fn parse<D: Decimal>(text: Str, style: Style = :ours) -> D {
   D.read("{sign}{whole}.{fraction}") else fail AmountError.too_precise
 }
 
+const marks = ascii_set(",.")
+
+// An amount is two-way if its only comma or point could mark either decimals or thousands, as in
+// 6.250 or 12,345. It makes no difference how many places it's allowed.
+pub fn is_two_way(text: Str) -> Bool {
+  (before, some(after)) = unsigned(text).cut_in(marks) else return false
+  is_digits(before + after) and is_first_group(before) and after.size == 3
+}
+
+fn unsigned(text: Str) -> Str { text.trim().trim_prefix("-").trim_prefix("$") }
+
 // Returns none unless the marks are between thousands. The one in 12,50 or 0,125 is a decimal
 // comma, and dropping it would change the amount.
 fn ungrouped(whole: Str, mark: Ascii) -> Text? {
   (first, some(rest)) = whole.cut(mark) else return whole
-  if not (1 <= first.size <= 3) or first.starts_with("0") { return none }
+  if not is_first_group(first) { return none }
   if rest.split(mark).any(group => group.size != 3) { return none }
 
   whole.split(mark).list().join("")
 }
+
+fn is_first_group(digits: Str) -> Bool { 1 <= digits.size <= 3 and not digits.starts_with("0") }
 
 pub fn is_digits(text: Str) -> Bool { not text.is_empty() and text.bytes.all(c => c.is_digit()) }

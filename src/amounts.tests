@@ -85,3 +85,23 @@ fn expect_same_as_plain(text: Str, more_characters: Int) {
 test "every short text is read exactly or refused, as the plain version has it" {
   expect_same_as_plain(each("", "12", "-$1,", "12,34"), 5)
 }
+
+// Returns the text with each ending of up to this many characters.
+fn with_endings(text: Str, more_characters: Int) -> List<Text> {
+  if more_characters == 0 { return [text] }
+
+  var texts: List<Text> = [text]
+  for next in ["0", "7", ",", "."] { texts += with_endings(text + next, more_characters - 1) }
+  texts
+}
+
+// What the text means in each style that it fits. A quantity has the places for any two-way amount.
+fn meanings_of(text: Str) -> Set<Quantity> {
+  Set.of(Style.all.filter_map(style => some(parse<Quantity>(text, style)) catch _ { none }))
+}
+
+test "an amount is two-way exactly when the styles give it two meanings" {
+  for text in with_endings(each("", " -$", "$-", "x", "12", "123"), 5) {
+    expect (text, is_two_way(text)) == (text, meanings_of(text).size == 2)
+  }
+}

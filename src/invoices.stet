@@ -22,6 +22,9 @@ pub table Column | spanish: Str {
   value          | "valor"
 }
 
+// A quantity or a value, as the file has it.
+pub data WrittenAmount { row: Int, column: Column, text: Text }
+
 pub data BadAmount { row: Int, column: Column, error: AmountError }
 
 // A row is a line of the file, counted from 1.
@@ -31,7 +34,7 @@ pub type Problem =
   | missing_column(Column)
   | blank(row: Int, Column)
   | bad_amount(BadAmount)
-  | unclear_style(row: Int, Column)
+  | unclear_style(WrittenAmount)
   | repeated(row: Int, first_row: Int)
   | no_lines
   | too_many_lines
@@ -43,12 +46,23 @@ pub fn Problem.message(self) -> Text {
     :missing_column(column) => "the first row has no column named {column.name} or {column.spanish}"
     :blank(row, column) => "row {row}: the {column.name} is blank"
     :bad_amount(bad) => "row {bad.row}: the {bad.column.name} {bad.error.message()}"
-    :unclear_style(row, column) => "row {row}: the {column.name} could have decimals or thousands, "
-      + "so write one value with its cents, as in 414.00 or 414,00"
+    :unclear_style(two_way) => ask_for_style(two_way)
     :repeated(row, first_row) => "row {row}: this invoice line is already in row {first_row}"
     :no_lines => "there are no invoice lines"
     :too_many_lines => "there are more than {max_lines} invoice lines"
   }
+}
+
+fn ask_for_style(two_way: WrittenAmount) -> Text {
+  (if_thousands, if_decimals) = if two_way.text.has('.') {
+    ("414,00", "414.00")
+  } else {
+    ("414.00", "414,00")
+  }
+
+  "row {two_way.row}: the {two_way.column.name} {two_way.text} could have decimals or thousands. "
+    + "Write one value with its cents: as in {if_thousands} if the supplier means thousands, "
+    + "or {if_decimals} if decimals"
 }
 
 pub fn parse(bytes: [u8]) -> List<Line> {
@@ -110,19 +124,33 @@ fn read_in_either_style(text: Str) -> List<Row> {
   }
 
   swapped = read_rows(text, ';', :swapped) catch Problem.bad_amount(_) { return ours }
-  if swapped != ours { fail first_difference(ours, swapped) }
+  if swapped != ours {
+    fail Problem.unclear_style(
+      written_amounts(text).first_where(amount => amounts.is_two_way(amount.text))
+        else panic("only a two-way amount has a meaning in each style")
+    )
+  }
 
   ours
 }
 
-fn first_difference(ours: [Row], swapped: [Row]) -> Problem {
-  for i, row in ours {
-    (one, other) = (row.line.totals, swapped[i].line.totals)
-    if one.quantity != other.quantity { return Problem.unclear_style(row.number, :quantity) }
-    if one.value != other.value { return Problem.unclear_style(row.number, :value) }
+// Returns each row's quantity and then its value, from a file that has semicolons.
+fn written_amounts(text: Str) -> List<WrittenAmount> {
+  var reader = csv.reader(text, ';')
+  names = read_column_names(edit reader, ';')
+
+  var written = List<WrittenAmount>()
+  while next_filled_row(edit reader, ';') {
+    for column in [Column.quantity, :value] {
+      written.push(WrittenAmount {
+        row: reader.line,
+        column,
+        text: read_cell(reader, names, column),
+      })
+    }
   }
 
-  panic("the styles differ only in their amounts")
+  written
 }
 
 // How far a style got through the file. The one that got further is likelier to be the file's own.

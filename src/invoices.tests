@@ -426,7 +426,7 @@ test "a file with semicolons is read exactly when its amounts have just one mean
       1 => expect parse(text)
           .flat_map(line => [line.totals.quantity.units, 10 * line.totals.value.units])
         == readings[0]
-      else => expect parse(text) fails :unclear_style(_, _)
+      else => expect parse(text) fails :unclear_style(_)
     }
   }
 }
@@ -441,12 +441,11 @@ test "the last amount of 48 lines can settle the style" {
 
 test "only amounts can settle the style, and the first that's in doubt is named" {
   expect parse("invoice;line;quantity;value;price\n2,5;2,5;1.200;7;2,50") fails :unclear_style(
-    2,
-    :quantity,
+    WrittenAmount { row: 2, column: :quantity, text: "1.200" }
   )
   expect parse(
     semicolon_header + "\"A\nB\";1;5;7\n\nA;2;5;6,250\nA;3;1,200;7"
-  ) fails :unclear_style(5, :value)
+  ) fails :unclear_style(WrittenAmount { row: 5, column: :value, text: "6,250" })
 }
 
 test "a fault is named where it is, and not where the other style stopped" {

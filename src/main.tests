@@ -660,8 +660,8 @@ test "a file that mixes the styles, or could have either, is refused" with scena
       input: semicolon_header + "F-1;1;1.200;414\n",
     )
       == refused(
-        "row 2: the quantity could have decimals or thousands, "
-          + "so write one value with its cents, as in 414.00 or 414,00"
+        "row 2: the quantity 1.200 could have decimals or thousands. Write one value with its "
+          + "cents: as in 414,00 if the supplier means thousands, or 414.00 if decimals"
       )
   })
 }
