@@ -689,3 +689,16 @@ test "the refusal of an unclear style says what each choice means" with scenario
       .contains("Ambiguous: 2 matches.")
   })
 }
+
+test "a value with too many places for one style doesn't choose the other" with scenarios {
+  first_row = each("F-1;1;2;12,345\n", "F-1;1;2;12,345\nF-2;1;1;12.345\n")
+  last_row = "F-1;2;10,000;414,000\n"
+  advice = "could have decimals or thousands. Write one value with its cents: "
+    + "as in 414.00 if the supplier means thousands, or 414,00 if decimals"
+  with_tool(() => {
+    expect run_command("-q 10 -v 414", input: semicolon_header + "F-1;1;2,500;12,345\n" + last_row)
+      == refused("row 2: the quantity 2,500 {advice}")
+    expect run_command("-q 10 -v 414", input: semicolon_header + first_row + last_row)
+      == refused("row 2: the value 12,345 {advice}")
+  })
+}
