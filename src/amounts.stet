@@ -108,6 +108,9 @@ pub fn is_two_way(text: Str) -> Bool {
   is_digits(before + after) and is_first_group(before) and after.size == 3
 }
 
+// An amount that has a comma or point, and isn't two-way, fits one style at most.
+pub fn shows_style(text: Str) -> Bool { text.find_in(marks) is not none and not is_two_way(text) }
+
 fn unsigned(text: Str) -> Str { text.trim().trim_prefix("-").trim_prefix("$") }
 
 // Returns none unless the marks are between thousands. The one in 12,50 or 0,125 is a decimal

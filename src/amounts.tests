@@ -96,12 +96,19 @@ fn with_endings(text: Str, more_characters: Int) -> List<Text> {
 }
 
 // What the text means in each style that it fits. A quantity has the places for any two-way amount.
-fn meanings_of(text: Str) -> Set<Quantity> {
-  Set.of(Style.all.filter_map(style => some(parse<Quantity>(text, style)) catch _ { none }))
+fn meanings_of(text: Str) -> List<Quantity> {
+  Style.all.filter_map(style => some(parse<Quantity>(text, style)) catch _ { none })
 }
 
 test "an amount is two-way exactly when the styles give it two meanings" {
   for text in with_endings(each("", " -$", "$-", "x", "12", "123"), 5) {
-    expect (text, is_two_way(text)) == (text, meanings_of(text).size == 2)
+    expect (text, is_two_way(text)) == (text, Set.of(meanings_of(text)).size == 2)
+  }
+}
+
+test "an amount that can be read shows a style exactly when it fits just one" {
+  for text in with_endings(each("", " -$", "12", "1,234", "1.234"), 5) {
+    count = meanings_of(text).size
+    if count > 0 { expect (text, shows_style(text)) == (text, count == 1) }
   }
 }

@@ -85,6 +85,12 @@ fn read_file(text: Str) -> List<Row> {
     }
   }
 
+  // Nor does the style rest on two-way amounts. If there are any, another amount has a mark.
+  claim if succeeds and separator_of(text) == ';' {
+    written_amounts(text).all(amount => not amounts.is_two_way(amount.text))
+      or written_amounts(text).any(amount => amounts.shows_style(amount.text))
+  }
+
   if separator_of(text) == ',' { read_rows(text, ',', :ours) } else { read_in_either_style(text) }
 }
 

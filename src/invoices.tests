@@ -413,7 +413,7 @@ fn exact_figures(figures: [Int?]) -> List<Int>? {
   exact
 }
 
-test "a file with semicolons is read exactly when its amounts have just one meaning" {
+test "a file with semicolons is read exactly when it fits a style that isn't in doubt" {
   for choice in 0..meanings.size.pow(4) {
     cells = List.filled_by(4, i => meanings[choice / meanings.size.pow(i) % meanings.size])
     text = with_amounts(["{cells[0].0};{cells[1].0}", "{cells[2].0};{cells[3].0}"])
@@ -421,13 +421,22 @@ test "a file with semicolons is read exactly when its amounts have just one mean
       figures => exact_figures(figures)
     )
     readings.dedup()
-    match readings.size {
-      0 => expect parse(text) fails :bad_amount(_)
-      1 => expect parse(text)
-          .flat_map(line => [line.totals.quantity.units, 10 * line.totals.value.units])
-        == readings[0]
-      else => expect parse(text) fails :unclear_style(_)
+
+    // A style is only shown by an amount that the other style can't read, however many places.
+    first_two_way = cells.find_where(cell => cell.1 is some(a) and cell.2 is some(b) and a != b)
+    if first_two_way is some(at) and cells.all(cell => cell.1 is not none and cell.2 is not none) {
+      column = if at % 2 == 0 { "quantity" } else { "value" }
+      expect refusal(text).starts_with("row {2 + at / 2}: the {column} {cells[at].0} could have")
+      continue
     }
+
+    if readings.is_empty() {
+      expect parse(text) fails :bad_amount(_)
+      continue
+    }
+
+    units = parse(text).flat_map(line => [line.totals.quantity.units, 10 * line.totals.value.units])
+    expect readings == [units]
   }
 }
 
