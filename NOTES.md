@@ -1,10 +1,7 @@
 # Notes
 
 ## Open questions about the spec
-- What if a file with semicolons fits both styles, with different amounts? A quantity of 1.200 is 1.2
-  or 1200, and the other amounts may all be whole. Choosing would break rule 6, so it's refused.
-- Should the limits on digits be enough to settle the style? They are today. A value of 1.234 has too
-  many places for ours, so it's read as 1234 if the rest of a file with semicolons allows that.
+None.
 
 ## Rules that must always hold
 1. Every match adds up exactly to the declaration, in both units and cents.
@@ -21,6 +18,8 @@
 11. A file whose headings name all four columns when divided at commas is divided at commas, and takes
     only our style of amounts, whatever semicolons it has.
 12. A report on a file with semicolons is the one that the same lines give in a file with commas.
+13. A two-way amount never settles a file's style. That's one whose only comma or point could mark
+    either decimals or thousands, as in 6.250 or 12,345.
 
 ## Other rules
 The owner has settled these seven:
@@ -53,8 +52,8 @@ The rest:
   of them, or by commas in a tie.
 - Whether a row is empty goes by the file's own separator, so `,,,` isn't in a file with semicolons.
 - If a file fits neither style, the message names the first amount by which both are ruled out.
-- A file's other faults are reported before an unclear style. Of two two-way amounts in one row, the
-  quantity counts as the first, whatever the order of the columns.
+- A file's other faults are reported before an unclear style, unless it has two-way values with both
+  marks. Of two two-way amounts in one row, the quantity is the first, whatever the columns' order.
 - The declaration and the conditions never help to choose a file's style.
 - Matches that end on an earlier line of the file are listed first.
 - A unique match is always shown, even with `--limit 0`.

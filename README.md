@@ -74,18 +74,19 @@ Give it up to 48 lines, as CSV with commas or semicolons, in a file or on standa
   have three decimal places, and a value two. Leave the `$` off on the command line, where the shell
   would take it for a variable.
 
+**Two-way amounts.** An amount is two-way if its only comma or point could mark either decimals or
+thousands, as in `6.250` or `12,345`. `0.125`, `6250.000` and `6.2500` can only have decimals.
+
 **Semicolons.** Files from suppliers in Europe and Brazil are read as they come. If the headings name
 all four columns only when they're divided at semicolons, every row is divided there. A comma then
 needs no quotes, and a quoted cell may have a semicolon.
 - Such a file has all its amounts in our style, as in `6,250.00`, or all with the comma and the point
   swapped, as in `6.250,00`. The minus sign, the `$` and the limits on digits are the same in both.
 - A file that fits neither style, such as one that mixes them, is refused. The message gives a row.
-- So is one that fits both with different amounts, as when a quantity is `1.200` and the other amounts
-  have no comma or point. That could be 1.2 or 1200. The message names the first such amount. To settle
-  it, write any one value with its cents in the supplier's style. For `1.200`, that's `414,00` if the
-  supplier means thousands, or `414.00` if decimals. For `1,200`, it's the other way round.
-- A value can't have three decimal places, so `1.234` there fits only the swapped style, and `1,234`
-  only ours. Either means 1234.
+- A two-way amount never settles the style, even if it's a value. So a file is refused if it has any,
+  and no other amount with a comma or point. The message names the first. To settle the style, write
+  any one value with its cents as the supplier would. For `1.200`, that's `414,00` if the supplier
+  means thousands, or `414.00` if decimals. For `1,200`, it's the other way round.
 - Files with commas, `--quantity` and `--value` take only our style, and reports are written in it.
 
 **Ditto marks.** CSV takes a bare `"` for the start of a long cell, which would merge rows. So a file
@@ -184,11 +185,11 @@ meet the conditions. You needn't read the proofs of the search's shortcuts.
 **Proved of a file's style:**
 - If a file with semicolons is accepted, it was read whole in one style, and reading it in the other
   either fails or gives the same lines.
+- If that file has a two-way amount, it also has one with a comma or point that isn't two-way.
 - A file with commas is only read in our style.
 
-That doesn't prove that the style is the one the supplier meant, and which amounts fit a style is only
-tested. Take care with values that have three digits after their only mark. With semicolons, `12,345`
-can only be read as 12345, but `6.250` is read as 6.25 if another value is `414.00`.
+That doesn't prove that the style is the one the supplier meant, and which amounts fit a style or are
+two-way is only tested. Take care with `6.250`, which is read as 6.25 if another value is `414.00`.
 
 **Where the proofs stop.** Apart from those on style, they start from the amounts that were read, and
 end before a number, a table or a match is written out. All are about a run that finishes. That the

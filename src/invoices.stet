@@ -25,7 +25,7 @@ pub table Column | spanish: Str {
 // A quantity or a value, as the file has it.
 pub data WrittenAmount { row: Int, column: Column, text: Text }
 
-pub data BadAmount { row: Int, column: Column, error: AmountError }
+pub data BadAmount { amount: WrittenAmount, error: AmountError }
 
 // A row is a line of the file, counted from 1.
 pub type Problem =
@@ -45,7 +45,7 @@ pub fn Problem.message(self) -> Text {
     :ditto_mark(row) => "row {row}: a ditto mark (\") would merge this row with the next"
     :missing_column(column) => "the first row has no column named {column.name} or {column.spanish}"
     :blank(row, column) => "row {row}: the {column.name} is blank"
-    :bad_amount(bad) => "row {bad.row}: the {bad.column.name} {bad.error.message()}"
+    :bad_amount(bad) => "row {bad.amount.row}: the {bad.amount.column.name} {bad.error.message()}"
     :unclear_style(two_way) => ask_for_style(two_way)
     :repeated(row, first_row) => "row {row}: this invoice line is already in row {first_row}"
     :no_lines => "there are no invoice lines"
@@ -91,7 +91,7 @@ fn read_file(text: Str) -> List<Row> {
       or written_amounts(text).any(amount => amounts.shows_style(amount.text))
   }
 
-  if separator_of(text) == ',' { read_rows(text, ',', :ours) } else { read_in_either_style(text) }
+  if separator_of(text) == ',' { read_rows(text, ',', :ours) } else { read_with_semicolons(text) }
 }
 
 // The file's rows, if it fits this separator and style.
@@ -118,8 +118,22 @@ fn count_named_columns(text: Str, separator: csv.Separator) -> Size {
   0
 }
 
-// Reads a file that has semicolons. An amount such as 1.200 fits both styles, so only the whole
-// file can show which it has.
+fn read_with_semicolons(text: Str) -> List<Row> {
+  rows = read_in_either_style(text) catch Problem.bad_amount(bad) {
+    // A two-way amount is only wrong if another shows the style.
+    if amounts.is_two_way(bad.amount.text) and first_in_doubt(text) is some(first) {
+      fail Problem.unclear_style(first)
+    }
+
+    fail Problem.bad_amount(bad)
+  }
+
+  // The file may fit just one style only because a two-way value can't have decimals.
+  if first_in_doubt(text) is some(first) { fail Problem.unclear_style(first) }
+  rows
+}
+
+// An amount such as 1.200 fits both styles, so only the whole file can show which it has.
 fn read_in_either_style(text: Str) -> List<Row> {
   ours = read_rows(text, ';', :ours) catch Problem.bad_amount(as_ours) {
     return read_rows(text, ';', :swapped) catch Problem.bad_amount(as_swapped) {
@@ -132,12 +146,19 @@ fn read_in_either_style(text: Str) -> List<Row> {
   swapped = read_rows(text, ';', :swapped) catch Problem.bad_amount(_) { return ours }
   if swapped != ours {
     fail Problem.unclear_style(
-      written_amounts(text).first_where(amount => amounts.is_two_way(amount.text))
-        else panic("only a two-way amount has a meaning in each style")
+      first_in_doubt(text) else panic("no amount shows a style, if both fit")
     )
   }
 
   ours
+}
+
+// Returns the first two-way amount, unless another amount shows the file's style.
+fn first_in_doubt(text: Str) -> WrittenAmount? {
+  written = written_amounts(text)
+  if written.any(amount => amounts.shows_style(amount.text)) { return none }
+
+  written.first_where(amount => amounts.is_two_way(amount.text))
 }
 
 // Returns each row's quantity and then its value, from a file that has semicolons.
@@ -147,13 +168,7 @@ fn written_amounts(text: Str) -> List<WrittenAmount> {
 
   var written = List<WrittenAmount>()
   while next_filled_row(edit reader, ';') {
-    for column in [Column.quantity, :value] {
-      written.push(WrittenAmount {
-        row: reader.line,
-        column,
-        text: read_cell(reader, names, column),
-      })
-    }
+    for column in [Column.quantity, :value] { written.push(written_amount(reader, names, column)) }
   }
 
   written
@@ -161,7 +176,7 @@ fn written_amounts(text: Str) -> List<WrittenAmount> {
 
 // How far a style got through the file. The one that got further is likelier to be the file's own.
 fn BadAmount.progress(self) -> (Int, Int, Bool) {
-  (@row, Int(@column), @error is not :malformed(_))
+  (@amount.row, Int(@amount.column), @error is not :malformed(_))
 }
 
 fn read_rows(text: Str, separator: csv.Separator, style: Style) -> List<Row> {
@@ -238,11 +253,6 @@ fn english_name(heading: Str) -> Text {
 }
 
 fn read_line(reader: csv.Reader, names: [Text], style: Style) -> Line {
-  // Otherwise an amount could be cut short at a comma, or be read from another column.
-  if reader.row.size != names.size {
-    fail csv.ParseError { line: reader.line, kind: :wrong_cell_count }
-  }
-
   (invoice, line) = (read_cell(reader, names, :invoice), read_cell(reader, names, :line))
   Line {
     label: "{as_seen(invoice)}#{as_seen(line)}",
@@ -261,13 +271,22 @@ fn number_key(cell: Str) -> Text {
 }
 
 fn read_amount<D: Decimal>(reader: csv.Reader, names: [Text], column: Column, style: Style) -> D {
-  cell = read_cell(reader, names, column)
-  amounts.parse<D>(cell, style) catch error {
-    fail Problem.bad_amount(BadAmount { row: reader.line, column, error })
+  amount = written_amount(reader, names, column)
+  amounts.parse<D>(amount.text, style) catch error {
+    fail Problem.bad_amount(BadAmount { amount, error })
   }
 }
 
+fn written_amount(reader: csv.Reader, names: [Text], column: Column) -> WrittenAmount {
+  WrittenAmount { row: reader.line, column, text: read_cell(reader, names, column) }
+}
+
 fn read_cell(reader: csv.Reader, names: [Text], column: Column) -> Str {
+  // Otherwise an amount could be cut short at a comma, or be read from another column.
+  if reader.row.size != names.size {
+    fail csv.ParseError { line: reader.line, kind: :wrong_cell_count }
+  }
+
   position = names.find(column.name) else panic("the header has every column")
   cell = unicode.trim(reader.row[position])
   if as_seen(cell).is_empty() { fail Problem.blank(reader.line, column) }

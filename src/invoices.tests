@@ -477,6 +477,19 @@ test "a fault is named where it is, and not where the other style stopped" {
   expect parse(start + List.filled_by(48, i => "B;{i};1;1\n").join("")) fails :too_many_lines
 }
 
+test "another fault is named before a style that's in doubt" {
+  start = with_amounts([each("1.200;7", "1;1.234", "1;1,234")])
+  expect parse(start + "A;1;;1") fails :blank(3, :quantity)
+  expect parse(start + "a;00;1;1") fails :repeated(3, 2)
+  expect refusal(start + "A;1;x;1").starts_with("row 3: the quantity isn't a number")
+
+  // Neither style gets as far as the short row.
+  expect parse(with_amounts(["1;1.234", "1;1,234", "1"])) fails :bad_csv(csv.ParseError {
+    line: 4,
+    kind: :wrong_cell_count,
+  })
+}
+
 test "a damaged file with semicolons never causes a panic" (changes: List<(u8, u8)>) {
   var bytes = concat([semicolon_header, "A;1;\"1.000\";-$2,500\r\nÑ;2;3;4\n"])
   for (position, byte) in changes.first_items(3) { bytes[Int(position) % bytes.size] = byte }
