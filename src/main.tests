@@ -702,3 +702,19 @@ test "a value with too many places for one style doesn't choose the other" with 
       == refused("row 2: the value 12,345 {advice}")
   })
 }
+
+test "a value of 6.250 is refused as 6.251 is, and not read as 6.25" with scenarios {
+  last = each("0", "1")
+  semicolons = semicolon_header + "F-1;1;500;6.25{last}\nF-1;2;20;414.00\nF-2;1;500;6250\n"
+  commas = header + "F-1,1,20,414.00\nF-1,2,500,6.25{last}\nF-2,1,500,6250\n"
+  with_tool(() => {
+    expect run_command("-q 500 -v 6250", input: semicolons)
+      == refused("row 3: the value isn't a number like 1.234,50")
+    expect run_command("-q 500 -v 6250", input: semicolons.replace(".", ","))
+      == refused("row 3: the value isn't a number like 1,234.50")
+    expect run_command("-q 500 -v 6250", input: commas)
+      == refused("row 3: the value has too many decimal places")
+    expect run_command("-q 500 -v 6.25{last}", input: header + "F-1,1,500,6250.00\n")
+      == refused("--value has too many decimal places")
+  })
+}
