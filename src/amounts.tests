@@ -50,6 +50,9 @@ fn plain_cents(text: Str) -> Int? {
   start = Int(text.starts_with("-")) + Int(text.starts_with("$") or text.starts_with("-$"))
   point = text.find('.') else text.size
   is_grouped = text.has(',')
+  could_be_thousands = text.size - point == 4 and start < point <= start + 3 and text[start] != '0'
+  if could_be_thousands { return none }
+
   var cents = 0, digit_count = 0
   for at in start..text.size {
     if at == point { continue }
@@ -103,6 +106,23 @@ fn meanings_of(text: Str) -> List<Quantity> {
 test "an amount is two-way exactly when the styles give it two meanings" {
   for text in with_endings(each("", " -$", "$-", "x", "12", "123"), 5) {
     expect (text, is_two_way(text)) == (text, Set.of(meanings_of(text)).size == 2)
+  }
+}
+
+test "a value is read exactly when it's in whole cents, and has no larger meaning" {
+  style = each(Style.all)
+  for text in with_endings(each("", " -$", "12", "123", "1,234", "1.234"), 5) {
+    meaning = some(parse<Quantity>(text, style)) catch _ { none }
+    thousandths = if meaning is some(exact)
+        and exact.units % 10 == 0
+        and meanings_of(text).all(other => other.abs() <= exact.abs()) {
+      some(exact.units)
+    } else {
+      none
+    }
+
+    expect (text, some(10 * parse<Money>(text, style).units) catch _ { none })
+      == (text, thousandths)
   }
 }
 

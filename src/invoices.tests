@@ -402,12 +402,13 @@ const meanings: List<(Text, Int?, Int?)> = [
   ("1.2.3", none, none),
 ]
 
-// The figures are quantities and values in turn. Returns none unless they can all be read exactly.
-fn exact_figures(figures: [Int?]) -> List<Int>? {
+// The figures are quantities and values in turn, each with its meaning in the other style. Returns
+// none unless they can all be read exactly, and no value could be a thousand times as much.
+fn exact_figures(figures: [(Int?, Int?)]) -> List<Int>? {
   var exact = List<Int>()
-  for i, figure in figures {
+  for i, (figure, other) in figures {
     exact.push(try figure)
-    if i % 2 == 1 and exact[i] % 10 != 0 { return none }
+    if i % 2 == 1 and (exact[i] % 10 != 0 or other == some(1000 * exact[i])) { return none }
   }
 
   exact
@@ -417,9 +418,10 @@ test "a file with semicolons is read exactly when it fits a style that isn't in 
   for choice in 0..meanings.size.pow(4) {
     cells = List.filled_by(4, i => meanings[choice / meanings.size.pow(i) % meanings.size])
     text = with_amounts(["{cells[0].0};{cells[1].0}", "{cells[2].0};{cells[3].0}"])
-    var readings = [cells.map(cell => cell.1), cells.map(cell => cell.2)].filter_map(
-      figures => exact_figures(figures)
-    )
+    var readings = [
+      cells.map(cell => (cell.1, cell.2)),
+      cells.map(cell => (cell.2, cell.1)),
+    ].filter_map(figures => exact_figures(figures))
     readings.dedup()
 
     // A style is only shown by an amount that the other style can't read, however many places.
