@@ -20,6 +20,7 @@ None.
 12. A report on a file with semicolons is the one that the same lines give in a file with commas.
 13. A two-way amount never settles a file's style. That's one whose only comma or point could mark
     either decimals or thousands, as in 6.250 or 12,345.
+14. A two-way value is never read as decimals, in a file or in `--value`.
 
 ## Other rules
 The owner has settled these seven:

@@ -76,6 +76,10 @@ Give it up to 48 lines, as CSV with commas or semicolons, in a file or on standa
 
 **Two-way amounts.** An amount is two-way if its only comma or point could mark either decimals or
 thousands, as in `6.250` or `12,345`. `0.125`, `6250.000` and `6.2500` can only have decimals.
+- A two-way value is refused wherever its mark would be read as decimals, even if it ends in zeros.
+  So `6.250` is refused in a file with commas, beside `414.00`, and as `--value`. Write `6250` or
+  `6.25`, whichever is meant. Other extra zeros are read.
+- A two-way quantity is read in the style of its file, so `1.200` is 1.2 in ours.
 
 **Semicolons.** Files from suppliers in Europe and Brazil are read as they come. If the headings name
 all four columns only when they're divided at semicolons, every row is divided there. A comma then
@@ -189,7 +193,7 @@ meet the conditions. You needn't read the proofs of the search's shortcuts.
 - A file with commas is only read in our style.
 
 That doesn't prove that the style is the one the supplier meant, and which amounts fit a style or are
-two-way is only tested. Take care with `6.250`, which is read as 6.25 if another value is `414.00`.
+two-way is only tested.
 
 **Where the proofs stop.** Apart from those on style, they start from the amounts that were read, and
 end before a number, a table or a match is written out. All are about a run that finishes. That the
@@ -211,8 +215,8 @@ with no line used twice, and only the limit leaves any out.
   refused.
 - That 40 lines with conditions take under 10 seconds.
 - Reading the file and the command line. That includes accepting a good file, choosing the separator,
-  never rounding an amount, and the rules for ditto marks, repeated lines and encodings. The proofs
-  take each row that was read to be a different invoice line.
+  never rounding an amount, never reading a two-way value as decimals, and the rules for ditto marks,
+  repeated lines and encodings. The proofs take each row that was read to be a different invoice line.
 - That the same lines give the same report with commas or with semicolons, in either style.
 - That lost output exits with 2, whether it's a report or the help.
 - How the counts, the named lines, the tables and the list are worded, and that each part of the

@@ -96,6 +96,9 @@ pub fn parse<D: Decimal>(text: Str, style: Style = :ours) -> D {
   if not is_digits(whole + fraction) { fail AmountError.malformed(style) }
   if whole.size > max_whole_digits { fail AmountError.too_large }
 
+  // Zeros past the last place are dropped, but not from 6.250, which may be 6250.
+  if fraction.size > D.places and is_two_way(text) { fail AmountError.too_precise }
+
   D.read("{sign}{whole}.{fraction}") else fail AmountError.too_precise
 }
 
