@@ -718,3 +718,11 @@ test "a value of 6.250 is refused as 6.251 is, and not read as 6.25" with scenar
       == refused("--value has too many decimal places")
   })
 }
+
+test "a subtotal isn't used as a line" with scenarios {
+  input = header + "A,1,5,10\nA,2,7,20\nA,{each("Total", "SubTotal:")},12,30\n"
+  with_tool(() => {
+    expect run_command("-q 17 -v 40" + each("", " --without A"), input: input)
+      == refused("row 4: this looks like a total, and not an invoice line")
+  })
+}
