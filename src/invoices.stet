@@ -5,8 +5,20 @@ import ./amounts { AmountError, Money, Quantity, Style, Totals }
 import ./encoding
 import ./line_sets { LineSet, max_lines }
 
-// The label is the invoice's number and the line's, as in F-1042#3.
-pub data Line { label: Text, key: LineKey, totals: Totals }
+// The invoice's number and the line's are as a report shows them.
+pub type Line {
+  invoice: Text,
+  number: Text,
+  pub readonly key: LineKey,
+  pub readonly totals: Totals,
+}
+  // A match that had a total would count its goods twice.
+  claim not looks_like_total(@number)
+
+// As in F-1042#3.
+pub fn Line.label(self) -> Text { "{@invoice}#{@number}" }
+
+fn looks_like_total(number: Str) -> Bool { number.lower_ascii().contains("total") }
 
 // Two rows are the same invoice line exactly when their keys are equal. Their labels don't tell,
 // since a label keeps leading zeros, and either of its numbers may have a # of its own.
@@ -255,7 +267,8 @@ fn english_name(heading: Str) -> Text {
 fn read_line(reader: csv.Reader, names: [Text], style: Style) -> Line {
   (invoice, line) = (read_cell(reader, names, :invoice), read_cell(reader, names, :line))
   Line {
-    label: "{as_seen(invoice)}#{as_seen(line)}",
+    invoice: as_seen(invoice),
+    number: as_seen(line),
     key: LineKey { invoice: number_key(invoice), line: number_key(line) },
     totals: Totals {
       quantity: read_amount<Quantity>(reader, names, :quantity, style),

@@ -16,7 +16,7 @@ fn numbered_lines(count: Size) -> Text {
 // For numbers that have no leading zeros or unseen characters.
 fn line_of(invoice: Str, number: Int, totals: Totals) -> Line {
   key = LineKey { invoice: unicode.lower(invoice), line: if number == 0 { "" } else { "{number}" } }
-  Line { label: "{invoice}#{number}", key, totals }
+  Line { invoice, number: "{number}", key, totals }
 }
 
 test "lines are read in order" {
@@ -48,7 +48,7 @@ test "a heading may end with a no-break space" {
 }
 
 test "a line that isn't UTF-8 is read as Windows-1252" {
-  expect parse(concat([header, "A", [0xd1], "O,1,1,1"]))[0].label == "AÑO#1"
+  expect parse(concat([header, "A", [0xd1], "O,1,1,1"]))[0].label() == "AÑO#1"
 }
 
 // Python's cp1252 gives these for the bytes from 0x80. The five that it refuses keep their numbers.
@@ -72,8 +72,8 @@ test "each row is read in its own encoding, whatever the others are in" {
 }
 
 test "an encoding covers one whole line of the file, and not a cell or a row" {
-  expect parse(concat([header, "\"Ñ\n", [0xd1], "\",1,1,1"]))[0].label == "Ñ Ñ#1"
-  expect parse(concat([header, "Ñ,", [0xd1], ",1,1"]))[0].label == "Ã‘#Ñ"
+  expect parse(concat([header, "\"Ñ\n", [0xd1], "\",1,1,1"]))[0].label() == "Ñ Ñ#1"
+  expect parse(concat([header, "Ñ,", [0xd1], ",1,1"]))[0].label() == "Ã‘#Ñ"
 }
 
 test "an invoice line that's listed twice is refused, whatever its amounts" {
@@ -209,8 +209,8 @@ test "a damaged file never causes a panic" (changes: List<(u8, u8)>) {
 // Returns a file's columns in any order, each with its heading first.
 fn columns_for(edit rng: Rng, lines: [Line], style: Style) -> List<List<Text>> {
   var columns = [
-    lines.map(line => "{line.label.cut('#').0}"),
-    lines.map(line => "{line.label.cut('#').1 else ""}"),
+    lines.map(line => line.invoice),
+    lines.map(line => line.number),
     lines.map(line => line.totals.quantity.text()),
     lines.map(line => "\"{line.totals.value.text().with_commas()}\""),
   ].list()
@@ -345,7 +345,7 @@ test "with semicolons, a comma needs no quotes, and a quoted cell may have a sem
   headings =
     each("Factura; LINE ;Note, long;quantity;valor", `"invoice";"line";"a;b";"quantity";"value"`)
   expect parse("{start}{headings}\r\nF,1;1;Bolt, zinc;5;1\n;;\n\"F;2\";1,5;;6;2")
-      .map(line => line.label)
+      .map(line => line.label())
     == ["F,1#1", "F;2#1,5"]
 }
 
@@ -523,4 +523,32 @@ test "following a refusal's advice gives the amount the meaning that was chosen"
   )
   lines = parse("{text}C;1;1;{example else panic("the advice has both choices")}")
   expect lines[at].totals.quantity.units == sign * thousandths
+}
+
+const total_names: List<Text> = [
+  "total", "subtotal", "totales", "total f-1", "2 (gran total):", "tototal",
+]
+
+const other_names: List<Text> = ["1", "tota", "otal", "tot al", "to-tal", "suma"]
+
+test "a row is a total exactly when its line number has that word" (seed: u32) {
+  var rng = random.new(seed)
+  for number in total_names + other_names {
+    others = List.filled_by(2, _ => disguised(edit rng, pick(edit rng, total_names + other_names)))
+    var rows = List.filled_by(rng.below(4), i => "A,{i},,2,1")
+    at = rng.below(rows.size + 1)
+    rows.insert(at, "{others[0]},{disguised(edit rng, number)},{others[1]},5,1")
+    text = "invoice,line,total,quantity,value\n" + rows.join("\n")
+    expect refusal(text.replace(",", pick(edit rng, [",", ";"])))
+      == if total_names.has(number) { total_refusal(at + 2) } else { "accepted" }
+  }
+}
+
+test "a total is called one, whatever else its row lacks" {
+  expect refusal(header + each(",Total,5,1", "-,Total,5,1", "A,Total,,1", "A,Total,5,x"))
+    == total_refusal(2)
+}
+
+fn total_refusal(row: Int) -> Text {
+  "row {row}: this looks like a total, and not an invoice line"
 }

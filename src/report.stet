@@ -68,7 +68,7 @@ fn list_matches<E>(lines: [Line], matches: Matches, limit: Int, add: fn([u8]) fa
   }
 }
 
-pub fn label_of(line: Line) -> Text { printf.replace_control_chars(line.label) }
+pub fn label_of(line: Line) -> Text { printf.replace_control_chars(line.label()) }
 
 fn match_row(number: Int, labels: [Text], found: LineSet) -> Text {
   var row = "  {number}.", separator: Str = " ", left = found
@@ -179,7 +179,7 @@ fn section(heading: Str, lines: [Line]) -> Text {
   // The empty first column indents the table.
   var rows: List<List<Text>> = [["", "Line", "Quantity", "Value"]]
   for line in lines {
-    rows.push(["", line.label, quantity_text(line.totals), value_text(line.totals)])
+    rows.push(["", line.label(), quantity_text(line.totals), value_text(line.totals)])
   }
 
   "\n{heading}:\n{unicode.format_table(rows, [:left, :left, :right, :right])}"
