@@ -21,6 +21,7 @@ None.
 13. A two-way amount never settles a file's style. That's one whose only comma or point could mark
     either decimals or thousands, as in 6.250 or 12,345.
 14. A two-way value is never read as decimals, in a file or in `--value`.
+15. A row whose line number contains "total", in any case, never reaches a report.
 
 ## Other rules
 The owner has settled these seven:
@@ -41,6 +42,7 @@ The rest:
 - Line 2 of invoice A#1 and line 1#2 of invoice A are different, though both are shown as A#1#2.
 - Empty rows are skipped, even above the headings. Any other row needs a cell for each heading, with
   the four that are read filled in. So a row of totals with no line number is refused.
+- A row with "total" in its line number is refused as a total, even if its other cells are blank.
 - In the rule for ditto marks, tabs, no-break spaces and invisible characters count as spaces, and a
   lone CR ends a line. It covers the headings and empty rows too.
 - A file is refused if it has no lines, or names one of the four columns twice.

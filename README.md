@@ -93,6 +93,10 @@ needs no quotes, and a quoted cell may have a semicolon.
   means thousands, or `414.00` if decimals. For `1,200`, it's the other way round.
 - Files with commas, `--quantity` and `--value` take only our style, and reports are written in it.
 
+**Totals.** A row is refused if its line number contains "total", in any case, as in `SubTotal:`,
+since a match could count its goods twice. That word in another column changes nothing.
+- A total under another word, such as `Suma`, is still read as a line. Take such rows out first.
+
 **Ditto marks.** CSV takes a bare `"` for the start of a long cell, which would merge rows. So a file
 is refused if a quoted cell, in any column, runs over more than one line, and its opening quote is
 followed, apart from spaces, by the file's separator or the end of the line. The message gives the row
@@ -195,7 +199,10 @@ meet the conditions. You needn't read the proofs of the search's shortcuts.
 That doesn't prove that the style is the one the supplier meant, and which amounts fit a style or are
 two-way is only tested.
 
-**Where the proofs stop.** Apart from those on style, they start from the amounts that were read, and
+**Proved of a report's lines:** none has a line number that looks like a total. Which numbers do, and
+that the others are accepted, is only tested.
+
+**Where the proofs stop.** Apart from those on style and numbers, they start from the amounts that were read, and
 end before a number, a table or a match is written out. All are about a run that finishes. That the
 search never hangs, or stops at an overflow or another run-time check, is only tested.
 

@@ -45,6 +45,7 @@ pub type Problem =
   | ditto_mark(row: Int)
   | missing_column(Column)
   | blank(row: Int, Column)
+  | total(row: Int)
   | bad_amount(BadAmount)
   | unclear_style(WrittenAmount)
   | repeated(row: Int, first_row: Int)
@@ -57,6 +58,7 @@ pub fn Problem.message(self) -> Text {
     :ditto_mark(row) => "row {row}: a ditto mark (\") would merge this row with the next"
     :missing_column(column) => "the first row has no column named {column.name} or {column.spanish}"
     :blank(row, column) => "row {row}: the {column.name} is blank"
+    :total(row) => "row {row}: this looks like a total, and not an invoice line"
     :bad_amount(bad) => "row {bad.amount.row}: the {bad.amount.column.name} {bad.error.message()}"
     :unclear_style(two_way) => ask_for_style(two_way)
     :repeated(row, first_row) => "row {row}: this invoice line is already in row {first_row}"
@@ -265,6 +267,9 @@ fn english_name(heading: Str) -> Text {
 }
 
 fn read_line(reader: csv.Reader, names: [Text], style: Style) -> Line {
+  // This comes first, since it wouldn't help to fill in a total's blank cells.
+  if looks_like_total(as_seen(cell_in(reader, names, :line))) { fail Problem.total(reader.line) }
+
   (invoice, line) = (read_cell(reader, names, :invoice), read_cell(reader, names, :line))
   Line {
     invoice: as_seen(invoice),
@@ -295,15 +300,19 @@ fn written_amount(reader: csv.Reader, names: [Text], column: Column) -> WrittenA
 }
 
 fn read_cell(reader: csv.Reader, names: [Text], column: Column) -> Str {
+  cell = cell_in(reader, names, column)
+  if as_seen(cell).is_empty() { fail Problem.blank(reader.line, column) }
+  cell
+}
+
+fn cell_in(reader: csv.Reader, names: [Text], column: Column) -> Str {
   // Otherwise an amount could be cut short at a comma, or be read from another column.
   if reader.row.size != names.size {
     fail csv.ParseError { line: reader.line, kind: :wrong_cell_count }
   }
 
   position = names.find(column.name) else panic("the header has every column")
-  cell = unicode.trim(reader.row[position])
-  if as_seen(cell).is_empty() { fail Problem.blank(reader.line, column) }
-  cell
+  unicode.trim(reader.row[position])
 }
 
 // Returns the words that a person would see, with one space between them. Pasted text often has
