@@ -726,3 +726,11 @@ test "a subtotal isn't used as a line" with scenarios {
       == refused("row 4: this looks like a total, and not an invoice line")
   })
 }
+
+test "a ditto mark that's saved as an invoice number can't escape the conditions" with scenarios {
+  input = semicolon_header + "F-1;1;10;100\n{each(`""""`, "”")};2;20;250\n"
+  with_tool(() => {
+    expect run_command("-q 20 -v 250 {each("--without F-1", "--whole-invoices")}", input: input)
+      == refused("row 3: the invoice has no letter or digit, so write its number out")
+  })
+}
