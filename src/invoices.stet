@@ -15,10 +15,24 @@ pub type Line {
   // A match that had a total would count its goods twice.
   claim not looks_like_total(@number)
 
+  // A ditto mark would be an invoice of its own, and escape the conditions on the real one.
+  claim has_letter_or_digit(@invoice)
+
 // As in F-1042#3.
 pub fn Line.label(self) -> Text { "{@invoice}#{@number}" }
 
 fn looks_like_total(number: Str) -> Bool { number.lower_ascii().contains("total") }
+
+fn has_letter_or_digit(number: Str) -> Bool { number.chars.any(c => is_letter_or_digit(c)) }
+
+fn is_letter_or_digit(c: Char) -> Bool {
+  match unicode.category(c) {
+    :decimal_number | :letter_number | :other_number => true
+    // Some of these are in no alphabet, such as U+02BA, which looks like a ditto mark.
+    :modifier_letter => unicode.script(c) is not :common
+    else => unicode.is_letter(c)
+  }
+}
 
 // Two rows are the same invoice line exactly when their keys are equal. Their labels don't tell,
 // since a label keeps leading zeros, and either of its numbers may have a # of its own.

@@ -145,7 +145,11 @@ test "two rows are one line exactly when both numbers agree, apart from leading 
     numbers = List.filled_by(4, _ => pick(edit rng, [one, other]))
     cells = numbers.map(number => respelled(edit rng, number))
     expect refusal(header + "{cells[0]},{cells[1]},5,1\n{cells[2]},{cells[3]},6,2")
-      == if numbers[..2] == numbers[2..] {
+      == if numbers[0] == "#" {
+        no_invoice_refusal(2)
+      } else if numbers[2] == "#" {
+        no_invoice_refusal(3)
+      } else if numbers[..2] == numbers[2..] {
         "row 3: this invoice line is already in row 2"
       } else {
         "accepted"
@@ -551,4 +555,28 @@ test "a total is called one, whatever else its row lacks" {
 
 fn total_refusal(row: Int) -> Text {
   "row {row}: this looks like a total, and not an invoice line"
+}
+
+const signs = "\"'`´“”„‘’\u{2033}\u{02ba}\u{02ee}\u{3003}«»-–—=.,;#*?/^↑€\u{1b}\u{301}".char_list()
+const letters_and_digits = "aZ0ÑßºµЖΩאك中あ々한٣７Ⅳ①".char_list()
+
+test "an invoice number is accepted exactly when it has a letter or digit" (seed: u32) {
+  var rng = random.new(seed)
+  for c in signs + letters_and_digits {
+    var chars = List.filled_by(rng.below(3), _ => "{signs[rng.below(signs.size)]}")
+    chars.insert(rng.below(chars.size + 1), "{c}")
+
+    // The Hangul filler is a letter, but can't be seen.
+    number = disguised(edit rng, chars.join("")) + pick(edit rng, ["", "\u{3164}"])
+    cell = "\"{number.replace(`"`, `""`)}\""
+
+    // A line number needs no letter or digit.
+    separator = pick(edit rng, [",", ";"])
+    text = (header + "F-1,1,5,1\n").replace(",", separator) + [cell, "-", "5", "1"].join(separator)
+    expect (c, refusal(text)) == (c, if signs.has(c) { no_invoice_refusal(3) } else { "accepted" })
+  }
+}
+
+fn no_invoice_refusal(row: Int) -> Text {
+  "row {row}: the invoice has no letter or digit, so write its number out"
 }
