@@ -22,6 +22,7 @@ None.
     either decimals or thousands, as in 6.250 or 12,345.
 14. A two-way value is never read as decimals, in a file or in `--value`.
 15. A row whose line number contains "total", in any case, never reaches a report.
+16. Nor does a row whose invoice number has no letter or digit, of any alphabet.
 
 ## Other rules
 The owner has settled these seven:
@@ -43,6 +44,8 @@ The rest:
 - Empty rows are skipped, even above the headings. Any other row needs a cell for each heading, with
   the four that are read filled in. So a row of totals with no line number is refused.
 - A row with "total" in its line number is refused as a total, even if its other cells are blank.
+- In an invoice number, any numeral counts as a digit, even a Roman or a circled one. Invisible letters
+  don't count, and nor do modifier letters that are in no alphabet, such as U+02BA, a double prime.
 - In the rule for ditto marks, tabs, no-break spaces and invisible characters count as spaces, and a
   lone CR ends a line. It covers the headings and empty rows too.
 - A file is refused if it has no lines, or names one of the four columns twice.

@@ -106,6 +106,10 @@ where the merged row begins.
   its row with a later one that has a quote, even a ditto mark. Only the count of lines shows it.
 - A ditto mark that a spreadsheet saved as `""""` is read as the text `"`. It never stands for the
   cell above.
+- A row is refused if its invoice number has no letter or digit, of any alphabet, as with a saved `"`,
+  a curly `”` or a dash. Write the number out.
+- A word such as `idem` is still read as an invoice number of its own, so its row escapes the
+  conditions on the invoice above.
 
 **Repeated lines.** Two rows are the same line when their invoice numbers agree and their line numbers
 agree. The second is then refused, whatever its amounts. A number that has only the digits 0 to 9 is
@@ -199,8 +203,8 @@ meet the conditions. You needn't read the proofs of the search's shortcuts.
 That doesn't prove that the style is the one the supplier meant, and which amounts fit a style or are
 two-way is only tested.
 
-**Proved of a report's lines:** none has a line number that looks like a total. Which numbers do, and
-that the others are accepted, is only tested.
+**Proved of a report's lines:** none has a line number that looks like a total, or an invoice number
+with no letter or digit. Recognizing those, and accepting all other numbers, is only tested.
 
 **Where the proofs stop.** Apart from those on style and numbers, they start from the amounts that were read, and
 end before a number, a table or a match is written out. All are about a run that finishes. That the

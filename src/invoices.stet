@@ -60,6 +60,7 @@ pub type Problem =
   | missing_column(Column)
   | blank(row: Int, Column)
   | total(row: Int)
+  | no_invoice_number(row: Int)
   | bad_amount(BadAmount)
   | unclear_style(WrittenAmount)
   | repeated(row: Int, first_row: Int)
@@ -73,6 +74,8 @@ pub fn Problem.message(self) -> Text {
     :missing_column(column) => "the first row has no column named {column.name} or {column.spanish}"
     :blank(row, column) => "row {row}: the {column.name} is blank"
     :total(row) => "row {row}: this looks like a total, and not an invoice line"
+    :no_invoice_number(row) =>
+      "row {row}: the invoice has no letter or digit, so write its number out"
     :bad_amount(bad) => "row {bad.amount.row}: the {bad.amount.column.name} {bad.error.message()}"
     :unclear_style(two_way) => ask_for_style(two_way)
     :repeated(row, first_row) => "row {row}: this invoice line is already in row {first_row}"
@@ -285,6 +288,8 @@ fn read_line(reader: csv.Reader, names: [Text], style: Style) -> Line {
   if looks_like_total(as_seen(cell_in(reader, names, :line))) { fail Problem.total(reader.line) }
 
   (invoice, line) = (read_cell(reader, names, :invoice), read_cell(reader, names, :line))
+  if not has_letter_or_digit(as_seen(invoice)) { fail Problem.no_invoice_number(reader.line) }
+
   Line {
     invoice: as_seen(invoice),
     number: as_seen(line),

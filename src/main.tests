@@ -734,3 +734,24 @@ test "a ditto mark that's saved as an invoice number can't escape the conditions
       == refused("row 3: the invoice has no letter or digit, so write its number out")
   })
 }
+
+test "what's only like a misreading is still read" with scenarios {
+  input = "invoice;line;description;quantity;value\nTOTAL-7;A;Total station;1.200;6.250\n"
+    + "F-1;-;\"\"\"\";2,500;6250,000\nÑ;2;Bolt;1;6,2500\nF-2;1;Nut;20;414,00\n"
+  stdout = """
+    Declared: quantity 1,203.5, value 12,506.25
+    Searched every combination of 4 lines.
+
+    Unique match.
+
+    Lines in the match:
+      Line       Quantity     Value
+      TOTAL-7#A     1,200  6,250.00
+      F-1#-           2.5  6,250.00
+      Ñ#2               1      6.25
+
+    """
+  with_tool(() => {
+    expect run_command("-q 1203.500 -v 12506.2500", input: input) == CommandResult { stdout }
+  })
+}
