@@ -60,6 +60,21 @@ for amount in 99,999,999,999,999.00 99.999.999.999.999,00; do
   diff out again
 done
 
+# Each of the five misreadings is refused, even if it's only in the last of 48 lines.
+expect_refusal() {
+  { echo 'invoice;line;quantity;value'; seq -f "A;%g;1;$1" 47; echo "$2"; } > in
+  code=0
+  "$PROGRAM" in -q 1 -v 1 > out 2> err || code=$?
+  [ $code = 2 ] && [ ! -s out ] && grep -qF -- "row 49: $3" err ||
+    { echo "$2: expected '$3', but got $code: $(cat err)"; exit 1; }
+}
+
+expect_refusal 1.00 'B;1;1;6.250' 'the value has too many decimal places'
+expect_refusal 1 'B;1;1.200;1' 'the quantity 1.200 could have decimals or thousands'
+expect_refusal 1 'A;Total;47;47' 'this looks like a total'
+expect_refusal 1 'B;1;1;12,345' 'the value 12,345 could have decimals or thousands'
+expect_refusal 1 '"""";48;1;1' 'the invoice has no letter or digit'
+
 # With conditions, 40 lines have to be done in 10 seconds.
 narrow() { (ulimit -t 10; exec "$PROGRAM" in "$@") > out; }
 
