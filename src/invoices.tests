@@ -510,8 +510,8 @@ fn quoted(message: Str, before: Str, after: Str) -> Text? {
 
 test "following a refusal's advice gives the amount the meaning that was chosen" (seed: u32) {
   var rng = random.new(seed)
-  digits = 1000 + rng.below(each(9_000, 999_000))
-  (prefix, sign) = each(("", 1), ("$", 1), ("-$", -1))
+  digits = 1000 + rng.below([9_000, 999_000][rng.below(2)])
+  (prefix, sign) = [("", 1), ("$", 1), ("-$", -1)][rng.below(3)]
   written = "{prefix}{digits / 1000}{each(".", ",")}{(digits % 1000).zero_pad(3)}"
   at = rng.below(5)
   text = semicolon_header
