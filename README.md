@@ -200,15 +200,16 @@ meet the conditions. You needn't read the proofs of the search's shortcuts.
 - If that file has a two-way amount, it also has one with a comma or point that isn't two-way.
 - A file with commas is only read in our style.
 
-That doesn't prove that the style is the one the supplier meant, and which amounts fit a style or are
-two-way is only tested.
+That doesn't prove that the style is the one the supplier meant. Finding the file's amounts, and
+telling which fit a style or are two-way, is only tested.
 
 **Proved of a report's lines:** none has a line number that looks like a total, or an invoice number
 with no letter or digit. Recognizing those, and accepting all other numbers, is only tested.
 
-**Where the proofs stop.** Apart from those on style and numbers, they start from the amounts that were read, and
-end before a number, a table or a match is written out. All are about a run that finishes. That the
-search never hangs, or stops at an overflow or another run-time check, is only tested.
+**Where the proofs stop.** Apart from those on style and on a report's lines, they start from the
+amounts that were read, and end before a number, a table or a match is written out. All are about a
+run that finishes. That the search never hangs, or stops at an overflow or another run-time check, is
+only tested.
 
 **Checked on every run:** finding the matches to list isn't proved. So before each is printed, it's
 added up again from its lines and tested against the conditions, and has to come after the one before
