@@ -496,6 +496,24 @@ test "another fault is named before a style that's in doubt" {
   })
 }
 
+test "after a two-way value rules out the last style, the rest is read only for its amounts" {
+  start = with_amounts(["1;1.234", "1;1,234"])
+  expect parse(start + each("A;0;1;1", "A;Total;1;1", ";2;1;1", "-;2;x;1")) fails :unclear_style(
+    WrittenAmount { row: 2, column: :value, text: "1.234" }
+  )
+  expect parse(start + "A;2;1;") fails :blank(4, :value)
+
+  // Even an amount past the 48th line shows that the value is wrong, and not just unclear.
+  expect refusal(start + "B;1;1;1\n".repeat(60) + "B;1;1;0.50")
+    == "row 3: the value has too many decimal places"
+}
+
+test "reading stops at any other amount that rules out the last style" {
+  expect refusal(with_amounts(["1;1.234", "x;", "1"]))
+    == "row 3: the quantity isn't a number like 1.234,50"
+  expect refusal(header + "A,1,1,1.234\nA") == "row 2: the value has too many decimal places"
+}
+
 test "a damaged file with semicolons never causes a panic" (changes: List<(u8, u8)>) {
   var bytes = concat([semicolon_header, "A;1;\"1.000\";-$2,500\r\nÑ;2;3;4\n"])
   for (position, byte) in changes.first_items(3) { bytes[Int(position) % bytes.size] = byte }

@@ -76,6 +76,47 @@ test "a declaration that's a cent out has no match" with scenarios {
   })
 }
 
+const four_lines =
+  header + "F-1,1,500,6250.00\nF-1,2,1200,414.00\nF-2,1,800,276.00\nF-2,2,400,138.00\n"
+
+test "a cent too much has no match, even where the exact value has two" with scenarios {
+  stdout = """
+    Declared: quantity 1,700, value 6,664.01
+    Searched every combination of 4 lines.
+
+    No match.
+
+    """
+  with_tool(() => {
+    expect run_command("-q 1700 -v 6664.01", input: four_lines)
+      == CommandResult { exit_code: 1, stdout }
+  })
+}
+
+test "a limit of 0 leaves just the verdict and the tables" with scenarios {
+  stdout = """
+    Declared: quantity 1,700, value 6,664.00
+    Searched every combination of 4 lines.
+
+    Ambiguous: 2 matches.
+
+    Lines in every match:
+      Line   Quantity     Value
+      F-1#1       500  6,250.00
+
+    Lines in only some matches:
+      Line   Quantity   Value
+      F-1#2     1,200  414.00
+      F-2#1       800  276.00
+      F-2#2       400  138.00
+
+    """
+  with_tool(() => {
+    expect run_command("- -q 1700 -v 6,664 --limit 0", input: four_lines)
+      == CommandResult { stdout }
+  })
+}
+
 test "matches may have no line in common" with scenarios {
   with_tool(() => {
     expect run_command("sample.csv -q 1200 -v 414").stdout.contains("Lines in every match: none\n")
@@ -248,6 +289,33 @@ test "a label can't send commands to the terminal" with scenarios {
   with_tool(() => {
     stdout = run_command("-q 1 -v 1", input: header + "\u{1b}[2J,1,1,1\nB,1,1,1").stdout
     expect stdout.contains("  1. \u{fffd}[2J#1\n") and not stdout.contains("\u{1b}")
+  })
+}
+
+test "a control character is replaced alike in the tables and in a full list" with scenarios {
+  input = header + "A\u{1b},1,5,10.00\nB,1,5,10.00\nC,1,5,10.00\n"
+  stdout = """
+    Declared: quantity 5, value 10.00
+    Searched every combination of 3 lines.
+
+    Ambiguous: 3 matches.
+
+    Lines in every match: none
+
+    Lines in only some matches:
+      Line  Quantity  Value
+      A\u{fffd}#1         5  10.00
+      B#1          5  10.00
+      C#1          5  10.00
+
+    Matches:
+      1. A\u{fffd}#1
+      2. B#1
+      3. C#1
+
+    """
+  with_tool(() => {
+    expect run_command("-q 5 -v 10 -n 1 --all", input: input) == CommandResult { stdout }
   })
 }
 
@@ -703,6 +771,26 @@ test "a value with too many places for one style doesn't choose the other" with 
   })
 }
 
+test "a repeated line is named before an unclear style or an unknown name" with scenarios {
+  with_tool(() => {
+    expect run_command("-q 1 -v 1 --with Z", input: semicolon_header + "A;1;1.200;7\na;01;1;1\n")
+      == refused("row 3: this invoice line is already in row 2")
+  })
+}
+
+test "the first two-way amount is named, and a row's quantity comes before its value"
+    with scenarios {
+  (input, start) = each(
+    ("value;quantity;invoice;line\n7;5;A;1\n6.250;1.200;A;2\n", "row 3: the quantity 1.200"),
+    (semicolon_header + "A;1;1;1.234\nA;2;1;1,234\n", "row 2: the value 1.234"),
+  )
+  with_tool(() => {
+    outcome = run_command("-q 1 -v 1", input: input)
+    expect outcome.exit_code == 2 and outcome.stdout == ""
+    expect outcome.stderr.contains("{start} could have decimals or thousands")
+  })
+}
+
 test "a value of 6.250 is refused as 6.251 is, and not read as 6.25" with scenarios {
   last = each("0", "1")
   semicolons = semicolon_header + "F-1;1;500;6.25{last}\nF-1;2;20;414.00\nF-2;1;500;6250\n"
@@ -724,6 +812,35 @@ test "a subtotal isn't used as a line" with scenarios {
   with_tool(() => {
     expect run_command("-q 17 -v 40" + each("", " --without A"), input: input)
       == refused("row 4: this looks like a total, and not an invoice line")
+  })
+}
+
+test "a total is called one, even with blank cells" with scenarios {
+  with_tool(() => {
+    expect run_command("-q 5 -v 10", input: header + "A,1,5,10\n,Total,,10\n")
+      == refused("row 3: this looks like a total, and not an invoice line")
+  })
+}
+
+test "other words for a ditto mark or a total are read as numbers" with scenarios {
+  input = header + "A,1,5,10.00\nidem,2,7,20.00\nA,Suma,12,30.00\n"
+  stdout = """
+    Declared: quantity 7, value 20.00
+    Searched every combination of 3 lines.
+
+    Conditions:
+      Without: A#1, A#Suma
+    Matches without these conditions: 1
+
+    Unique match under these conditions.
+
+    Lines in the match:
+      Line    Quantity  Value
+      idem#2         7  20.00
+
+    """
+  with_tool(() => {
+    expect run_command("-q 7 -v 20 --without A --limit 0", input: input) == CommandResult { stdout }
   })
 }
 
