@@ -4,6 +4,8 @@ import unicode
 import ./amounts { AmountError, Money, Quantity, Style, Totals }
 import ./encoding
 import ./line_sets { LineSet, max_lines }
+import ./rows { Column, Row, RowReader, separator_of }
+import ./visible { as_seen }
 
 // The invoice's number and the line's are as a report shows them.
 pub type Line {
@@ -39,14 +41,7 @@ fn is_letter_or_digit(c: Char) -> Bool {
 pub data LineKey { invoice: Text, line: Text }
 
 // An invoice line, and where it is in the file.
-data Row { number: Int, line: Line }
-
-pub table Column | spanish: Str {
-  invoice        | "factura"
-  line           | "partida"
-  quantity       | "cantidad"
-  value          | "valor"
-}
+data PlacedLine { place: Int, line: Line }
 
 // A quantity or a value, as the file has it.
 pub data WrittenAmount { row: Int, column: Column, text: Text }
@@ -98,11 +93,11 @@ fn ask_for_style(two_way: WrittenAmount) -> Text {
 
 pub fn parse(bytes: [u8]) -> List<Line> {
   text = encoding.decode(bytes)
-  rows = read_file(text) catch csv.ParseError(error) { fail Problem.bad_csv(error) }
-  rows.map(row => row.line)
+  placed = read_file(text) catch csv.ParseError(error) { fail Problem.bad_csv(error) }
+  placed.map(each => each.line)
 }
 
-fn read_file(text: Str) -> List<Row> {
+fn read_file(text: Str) -> List<PlacedLine> {
   // A file with commas is only read in our style, and one with semicolons in a style that it fits.
   claim if succeeds {
     reading(text, separator_of(text), :ours) == some(result)
@@ -126,30 +121,11 @@ fn read_file(text: Str) -> List<Row> {
 }
 
 // The file's rows, if it fits this separator and style.
-spec fn reading(text: Str, separator: csv.Separator, style: Style) -> List<Row>? {
+spec fn reading(text: Str, separator: csv.Separator, style: Style) -> List<PlacedLine>? {
   some(read_rows(text, separator, style)) catch _ { none }
 }
 
-// If neither gives all the columns, the one that gives more shows which is really missing.
-fn separator_of(text: Str) -> csv.Separator {
-  at_commas = count_named_columns(text, ',')
-  if at_commas < Column.all.size and count_named_columns(text, ';') > at_commas { ';' } else { ',' }
-}
-
-// The wrong separator can make quoted headings invalid, and then they name nothing.
-fn count_named_columns(text: Str, separator: csv.Separator) -> Size {
-  var reader = csv.reader(text, separator)
-  while (reader.next() catch _ { false }) {
-    if is_empty_row(reader.row) { continue }
-
-    names = reader.row.map(cell => english_name(cell))
-    return Column.all.count(column => names.has(column.name))
-  }
-
-  0
-}
-
-fn read_with_semicolons(text: Str) -> List<Row> {
+fn read_with_semicolons(text: Str) -> List<PlacedLine> {
   rows = read_in_either_style(text) catch Problem.bad_amount(bad) {
     // A two-way amount is only wrong if another shows the style.
     if amounts.is_two_way(bad.amount.text) and first_in_doubt(text) is some(first) {
@@ -165,7 +141,7 @@ fn read_with_semicolons(text: Str) -> List<Row> {
 }
 
 // An amount such as 1.200 fits both styles, so only the whole file can show which it has.
-fn read_in_either_style(text: Str) -> List<Row> {
+fn read_in_either_style(text: Str) -> List<PlacedLine> {
   ours = read_rows(text, ';', :ours) catch Problem.bad_amount(as_ours) {
     return read_rows(text, ';', :swapped) catch Problem.bad_amount(as_swapped) {
       fail Problem.bad_amount(
@@ -194,12 +170,9 @@ fn first_in_doubt(text: Str) -> WrittenAmount? {
 
 // Returns each row's quantity and then its value, from a file that has semicolons.
 fn written_amounts(text: Str) -> List<WrittenAmount> {
-  var reader = csv.reader(text, ';')
-  names = read_column_names(edit reader, ';')
-
-  var written = List<WrittenAmount>()
-  while next_filled_row(edit reader, ';') {
-    for column in [Column.quantity, :value] { written.push(written_amount(reader, names, column)) }
+  var reader = RowReader(text, ';'), written = List<WrittenAmount>()
+  while reader.next() is some(row) {
+    for column in [Column.quantity, :value] { written.push(written_amount(row, column)) }
   }
 
   written
@@ -210,93 +183,38 @@ fn BadAmount.progress(self) -> (Int, Int, Bool) {
   (@amount.row, Int(@amount.column), @error is not :malformed(_))
 }
 
-fn read_rows(text: Str, separator: csv.Separator, style: Style) -> List<Row> {
-  var reader = csv.reader(text, separator)
-  names = read_column_names(edit reader, separator)
-
-  var rows = List<Row>()
-  while next_filled_row(edit reader, separator) {
-    line = read_line(reader, names, style)
+fn read_rows(text: Str, separator: csv.Separator, style: Style) -> List<PlacedLine> {
+  var reader = RowReader(text, separator), placed = List<PlacedLine>()
+  while reader.next() is some(row) {
+    line = read_line(row, style)
 
     // A line that was pasted in twice could be used twice in one match.
-    if rows.first_where(row => row.line.key == line.key) is some(first) {
-      fail Problem.repeated(reader.line, first.number)
+    if placed.first_where(earlier => earlier.line.key == line.key) is some(first) {
+      fail Problem.repeated(row.place, first.place)
     }
 
-    if rows.size == max_lines { fail Problem.too_many_lines }
-    rows.push(Row { number: reader.line, line })
+    if placed.size == max_lines { fail Problem.too_many_lines }
+    placed.push(PlacedLine { place: row.place, line })
   }
 
-  if rows.is_empty() { fail Problem.no_lines }
-  rows
+  if placed.is_empty() { fail Problem.no_lines }
+  placed
 }
 
-fn next_filled_row(edit reader: csv.Reader, separator: csv.Separator) -> Bool {
-  while reader.next() {
-    if reader.row.any(cell => is_opened_by_ditto_mark(cell, separator)) {
-      fail Problem.ditto_mark(reader.line)
-    }
-
-    if not is_empty_row(reader.row) { return true }
-  }
-
-  false
-}
-
-fn is_empty_row(cells: [Text]) -> Bool { cells.all(cell => as_seen(cell).is_empty()) }
-
-const line_ends = ascii_set("\r\n")
-
-// CSV takes a bare ditto mark for an opening quote. The cell then starts with the separator or the
-// line end that came after the mark, and runs on to a quote in a later row.
-fn is_opened_by_ditto_mark(cell: Str, separator: csv.Separator) -> Bool {
-  (first_line, some(_)) = cell.cut_in(line_ends) else return false
-  (before_separator, _) = first_line.cut(separator)
-  as_seen(before_separator).is_empty()
-}
-
-// Only the columns that are read need names of their own, so this doesn't use `csv.named_reader`.
-fn read_column_names(edit reader: csv.Reader, separator: csv.Separator) -> List<Text> {
-  names = if next_filled_row(edit reader, separator) {
-    reader.row.map(cell => english_name(cell))
-  } else {
-    []
-  }
-
-  for column in Column.all {
-    count = names.count(name => name == column.name)
-    if count == 0 { fail Problem.missing_column(column) }
-    if count > 1 {
-      fail csv.ParseError { line: reader.line, kind: :duplicate_column }
-    }
-  }
-
-  names
-}
-
-fn english_name(heading: Str) -> Text {
-  name = as_seen(heading).lower_ascii()
-  if Column.all.first_where(column => column.spanish == name) is some(known) {
-    known.name
-  } else {
-    name
-  }
-}
-
-fn read_line(reader: csv.Reader, names: [Text], style: Style) -> Line {
+fn read_line(row: Row, style: Style) -> Line {
   // This comes first, since it wouldn't help to fill in a total's blank cells.
-  if looks_like_total(as_seen(cell_in(reader, names, :line))) { fail Problem.total(reader.line) }
+  if looks_like_total(as_seen(row.cell(:line))) { fail Problem.total(row.place) }
 
-  (invoice, line) = (read_cell(reader, names, :invoice), read_cell(reader, names, :line))
-  if not has_letter_or_digit(as_seen(invoice)) { fail Problem.no_invoice_number(reader.line) }
+  (invoice, line) = (row.filled_cell(:invoice), row.filled_cell(:line))
+  if not has_letter_or_digit(as_seen(invoice)) { fail Problem.no_invoice_number(row.place) }
 
   Line {
     invoice: as_seen(invoice),
     number: as_seen(line),
     key: LineKey { invoice: number_key(invoice), line: number_key(line) },
     totals: Totals {
-      quantity: read_amount<Quantity>(reader, names, :quantity, style),
-      value: read_amount<Money>(reader, names, :value, style),
+      quantity: read_amount<Quantity>(row, :quantity, style),
+      value: read_amount<Money>(row, :value, style),
     },
   }
 }
@@ -307,38 +225,15 @@ fn number_key(cell: Str) -> Text {
   if amounts.is_digits(number) { number.trim_start_chars("0") } else { unicode.name_key(number) }
 }
 
-fn read_amount<D: Decimal>(reader: csv.Reader, names: [Text], column: Column, style: Style) -> D {
-  amount = written_amount(reader, names, column)
+fn read_amount<D: Decimal>(row: Row, column: Column, style: Style) -> D {
+  amount = written_amount(row, column)
   amounts.parse<D>(amount.text, style) catch error {
     fail Problem.bad_amount(BadAmount { amount, error })
   }
 }
 
-fn written_amount(reader: csv.Reader, names: [Text], column: Column) -> WrittenAmount {
-  WrittenAmount { row: reader.line, column, text: read_cell(reader, names, column) }
-}
-
-fn read_cell(reader: csv.Reader, names: [Text], column: Column) -> Str {
-  cell = cell_in(reader, names, column)
-  if as_seen(cell).is_empty() { fail Problem.blank(reader.line, column) }
-  cell
-}
-
-fn cell_in(reader: csv.Reader, names: [Text], column: Column) -> Str {
-  // Otherwise an amount could be cut short at a comma, or be read from another column.
-  if reader.row.size != names.size {
-    fail csv.ParseError { line: reader.line, kind: :wrong_cell_count }
-  }
-
-  position = names.find(column.name) else panic("the header has every column")
-  unicode.trim(reader.row[position])
-}
-
-// Returns the words that a person would see, with one space between them. Pasted text often has
-// invisible characters or no-break spaces.
-fn as_seen(text: Str) -> Text {
-  visible = unicode.split_where(text, unicode.is_default_ignorable).join("")
-  unicode.words(visible).join(" ")
+fn written_amount(row: Row, column: Column) -> WrittenAmount {
+  WrittenAmount { row: row.place, column, text: row.filled_cell(column) }
 }
 
 pub table NameError | message: Str {
