@@ -114,6 +114,13 @@ pub fn is_two_way(text: Str) -> Bool {
 // An amount that has a comma or point, and isn't two-way, fits one style at most.
 pub fn shows_style(text: Str) -> Bool { text.find_in(marks) is not none and not is_two_way(text) }
 
+// An amount that fits both styles shows neither, and only has two meanings if it's two-way.
+pub proof fn styles_agree<D: Decimal>(text: Str) {
+  claim if parse<D>(text, :ours) returns ours and parse<D>(text, :swapped) returns swapped {
+    not shows_style(text) and (is_two_way(text) or ours == swapped)
+  }
+}
+
 fn unsigned(text: Str) -> Str { text.trim().trim_prefix("-").trim_prefix("$") }
 
 // Returns none unless the marks are between thousands. The one in 12,50 or 0,125 is a decimal

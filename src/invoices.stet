@@ -5,23 +5,21 @@ import ./amounts { AmountError, Money, Quantity, Style, Totals }
 import ./encoding
 import ./line_sets { LineSet, max_lines }
 import ./rows { Column, Row, RowReader, separator_of }
-import ./visible { as_seen }
+import ./styles { BadAmount, FileAmounts, WrittenAmount }
+import ./visible { as_seen, looks_blank }
 
-// The invoice's number and the line's are as a report shows them.
-pub type Line {
-  invoice: Text,
-  number: Text,
-  pub readonly key: LineKey,
-  pub readonly totals: Totals,
-}
+pub data Line { id: LineId, totals: Totals }
+
+// The numbers that identify a line, as a report shows them.
+pub type LineId { invoice_number: Text, line_number: Text, pub readonly key: LineKey }
   // A match that had a total would count its goods twice.
-  claim not looks_like_total(@number)
+  claim not looks_like_total(@line_number)
 
   // A ditto mark would be an invoice of its own, and escape the conditions on the real one.
-  claim has_letter_or_digit(@invoice)
+  claim has_letter_or_digit(@invoice_number)
 
 // As in F-1042#3.
-pub fn Line.label(self) -> Text { "{@invoice}#{@number}" }
+pub fn Line.label(self) -> Text { "{@id.invoice_number}#{@id.line_number}" }
 
 fn looks_like_total(number: Str) -> Bool { number.lower_ascii().contains("total") }
 
@@ -41,13 +39,6 @@ fn is_letter_or_digit(c: Char) -> Bool {
 pub data LineKey { invoice: Text, line: Text }
 
 // An invoice line, and where it is in the file.
-data PlacedLine { place: Int, line: Line }
-
-// A quantity or a value, as the file has it.
-pub data WrittenAmount { row: Int, column: Column, text: Text }
-
-pub data BadAmount { amount: WrittenAmount, error: AmountError }
-
 // A row is a line of the file, counted from 1.
 pub type Problem =
   | bad_csv(csv.ParseError)
@@ -93,147 +84,58 @@ fn ask_for_style(two_way: WrittenAmount) -> Text {
 
 pub fn parse(bytes: [u8]) -> List<Line> {
   text = encoding.decode(bytes)
-  placed = read_file(text) catch csv.ParseError(error) { fail Problem.bad_csv(error) }
-  placed.map(each => each.line)
+  read_lines(text) catch csv.ParseError(error) { fail Problem.bad_csv(error) }
 }
 
-fn read_file(text: Str) -> List<PlacedLine> {
-  // A file with commas is only read in our style, and one with semicolons in a style that it fits.
+fn read_lines(text: Str) -> List<Line> {
+  // The lines have the amounts that were read in the file's style, going by its own separator.
   claim if succeeds {
-    reading(text, separator_of(text), :ours) == some(result)
-      or (separator_of(text) == ';' and reading(text, ';', :swapped) == some(result))
-  }
-
-  // Nothing is guessed, since no style that fits the file would give other amounts.
-  claim if succeeds and separator_of(text) == ';' {
-    every style: Style {
-      if reading(text, ';', style) is some(rows) { rows == result }
+    any FileAmounts.totals(given) returned totals {
+      given.separator == separator_of(text) and result.map(line => line.totals) == totals
     }
   }
 
-  // Nor does the style rest on two-way amounts. If there are any, another amount has a mark.
-  claim if succeeds and separator_of(text) == ';' {
-    written_amounts(text).all(amount => not amounts.is_two_way(amount.text))
-      or written_amounts(text).any(amount => amounts.shows_style(amount.text))
-  }
-
-  if separator_of(text) == ',' { read_rows(text, ',', :ours) } else { read_with_semicolons(text) }
-}
-
-// The file's rows, if it fits this separator and style.
-spec fn reading(text: Str, separator: csv.Separator, style: Style) -> List<PlacedLine>? {
-  some(read_rows(text, separator, style)) catch _ { none }
-}
-
-fn read_with_semicolons(text: Str) -> List<PlacedLine> {
-  rows = read_in_either_style(text) catch Problem.bad_amount(bad) {
-    // A two-way amount is only wrong if another shows the style.
-    if amounts.is_two_way(bad.amount.text) and first_in_doubt(text) is some(first) {
-      fail Problem.unclear_style(first)
-    }
-
-    fail Problem.bad_amount(bad)
-  }
-
-  // The file may fit just one style only because a two-way value can't have decimals.
-  if first_in_doubt(text) is some(first) { fail Problem.unclear_style(first) }
-  rows
-}
-
-// An amount such as 1.200 fits both styles, so only the whole file can show which it has.
-fn read_in_either_style(text: Str) -> List<PlacedLine> {
-  ours = read_rows(text, ';', :ours) catch Problem.bad_amount(as_ours) {
-    return read_rows(text, ';', :swapped) catch Problem.bad_amount(as_swapped) {
-      fail Problem.bad_amount(
-        if as_swapped.progress() > as_ours.progress() { as_swapped } else { as_ours }
-      )
-    }
-  }
-
-  swapped = read_rows(text, ';', :swapped) catch Problem.bad_amount(_) { return ours }
-  if swapped != ours {
-    fail Problem.unclear_style(
-      first_in_doubt(text) else panic("no amount shows a style, if both fit")
-    )
-  }
-
-  ours
-}
-
-// Returns the first two-way amount, unless another amount shows the file's style.
-fn first_in_doubt(text: Str) -> WrittenAmount? {
-  written = written_amounts(text)
-  if written.any(amount => amounts.shows_style(amount.text)) { return none }
-
-  written.first_where(amount => amounts.is_two_way(amount.text))
-}
-
-// Returns each row's quantity and then its value, from a file that has semicolons.
-fn written_amounts(text: Str) -> List<WrittenAmount> {
-  var reader = RowReader(text, ';'), written = List<WrittenAmount>()
+  separator = separator_of(text)
+  var reader = RowReader(text, separator), file_amounts = FileAmounts(separator)
+  var ids = List<LineId>(), places = List<Int>()
   while reader.next() is some(row) {
-    for column in [Column.quantity, :value] { written.push(written_amount(row, column)) }
-  }
-
-  written
-}
-
-// How far a style got through the file. The one that got further is likelier to be the file's own.
-fn BadAmount.progress(self) -> (Int, Int, Bool) {
-  (@amount.row, Int(@amount.column), @error is not :malformed(_))
-}
-
-fn read_rows(text: Str, separator: csv.Separator, style: Style) -> List<PlacedLine> {
-  var reader = RowReader(text, separator), placed = List<PlacedLine>()
-  while reader.next() is some(row) {
-    line = read_line(row, style)
+    id = read_id(row)
+    file_amounts.add(row)
+    if not file_amounts.fit_a_style() { break }
 
     // A line that was pasted in twice could be used twice in one match.
-    if placed.first_where(earlier => earlier.line.key == line.key) is some(first) {
-      fail Problem.repeated(row.place, first.place)
+    if ids.find_where(earlier => earlier.key == id.key) is some(first) {
+      fail Problem.repeated(row.place, places[first])
     }
 
-    if placed.size == max_lines { fail Problem.too_many_lines }
-    placed.push(PlacedLine { place: row.place, line })
+    if ids.size == max_lines { fail Problem.too_many_lines }
+    ids.push(id)
+    places.push(row.place)
   }
 
-  if placed.is_empty() { fail Problem.no_lines }
-  placed
+  // Rows are only left if the file fits no style. Their amounts decide how it's refused.
+  while reader.next() is some(row) { file_amounts.add(row) }
+
+  totals = file_amounts.totals()
+  if totals.is_empty() { fail Problem.no_lines }
+  List.filled_by(totals.size, i => Line { id: ids[i], totals: totals[i] })
 }
 
-fn read_line(row: Row, style: Style) -> Line {
+fn read_id(row: Row) -> LineId {
   // This comes first, since it wouldn't help to fill in a total's blank cells.
   if looks_like_total(as_seen(row.cell(:line))) { fail Problem.total(row.place) }
 
-  (invoice, line) = (row.filled_cell(:invoice), row.filled_cell(:line))
-  if not has_letter_or_digit(as_seen(invoice)) { fail Problem.no_invoice_number(row.place) }
+  invoice_number = as_seen(row.filled_cell(:invoice))
+  line_number = as_seen(row.filled_cell(:line))
+  if not has_letter_or_digit(invoice_number) { fail Problem.no_invoice_number(row.place) }
 
-  Line {
-    invoice: as_seen(invoice),
-    number: as_seen(line),
-    key: LineKey { invoice: number_key(invoice), line: number_key(line) },
-    totals: Totals {
-      quantity: read_amount<Quantity>(row, :quantity, style),
-      value: read_amount<Money>(row, :value, style),
-    },
-  }
+  key = LineKey { invoice: number_key(invoice_number), line: number_key(line_number) }
+  LineId { invoice_number, line_number, key }
 }
 
 // Spreadsheets drop the leading zeros of a number that has only digits.
-fn number_key(cell: Str) -> Text {
-  number = as_seen(cell)
+fn number_key(number: Str) -> Text {
   if amounts.is_digits(number) { number.trim_start_chars("0") } else { unicode.name_key(number) }
-}
-
-fn read_amount<D: Decimal>(row: Row, column: Column, style: Style) -> D {
-  amount = written_amount(row, column)
-  amounts.parse<D>(amount.text, style) catch error {
-    fail Problem.bad_amount(BadAmount { amount, error })
-  }
-}
-
-fn written_amount(row: Row, column: Column) -> WrittenAmount {
-  WrittenAmount { row: row.place, column, text: row.filled_cell(column) }
 }
 
 pub table NameError | message: Str {
@@ -247,8 +149,8 @@ pub fn lines_named(lines: [Line], name: Str) -> LineSet {
 
   var invoice: LineSet = 0, fits = List<LineSet>()
   for i, line in lines {
-    if has_key(name, line.key.invoice) { invoice |= LineSet(1) << i }
-    if is_name_of(name, line.key) { fits.push(LineSet(1) << i) }
+    if has_key(name, line.id.key.invoice) { invoice |= LineSet(1) << i }
+    if is_name_of(name, line.id.key) { fits.push(LineSet(1) << i) }
   }
 
   if invoice != 0 { fits.push(invoice) }
@@ -269,5 +171,5 @@ fn is_name_of(name: Str, key: LineKey) -> Bool {
 
 // A blank would have the key of the number 0.
 fn has_key(number: Str, key: Str) -> Bool {
-  not as_seen(number).is_empty() and number_key(number) == key
+  not looks_blank(number) and number_key(as_seen(number)) == key
 }

@@ -16,7 +16,7 @@ fn numbered_lines(count: Size) -> Text {
 // For numbers that have no leading zeros or unseen characters.
 fn line_of(invoice: Str, number: Int, totals: Totals) -> Line {
   key = LineKey { invoice: unicode.lower(invoice), line: if number == 0 { "" } else { "{number}" } }
-  Line { invoice, number: "{number}", key, totals }
+  Line { id: LineId { invoice_number: invoice, line_number: "{number}", key }, totals }
 }
 
 test "lines are read in order" {
@@ -213,8 +213,8 @@ test "a damaged file never causes a panic" (changes: List<(u8, u8)>) {
 // Returns a file's columns in any order, each with its heading first.
 fn columns_for(edit rng: Rng, lines: [Line], style: Style) -> List<List<Text>> {
   var columns = [
-    lines.map(line => line.invoice),
-    lines.map(line => line.number),
+    lines.map(line => line.id.invoice_number),
+    lines.map(line => line.id.line_number),
     lines.map(line => line.totals.quantity.text()),
     lines.map(line => "\"{line.totals.value.text().with_commas()}\""),
   ].list()

@@ -80,7 +80,11 @@ fn read_conditions(options: Options, lines: [Line]) -> Conditions {
   Conditions {
     required,
     ruled_out,
-    whole_invoices: if options.whole_invoices { lines.map(line => line.key.invoice) } else { none },
+    whole_invoices: if options.whole_invoices {
+      lines.map(line => line.id.key.invoice)
+    } else {
+      none
+    },
     line_limit: options.max_lines,
   }
 }

@@ -2,7 +2,7 @@
 import csv
 import unicode
 import ./invoices { Problem }
-import ./visible { as_seen }
+import ./visible { as_seen, looks_blank }
 
 pub table Column | spanish: Str {
   invoice        | "factura"
@@ -21,7 +21,7 @@ pub fn Row.cell(self, column: Column) -> Str { @cells[Int(column)] }
 
 pub fn Row.filled_cell(self, column: Column) -> Str {
   cell = @cell(column)
-  if as_seen(cell).is_empty() { fail Problem.blank(@place, column) }
+  if looks_blank(cell) { fail Problem.blank(@place, column) }
   cell
 }
 
@@ -72,7 +72,7 @@ fn RowReader.advance(edit self) -> Bool {
   false
 }
 
-fn is_empty_row(cells: [Text]) -> Bool { cells.all(cell => as_seen(cell).is_empty()) }
+fn is_empty_row(cells: [Text]) -> Bool { cells.all(cell => looks_blank(cell)) }
 
 const line_ends = ascii_set("\r\n")
 
@@ -81,7 +81,7 @@ const line_ends = ascii_set("\r\n")
 fn is_opened_by_ditto_mark(cell: Str, separator: csv.Separator) -> Bool {
   (first_line, some(_)) = cell.cut_in(line_ends) else return false
   (before_separator, _) = first_line.cut(separator)
-  as_seen(before_separator).is_empty()
+  looks_blank(before_separator)
 }
 
 // If neither gives all the columns, the one that gives more shows which is really missing.
