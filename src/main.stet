@@ -9,6 +9,7 @@ import system
 import ./amounts { Money, Quantity, Totals }
 import ./conditions { Conditions, LineCount }
 import ./invoices { Line }
+import ./line_names
 import ./line_sets { LineSet }
 import ./report
 import ./search
@@ -92,7 +93,7 @@ fn read_conditions(options: Options, lines: [Line]) -> Conditions {
 fn read_names(option: Str, names: [Text], lines: [Line]) -> LineSet {
   var named: LineSet = 0
   for name in names {
-    named |= invoices.lines_named(lines, name) catch error {
+    named |= line_names.lines_named(lines, name) catch error {
       fail Failure { message: "{option} \"{name}\" {error.message}" }
     }
   }

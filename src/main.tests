@@ -1,10 +1,8 @@
 // These tests run the real main on a simulated machine.
 import server/scenarios { CommandResult, run_command }
-import ./helpers { Small }
+import ./helpers { Small, header, semicolon_header }
 
 const sample: [u8] = embed "../sample.csv"
-const header = "invoice,line,quantity,value\n"
-const semicolon_header = "invoice;line;quantity;value\n"
 
 fn with_tool(scene: fn()) {
   scenarios.run(main, autostart: false, files: [("sample.csv", sample.utf8_lossy())], scene)

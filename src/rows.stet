@@ -1,7 +1,7 @@
 // Divides a CSV file into rows, and finds the four columns by their headings.
 import csv
 import unicode
-import ./invoices { Problem }
+import ./problems { Problem }
 import ./visible { as_seen, looks_blank }
 
 pub table Column | spanish: Str {

@@ -4,7 +4,7 @@ part proofs/readings
 
 import csv
 import ./amounts { AmountError, Money, Quantity, Style, Totals, is_two_way, shows_style }
-import ./invoices { Problem }
+import ./problems { Problem }
 import ./rows { Column, Row }
 
 // A quantity or a value, as the file has it.
