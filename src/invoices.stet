@@ -1,5 +1,6 @@
 // Reads the candidate invoice lines from a CSV file.
 import csv
+import printf
 import unicode
 import ./amounts { Totals }
 import ./encoding
@@ -12,7 +13,7 @@ import ./visible { as_seen }
 
 pub data Line { id: LineId, totals: Totals }
 
-// The numbers that identify a line, as a report shows them.
+// The numbers that identify a line, as a person would see them in the file.
 pub type LineId { invoice_number: Text, line_number: Text, pub readonly key: LineKey }
   // A match that had a total would count its goods twice.
   claim not looks_like_total(@line_number)
@@ -20,8 +21,10 @@ pub type LineId { invoice_number: Text, line_number: Text, pub readonly key: Lin
   // A ditto mark would be an invoice of its own, and escape the conditions on the real one.
   claim has_letter_or_digit(@invoice_number)
 
-// As in F-1042#3.
-pub fn Line.label(self) -> Text { "{@id.invoice_number}#{@id.line_number}" }
+// As in F-1042#3. It's safe to print, even if the file has control characters.
+pub fn Line.label(self) -> Text {
+  printf.replace_control_chars("{@id.invoice_number}#{@id.line_number}")
+}
 
 pub fn parse(bytes: [u8]) -> List<Line> {
   text = encoding.decode(bytes)

@@ -75,7 +75,7 @@ fn read_conditions(options: Options, lines: [Line]) -> Conditions {
   ruled_out = read_names("--without", options.ruled_out, lines)
   if required & ruled_out != 0 {
     first = lines[masks.first_set_bit(required & ruled_out)]
-    fail Failure { message: "{report.label_of(first)} is both required and ruled out" }
+    fail Failure { message: "{first.label()} is both required and ruled out" }
   }
 
   Conditions {

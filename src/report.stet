@@ -1,6 +1,5 @@
 // Words the result of a search.
 import masks
-import printf
 import unicode
 import ./amounts { Totals }
 import ./conditions { Conditions }
@@ -54,7 +53,7 @@ fn list_matches<E>(lines: [Line], matches: Matches, limit: Int, add: fn([u8]) fa
 
   claim before match_row(_, _, _) { Matches.checked_match.calls.size == match_row.calls.size + 1 }
 
-  labels = lines.map(line => label_of(line))
+  labels = lines.map(line => line.label())
   var listed = 0
   add("\nMatches:\n")
   matches.each(limit, found => {
@@ -67,8 +66,6 @@ fn list_matches<E>(lines: [Line], matches: Matches, limit: Int, add: fn([u8]) fa
     add("  ... and {unlisted.with_commas()} more, which --all lists.\n")
   }
 }
-
-pub fn label_of(line: Line) -> Text { printf.replace_control_chars(line.label()) }
 
 fn match_row(number: Int, labels: [Text], found: LineSet) -> Text {
   var row = "  {number}.", separator: Str = " ", left = found
@@ -121,7 +118,7 @@ fn condition_rows(lines: [Line], given: Conditions) -> Text {
 }
 
 fn labels_in(lines: [Line], set: LineSet) -> Text {
-  lines_in(lines, set).map(line => label_of(line)).join(", ")
+  lines_in(lines, set).map(line => line.label()).join(", ")
 }
 
 spec fn is_match(set: LineSet, matches: Matches) -> Bool {
