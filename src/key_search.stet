@@ -6,9 +6,7 @@ part tally, proofs/key_counts, proofs/key_lines
 import ./amounts { Totals }
 import ./count_table { Count, CountTable, max_table_size, size_for, subset_count }
 import ./keys { is_perfect, perfect_keys }
-import ./line_sets {
-  Condition, LineSet, Subset, Summary, are_single_lines, match_count, no_condition,
-}
+import ./line_sets { LineSet, Presence, Subset, Summary, always_met, are_single_lines, match_count }
 import ./tuning { Tuning }
 
 // A longer table is tried with narrow counts first.
@@ -22,8 +20,8 @@ data Item { key: Int, lines: LineSet }
 // Which of the items' keys add up to the target? The keys rise from zero to the target at most.
 data Puzzle { items: List<Item>, target: Int }
 
-spec fn Puzzle.count(self, condition: Condition) -> Int {
-  solution_count(@items, Goal { key: @target, condition })
+spec fn Puzzle.count(self, presence: Presence) -> Int {
+  solution_count(@items, Goal { key: @target, presence })
 }
 
 // Returns none if the table would have more than `slots_per_subset` for each subset of half the
@@ -34,8 +32,8 @@ pub fn search(lines: [Subset], declared: Totals, tuning: Tuning) -> Summary? {
 
   (puzzle, taken) = try puzzle_for(lines, declared)
   if puzzle.target < 0 {
-    prove every c: Condition { puzzle.count(c) == 0 } by {
-      negative_key_has_no_solution(puzzle.items, Goal { key: puzzle.target, condition: c })
+    prove every p: Presence { puzzle.count(p) == 0 } by {
+      negative_key_has_no_solution(puzzle.items, Goal { key: puzzle.target, presence: p })
     }
 
     return Summary {}
@@ -52,9 +50,9 @@ fn puzzle_for(lines: [Subset], declared: Totals) -> (Puzzle, LineSet)? {
   proved require are_single_lines(lines)
   claim if result is some((puzzle, _)) { are_disjoint(puzzle.items) }
   claim if result is some((puzzle, taken)) {
-    has_no_negative(puzzle.items) and every c: Condition {
-      puzzle.count(c.toggled(taken))
-        == match_count(lines, declared.quantity.units, declared.value.units, c)
+    has_no_negative(puzzle.items) and every p: Presence {
+      puzzle.count(p.toggled(taken))
+        == match_count(lines, declared.quantity.units, declared.value.units, p)
     }
   }
 
@@ -80,11 +78,11 @@ fn puzzle_for(lines: [Subset], declared: Totals) -> (Puzzle, LineSet)? {
 
   spec quantity = declared.quantity.units
   spec value = declared.value.units
-  prove every c: Condition {
-    solution_count(items, Goal { key: target, condition: c.toggled(taken) })
-      == match_count(lines, quantity, value, c)
+  prove every p: Presence {
+    solution_count(items, Goal { key: target, presence: p.toggled(taken) })
+      == match_count(lines, quantity, value, p)
   } by {
-    solutions_are_matches(lines, keyed.lines, items, quantity, value, keyed.declared, c)
+    solutions_are_matches(lines, keyed.lines, items, quantity, value, keyed.declared, p)
   }
 
   total = items.sum(item => item.key)
@@ -96,11 +94,11 @@ fn puzzle_for(lines: [Subset], declared: Totals) -> (Puzzle, LineSet)? {
       taken ^= item.lines
     }
 
-    prove every c: Condition {
-      solution_count(items, Goal { key: total - target, condition: c.toggled(taken) })
-        == match_count(lines, quantity, value, c)
+    prove every p: Presence {
+      solution_count(items, Goal { key: total - target, presence: p.toggled(taken) })
+        == match_count(lines, quantity, value, p)
     } by {
-      complements_are_as_many(items, Goal { key: target, condition: c.toggled(negative) })
+      complements_are_as_many(items, Goal { key: target, presence: p.toggled(negative) })
     }
 
     target = total - target
@@ -116,11 +114,11 @@ fn puzzle_for(lines: [Subset], declared: Totals) -> (Puzzle, LineSet)? {
     target,
   }
 
-  prove every condition: Condition {
-    puzzle.count(condition) == solution_count(items, Goal { key: target, condition })
+  prove every presence: Presence {
+    puzzle.count(presence) == solution_count(items, Goal { key: target, presence })
   } by {
-    large_items_are_no_use(items, target, Goal { key: target, condition })
-    order_is_ignored(puzzle.items, small, Goal { key: target, condition })
+    large_items_are_no_use(items, target, Goal { key: target, presence })
+    order_is_ignored(puzzle.items, small, Goal { key: target, presence })
   }
 
   (puzzle, taken)
@@ -128,7 +126,7 @@ fn puzzle_for(lines: [Subset], declared: Totals) -> (Puzzle, LineSet)? {
 
 fn Puzzle.summary(self, max_steps: Int) -> Summary {
   proved require has_no_negative(@items), are_disjoint(@items)
-  claim every c: Condition { result.agrees(c, @count(c)) }
+  claim every p: Presence { result.agrees(p, @count(p)) }
 
   var tally = @tally(max_steps)
 
@@ -140,11 +138,11 @@ fn Puzzle.summary(self, max_steps: Int) -> Summary {
     tally.note(item.lines, @count_with(item), tally.count)
   }
 
-  prove every c: Condition {
-    @count(having(c.line)) + @count(lacking(c.line)) == tally.count
-      and (0 <= c.line < 64 or @count(having(c.line)) == 0)
+  prove every p: Presence {
+    @count(having(p.line)) + @count(lacking(p.line)) == tally.count
+      and (0 <= p.line < 64 or @count(having(p.line)) == 0)
   } by {
-    line_is_present_or_absent(@items, @target, c.line)
+    line_is_present_or_absent(@items, @target, p.line)
   }
 
   prove every line in 0..64 {
@@ -159,28 +157,28 @@ fn Puzzle.summary(self, max_steps: Int) -> Summary {
 // Counts the solutions that have the item, by a search of its own.
 fn Puzzle.count_with(self, item: Item) -> Int {
   proved require has_no_negative(@items), are_disjoint(@items), @items.has(item)
-  claim every c: Condition {
-    if has_bit(item.lines, c.line) {
-      @count(c) == if c.is_present { result } else { @count(no_condition()) - result }
+  claim every p: Presence {
+    if has_bit(item.lines, p.line) {
+      @count(p) == if p.is_present { result } else { @count(always_met()) - result }
     }
   }
 
   target = @target - item.key
   others = @items.filter(other => other.lines != item.lines)
-  spec goal = Goal { key: target, condition: no_condition() }
+  spec goal = Goal { key: target, presence: always_met() }
   proof large_items_are_no_use(others, target, goal)
-  prove every c: Condition {
-    if has_bit(item.lines, c.line) {
-      @count(c)
-        == if c.is_present {
+  prove every p: Presence {
+    if has_bit(item.lines, p.line) {
+      @count(p)
+        == if p.is_present {
           solution_count(others, goal)
         } else {
-          @count(no_condition()) - solution_count(others, goal)
+          @count(always_met()) - solution_count(others, goal)
         }
     }
   } by {
-    others_make_up_the_rest(@items, item, @target, c.line)
-    line_is_present_or_absent(@items, @target, c.line)
+    others_make_up_the_rest(@items, item, @target, p.line)
+    line_is_present_or_absent(@items, @target, p.line)
   }
 
   Puzzle { items: others.filter(other => other.key <= target), target }.tally(0).count
@@ -236,7 +234,7 @@ fn Puzzle.look_up<C: Count + Number>(self, stored: CountTable<C>, max_steps: Int
   highs = parts_within(seeking[seeking.size / 2..], @target)
   (by_low, by_high) = count_solutions(stored, lows, highs, @target)
   spec stored_items = @items[..stored.line_count]
-  spec whole = Goal { key: @target, condition: no_condition() }
+  spec whole = Goal { key: @target, presence: always_met() }
   proof lookups_add_up(
     @items,
     stored.line_count,
@@ -267,21 +265,21 @@ fn Puzzle.look_up<C: Count + Number>(self, stored: CountTable<C>, max_steps: Int
     lows,
     highs,
   )
-  prove every c: Condition {
-    tally.shows(c) == (@count(c) > 0 and (holds(lows, c.line) or holds(highs, c.line)))
+  prove every p: Presence {
+    tally.shows(p) == (@count(p) > 0 and (holds(lows, p.line) or holds(highs, p.line)))
   } by {
-    parts_settle_their_lines(self, stored_items, lows, highs, by_low, c)
-    parts_settle_their_lines(self, stored_items, highs, lows, by_high, c)
+    parts_settle_their_lines(self, stored_items, lows, highs, by_low, p)
+    parts_settle_their_lines(self, stored_items, highs, lows, by_high, p)
   }
 
-  prove every c: Condition {
-    if not holds(lows, c.line) and not holds(highs, c.line) {
-      (@count(c) > 0) == lookups_show(stored_items, lows, highs, @target, c)
-        and (@count(having(c.line)) == 0 or holds(stored_items, c.line))
+  prove every p: Presence {
+    if not holds(lows, p.line) and not holds(highs, p.line) {
+      (@count(p) > 0) == lookups_show(stored_items, lows, highs, @target, p)
+        and (@count(having(p.line)) == 0 or holds(stored_items, p.line))
     }
   } by {
-    lookups_settle_other_lines(self, stored_items, lows, highs, c)
-    lookups_settle_other_lines(self, stored_items, lows, highs, having(c.line))
+    lookups_settle_other_lines(self, stored_items, lows, highs, p)
+    lookups_settle_other_lines(self, stored_items, lows, highs, having(p.line))
   }
 
   tally.unsettled = @items[..stored.line_count]

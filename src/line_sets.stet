@@ -52,18 +52,18 @@ pub fn Subset.negated(self) -> Subset {
   Subset { lines: @lines, totals: Totals {}.minus(@totals), size: -@size }
 }
 
-// That a set has a certain line, or that it lacks it. Counting the matches that meet each condition
-// says all that a summary does. It's only for proofs, unlike the user's `Conditions`.
-pub spec data Condition { line: Int, is_present: Bool }
+// That a set has a certain line, or that it lacks it. Counting the matches that meet each
+// `Presence` says all that a summary does. It's only for proofs.
+pub spec data Presence { line: Int, is_present: Bool }
 
 // Every set lacks line -1.
-pub spec fn no_condition() -> Condition { Condition { line: -1, is_present: false } }
+pub spec fn always_met() -> Presence { Presence { line: -1, is_present: false } }
 
-pub spec fn Condition.is_met_by(self, set: LineSet) -> Bool { has_bit(set, @line) == @is_present }
+pub spec fn Presence.is_met_by(self, set: LineSet) -> Bool { has_bit(set, @line) == @is_present }
 
-// What a set has to meet, to meet this condition once these lines have been toggled.
-pub spec fn Condition.toggled(self, lines: LineSet) -> Condition {
-  Condition { line: @line, is_present: @is_present != has_bit(lines, @line) }
+// What a set has to meet, to meet this `Presence` once these lines have been toggled.
+pub spec fn Presence.toggled(self, lines: LineSet) -> Presence {
+  Presence { line: @line, is_present: @is_present != has_bit(lines, @line) }
 }
 
 // What's known of some sets of lines together.
@@ -73,12 +73,12 @@ pub data Summary {
   in_any: LineSet = 0,
 }
 
-// Going by the summary, at least one of the sets meets the condition.
-pub spec fn Summary.has_one(self, condition: Condition) -> Bool {
-  if condition.is_present {
-    has_bit(@in_any, condition.line)
+// Going by the summary, at least one of the sets meets the `Presence`.
+pub spec fn Summary.has_one(self, presence: Presence) -> Bool {
+  if presence.is_present {
+    has_bit(@in_any, presence.line)
   } else {
-    @count > 0 and not has_bit(@in_every, condition.line)
+    @count > 0 and not has_bit(@in_every, presence.line)
   }
 }
 
@@ -86,16 +86,16 @@ pub spec fn Summary.is_consistent(self) -> Bool {
   @count >= 0 and @in_every & ~@in_any == 0 and (@count > 0 or @in_any == 0)
 }
 
-// The summary is right about this condition, if `count` of the sets meet it.
-pub spec fn Summary.agrees(self, condition: Condition, count: Int) -> Bool {
+// The summary is right about this `Presence`, if `count` of the sets meet it.
+pub spec fn Summary.agrees(self, presence: Presence, count: Int) -> Bool {
   @is_consistent()
-    and @has_one(condition) == (count > 0)
-    and (condition != no_condition() or @count == count)
+    and @has_one(presence) == (count > 0)
+    and (presence != always_met() or @count == count)
 }
 
 pub fn Summary.of(set: LineSet) -> Summary {
-  claim every c: Condition {
-    result.agrees(c, if c.is_met_by(set) { 1 } else { 0 })
+  claim every p: Presence {
+    result.agrees(p, if p.is_met_by(set) { 1 } else { 0 })
   }
 
   Summary { count: 1, in_every: set, in_any: set }
@@ -116,7 +116,7 @@ pub inline fn Summary.add(edit self, other: Summary) {
   claim @count == old @count + other.count
   claim if (old self).is_consistent() and other.is_consistent() {
     @is_consistent()
-      and every c: Condition { @has_one(c) == ((old self).has_one(c) or other.has_one(c)) }
+      and every p: Presence { @has_one(p) == ((old self).has_one(p) or other.has_one(p)) }
   }
 
   @in_every = if @count == 0 { other.in_every } else { @in_every & other.in_every }
@@ -129,8 +129,7 @@ pub inline fn Summary.add(edit self, other: Summary) {
 pub fn Summary.toggled(self, lines: LineSet) -> Summary {
   claim result.count == @count
   claim if @is_consistent() {
-    result.is_consistent()
-      and every c: Condition { result.has_one(c) == @has_one(c.toggled(lines)) }
+    result.is_consistent() and every p: Presence { result.has_one(p) == @has_one(p.toggled(lines)) }
   }
 
   if @count == 0 { return self }
@@ -140,24 +139,24 @@ pub fn Summary.toggled(self, lines: LineSet) -> Summary {
 }
 
 // The plain search, which tries each line both out and in. It counts the subsets that have exactly
-// this quantity and value, and meet the condition.
-pub spec fn match_count(lines: [Subset], quantity: Int, value: Int, condition: Condition) -> Int {
+// this quantity and value, and meet the `Presence`.
+pub spec fn match_count(lines: [Subset], quantity: Int, value: Int, presence: Presence) -> Int {
   claim result >= 0
 
   last = lines.last()
-    else return if quantity == 0 and value == 0 and not condition.is_present { 1 } else { 0 }
+    else return if quantity == 0 and value == 0 and not presence.is_present { 1 } else { 0 }
   earlier = lines[..lines.size - 1]
-  match_count(earlier, quantity, value, condition) + match_count(
+  match_count(earlier, quantity, value, presence) + match_count(
     earlier,
     quantity - last.totals.quantity.units,
     value - last.totals.value.units,
-    condition.toggled(last.lines),
+    presence.toggled(last.lines),
   )
 }
 
 // The summary has the plain search's count, its common lines, and the lines in any of its matches.
 pub spec fn Summary.is_right(self, lines: [Subset], declared: Totals) -> Bool {
-  every c: Condition {
-    @agrees(c, match_count(lines, declared.quantity.units, declared.value.units, c))
+  every p: Presence {
+    @agrees(p, match_count(lines, declared.quantity.units, declared.value.units, p))
   }
 }

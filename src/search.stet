@@ -6,8 +6,8 @@ import ./batches { Batches }
 import ./conditions { Bundles, Conditions, count_of_lines, last_bundle_is_out_or_in }
 import ./key_search
 import ./line_sets {
-  Condition, LineSet, Subset, Summary, are_single_lines, has_line, match_count, max_lines,
-  no_condition, singletons,
+  LineSet, Presence, Subset, Summary, always_met, are_single_lines, has_line, match_count,
+  max_lines, singletons,
 }
 import ./proofs/sums { Need, Sum, is_right_within, need_of, sized_count, sum_of }
 import ./slice_search { Found }
@@ -76,15 +76,15 @@ pub fn find_matches(lines: [Totals], declared: Totals, tuning: Tuning = Tuning {
     slice_search.search(subsets, target, 0, tuning)
   }
 
-  prove every c: Condition {
+  prove every p: Presence {
     found.summary.agrees(
-      c,
-      match_count(undivided, declared.quantity.units, declared.value.units, c),
+      p,
+      match_count(undivided, declared.quantity.units, declared.value.units, p),
     )
   } by {
     // The search for one price knows nothing of sizes, and here none are counted.
-    sizes_of_zero_are_ignored(subsets, need_of(target, 0, c))
-    sizes_of_zero_are_ignored(undivided, need_of(declared, 0, c))
+    sizes_of_zero_are_ignored(subsets, need_of(target, 0, p))
+    sizes_of_zero_are_ignored(undivided, need_of(declared, 0, p))
   }
 
   proof summary_is_of_every_set(found.summary, lines, undivided, declared)
@@ -121,16 +121,16 @@ pub fn Matches.under(take self, conditions: Conditions, tuning: Tuning = Tuning 
   room = (conditions.line_limit else 0) - conditions.size_of(bundles.taken)
   rest = slice_search.search(subsets, target, room, tuning)
   found = rest.joined_by(bundles.taken)
-  prove every c: Condition {
+  prove every p: Presence {
     found.summary.agrees(
-      c,
-      matches_under(conditions, @lines, @declared).count(set => c.is_met_by(set)),
+      p,
+      matches_under(conditions, @lines, @declared).count(set => p.is_met_by(set)),
     )
   } by {
-    bundles_make_each_match_once(conditions, @lines, @declared, bundles, undivided, c)
+    bundles_make_each_match_once(conditions, @lines, @declared, bundles, undivided, p)
     prove rest.summary.agrees(
-      c.toggled(bundles.taken),
-      sized_count(undivided, need_of(needed, room, c.toggled(bundles.taken))),
+      p.toggled(bundles.taken),
+      sized_count(undivided, need_of(needed, room, p.toggled(bundles.taken))),
     )
   }
 
@@ -142,10 +142,10 @@ pub fn Matches.under(take self, conditions: Conditions, tuning: Tuning = Tuning 
 // The search counts in the largest units that it can, such as packs of 50.
 fn in_common_unit(lines: [Subset], declared: Totals) -> (List<Subset>, Totals) {
   // Nothing is lost in the division, so the matches are the same.
-  claim every c: Condition {
+  claim every p: Presence {
     every room: Int {
-      sized_count(result.0, need_of(result.1, room, c))
-        == sized_count(lines, need_of(declared, room, c))
+      sized_count(result.0, need_of(result.1, room, p))
+        == sized_count(lines, need_of(declared, room, p))
     }
   }
 
@@ -163,13 +163,13 @@ fn in_common_unit(lines: [Subset], declared: Totals) -> (List<Subset>, Totals) {
 
   divided = lines.map(line => Subset { ..line, totals: line.totals.in_units_of(unit) })
   target = declared.in_units_of(unit)
-  prove every c: Condition {
+  prove every p: Presence {
     every room: Int {
-      sized_count(divided, need_of(target, room, c))
-        == sized_count(lines, need_of(declared, room, c))
+      sized_count(divided, need_of(target, room, p))
+        == sized_count(lines, need_of(declared, room, p))
     }
   } by {
-    scaling_keeps_matches(divided, lines, unit, need_of(target, room, c))
+    scaling_keeps_matches(divided, lines, unit, need_of(target, room, p))
   }
 
   (divided, target)

@@ -10,7 +10,7 @@ import ./amounts { Totals }
 import ./filter { Chunk, Filter, Hit, are_rising }
 import ./half { Half, has_hashes, hash_of }
 import ./hashing { Hashing, find_blind, lines_are_ignored }
-import ./line_sets { Condition, LineSet, Subset, Summary, no_condition }
+import ./line_sets { LineSet, Presence, Subset, Summary, always_met }
 import ./proofs/choices { Question, Scale, any_choice_can_go_last, choice_count }
 import ./proofs/sums { Bound, Need, Sum, is_right_within, need_of, sized_count, sum_of }
 import ./totals_table { GroupKey, TotalsTable }
@@ -45,8 +45,8 @@ pub fn search(lines: [Subset], declared: Totals, max_size: Int, tuning: Tuning) 
   var found = Found {}, stored = TotalsTable.new(tuning.max_kept)
   var sieve = Sieve { offered: Filter.new(split.light_count) }
   for slice in 0..hashing.slice_count {
-    invariant every c: Condition {
-      found.summary.agrees(c, plan.count(Meeting { extras, condition: c }, slice))
+    invariant every p: Presence {
+      found.summary.agrees(p, plan.count(Meeting { extras, presence: p }, slice))
     }
 
     sieve.sift(slice, edit storing, edit seeking)
@@ -55,11 +55,11 @@ pub fn search(lines: [Subset], declared: Totals, max_size: Int, tuning: Tuning) 
   }
 
   if edit found.kept is some(kept) { kept.sort() }
-  prove every c: Condition {
-    plan.count(Meeting { extras, condition: c }, hashing.slice_count)
-      == sized_count(lines, need_of(declared, max_size, c))
+  prove every p: Presence {
+    plan.count(Meeting { extras, presence: p }, hashing.slice_count)
+      == sized_count(lines, need_of(declared, max_size, p))
   } by {
-    halves_meet(plan, Meeting { extras, condition: c })
+    halves_meet(plan, Meeting { extras, presence: p })
   }
 
   found
@@ -88,12 +88,12 @@ inline fn Found.look_up(
 ) {
   spec seekers = picked(seeking.subsets(seeking.slice), needs)
   proved require seeking.is_at(seeking.slice), are_rising(needs), @summary.is_consistent()
-  claim every c: Condition {
+  claim every p: Presence {
     has_gained(
       @summary,
       old @summary,
-      c,
-      Meeting { extras, condition: c }.count(stored.subsets, seekers),
+      p,
+      Meeting { extras, presence: p }.count(stored.subsets, seekers),
     )
   }
 
@@ -101,12 +101,12 @@ inline fn Found.look_up(
   var last_need: GroupKey? = none, completions = Summary {}
   seeking.each_subset(needs, (done, seeker) => {
     invariant if last_need is some(last) { are_completions(completions, last, stored, extras) }
-    invariant 0 <= done <= seekers.size and every c: Condition {
+    invariant 0 <= done <= seekers.size and every p: Presence {
       has_gained(
         @summary,
         old @summary,
-        c,
-        Meeting { extras, condition: c }.count(stored.subsets, seekers[..done]),
+        p,
+        Meeting { extras, presence: p }.count(stored.subsets, seekers[..done]),
       )
     }
 
@@ -116,10 +116,10 @@ inline fn Found.look_up(
       (last_need, completions) = (need, completions_of(need, stored, extras))
     }
 
-    prove every c: Condition {
+    prove every p: Presence {
       completions.agrees(
-        c.toggled(seeker.lines),
-        completion_count(stored.subsets, extras, need_of_seeker(sum_of(seeker), c)),
+        p.toggled(seeker.lines),
+        completion_count(stored.subsets, extras, need_of_seeker(sum_of(seeker), p)),
       )
     }
 
@@ -278,9 +278,9 @@ inline fn completions_of(need: GroupKey, stored: TotalsTable, extras: [Subset]) 
     invariant are_completions(completions, need, stored, extras[..i])
 
     (wanted, room) = (need.totals.plus(extra.totals), need.size + extra.size)
-    prove every c: Condition {
-      with_help(need_of(need.totals, need.size, c), extra)
-        == need_of(wanted, room, c.toggled(extra.lines))
+    prove every p: Presence {
+      with_help(need_of(need.totals, need.size, p), extra)
+        == need_of(wanted, room, p.toggled(extra.lines))
     }
 
     summary = stored.summary_within(wanted, room)

@@ -11,11 +11,11 @@ type Tally {
 
 // Notes that `with_line` of some solutions have the line.
 fn Tally.note(edit self, line: LineSet, with_line: Int, solutions: Int) {
-  claim every c: Condition {
-    @shows(c)
-      == ((old self).shows(c)
-        or (has_bit(line, c.line)
-          and if c.is_present { with_line > 0 } else { with_line < solutions }))
+  claim every p: Presence {
+    @shows(p)
+      == ((old self).shows(p)
+        or (has_bit(line, p.line)
+          and if p.is_present { with_line > 0 } else { with_line < solutions }))
   }
 
   if with_line > 0 { @present |= line }
@@ -26,8 +26,8 @@ fn Tally.is_in_doubt(self, item: Item) -> Bool { item.lines & ~(@present & @abse
 
 fn Tally.note_parts(edit self, parts: [Item], solutions: [Int]) {
   proved require solutions.size == parts.size
-  claim every c: Condition {
-    @shows(c) == ((old self).shows(c) or (holds(parts, c.line) and parts_show(parts, solutions, c)))
+  claim every p: Presence {
+    @shows(p) == ((old self).shows(p) or (holds(parts, p.line) and parts_show(parts, solutions, p)))
   }
 
   var all_lines: LineSet = 0
@@ -38,9 +38,9 @@ fn Tally.note_parts(edit self, parts: [Item], solutions: [Int]) {
   }
 
   for i, part in parts {
-    invariant every c: Condition {
-      @shows(c)
-        == ((old self).shows(c) or (holds(parts, c.line) and parts_show(parts[..i], solutions, c)))
+    invariant every p: Presence {
+      @shows(p)
+        == ((old self).shows(p) or (holds(parts, p.line) and parts_show(parts[..i], solutions, p)))
     }
 
     if solutions[i] == 0 { continue }
@@ -69,16 +69,16 @@ fn Tally.settle<C: Count + Number>(
     }
 
   claim @has_learned(old self, lows, highs, target)
-  claim every c: Condition {
-    if holds(items, c.line) and lookups_show(items, lows, highs, target, c) {
-      @shows(c) or holds(@unsettled, c.line)
+  claim every p: Presence {
+    if holds(items, p.line) and lookups_show(items, lows, highs, target, p) {
+      @shows(p) or holds(@unsettled, p.line)
     }
   }
 
   prove every goal: Goal {
     solution_count(items, goal) <= subset_count(stored.keys, goal.key)
   } by {
-    line_is_present_or_absent(items, goal.key, goal.condition.line)
+    line_is_present_or_absent(items, goal.key, goal.presence.line)
     table_counts_solutions(items, goal.key)
   }
 
@@ -111,30 +111,30 @@ fn Tally.note_stored<C: Count + Number>(
   proved require has_no_negative(items), are_disjoint(items), stored.keys == keys_of(items)
   proved require 0 <= key <= stored.max_key, @leaves_unsettled(items)
   claim @count == old @count and @leaves_unsettled(items)
-  claim every c: Condition {
-    @shows(c)
-      == ((old self).shows(c)
-        or (holds(items, c.line) and solution_count(items, Goal { key, condition: c }) > 0))
+  claim every p: Presence {
+    @shows(p)
+      == ((old self).shows(p)
+        or (holds(items, p.line) and solution_count(items, Goal { key, presence: p }) > 0))
   }
 
   var unsettled = @unsettled.take()
   for i, item in unsettled {
-    invariant @count == old @count and every c: Condition {
-      @shows(c)
-        == ((old self).shows(c)
-          or (holds(unsettled[..i], c.line)
-            and solution_count(items, Goal { key, condition: c }) > 0))
+    invariant @count == old @count and every p: Presence {
+      @shows(p)
+        == ((old self).shows(p)
+          or (holds(unsettled[..i], p.line)
+            and solution_count(items, Goal { key, presence: p }) > 0))
     }
 
     with_line = count_with(stored, item.key, key)
-    prove every c: Condition {
-      if has_bit(item.lines, c.line) {
-        solution_count(items, Goal { key, condition: c })
-          == if c.is_present { with_line } else { subset_count(stored.keys, key) - with_line }
+    prove every p: Presence {
+      if has_bit(item.lines, p.line) {
+        solution_count(items, Goal { key, presence: p })
+          == if p.is_present { with_line } else { subset_count(stored.keys, key) - with_line }
       }
     } by {
-      alternating_count_has_the_line(items, item, key, c.line)
-      line_is_present_or_absent(items, key, c.line)
+      alternating_count_has_the_line(items, item, key, p.line)
+      line_is_present_or_absent(items, key, p.line)
       table_counts_solutions(items, key)
     }
 

@@ -7,7 +7,7 @@
 part proofs/probing
 
 import ./amounts { Totals }
-import ./line_sets { Condition, LineSet, Subset, Summary }
+import ./line_sets { LineSet, Presence, Subset, Summary }
 import ./proofs/sums { Need, Sum, need_of, sum_of }
 
 const bucket_size = 8
@@ -44,13 +44,13 @@ pub type TotalsTable {
   }
   claim every group in @groups { @min_size <= group.key.size <= @max_size }
 
-pub spec fn GroupKey.need(self, c: Condition) -> Need {
-  Need { ..need_of(@totals, @size, c), bound: :exactly }
+pub spec fn GroupKey.need(self, p: Presence) -> Need {
+  Need { ..need_of(@totals, @size, p), bound: :exactly }
 }
 
 // Its summary is of just those subsets that have its key.
 pub spec fn Group.describes(self, subsets: [Sum]) -> Bool {
-  every c: Condition { @summary.agrees(c, @key.need(c).count_in(subsets)) }
+  every p: Presence { @summary.agrees(p, @key.need(p).count_in(subsets)) }
 }
 
 // The number of buckets is a power of two, and at least half of the slots are empty.
@@ -92,7 +92,7 @@ pub inline fn TotalsTable.find(self, key: GroupKey) -> Group? {
   // It finds all the subsets that were inserted with this key, and none that only hash alike.
   claim if result is some(group) { group.key == key and group.describes(@subsets) }
   claim if result is none {
-    every c: Condition { key.need(c).count_in(@subsets) == 0 }
+    every p: Presence { key.need(p).count_in(@subsets) == 0 }
   }
 
   :taken(slot) = @slots.find(@groups, key, hash_of(key)) else return none
@@ -101,20 +101,20 @@ pub inline fn TotalsTable.find(self, key: GroupKey) -> Group? {
 
 // Describes all the subsets that have these totals, and this size or less.
 pub inline fn TotalsTable.summary_within(self, totals: Totals, room: Int) -> Summary {
-  claim every c: Condition {
-    result.agrees(c, need_of(totals, room, c).count_in(@subsets))
+  claim every p: Presence {
+    result.agrees(p, need_of(totals, room, p).count_in(@subsets))
   }
 
   var summary = Summary {}
   for size in @min_size..min(room, @max_size) + 1 {
-    invariant every c: Condition {
-      summary.agrees(c, need_of(totals, size - 1, c).count_in(@subsets))
+    invariant every p: Presence {
+      summary.agrees(p, need_of(totals, size - 1, p).count_in(@subsets))
     }
 
     key = GroupKey { totals, size }
-    prove every c: Condition {
-      need_of(totals, size, c).count_in(@subsets)
-        == need_of(totals, size - 1, c).count_in(@subsets) + key.need(c).count_in(@subsets)
+    prove every p: Presence {
+      need_of(totals, size, p).count_in(@subsets)
+        == need_of(totals, size - 1, p).count_in(@subsets) + key.need(p).count_in(@subsets)
     }
 
     if @find(key) is some(group) { summary.add(group.summary) }
@@ -147,7 +147,7 @@ pub fn TotalsTable.insert(edit self, subset: Subset) {
   key = GroupKey { totals: subset.totals, size: subset.size }
   number = @slots.number_or(@groups, key, @groups.size)
   if number == @groups.size {
-    prove every c: Condition { key.need(c).count_in(@subsets) == 0 }
+    prove every p: Presence { key.need(p).count_in(@subsets) == 0 }
     @groups.push(Group { key, summary: Summary {}, last_member: 0 })
     (@min_size, @max_size) = (min(@min_size, key.size), max(@max_size, key.size))
   }

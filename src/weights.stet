@@ -6,7 +6,7 @@
 part proofs/weighing
 
 import ./amounts { Factors, Totals }
-import ./line_sets { Condition, Subset, no_condition }
+import ./line_sets { Presence, Subset, always_met }
 import ./proofs/choices { Scale, choice_count, negative_need_is_never_met, order_is_ignored }
 import ./proofs/sums { Need, Sum, need_of, sized_count, sum_of }
 
@@ -26,9 +26,9 @@ pub data Weighed {
 // Returns none if that alone shows that there's no match.
 pub fn weigh(lines: [Subset], declared: Totals) -> Weighed? {
   // The choices have the same matches as the lines.
-  claim every c: Condition {
+  claim every p: Presence {
     every room: Int {
-      need = need_of(declared, room, c)
+      need = need_of(declared, room, p)
       sized_count(lines, need)
         == if result is some(weighed) {
           choice_count(weighed.choices, need.after(sum_of(weighed.start)))
@@ -43,7 +43,7 @@ pub fn weigh(lines: [Subset], declared: Totals) -> Weighed? {
     weighed.scale.fits(weighed.choices)
       and weighed.limit < too_heavy
       and weighed.scale.allows(
-        need_of(declared, 0, no_condition()).after(sum_of(weighed.start)),
+        need_of(declared, 0, always_met()).after(sum_of(weighed.start)),
         weighed.limit,
       )
   }
@@ -60,13 +60,13 @@ pub fn weigh(lines: [Subset], declared: Totals) -> Weighed? {
   unit = max(limit, 0) / too_heavy + 1
   spec scale = scale_of(factors, unit)
   choices = choices_within(lines, factors, limit, unit)
-  prove every c: Condition {
+  prove every p: Presence {
     every room: Int {
-      rest = need_of(declared, room, c).after(sum_of(start))
+      rest = need_of(declared, room, p).after(sum_of(start))
       scale.of_need(rest) == limit and (limit >= 0 or choice_count(choices, rest) == 0)
     }
   } by {
-    negative_need_is_never_met(choices, need_of(declared, room, c).after(sum_of(start)), scale)
+    negative_need_is_never_met(choices, need_of(declared, room, p).after(sum_of(start)), scale)
   }
 
   if limit < 0 { return none }

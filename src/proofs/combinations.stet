@@ -8,7 +8,7 @@ spec fn count_among(lines: [Totals], from: Int, to: Int, need: Need) -> Int {
 spec fn is_met(lines: [Totals], set: LineSet, need: Need) -> Bool {
   quantity_in(lines, set) == need.quantity
     and value_in(lines, set) == need.value
-    and need.condition.is_met_by(set)
+    and need.presence.is_met_by(set)
 }
 
 // The sets that have the last line are those that don't, with one more bit.
@@ -37,7 +37,7 @@ proof fn plain_search_tries_every_set(lines: [Totals], subsets: [Subset], need: 
       subset.lines == LineSet(1) << i and subset.totals == lines[i]
     }
 
-  claim match_count(subsets, need.quantity, need.value, need.condition)
+  claim match_count(subsets, need.quantity, need.value, need.presence)
     == count_among(lines, 0, 1 << lines.size, need)
 
   if subsets.last() is some(last) {
@@ -74,30 +74,30 @@ proof fn summary_is_of_every_set(
   claim describes(summary, all_matches(lines, declared))
 
   matches = all_matches(lines, declared)
-  prove every c: Condition { summary.agrees(c, matches.count(set => c.is_met_by(set))) } by {
-    plain_search_tries_every_set(lines, subsets, need_of(declared, 0, c))
-    prove matches.count(set => c.is_met_by(set))
-      == count_among(lines, 0, 1 << lines.size, need_of(declared, 0, c))
+  prove every p: Presence { summary.agrees(p, matches.count(set => p.is_met_by(set))) } by {
+    plain_search_tries_every_set(lines, subsets, need_of(declared, 0, p))
+    prove matches.count(set => p.is_met_by(set))
+      == count_among(lines, 0, 1 << lines.size, need_of(declared, 0, p))
   }
 
   counts_say_it_all(summary, matches)
 }
 
 proof fn counts_say_it_all(summary: Summary, matches: [LineSet]) {
-  require every c: Condition { summary.agrees(c, matches.count(set => c.is_met_by(set))) }
+  require every p: Presence { summary.agrees(p, matches.count(set => p.is_met_by(set))) }
   claim describes(summary, matches)
 
   prove every line in 0..64 {
-    summary.has_one(Condition { line, is_present: true })
+    summary.has_one(Presence { line, is_present: true })
         == (any set in matches { has_bit(set, line) })
-      and summary.has_one(Condition { line, is_present: false })
+      and summary.has_one(Presence { line, is_present: false })
         == (any set in matches { not has_bit(set, line) })
   }
 }
 
 proof fn sizes_of_zero_are_ignored(lines: [Subset], need: Need) {
   require need.size == 0, every line in lines { line.size == 0 }
-  claim sized_count(lines, need) == match_count(lines, need.quantity, need.value, need.condition)
+  claim sized_count(lines, need) == match_count(lines, need.quantity, need.value, need.presence)
 
   if lines.last() is some(last) {
     sizes_of_zero_are_ignored(lines[..lines.size - 1], need)

@@ -1,19 +1,18 @@
 // Why the search by keys counts what the plain search does.
 part of key_search
 
-// A question about some items: how many of their subsets have this key, and meet the condition?
-spec data Goal { key: Int, condition: Condition }
+// A question about some items: how many of their subsets have this key, and meet the `Presence`?
+spec data Goal { key: Int, presence: Presence }
 
 // What's left for the other items, once this one is taken.
 spec fn Goal.after(self, item: Item) -> Goal {
-  Goal { key: @key - item.key, condition: @condition.toggled(item.lines) }
+  Goal { key: @key - item.key, presence: @presence.toggled(item.lines) }
 }
 
 spec fn solution_count(items: [Item], goal: Goal) -> Int {
   claim result >= 0
 
-  last = items.last()
-    else return if goal.key == 0 and not goal.condition.is_present { 1 } else { 0 }
+  last = items.last() else return if goal.key == 0 and not goal.presence.is_present { 1 } else { 0 }
   earlier = items[..items.size - 1]
   solution_count(earlier, goal) + solution_count(earlier, goal.after(last))
 }
@@ -60,7 +59,7 @@ proof fn lookups_add_up(
 
 proof fn table_counts_solutions(items: [Item], key: Int) {
   claim subset_count(keys_of(items), key)
-    == solution_count(items, Goal { key, condition: no_condition() })
+    == solution_count(items, Goal { key, presence: always_met() })
 
   if items.last() is some(last) {
     earlier = items[..items.size - 1]
@@ -113,7 +112,7 @@ proof fn order_is_ignored(a: [Item], b: [Item], goal: Goal) {
 spec fn complement(items: [Item], goal: Goal) -> Goal {
   Goal {
     key: items.sum(item => item.key) - goal.key,
-    condition: goal.condition.toggled(all_lines_of(items)),
+    presence: goal.presence.toggled(all_lines_of(items)),
   }
 }
 
@@ -142,12 +141,12 @@ spec fn negative_lines(lines: [Subset], keys: [Int]) -> LineSet {
 }
 
 // The goal once each line that has a negative key is taken.
-spec fn without_negatives(lines: [Subset], keys: [Int], key: Int, c: Condition) -> Goal {
+spec fn without_negatives(lines: [Subset], keys: [Int], key: Int, p: Presence) -> Goal {
   require lines.size == keys.size
 
   Goal {
     key: key - keys.sum(each => min(each, 0)),
-    condition: c.toggled(negative_lines(lines, keys)),
+    presence: p.toggled(negative_lines(lines, keys)),
   }
 }
 
@@ -158,17 +157,17 @@ proof fn solutions_are_matches(
   quantity: Int,
   value: Int,
   key: Int,
-  c: Condition,
+  p: Presence,
 ) {
   require keys.size == lines.size, items.size == lines.size
   require is_perfect(lines.map(line => line.totals), keys, quantity, value, key)
   require every i, item in items { item.key == keys[i].abs() and item.lines == lines[i].lines }
-  claim solution_count(items, without_negatives(lines, keys, key, c))
-    == match_count(lines, quantity, value, c)
+  claim solution_count(items, without_negatives(lines, keys, key, p))
+    == match_count(lines, quantity, value, p)
 
   if lines.last() is some(last) {
     n = lines.size - 1
-    solutions_are_matches(lines[..n], keys[..n], items[..n], quantity, value, key, c)
+    solutions_are_matches(lines[..n], keys[..n], items[..n], quantity, value, key, p)
     solutions_are_matches(
       lines[..n],
       keys[..n],
@@ -176,11 +175,11 @@ proof fn solutions_are_matches(
       quantity - last.totals.quantity.units,
       value - last.totals.value.units,
       key - keys[n],
-      c.toggled(last.lines),
+      p.toggled(last.lines),
     )
-    goal = without_negatives(lines, keys, key, c)
-    left_out = without_negatives(lines[..n], keys[..n], key, c)
-    taken = without_negatives(lines[..n], keys[..n], key - keys[n], c.toggled(last.lines))
+    goal = without_negatives(lines, keys, key, p)
+    left_out = without_negatives(lines[..n], keys[..n], key, p)
+    taken = without_negatives(lines[..n], keys[..n], key - keys[n], p.toggled(last.lines))
     prove (goal, goal.after(items[n]))
       == if keys[n] < 0 { (taken, left_out) } else { (left_out, taken) }
   }

@@ -11,26 +11,26 @@ spec fn are_disjoint(items: [Item]) -> Bool {
   every line in 0..64 { holders(items, line) <= 1 }
 }
 
-spec fn having(line: Int) -> Condition { Condition { line, is_present: true } }
+spec fn having(line: Int) -> Presence { Presence { line, is_present: true } }
 
-spec fn lacking(line: Int) -> Condition { Condition { line, is_present: false } }
+spec fn lacking(line: Int) -> Presence { Presence { line, is_present: false } }
 
-spec fn Tally.shows(self, c: Condition) -> Bool {
-  has_bit(if c.is_present { @present } else { @absent }, c.line)
+spec fn Tally.shows(self, p: Presence) -> Bool {
+  has_bit(if p.is_present { @present } else { @absent }, p.line)
 }
 
 // All that it shows is so.
 spec fn Tally.is_sound(self, puzzle: Puzzle) -> Bool {
-  @count == puzzle.count(no_condition()) and every c: Condition {
-    if @shows(c) { puzzle.count(c) > 0 }
+  @count == puzzle.count(always_met()) and every p: Presence {
+    if @shows(p) { puzzle.count(p) > 0 }
   }
 }
 
 // It shows all that's so of the lines that are in any solution, apart from these.
 spec fn Tally.is_complete(self, puzzle: Puzzle, unsettled: [Item]) -> Bool {
-  every c: Condition {
-    if puzzle.count(c) > 0 and puzzle.count(having(c.line)) > 0 {
-      @shows(c) or holds(unsettled, c.line)
+  every p: Presence {
+    if puzzle.count(p) > 0 and puzzle.count(having(p.line)) > 0 {
+      @shows(p) or holds(unsettled, p.line)
     }
   }
 }
@@ -51,10 +51,10 @@ proof fn single_lines_are_disjoint(lines: [Subset], items: [Item], line: Int) {
 }
 
 proof fn line_is_present_or_absent(items: [Item], key: Int, line: Int) {
-  claim solution_count(items, Goal { key, condition: having(line) })
-      + solution_count(items, Goal { key, condition: lacking(line) })
-    == solution_count(items, Goal { key, condition: no_condition() })
-  claim holds(items, line) or solution_count(items, Goal { key, condition: having(line) }) == 0
+  claim solution_count(items, Goal { key, presence: having(line) })
+      + solution_count(items, Goal { key, presence: lacking(line) })
+    == solution_count(items, Goal { key, presence: always_met() })
+  claim holds(items, line) or solution_count(items, Goal { key, presence: having(line) }) == 0
 
   if items.last() is some(last) {
     line_is_present_or_absent(items[..items.size - 1], key, line)
@@ -68,17 +68,17 @@ proof fn others_make_up_the_rest(items: [Item], item: Item, key: Int, line: Int)
 
   require are_disjoint(items), items.has(item), has_bit(item.lines, line)
 
-  claim solution_count(items, Goal { key, condition: having(line) })
-    == solution_count(others, Goal { key: key - item.key, condition: no_condition() })
-  claim solution_count(items, Goal { key, condition: lacking(line) })
-    == solution_count(others, Goal { key, condition: no_condition() })
+  claim solution_count(items, Goal { key, presence: having(line) })
+    == solution_count(others, Goal { key: key - item.key, presence: always_met() })
+  claim solution_count(items, Goal { key, presence: lacking(line) })
+    == solution_count(others, Goal { key, presence: always_met() })
 
   if items.find_where(each => each == item) is some(at) {
     prove holders(items.without(at), line) == 0
     prove not holds(items.without(at), line)
     prove others == items.without(at)
-    any_item_can_go_last(items, at, Goal { key, condition: having(line) })
-    any_item_can_go_last(items, at, Goal { key, condition: lacking(line) })
+    any_item_can_go_last(items, at, Goal { key, presence: having(line) })
+    any_item_can_go_last(items, at, Goal { key, presence: lacking(line) })
     line_is_present_or_absent(others, key, line)
     line_is_present_or_absent(others, key - item.key, line)
   }
@@ -97,14 +97,14 @@ proof fn alternating_count_has_the_line(items: [Item], item: Item, key: Int, lin
   require has_no_negative(items), are_disjoint(items), items.has(item), has_bit(item.lines, line)
   decreases max(key, 0)
   claim alternating_count(keys_of(items), item.key, key)
-    == solution_count(items, Goal { key, condition: having(line) })
+    == solution_count(items, Goal { key, presence: having(line) })
 
   short = key - item.key
   others_make_up_the_rest(items, item, key, line)
   others_make_up_the_rest(items, item, short, line)
   line_is_present_or_absent(items, short, line)
   table_counts_solutions(items, short)
-  negative_key_has_no_solution(items, Goal { key: short, condition: lacking(line) })
+  negative_key_has_no_solution(items, Goal { key: short, presence: lacking(line) })
   if item.key > 0 and short >= 0 { alternating_count_has_the_line(items, item, short, line) }
 }
 
@@ -114,9 +114,9 @@ spec fn Puzzle.is_split_into(self, stored: [Item], firsts: [Item], seconds: [Ite
   (every line in 0..64 {
     Int(holds(stored, line)) + Int(holds(firsts, line)) + Int(holds(seconds, line)) <= 1
   })
-    and every condition: Condition {
-      (@count(condition) > 0)
-        == has_solution(stored, firsts, seconds, Goal { key: @target, condition })
+    and every presence: Presence {
+      (@count(presence) > 0)
+        == has_solution(stored, firsts, seconds, Goal { key: @target, presence })
     }
 }
 
@@ -151,12 +151,12 @@ proof fn halves_split_the_puzzle(
       == holders(items, line)
   }
 
-  prove every condition: Condition {
-    goal = Goal { key: puzzle.target, condition }
-    (puzzle.count(condition) > 0) == has_solution(items[..stored], highs, lows, goal)
-      and (puzzle.count(condition) > 0) == has_solution(items[..stored], lows, highs, goal)
+  prove every presence: Presence {
+    goal = Goal { key: puzzle.target, presence }
+    (puzzle.count(presence) > 0) == has_solution(items[..stored], highs, lows, goal)
+      and (puzzle.count(presence) > 0) == has_solution(items[..stored], lows, highs, goal)
   } by {
-    lookups_add_up(items, stored, middle, lows, highs, Goal { key: puzzle.target, condition })
+    lookups_add_up(items, stored, middle, lows, highs, Goal { key: puzzle.target, presence })
   }
 }
 
@@ -166,9 +166,9 @@ spec fn has_only_lines_of(parts: [Item], items: [Item]) -> Bool {
   }
 }
 
-// One of the parts that's in a solution meets the condition.
-spec fn parts_show(parts: [Item], solutions: [Int], c: Condition) -> Bool {
-  any i in 0..min(parts.size, solutions.size) { solutions[i] != 0 and c.is_met_by(parts[i].lines) }
+// One of the parts that's in a solution meets the `Presence`.
+spec fn parts_show(parts: [Item], solutions: [Int], p: Presence) -> Bool {
+  any i in 0..min(parts.size, solutions.size) { solutions[i] != 0 and p.is_met_by(parts[i].lines) }
 }
 
 proof fn parts_settle_their_lines(
@@ -177,7 +177,7 @@ proof fn parts_settle_their_lines(
   firsts: [Item],
   seconds: [Item],
   solutions: [Int],
-  c: Condition,
+  p: Presence,
 ) {
   require puzzle.is_split_into(stored, firsts, seconds), solutions.size == firsts.size
   require every i, first in firsts {
@@ -186,37 +186,37 @@ proof fn parts_settle_their_lines(
     )
   }
 
-  claim if holds(firsts, c.line) { (puzzle.count(c) > 0) == parts_show(firsts, solutions, c) }
+  claim if holds(firsts, p.line) { (puzzle.count(p) > 0) == parts_show(firsts, solutions, p) }
 
-  if holds(firsts, c.line) {
-    goal = Goal { key: puzzle.target, condition: c }
+  if holds(firsts, p.line) {
+    goal = Goal { key: puzzle.target, presence: p }
     prove every first in firsts {
       every second in seconds {
         solution_count(stored, goal.after(first).after(second))
-          == if c.is_met_by(first.lines) {
+          == if p.is_met_by(first.lines) {
             subset_count(keys_of(stored), puzzle.target - first.key - second.key)
           } else {
             0
           }
       }
     } by {
-      line_is_present_or_absent(stored, puzzle.target - first.key - second.key, c.line)
+      line_is_present_or_absent(stored, puzzle.target - first.key - second.key, p.line)
       table_counts_solutions(stored, puzzle.target - first.key - second.key)
     }
   }
 }
 
-// One of the lookups for these parts finds a stored subset that meets the condition.
+// One of the lookups for these parts finds a stored subset that meets the `Presence`.
 spec fn lookups_show(
   stored: [Item],
   lows: [Item],
   highs: [Item],
   target: Int,
-  condition: Condition,
+  presence: Presence,
 ) -> Bool {
   any high in highs {
     any low in lows {
-      solution_count(stored, Goal { key: target - high.key - low.key, condition }) > 0
+      solution_count(stored, Goal { key: target - high.key - low.key, presence }) > 0
     }
   }
 }
@@ -226,44 +226,44 @@ proof fn lookups_settle_other_lines(
   stored: [Item],
   lows: [Item],
   highs: [Item],
-  c: Condition,
+  p: Presence,
 ) {
   require puzzle.is_split_into(stored, highs, lows),
-    not holds(lows, c.line),
-    not holds(highs, c.line)
-  claim (puzzle.count(c) > 0) == lookups_show(stored, lows, highs, puzzle.target, c)
-  claim if c.is_present and puzzle.count(c) > 0 { holds(stored, c.line) }
+    not holds(lows, p.line),
+    not holds(highs, p.line)
+  claim (puzzle.count(p) > 0) == lookups_show(stored, lows, highs, puzzle.target, p)
+  claim if p.is_present and puzzle.count(p) > 0 { holds(stored, p.line) }
 
   prove every high in highs {
     every low in lows {
-      goal = Goal { key: puzzle.target - high.key - low.key, condition: c }
-      Goal { key: puzzle.target, condition: c }.after(high).after(low) == goal
-        and (holds(stored, c.line) or not c.is_present or solution_count(stored, goal) == 0)
+      goal = Goal { key: puzzle.target - high.key - low.key, presence: p }
+      Goal { key: puzzle.target, presence: p }.after(high).after(low) == goal
+        and (holds(stored, p.line) or not p.is_present or solution_count(stored, goal) == 0)
     }
   } by {
-    line_is_present_or_absent(stored, puzzle.target - high.key - low.key, c.line)
+    line_is_present_or_absent(stored, puzzle.target - high.key - low.key, p.line)
   }
 }
 
 // Its unsettled items are among these, and include all that aren't known to be in doubt.
 spec fn Tally.leaves_unsettled(self, items: [Item]) -> Bool {
-  (every item in @unsettled { items.has(item) }) and every c: Condition {
-    if holds(items, c.line) { @shows(c) or holds(@unsettled, c.line) }
+  (every item in @unsettled { items.has(item) }) and every p: Presence {
+    if holds(items, p.line) { @shows(p) or holds(@unsettled, p.line) }
   }
 }
 
 // It still shows all that it did, and anything more is what a lookup showed of an unsettled item.
 spec fn Tally.has_learned(self, before: Tally, lows: [Item], highs: [Item], target: Int) -> Bool {
-  @count == before.count and @leaves_unsettled(before.unsettled) and every c: Condition {
-    @shows(c) == before.shows(c)
-      or (@shows(c)
-        and holds(before.unsettled, c.line)
-        and lookups_show(before.unsettled, lows, highs, target, c))
+  @count == before.count and @leaves_unsettled(before.unsettled) and every p: Presence {
+    @shows(p) == before.shows(p)
+      or (@shows(p)
+        and holds(before.unsettled, p.line)
+        and lookups_show(before.unsettled, lows, highs, target, p))
   }
 }
 
 spec fn Tally.has_noted(self, items: [Item], lows: [Item], highs: [Item], target: Int) -> Bool {
-  every c: Condition {
-    if holds(items, c.line) and lookups_show(items, lows, highs, target, c) { @shows(c) }
+  every p: Presence {
+    if holds(items, p.line) and lookups_show(items, lows, highs, target, p) { @shows(p) }
   }
 }

@@ -1,11 +1,11 @@
 // Why the halves, met a slice at a time, make each match once.
 part of slice_search
 
-// It also describes `count` more sets that meet the condition.
-spec fn has_gained(summary: Summary, before: Summary, c: Condition, count: Int) -> Bool {
+// It also describes `count` more sets that meet the `Presence`.
+spec fn has_gained(summary: Summary, before: Summary, p: Presence, count: Int) -> Bool {
   summary.is_consistent()
-    and summary.has_one(c) == (before.has_one(c) or count > 0)
-    and (c != no_condition() or summary.count == before.count + count)
+    and summary.has_one(p) == (before.has_one(p) or count > 0)
+    and (p != always_met() or summary.count == before.count + count)
 }
 
 spec fn are_completions(
@@ -14,8 +14,8 @@ spec fn are_completions(
   stored: TotalsTable,
   extras: [Subset],
 ) -> Bool {
-  every c: Condition {
-    summary.agrees(c, completion_count(stored.subsets, extras, need_of(need.totals, need.size, c)))
+  every p: Presence {
+    summary.agrees(p, completion_count(stored.subsets, extras, need_of(need.totals, need.size, p)))
   }
 }
 
@@ -101,7 +101,7 @@ spec fn Plan.is_valid(self) -> Bool {
     and are_negated(@negated, @weighed.choices)
     and @weighed.scale.fits(@weighed.choices)
     and @weighed.scale.allows(
-      need_of(@target.totals, 0, no_condition()).after(sum_of(@weighed.start)),
+      need_of(@target.totals, 0, always_met()).after(sum_of(@weighed.start)),
       @weighed.limit,
     )
     and @storing.stands_for(sum_of(@weighed.start), @weighed.choices[..@at], @weighed.limit)
@@ -115,9 +115,9 @@ spec fn Plan.count(self, m: Meeting, slice_count: Int) -> Int {
   range_list(0, slice_count).sum(slice => m.count(@storing.subsets(slice), @seeking.subsets(slice)))
 }
 
-spec fn Plan.count_with(self, extra: Subset, c: Condition, slice: Int) -> Int {
+spec fn Plan.count_with(self, extra: Subset, p: Presence, slice: Int) -> Int {
   @seeking.subsets(slice)
-    .sum(seeker => with_help(need_of_seeker(seeker, c), extra).count_in(@storing.subsets(slice)))
+    .sum(seeker => with_help(need_of_seeker(seeker, p), extra).count_in(@storing.subsets(slice)))
 }
 
 proof fn one_slice_has_all_the_offers(plan: Plan, need: Need, slice: Int) {
@@ -145,16 +145,16 @@ proof fn one_slice_has_all_the_offers(plan: Plan, need: Need, slice: Int) {
   }
 }
 
-proof fn halves_meet_with_an_extra(plan: Plan, extra: Subset, c: Condition) {
+proof fn halves_meet_with_an_extra(plan: Plan, extra: Subset, p: Presence) {
   spec slice_count = Int(plan.storing.hashing.slice_count)
   spec start = sum_of(plan.weighed.start)
-  spec whole = with_help(need_of(plan.target.totals, plan.target.size, c).after(start), extra)
+  spec whole = with_help(need_of(plan.target.totals, plan.target.size, p).after(start), extra)
 
   require plan.is_valid(),
     plan.storing.hashing.is_blind_to(sum_of(extra)),
     plan.weighed.scale.of_sum(sum_of(extra)) <= 0
 
-  claim range_list(0, slice_count).sum(slice => plan.count_with(extra, c, slice))
+  claim range_list(0, slice_count).sum(slice => plan.count_with(extra, p, slice))
     == choice_count(plan.weighed.choices, whole)
 
   // The seeking half is asked with every sign changed.
@@ -162,21 +162,21 @@ proof fn halves_meet_with_an_extra(plan: Plan, extra: Subset, c: Condition) {
   q = Question {
     start: sum_of(plan.target),
     others: plan.negated[..plan.at],
-    need: opposite(with_help(need_of(Totals {}, 0, c).after(start), extra)),
+    need: opposite(with_help(need_of(Totals {}, 0, p).after(start), extra)),
     scale: Scale { quantity: -scale.quantity, value: -scale.value, unit: scale.unit },
   }
 
   prove q.suits(q.start, plan.negated[plan.at..], plan.weighed.limit)
   prove plan.seeking.answers(q, plan.negated[plan.at..])
   prove every slice in 0..slice_count {
-    plan.count_with(extra, c, slice) == q.count_by(plan.seeking.subsets(slice))
+    plan.count_with(extra, p, slice) == q.count_by(plan.seeking.subsets(slice))
   } by {
     prove every seeker in plan.seeking.subsets(slice) {
-      with_help(need_of_seeker(seeker, c), extra).count_in(plan.storing.subsets(slice))
+      with_help(need_of_seeker(seeker, p), extra).count_in(plan.storing.subsets(slice))
         == q.count_after(seeker)
     } by {
-      need = with_help(need_of_seeker(seeker, c), extra)
-      partners_hash_alike(plan.storing.hashing, seeker, extra, c)
+      need = with_help(need_of_seeker(seeker, p), extra)
+      partners_hash_alike(plan.storing.hashing, seeker, extra, p)
       one_slice_has_all_the_offers(plan, need, slice)
       negating_keeps_the_count(q.others, plan.weighed.choices[..plan.at], need.after(start))
     }
@@ -190,7 +190,7 @@ proof fn halves_meet_with_an_extra(plan: Plan, extra: Subset, c: Condition) {
 proof fn halves_meet(plan: Plan, m: Meeting) {
   spec slice_count = Int(plan.storing.hashing.slice_count)
   spec whole =
-    need_of(plan.target.totals, plan.target.size, m.condition).after(sum_of(plan.weighed.start))
+    need_of(plan.target.totals, plan.target.size, m.presence).after(sum_of(plan.weighed.start))
 
   require plan.is_valid(),
     are_unseen(m.extras, plan.storing.hashing),
@@ -203,11 +203,11 @@ proof fn halves_meet(plan: Plan, m: Meeting) {
   if m.extras.last() is some(extra) {
     earlier = Meeting { ..m, extras: m.extras[..m.extras.size - 1] }
     halves_meet(plan, earlier)
-    halves_meet_with_an_extra(plan, extra, m.condition)
+    halves_meet_with_an_extra(plan, extra, m.presence)
     prove every slice in 0..slice_count {
       (offers, seekers) = (plan.storing.subsets(slice), plan.seeking.subsets(slice))
       m.count(offers, seekers)
-        == earlier.count(offers, seekers) + plan.count_with(extra, m.condition, slice)
+        == earlier.count(offers, seekers) + plan.count_with(extra, m.presence, slice)
     }
   }
 }

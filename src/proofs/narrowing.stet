@@ -90,25 +90,25 @@ proof fn bundles_make_each_match_once(
   declared: Totals,
   bundles: Bundles,
   subsets: [Subset],
-  c: Condition,
+  p: Presence,
 ) {
-  spec need = need_of(declared, conditions.line_limit else 0, c)
+  spec need = need_of(declared, conditions.line_limit else 0, p)
 
   require stand_for(subsets, conditions, lines, bundles), bundles.suit(conditions, lines.size)
 
   claim sized_count(subsets, need.after(sum_in(conditions, lines, bundles.taken)))
-    == matches_under(conditions, lines, declared).count(set => c.is_met_by(set))
+    == matches_under(conditions, lines, declared).count(set => p.is_met_by(set))
 
   plain_search_tries_every_choice(conditions, lines, bundles, subsets, need)
-  prove matches_under(conditions, lines, declared).count(set => c.is_met_by(set))
+  prove matches_under(conditions, lines, declared).count(set => p.is_met_by(set))
     == range_list(0, 1 << lines.size).count(
       number => adds_up_to(lines, u64.wrap(number), declared)
         and conditions.allow(u64.wrap(number))
-        and c.is_met_by(u64.wrap(number))
+        and p.is_met_by(u64.wrap(number))
     )
   prove every number in 0..1 << lines.size {
     set = u64.wrap(number)
     (bundles.make(set) and need.is_met_by(sum_in(conditions, lines, set)))
-      == (adds_up_to(lines, set, declared) and conditions.allow(set) and c.is_met_by(set))
+      == (adds_up_to(lines, set, declared) and conditions.allow(set) and p.is_met_by(set))
   }
 }

@@ -77,33 +77,33 @@ spec fn completion_count(offers: [Sum], extras: [Subset], need: Need) -> Int {
 }
 
 // A seeker's totals are what it still needs.
-spec fn need_of_seeker(seeker: Sum, condition: Condition) -> Need {
+spec fn need_of_seeker(seeker: Sum, presence: Presence) -> Need {
   Need {
     quantity: seeker.quantity,
     value: seeker.value,
     bound: :at_most,
     size: seeker.size,
-    condition: condition.toggled(seeker.lines),
+    presence: presence.toggled(seeker.lines),
   }
 }
 
-spec data Meeting { extras: List<Subset>, condition: Condition }
+spec data Meeting { extras: List<Subset>, presence: Presence }
 
 // How many matches that meet the condition are an offer, a seeker and an extra.
 spec fn Meeting.count(self, offers: [Sum], seekers: [Sum]) -> Int {
   claim result >= 0
 
-  seekers.sum(seeker => completion_count(offers, @extras, need_of_seeker(seeker, @condition)))
+  seekers.sum(seeker => completion_count(offers, @extras, need_of_seeker(seeker, @presence)))
 }
 
 spec fn are_unseen(extras: [Subset], hashing: Hashing) -> Bool {
   every extra in extras { hashing.is_blind_to(sum_of(extra)) }
 }
 
-proof fn partners_hash_alike(hashing: Hashing, seeker: Sum, extra: Subset, condition: Condition) {
+proof fn partners_hash_alike(hashing: Hashing, seeker: Sum, extra: Subset, presence: Presence) {
   require hashing.is_blind_to(sum_of(extra))
   claim every offer: Sum {
-    if with_help(need_of_seeker(seeker, condition), extra).is_met_by(offer) {
+    if with_help(need_of_seeker(seeker, presence), extra).is_met_by(offer) {
       hashing.slice_of(offer) == hashing.slice_of(seeker)
         and hashing.offset_of(offer) == hashing.offset_of(seeker)
     }
@@ -126,9 +126,9 @@ proof fn seekers_can_be_filtered(
     seekers_can_be_filtered(m, offers, seekers[..seekers.size - 1], filter, hashing)
     if not filter.may_have(hash_of(hashing, seeker)) {
       prove every extra in m.extras {
-        with_help(need_of_seeker(seeker, m.condition), extra).count_in(offers) == 0
+        with_help(need_of_seeker(seeker, m.presence), extra).count_in(offers) == 0
       } by {
-        partners_hash_alike(hashing, seeker, extra, m.condition)
+        partners_hash_alike(hashing, seeker, extra, m.presence)
       }
     }
   }
@@ -146,12 +146,12 @@ proof fn offers_can_be_filtered(
 
   if seekers.last() is some(seeker) {
     offers_can_be_filtered(m, offers, seekers[..seekers.size - 1], filter, hashing)
-    need = need_of_seeker(seeker, m.condition)
+    need = need_of_seeker(seeker, m.presence)
     prove every extra in m.extras {
       with_help(need, extra).count_in(passing(offers, filter, hashing))
         == with_help(need, extra).count_in(offers)
     } by {
-      partners_hash_alike(hashing, seeker, extra, m.condition)
+      partners_hash_alike(hashing, seeker, extra, m.presence)
     }
   }
 }

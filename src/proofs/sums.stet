@@ -1,6 +1,6 @@
 // The terms that the search by slices is proved in. Their numbers can't overflow.
 import ../amounts { Totals }
-import ../line_sets { Condition, LineSet, Subset, Summary }
+import ../line_sets { LineSet, Presence, Subset, Summary }
 
 // A subset, as a proof sees it.
 pub spec data Sum { quantity: Int = 0, value: Int = 0, size: Int = 0, lines: LineSet = 0 }
@@ -33,16 +33,16 @@ pub spec fn Sum.has_totals(self, totals: Totals) -> Bool {
 
 pub spec type Bound = at_most | exactly | at_least
 
-// The totals that a subset has to have, a bound on its size, and a condition on its lines.
-pub spec data Need { quantity: Int, value: Int, bound: Bound, size: Int, condition: Condition }
+// The totals that a subset has to have, a bound on its size, and a line to have or lack.
+pub spec data Need { quantity: Int, value: Int, bound: Bound, size: Int, presence: Presence }
 
-pub spec fn need_of(totals: Totals, room: Int, condition: Condition) -> Need {
+pub spec fn need_of(totals: Totals, room: Int, presence: Presence) -> Need {
   Need {
     quantity: totals.quantity.units,
     value: totals.value.units,
     bound: :at_most,
     size: room,
-    condition,
+    presence,
   }
 }
 
@@ -53,7 +53,7 @@ pub spec fn Need.after(self, sum: Sum) -> Need {
     value: @value - sum.value,
     bound: @bound,
     size: @size - sum.size,
-    condition: @condition.toggled(sum.lines),
+    presence: @presence.toggled(sum.lines),
   }
 }
 
@@ -64,7 +64,7 @@ pub spec fn Need.is_met_by(self, sum: Sum) -> Bool {
     :at_least => sum.size >= @size
   }
 
-  @quantity == sum.quantity and @value == sum.value and fits and @condition.is_met_by(sum.lines)
+  @quantity == sum.quantity and @value == sum.value and fits and @presence.is_met_by(sum.lines)
 }
 
 pub spec fn Need.count_in(self, sums: [Sum]) -> Int { sums.count(sum => @is_met_by(sum)) }
@@ -85,7 +85,7 @@ pub spec fn is_right_within(
   declared: Totals,
   room: Int,
 ) -> Bool {
-  every c: Condition {
-    summary.agrees(c, sized_count(lines, need_of(declared, room, c)))
+  every p: Presence {
+    summary.agrees(p, sized_count(lines, need_of(declared, room, p)))
   }
 }
