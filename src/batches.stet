@@ -14,7 +14,7 @@ type Batch { chosen: Subset, open_lines: Int }
 pub type Batches {
   lines: List<Subset>,  // those that are in some matches but not all
   declared: Totals,
-  max_size: Int,
+  room: Int,
   tuning: Tuning,
   pending: List<Batch> = [],  // with the lowest last
 }
@@ -24,7 +24,7 @@ pub type Batches {
 pub fn Batches.new(
   lines: [Subset],
   declared: Totals,
-  max_size: Int,
+  room: Int,
   summary: Summary,
   tuning: Tuning,
 ) -> Batches {
@@ -34,7 +34,7 @@ pub fn Batches.new(
   }
 
   in_doubt = lines.filter(line => line.lines & summary.in_doubt() != 0)
-  var batches = Batches { lines: in_doubt, declared, max_size, tuning }
+  var batches = Batches { lines: in_doubt, declared, room, tuning }
   batches.divide(Batch {
     chosen: Subset { ..common, lines: summary.in_every },
     open_lines: batches.lines.size,
@@ -47,8 +47,8 @@ pub fn Batches.new(
 pub fn Batches.next(edit self) -> List<LineSet>? {
   loop {
     batch = try @pending.pop()
-    (needed, room) = (@declared.minus(batch.chosen.totals), @max_size - batch.chosen.size)
-    found = slice_search.search(@lines[..batch.open_lines], needed, room, @tuning)
+    (needed, room_left) = (@declared.minus(batch.chosen.totals), @room - batch.chosen.size)
+    found = slice_search.search(@lines[..batch.open_lines], needed, room_left, @tuning)
     if found.kept is some(kept) { return kept.map(set => set | batch.chosen.lines) }
     @divide(batch)
   }

@@ -1,33 +1,33 @@
 // What staff already know about the lines that a declaration covered.
 part proofs/bundling
 
-import ./line_sets { LineSet, has_line, max_lines }
+import ./line_sets { LineSet, has_line, max_file_lines }
 
-pub type LineCount = Int where 1 <= it <= max_lines
+pub type LineCount = Int where 1 <= it <= max_file_lines
 
 pub data Conditions {
   required: LineSet = 0,
   ruled_out: LineSet = 0,
-  whole_invoices: List<Text>? = none,  // each line's invoice, if a match has to take them whole
-  line_limit: LineCount? = none,
+  invoices_to_keep_whole: List<Text>? = none,  // each line's invoice, with `--whole-invoices`
+  max_lines: LineCount? = none,
 } where required & ruled_out == 0
 
 pub fn Conditions.is_empty(self) -> Bool { self == Conditions {} }
 
 // They could be the conditions for a file of this many lines.
 pub fn Conditions.are_about(self, line_count: Int) -> Bool {
-  0 <= line_count <= max_lines
+  0 <= line_count <= max_file_lines
     and @required >> line_count == 0
-    and (@whole_invoices?.size else line_count) == line_count
+    and (@invoices_to_keep_whole?.size else line_count) == line_count
 }
 
 // The set meets every condition.
 pub spec fn Conditions.allow(self, set: LineSet) -> Bool {
-  @allow_lines_of(set) and if @line_limit is some(most) { count_of_lines(set) <= most }
+  @allow_lines_of(set) and if @max_lines is some(most) { count_of_lines(set) <= most }
 }
 
 spec fn Conditions.allow_lines_of(self, set: LineSet) -> Bool {
-  invoices = @whole_invoices else []
+  invoices = @invoices_to_keep_whole else []
   (every i in 0..64 { has_bit(set, i) or not has_bit(@required, i) })
     and (every i in 0..64 { not (has_bit(set, i) and has_bit(@ruled_out, i)) })
     and every i, invoice in invoices {
@@ -55,9 +55,9 @@ pub fn Conditions.are_met_by(self, set: LineSet) -> Bool {
   claim result == @allow(set)
 
   if set & @required != @required or set & @ruled_out != 0 { return false }
-  if @line_limit is some(most) and count_lines(set) > most { return false }
+  if @max_lines is some(most) and count_lines(set) > most { return false }
 
-  invoices = @whole_invoices else return true
+  invoices = @invoices_to_keep_whole else return true
   for i, invoice in invoices {
     if not has_line(set, i) { continue }
     for j, other in invoices {
@@ -70,7 +70,7 @@ pub fn Conditions.are_met_by(self, set: LineSet) -> Bool {
 
 // What the lines count for in a search, which is quicker if they count for nothing.
 pub fn Conditions.size_of(self, lines: LineSet) -> Int {
-  if @line_limit is none { 0 } else { count_lines(lines) }
+  if @max_lines is none { 0 } else { count_lines(lines) }
 }
 
 // The lines that aren't ruled out. A match has all that are taken, and all or none of each open
@@ -105,11 +105,11 @@ pub fn Conditions.bundles(self, line_count: Int) -> Bundles {
 
 // The lines that a match has if it has this one.
 fn Conditions.bundle_of(self, line: Int) -> LineSet {
-  require 0 <= line < max_lines
+  require 0 <= line < max_file_lines
   claim @is_bundle_of(result, line)
 
   var bundle = LineSet(1) << line
-  if @whole_invoices is some(invoices) {
+  if @invoices_to_keep_whole is some(invoices) {
     for i, invoice in invoices {
       if invoice == invoices[line] { bundle |= LineSet(1) << i }
     }

@@ -5,7 +5,7 @@ import unicode
 import ./amounts { Totals }
 import ./encoding
 import ./line_keys { LineKey, number_key }
-import ./line_sets { max_lines }
+import ./line_sets { max_file_lines }
 import ./problems { Problem }
 import ./rows { Row, RowReader, separator_of }
 import ./styles { FileAmounts }
@@ -52,7 +52,7 @@ fn read_lines(text: Str) -> List<Line> {
       fail Problem.repeated(row.place, places[first])
     }
 
-    if ids.size == max_lines { fail Problem.too_many_lines }
+    if ids.size == max_file_lines { fail Problem.too_many_lines }
     ids.push(id)
     places.push(row.place)
   }

@@ -1,13 +1,14 @@
 // Sets of candidate lines, and what's known of many of them together.
 import ./amounts { Totals }
 
-pub const max_lines = 48
+// The most lines that a file may have.
+pub const max_file_lines = 48
 
 // A set of candidate lines, in which bit i stands for line i.
 pub type LineSet = u64
 
 pub fn has_line(set: LineSet, line: Int) -> Bool {
-  require 0 <= line < max_lines
+  require 0 <= line < max_file_lines
 
   (set >> line) & 1 == 1
 }
@@ -20,6 +21,10 @@ pub data Subset {
   size: Int = 0,  // how many lines, if a match's are limited. Otherwise it's 0, so that more tie
 }
 
+// A search's room is the largest size that a match may have. Without `--max-lines` every size is 0,
+// so this much is enough for any match.
+pub const unlimited_room = 0
+
 // Each subset is one line, and no two are the same line.
 pub spec fn are_single_lines(subsets: [Subset]) -> Bool {
   (every subset in subsets { is_one_line(subset.lines) }) and every j in 0..subsets.size {
@@ -30,7 +35,7 @@ pub spec fn are_single_lines(subsets: [Subset]) -> Bool {
 spec fn is_one_line(set: LineSet) -> Bool { set != 0 and set & (set -% 1) == 0 }
 
 pub fn singletons(lines: [Totals]) -> List<Subset> {
-  require lines.size <= max_lines
+  require lines.size <= max_file_lines
   claim are_single_lines(result) and result.size == lines.size
   claim every i, subset in result {
     subset.lines == LineSet(1) << i and subset.totals == lines[i] and subset.size == 0

@@ -78,16 +78,12 @@ fn read_conditions(options: Options, lines: [Line]) -> Conditions {
     fail Failure { message: "{first.label()} is both required and ruled out" }
   }
 
-  Conditions {
-    required,
-    ruled_out,
-    whole_invoices: if options.whole_invoices {
-      lines.map(line => line.id.key.invoice)
-    } else {
-      none
-    },
-    line_limit: options.max_lines,
+  var known = Conditions { required, ruled_out, max_lines: options.max_lines }
+  if options.whole_invoices {
+    known.invoices_to_keep_whole = lines.map(line => line.id.key.invoice)
   }
+
+  known
 }
 
 fn read_names(option: Str, names: [Text], lines: [Line]) -> LineSet {

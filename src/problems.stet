@@ -1,6 +1,6 @@
 // The reasons that a file is refused, and how each is worded.
 import csv
-import ./line_sets { max_lines }
+import ./line_sets { max_file_lines }
 import ./rows { Column }
 import ./styles { BadAmount, WrittenAmount }
 
@@ -31,7 +31,7 @@ pub fn Problem.message(self) -> Text {
     :unclear_style(two_way) => ask_for_style(two_way)
     :repeated(row, first_row) => "row {row}: this invoice line is already in row {first_row}"
     :no_lines => "there are no invoice lines"
-    :too_many_lines => "there are more than {max_lines} invoice lines"
+    :too_many_lines => "there are more than {max_file_lines} invoice lines"
   }
 }
 

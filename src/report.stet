@@ -104,16 +104,14 @@ fn condition_rows(lines: [Line], given: Conditions) -> Text {
     result.contains("  Without: {labels_in(lines, given.ruled_out)}\n")
   }
 
-  claim if given.whole_invoices is not none { result.contains("  Whole invoices only\n") }
-  claim if given.line_limit is some(most) {
-    result.contains("  At most {most.with_noun("line")}\n")
-  }
+  claim if given.invoices_to_keep_whole is not none { result.contains("  Whole invoices only\n") }
+  claim if given.max_lines is some(most) { result.contains("  At most {most.with_noun("line")}\n") }
 
   var rows = ""
   if given.required != 0 { rows.add("  With: {labels_in(lines, given.required)}\n") }
   if given.ruled_out != 0 { rows.add("  Without: {labels_in(lines, given.ruled_out)}\n") }
-  if given.whole_invoices is not none { rows.add("  Whole invoices only\n") }
-  if given.line_limit is some(most) { rows.add("  At most {most.with_noun("line")}\n") }
+  if given.invoices_to_keep_whole is not none { rows.add("  Whole invoices only\n") }
+  if given.max_lines is some(most) { rows.add("  At most {most.with_noun("line")}\n") }
   rows
 }
 

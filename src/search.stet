@@ -7,7 +7,7 @@ import ./conditions { Bundles, Conditions, count_of_lines, last_bundle_is_out_or
 import ./key_search
 import ./line_sets {
   LineSet, Presence, Subset, Summary, always_met, are_single_lines, has_line, match_count,
-  max_lines, singletons,
+  max_file_lines, singletons, unlimited_room,
 }
 import ./proofs/sums { Need, Sum, is_right_within, need_of, sized_count, sum_of }
 import ./slice_search { Found }
@@ -26,7 +26,7 @@ pub type Matches {
 }
   // Every match that meets the conditions is counted once, and the common lines are those that are
   // in all of them.
-  claim @lines.size <= max_lines
+  claim @lines.size <= max_file_lines
     and describes(@summary, matches_under(@conditions, @lines, @declared))
     and @count_without_conditions == all_matches(@lines, @declared).size
 
@@ -65,7 +65,7 @@ spec fn describes(summary: Summary, sets: [LineSet]) -> Bool {
 }
 
 pub fn find_matches(lines: [Totals], declared: Totals, tuning: Tuning = Tuning {}) -> Matches {
-  require lines.size <= max_lines
+  require lines.size <= max_file_lines
   claim result.lines == lines and result.declared == declared and result.conditions == Conditions {}
 
   undivided = singletons(lines)
@@ -73,7 +73,7 @@ pub fn find_matches(lines: [Totals], declared: Totals, tuning: Tuning = Tuning {
   found = if key_search.search(subsets, target, tuning) is some(summary) {
     Found { summary, kept: none }
   } else {
-    slice_search.search(subsets, target, 0, tuning)
+    slice_search.search(subsets, target, unlimited_room, tuning)
   }
 
   prove every p: Presence {
@@ -83,12 +83,12 @@ pub fn find_matches(lines: [Totals], declared: Totals, tuning: Tuning = Tuning {
     )
   } by {
     // The search for one price knows nothing of sizes, and here none are counted.
-    sizes_of_zero_are_ignored(subsets, need_of(target, 0, p))
-    sizes_of_zero_are_ignored(undivided, need_of(declared, 0, p))
+    sizes_of_zero_are_ignored(subsets, need_of(target, unlimited_room, p))
+    sizes_of_zero_are_ignored(undivided, need_of(declared, unlimited_room, p))
   }
 
   proof summary_is_of_every_set(found.summary, lines, undivided, declared)
-  batches = Batches.new(subsets, target, 0, found.summary, tuning)
+  batches = Batches.new(subsets, target, unlimited_room, found.summary, tuning)
   Matches {
     summary: found.summary,
     declared,
@@ -118,7 +118,7 @@ pub fn Matches.under(take self, conditions: Conditions, tuning: Tuning = Tuning 
 
   needed = @declared.minus(add_up(@lines, bundles.taken))
   (subsets, target) = in_common_unit(undivided, needed)
-  room = (conditions.line_limit else 0) - conditions.size_of(bundles.taken)
+  room = (conditions.max_lines else unlimited_room) - conditions.size_of(bundles.taken)
   rest = slice_search.search(subsets, target, room, tuning)
   found = rest.joined_by(bundles.taken)
   prove every p: Presence {
@@ -217,7 +217,7 @@ fn Matches.checked_match(self, found: LineSet, previous: LineSet?) -> LineSet {
 }
 
 fn add_up(lines: [Totals], set: LineSet) -> Totals {
-  require lines.size <= max_lines
+  require lines.size <= max_file_lines
   claim adds_up_to(lines, set, result)
 
   var sum = Totals {}

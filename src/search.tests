@@ -189,10 +189,10 @@ test "lines of zeros among huge ones are searched in little memory" {
 // The conditions, in the words of their specification.
 fn plainly_meets(conditions: Conditions, set: u64) -> Bool {
   if conditions.required & ~set != 0 or conditions.ruled_out & set != 0 { return false }
-  if set.count_ones() > (conditions.line_limit else 48) { return false }
+  if set.count_ones() > (conditions.max_lines else 48) { return false }
 
   var invoices = Map<Text, u64>()
-  for i, invoice in conditions.whole_invoices else [] {
+  for i, invoice in conditions.invoices_to_keep_whole else [] {
     invoices.get_or_insert(invoice, 0) |= (u64(1) << i) & ~conditions.ruled_out
   }
 
@@ -215,8 +215,8 @@ fn random_conditions(edit rng: Rng, line_count: Int) -> Conditions {
   Conditions {
     required,
     ruled_out,
-    whole_invoices: if rng.below(2) == 0 { invoices } else { none },
-    line_limit: if rng.below(3) > 0 { 1 + rng.below(line_count + 1) } else { none },
+    invoices_to_keep_whole: if rng.below(2) == 0 { invoices } else { none },
+    max_lines: if rng.below(3) > 0 { 1 + rng.below(line_count + 1) } else { none },
   }
 }
 
@@ -258,8 +258,8 @@ test "a listed match that breaks a condition stops the program" {
   conditions = each(
     Conditions { required: 0b10 },
     Conditions { ruled_out: 0b1 },
-    Conditions { whole_invoices: ["A", "A", "B", "C"] },
-    Conditions { line_limit: 1 },
+    Conditions { invoices_to_keep_whole: ["A", "A", "B", "C"] },
+    Conditions { max_lines: 1 },
   )
   matches = find_matches([1, 1, 1, 2].map(n => totals_of(n, n)), totals_of(2, 2)).under(conditions)
   damaged = Matches { ..matches, kept: [0b101] }

@@ -27,9 +27,10 @@ pub fn Found.joined_by(self, lines: LineSet) -> Found {
   Found { summary: @summary.toggled(lines), kept: @kept.map(kept => kept.map(set => set | lines)) }
 }
 
-// Only counts the matches whose lines' sizes add up to `max_size` at most.
-pub fn search(lines: [Subset], declared: Totals, max_size: Int, tuning: Tuning) -> Found {
-  claim is_right_within(result.summary, lines, declared, max_size)
+// Only counts the matches whose lines' sizes add up to `room` at most. That's what is left
+// of `--max-lines`, or else `unlimited_room`.
+pub fn search(lines: [Subset], declared: Totals, room: Int, tuning: Tuning) -> Found {
+  claim is_right_within(result.summary, lines, declared, room)
 
   var weighed = weigh(lines, declared) else return Found {}
   (hashing, extras) = choose_hashing(edit weighed, tuning)
@@ -38,7 +39,7 @@ pub fn search(lines: [Subset], declared: Totals, max_size: Int, tuning: Tuning) 
 
   // The totals of this half's subsets are what they still need, and a size is the room that's left.
   negated = weighed.choices.map(choice => Choice { ..choice, subset: choice.subset.negated() })
-  target = Subset { totals: declared, size: max_size }
+  target = Subset { totals: declared, size: room }
   var seeking = Half.new(target, negated[split.at..], weighed.limit, hashing)
   spec plan = Plan { target, weighed, negated, at: split.at, storing, seeking }
 
@@ -57,7 +58,7 @@ pub fn search(lines: [Subset], declared: Totals, max_size: Int, tuning: Tuning) 
   if edit found.kept is some(kept) { kept.sort() }
   prove every p: Presence {
     plan.count(Meeting { extras, presence: p }, hashing.slice_count)
-      == sized_count(lines, need_of(declared, max_size, p))
+      == sized_count(lines, need_of(declared, room, p))
   } by {
     halves_meet(plan, Meeting { extras, presence: p })
   }

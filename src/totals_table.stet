@@ -25,8 +25,8 @@ type Member { lines: LineSet, previous: Int }
 
 pub type TotalsTable {
   pub readonly max_members: Int,  // A larger group is counted, but can't be listed.
-  min_size: Int = 0,              // No subset is smaller,
-  max_size: Int = 0,              // or larger than this.
+  smallest_size: Int = 0,         // No subset is smaller,
+  largest_size: Int = 0,          // or larger than this.
   slots: Slots,
   groups: List<Group> = [],
   members: List<Member> = [],
@@ -42,7 +42,7 @@ pub type TotalsTable {
       subset.has_totals(group.key.totals) and subset.size == group.key.size
     }
   }
-  claim every group in @groups { @min_size <= group.key.size <= @max_size }
+  claim every group in @groups { @smallest_size <= group.key.size <= @largest_size }
 
 pub spec fn GroupKey.need(self, p: Presence) -> Need {
   Need { ..need_of(@totals, @size, p), bound: :exactly }
@@ -106,7 +106,7 @@ pub inline fn TotalsTable.summary_within(self, totals: Totals, room: Int) -> Sum
   }
 
   var summary = Summary {}
-  for size in @min_size..min(room, @max_size) + 1 {
+  for size in @smallest_size..min(room, @largest_size) + 1 {
     invariant every p: Presence {
       summary.agrees(p, need_of(totals, size - 1, p).count_in(@subsets))
     }
@@ -124,7 +124,7 @@ pub inline fn TotalsTable.summary_within(self, totals: Totals, room: Int) -> Sum
 }
 
 pub inline fn TotalsTable.each_group_within(self, totals: Totals, room: Int, visit: fn(Group)) {
-  for size in @min_size..min(room, @max_size) + 1 {
+  for size in @smallest_size..min(room, @largest_size) + 1 {
     if @find(GroupKey { totals, size }) is some(group) { visit(group) }
   }
 }
@@ -149,7 +149,7 @@ pub fn TotalsTable.insert(edit self, subset: Subset) {
   if number == @groups.size {
     prove every p: Presence { key.need(p).count_in(@subsets) == 0 }
     @groups.push(Group { key, summary: Summary {}, last_member: 0 })
-    (@min_size, @max_size) = (min(@min_size, key.size), max(@max_size, key.size))
+    (@smallest_size, @largest_size) = (min(@smallest_size, key.size), max(@largest_size, key.size))
   }
 
   prove @groups[number].key == key and every each in @groups { each.describes(@subsets) }

@@ -69,7 +69,7 @@ proof fn sets_go_by_their_lines(a: LineSet, b: LineSet) {
 
 // A match that has the first line has to have the second.
 spec fn Conditions.link(self, i: Int, j: Int) -> Bool {
-  invoices = @whole_invoices else []
+  invoices = @invoices_to_keep_whole else []
   not has_bit(@ruled_out, j)
     and (i == j
       or (0 <= i < invoices.size and 0 <= j < invoices.size and invoices[i] == invoices[j]))
@@ -99,7 +99,7 @@ spec fn Conditions.end_before(self, lines: LineSet, line: Int) -> Bool {
 }
 
 spec fn Conditions.is_bundle_of(self, bundle: LineSet, line: Int) -> Bool {
-  0 <= line < max_lines and every j in 0..64 { has_bit(bundle, j) == @link(line, j) }
+  0 <= line < max_file_lines and every j in 0..64 { has_bit(bundle, j) == @link(line, j) }
 }
 
 proof fn bundle_ends_once(given: Conditions, done: LineSet, bundle: LineSet, line: Int) {

@@ -16,7 +16,7 @@ proof fn last_line_is_the_top_bit(lines: [Totals], number: Int, need: Need) {
   spec n = lines.size - 1
   spec last = sum_of(Subset { lines: LineSet(1) << n, totals: lines[n] })
 
-  require 0 <= n < max_lines, 0 <= number < 1 << n
+  require 0 <= n < max_file_lines, 0 <= number < 1 << n
 
   claim is_met(lines, u64.wrap(number), need) == is_met(lines[..n], u64.wrap(number), need)
   claim is_met(lines, u64.wrap(number + (1 << n)), need)
@@ -32,7 +32,7 @@ proof fn last_line_is_the_top_bit(lines: [Totals], number: Int, need: Need) {
 }
 
 proof fn plain_search_tries_every_set(lines: [Totals], subsets: [Subset], need: Need) {
-  require subsets.size == lines.size <= max_lines,
+  require subsets.size == lines.size <= max_file_lines,
     every i, subset in subsets {
       subset.lines == LineSet(1) << i and subset.totals == lines[i]
     }
@@ -65,7 +65,7 @@ proof fn summary_is_of_every_set(
   subsets: [Subset],
   declared: Totals,
 ) {
-  require subsets.size == lines.size <= max_lines,
+  require subsets.size == lines.size <= max_file_lines,
     every i, subset in subsets {
       subset.lines == LineSet(1) << i and subset.totals == lines[i]
     }
@@ -132,7 +132,7 @@ proof fn scaling_keeps_matches(small: [Subset], large: [Subset], unit: Totals, n
 
 // A set of the lines is among `all_matches` exactly when it adds up.
 pub proof fn all_matches_has_every_set(lines: [Totals], declared: Totals, set: LineSet) {
-  require lines.size <= max_lines
+  require lines.size <= max_file_lines
   claim all_matches(lines, declared).has(set)
     == (set < 1 << lines.size and adds_up_to(lines, set, declared))
 

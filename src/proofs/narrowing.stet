@@ -5,7 +5,7 @@ spec fn sum_in(conditions: Conditions, lines: [Totals], set: LineSet) -> Sum {
   Sum {
     quantity: quantity_in(lines, set),
     value: value_in(lines, set),
-    size: if conditions.line_limit is none { 0 } else { count_of_lines(set) },
+    size: if conditions.max_lines is none { 0 } else { count_of_lines(set) },
     lines: set,
   }
 }
@@ -39,7 +39,7 @@ spec fn stand_for(
   lines: [Totals],
   bundles: Bundles,
 ) -> Bool {
-  lines.size <= max_lines
+  lines.size <= max_file_lines
     and bundles.are_separate()
     and bundles.lines() < 1 << lines.size
     and subsets.size == bundles.open.size
@@ -92,7 +92,7 @@ proof fn bundles_make_each_match_once(
   subsets: [Subset],
   p: Presence,
 ) {
-  spec need = need_of(declared, conditions.line_limit else 0, p)
+  spec need = need_of(declared, conditions.max_lines else unlimited_room, p)
 
   require stand_for(subsets, conditions, lines, bundles), bundles.suit(conditions, lines.size)
 
