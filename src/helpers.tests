@@ -1,9 +1,6 @@
 import ./amounts { Money, Quantity, Totals }
 import ./line_sets { Subset, singletons }
 
-pub const header = "invoice,line,quantity,value\n"
-pub const semicolon_header = "invoice;line;quantity;value\n"
-
 // With so few values, many subsets tie.
 pub type Small = Int where -2 <= it <= 3
 

@@ -1,4 +1,4 @@
-import ./helpers { header }
+import ./file_helpers { header }
 
 // Each row is an invoice's number and a line's, with a comma between them.
 fn named(rows: [Str], name: Str) -> LineSet {

@@ -1,6 +1,7 @@
 // These tests run the real main on a simulated machine.
 import server/scenarios { CommandResult, run_command }
-import ./helpers { Small, header, semicolon_header }
+import ./file_helpers { header, semicolon_header }
+import ./helpers { Small }
 
 const sample: [u8] = embed "../sample.csv"
 
