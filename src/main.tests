@@ -1,9 +1,12 @@
 // These tests run the real main on a simulated machine.
 import server/scenarios { CommandResult, run_command }
-import ./file_helpers { header, semicolon_header }
+import ./file_helpers { ditto_refusal, header, no_invoice_refusal, semicolon_header, total_refusal }
 import ./helpers { Small }
 
 const sample: [u8] = embed "../sample.csv"
+
+const four_lines =
+  header + "F-1,1,500,6250.00\nF-1,2,1200,414.00\nF-2,1,800,276.00\nF-2,2,400,138.00\n"
 
 fn with_tool(scene: fn()) {
   scenarios.run(main, autostart: false, files: [("sample.csv", sample.utf8_lossy())], scene)
@@ -12,6 +15,16 @@ fn with_tool(scene: fn()) {
 fn refused(message: Str) -> CommandResult {
   CommandResult { exit_code: 2, stderr: "invoice-finder: {message}\n" }
 }
+
+// The examples are the value to write if the amount has thousands, and if it has decimals.
+fn unclear_style(amount: Str, if_thousands: Str, if_decimals: Str) -> CommandResult {
+  refused(
+    "{amount} could have decimals or thousands. Write one value with its cents: "
+      + "as in {if_thousands} if the supplier means thousands, or {if_decimals} if decimals"
+  )
+}
+
+// Reports
 
 test "a unique match" with scenarios {
   stdout = """
@@ -75,9 +88,6 @@ test "a declaration that's a cent out has no match" with scenarios {
   })
 }
 
-const four_lines =
-  header + "F-1,1,500,6250.00\nF-1,2,1200,414.00\nF-2,1,800,276.00\nF-2,2,400,138.00\n"
-
 test "a cent too much has no match, even where the exact value has two" with scenarios {
   stdout = """
     Declared: quantity 1,700, value 6,664.01
@@ -89,30 +99,6 @@ test "a cent too much has no match, even where the exact value has two" with sce
   with_tool(() => {
     expect run_command("-q 1700 -v 6664.01", input: four_lines)
       == CommandResult { exit_code: 1, stdout }
-  })
-}
-
-test "a limit of 0 leaves just the verdict and the tables" with scenarios {
-  stdout = """
-    Declared: quantity 1,700, value 6,664.00
-    Searched every combination of 4 lines.
-
-    Ambiguous: 2 matches.
-
-    Lines in every match:
-      Line   Quantity     Value
-      F-1#1       500  6,250.00
-
-    Lines in only some matches:
-      Line   Quantity   Value
-      F-1#2     1,200  414.00
-      F-2#1       800  276.00
-      F-2#2       400  138.00
-
-    """
-  with_tool(() => {
-    expect run_command("- -q 1700 -v 6,664 --limit 0", input: four_lines)
-      == CommandResult { stdout }
   })
 }
 
@@ -129,192 +115,6 @@ test "credits and fractions are matched, from standard input" with scenarios {
       input: header + "A,1,1,5\nNC,1,-1.25,-1005",
     )
     expect outcome.stdout.ends_with("  A#1          1       5.00\n  NC#1     -1.25  -1,005.00\n")
-  })
-}
-
-test "the help is printed whole" with scenarios {
-  with_tool(() => {
-    outcome = run_command(each("--help", "-h"))
-    expect outcome.exit_code == 0 and outcome.stderr == ""
-    expect outcome.stdout.starts_with("usage: invoice-finder [options] [FILE]\nFinds which")
-    expect outcome.stdout.contains("semicolons") and outcome.stdout.contains("1.234,50")
-    expect outcome.stdout.contains("whatever the limit\n  --with NAME ")
-    expect outcome.stdout.ends_with("at most N lines in all (1 to 48)\n  -h, --help\n")
-  })
-}
-
-test "bad input is refused" with scenarios {
-  with_tool(() => {
-    expect run_command("x -q 1 -v 1") == refused("\"x\": no such file or folder")
-    expect run_command("-q 1 -v 1", input: header + "A,1,1,")
-      == refused("row 2: the value is blank")
-    expect run_command("sample.csv -q 1,5 -v 1")
-      == refused("--quantity isn't a number like 1,234.50")
-    expect run_command("sample.csv -q 1 -v 1.001") == refused("--value has too many decimal places")
-    expect run_command("sample.csv -q 0 -v 0")
-      == refused("--quantity and --value can't both be zero")
-    expect run_command("sample.csv -q 1").exit_code == 2
-    expect run_command("sample.csv -q 1 -v 1 -v 2").exit_code == 2
-  })
-}
-
-test "ditto marks that would merge two rows are refused" with scenarios {
-  in_the_middle = "invoice,line,description,quantity,value\nF-1,1,Bolt,10,100.00\n"
-    + "F-1,2,\",20,250.00\nF-1,3,\",30,475.00\n"
-  at_the_end = "invoice,line,quantity,value,description\r\nF-1,1,10,100.00,Bolt\r\n"
-    + "F-1,2,20,250.00,\"\r\nF-1,3,20,250.00,\"\r\n"
-  refusal = refused("row 3: a ditto mark (\") would merge this row with the next")
-  with_tool(() => {
-    expect run_command("-q 30 -v 475.00", input: in_the_middle) == refusal
-    expect run_command("-q 20 -v 250.00", input: at_the_end) == refusal
-  })
-}
-
-test "a saved ditto mark and other quoted cells are read" with scenarios {
-  input = "invoice,line,description,quantity,value\nF-1,1,\"Bolt,\nzinc\",10,100.00\n"
-    + "F-1,2,\"\"\"\",20,250.00\nF-1,3,\", spare\",30,475.00\n"
-  stdout = """
-    Declared: quantity 40, value 575.00
-    Searched every combination of 3 lines.
-
-    Unique match.
-
-    Lines in the match:
-      Line   Quantity   Value
-      F-1#1        10  100.00
-      F-1#3        30  475.00
-
-    """
-  with_tool(() => {
-    expect run_command("-q 40 -v 575.00", input: input) == CommandResult { stdout }
-  })
-}
-
-test "a line that's repeated with other leading zeros is refused" with scenarios {
-  short = header + "F-1041,1,500,6250.00\nF-1041,001,500,6250.00\n"
-  long = header
-    + "F-7,1,3,9.00\n0012345678901234567890123,000010,500,6250.00\n"
-    + "12345678901234567890123,10,400,5000.00\n"
-  with_tool(() => {
-    expect run_command("-q 1000 -v 12500.00", input: short)
-      == refused("row 3: this invoice line is already in row 2")
-    expect run_command("-q 900 -v 11250.00", input: long)
-      == refused("row 4: this invoice line is already in row 3")
-  })
-}
-
-test "other zeros tell lines apart, and all are shown as written" with scenarios {
-  input = header
-    + "F-001,1,1,10.00\nF-1,1,2,20.00\nF-1,010,4,40.00\nF-1,100,8,80.00\n"
-    + "F-1,1.1,16,160.00\nF-1,1.10,32,320.00\n0041,000,64,640.00\n"
-  stdout = """
-    Declared: quantity 101, value 1,010.00
-    Searched every combination of 7 lines.
-
-    Unique match.
-
-    Lines in the match:
-      Line      Quantity   Value
-      F-001#1          1   10.00
-      F-1#010          4   40.00
-      F-1#1.10        32  320.00
-      0041#000        64  640.00
-
-    """
-  with_tool(() => {
-    expect run_command("-q 101 -v 1010.00", input: input) == CommandResult { stdout }
-  })
-}
-
-test "two different lines may have the same label" with scenarios {
-  input = header + "A#1,2,5,10.00\nA,1#2,6,12.00\nB,1,7,15.00\n"
-  stdout = """
-    Declared: quantity 7, value 15.00
-    Searched every combination of 3 lines.
-
-    Unique match.
-
-    Lines in the match:
-      Line  Quantity  Value
-      B#1          7  15.00
-
-    """
-  with_tool(() => {
-    expect run_command("-q 7 -v 15.00", input: input) == CommandResult { stdout }
-  })
-}
-
-test "a line that's repeated in another encoding is refused" with scenarios {
-  input = concat([header, "AÑO-7,1,5,10.00\nA", [0xd1], "O-7,1,5,10.00\n"])
-  with_tool(() => {
-    expect run_command("-q 10 -v 20.00", input: input)
-      == refused("row 3: this invoice line is already in row 2")
-  })
-}
-
-test "a dash from Windows is shown as a dash" with scenarios {
-  input = concat([header, "F", [0x96], "1041,1,5,10.00\n"])
-  with_tool(() => {
-    expect run_command("-q 5 -v 10.00", input: input).stdout
-      .ends_with("\n  F\u{2013}1041#1         5  10.00\n")
-  })
-}
-
-test "a limit shortens the list, and changes neither the verdict nor the common lines"
-    with scenarios {
-  with_tool(() => {
-    command = "sample.csv -q 2000 -v 7535.5"
-    full = run_command(command).stdout
-    (overview, _) = full.cut_text("\nMatches:")
-    expect run_command(command + " -n 0").stdout == overview
-    expect run_command(command + " -n 1").stdout
-      == overview
-        + "\nMatches:\n  1. F-1041#1, F-1041#2, F-1042#1\n  ... and 2 more, which --all lists.\n"
-    expect run_command(command + " -n 3").stdout == full
-  })
-}
-
-test "50 matches are listed unless all are asked for" with scenarios {
-  input = header + List.filled_by(8, i => "A,{i + 1},1,1\n").join("")
-  with_tool(() => {
-    expect run_command("-q 4 -v 4", input: input).stdout
-      .ends_with("and 20 more, which --all lists.\n")
-    expect run_command("-q 4 -v 4 --all", input: input).stdout
-      .ends_with("  70. A#5, A#6, A#7, A#8\n")
-  })
-}
-
-test "a label can't send commands to the terminal" with scenarios {
-  with_tool(() => {
-    stdout = run_command("-q 1 -v 1", input: header + "\u{1b}[2J,1,1,1\nB,1,1,1").stdout
-    expect stdout.contains("  1. \u{fffd}[2J#1\n") and not stdout.contains("\u{1b}")
-  })
-}
-
-test "a control character is replaced alike in the tables and in a full list" with scenarios {
-  input = header + "A\u{1b},1,5,10.00\nB,1,5,10.00\nC,1,5,10.00\n"
-  stdout = """
-    Declared: quantity 5, value 10.00
-    Searched every combination of 3 lines.
-
-    Ambiguous: 3 matches.
-
-    Lines in every match: none
-
-    Lines in only some matches:
-      Line  Quantity  Value
-      A\u{fffd}#1         5  10.00
-      B#1          5  10.00
-      C#1          5  10.00
-
-    Matches:
-      1. A\u{fffd}#1
-      2. B#1
-      3. C#1
-
-    """
-  with_tool(() => {
-    expect run_command("-q 5 -v 10 -n 1 --all", input: input) == CommandResult { stdout }
   })
 }
 
@@ -342,6 +142,86 @@ test "it prints the verdict and the matches that trying every combination gives"
     }
   })
 }
+
+// The length of the list
+
+test "a limit shortens the list, and changes neither the verdict nor the common lines"
+    with scenarios {
+  with_tool(() => {
+    command = "sample.csv -q 2000 -v 7535.5"
+    full = run_command(command).stdout
+    (overview, _) = full.cut_text("\nMatches:")
+    expect run_command(command + " -n 0").stdout == overview
+    expect run_command(command + " -n 1").stdout
+      == overview
+        + "\nMatches:\n  1. F-1041#1, F-1041#2, F-1042#1\n  ... and 2 more, which --all lists.\n"
+    expect run_command(command + " -n 3").stdout == full
+  })
+}
+
+test "a limit of 0 leaves just the verdict and the tables" with scenarios {
+  stdout = """
+    Declared: quantity 1,700, value 6,664.00
+    Searched every combination of 4 lines.
+
+    Ambiguous: 2 matches.
+
+    Lines in every match:
+      Line   Quantity     Value
+      F-1#1       500  6,250.00
+
+    Lines in only some matches:
+      Line   Quantity   Value
+      F-1#2     1,200  414.00
+      F-2#1       800  276.00
+      F-2#2       400  138.00
+
+    """
+  with_tool(() => {
+    expect run_command("- -q 1700 -v 6,664 --limit 0", input: four_lines)
+      == CommandResult { stdout }
+  })
+}
+
+test "50 matches are listed unless all are asked for" with scenarios {
+  input = header + List.filled_by(8, i => "A,{i + 1},1,1\n").join("")
+  with_tool(() => {
+    expect run_command("-q 4 -v 4", input: input).stdout
+      .ends_with("and 20 more, which --all lists.\n")
+    expect run_command("-q 4 -v 4 --all", input: input).stdout
+      .ends_with("  70. A#5, A#6, A#7, A#8\n")
+  })
+}
+
+// The command line
+
+test "the help is printed whole" with scenarios {
+  with_tool(() => {
+    outcome = run_command(each("--help", "-h"))
+    expect outcome.exit_code == 0 and outcome.stderr == ""
+    expect outcome.stdout.starts_with("usage: invoice-finder [options] [FILE]\nFinds which")
+    expect outcome.stdout.contains("semicolons") and outcome.stdout.contains("1.234,50")
+    expect outcome.stdout.contains("whatever the limit\n  --with NAME ")
+    expect outcome.stdout.ends_with("at most N lines in all (1 to 48)\n  -h, --help\n")
+  })
+}
+
+test "bad input is refused" with scenarios {
+  with_tool(() => {
+    expect run_command("x -q 1 -v 1") == refused("\"x\": no such file or folder")
+    expect run_command("-q 1 -v 1", input: header + "A,1,1,")
+      == refused("row 2: the value is blank")
+    expect run_command("sample.csv -q 1,5 -v 1")
+      == refused("--quantity isn't a number like 1,234.50")
+    expect run_command("sample.csv -q 1 -v 1.001") == refused("--value has too many decimal places")
+    expect run_command("sample.csv -q 0 -v 0")
+      == refused("--quantity and --value can't both be zero")
+    expect run_command("sample.csv -q 1").exit_code == 2
+    expect run_command("sample.csv -q 1 -v 1 -v 2").exit_code == 2
+  })
+}
+
+// Conditions
 
 test "named lines are required or ruled out, and each is stated once" with scenarios {
   stdout = """
@@ -499,6 +379,49 @@ test "conditions that can't be met give no match, and aren't refused" with scena
   })
 }
 
+test "it states every condition, and lists just the matches that meet them all" with scenarios {
+  labels: List<Text> = ["A#1", "B#1", "a#2", "C#1", "B#2", "D#1", "A#3", "E#1"]
+  units = [1, 2, 1, -1, 0, 1, 0, 2]
+  input = header + List.filled_by(8, i => "{labels[i].replace("#", ",")},{units[i]},0\n").join("")
+  invoice_sets = [0b0100_0101, 0b0001_0010]
+
+  // Each choice has its arguments, its row of the report, and what it means.
+  required = each(("", "", 0), (" --with d --with b#2", "  With: B#2, D#1\n", 0b11_0000))
+  ruled_out = each(("", "", 0), (" --without A#2 --without A#02", "  Without: a#2\n", 0b100))
+  whole = each(("", "", false), (" --whole-invoices", "  Whole invoices only\n", true))
+  most = each(("", "", 8), (" --max-lines 4", "  At most 4 lines\n", 4))
+
+  var unnarrowed = 0, rows = List<Text>()
+  for set in 0..256 {
+    chosen = List.filled_by(8, i => i).filter(i => (set >> i) & 1 == 1)
+    if chosen.sum(i => units[i]) != 3 { continue }
+    unnarrowed += 1
+    if required.2 & ~set != 0 or ruled_out.2 & set != 0 or chosen.size > most.2 { continue }
+    if whole.2 and invoice_sets.any(all => set & all != 0 and (set | ruled_out.2) & all != all) {
+      continue
+    }
+
+    rows.push("  {rows.size + 1}. {chosen.map(i => labels[i]).join(", ")}\n")
+  }
+
+  stated = "{required.1}{ruled_out.1}{whole.1}{most.1}"
+  verdict: Text = if rows.size == 1 { "Unique match" } else { "Ambiguous: {rows.size} matches" }
+  finding = if stated == "" {
+    "{verdict}."
+  } else {
+    "Conditions:\n{stated}Matches without these conditions: {unnarrowed}\n\n"
+      + "{verdict} under these conditions."
+  }
+
+  with_tool(() => {
+    outcome = run_command("-q 3 -v 0 --all{most.0}{ruled_out.0}{whole.0}{required.0}", input: input)
+    expect outcome.stdout.contains("of 8 lines.\n\n{finding}\n")
+    if rows.size > 1 {
+      expect outcome.stdout.ends_with("\nMatches:\n" + rows.join(""))
+    }
+  })
+}
+
 test "a name has to fit just one invoice or line" with scenarios {
   (option, input) = (each("--with", "--without"), header + "A,1,5,10.00\nA#1,2,6,12.00\n")
   with_tool(() => {
@@ -552,6 +475,41 @@ test "lines that are ruled out are still checked and counted" with scenarios {
   })
 }
 
+// Labels
+
+test "two different lines may have the same label" with scenarios {
+  input = header + "A#1,2,5,10.00\nA,1#2,6,12.00\nB,1,7,15.00\n"
+  stdout = """
+    Declared: quantity 7, value 15.00
+    Searched every combination of 3 lines.
+
+    Unique match.
+
+    Lines in the match:
+      Line  Quantity  Value
+      B#1          7  15.00
+
+    """
+  with_tool(() => {
+    expect run_command("-q 7 -v 15.00", input: input) == CommandResult { stdout }
+  })
+}
+
+test "a dash from Windows is shown as a dash" with scenarios {
+  input = concat([header, "F", [0x96], "1041,1,5,10.00\n"])
+  with_tool(() => {
+    expect run_command("-q 5 -v 10.00", input: input).stdout
+      .ends_with("\n  F\u{2013}1041#1         5  10.00\n")
+  })
+}
+
+test "a label can't send commands to the terminal" with scenarios {
+  with_tool(() => {
+    stdout = run_command("-q 1 -v 1", input: header + "\u{1b}[2J,1,1,1\nB,1,1,1").stdout
+    expect stdout.contains("  1. \u{fffd}[2J#1\n") and not stdout.contains("\u{1b}")
+  })
+}
+
 test "a named line can't send commands to the terminal" with scenarios {
   input = header + "A,\u{1b}[2J,1,1"
   with_tool(() => {
@@ -561,48 +519,80 @@ test "a named line can't send commands to the terminal" with scenarios {
   })
 }
 
-test "it states every condition, and lists just the matches that meet them all" with scenarios {
-  labels: List<Text> = ["A#1", "B#1", "a#2", "C#1", "B#2", "D#1", "A#3", "E#1"]
-  units = [1, 2, 1, -1, 0, 1, 0, 2]
-  input = header + List.filled_by(8, i => "{labels[i].replace("#", ",")},{units[i]},0\n").join("")
-  invoice_sets = [0b0100_0101, 0b0001_0010]
+test "a control character is replaced alike in the tables and in a full list" with scenarios {
+  input = header + "A\u{1b},1,5,10.00\nB,1,5,10.00\nC,1,5,10.00\n"
+  stdout = """
+    Declared: quantity 5, value 10.00
+    Searched every combination of 3 lines.
 
-  // Each choice has its arguments, its row of the report, and what it means.
-  required = each(("", "", 0), (" --with d --with b#2", "  With: B#2, D#1\n", 0b11_0000))
-  ruled_out = each(("", "", 0), (" --without A#2 --without A#02", "  Without: a#2\n", 0b100))
-  whole = each(("", "", false), (" --whole-invoices", "  Whole invoices only\n", true))
-  most = each(("", "", 8), (" --max-lines 4", "  At most 4 lines\n", 4))
+    Ambiguous: 3 matches.
 
-  var unnarrowed = 0, rows = List<Text>()
-  for set in 0..256 {
-    chosen = List.filled_by(8, i => i).filter(i => (set >> i) & 1 == 1)
-    if chosen.sum(i => units[i]) != 3 { continue }
-    unnarrowed += 1
-    if required.2 & ~set != 0 or ruled_out.2 & set != 0 or chosen.size > most.2 { continue }
-    if whole.2 and invoice_sets.any(all => set & all != 0 and (set | ruled_out.2) & all != all) {
-      continue
-    }
+    Lines in every match: none
 
-    rows.push("  {rows.size + 1}. {chosen.map(i => labels[i]).join(", ")}\n")
-  }
+    Lines in only some matches:
+      Line  Quantity  Value
+      A\u{fffd}#1         5  10.00
+      B#1          5  10.00
+      C#1          5  10.00
 
-  stated = "{required.1}{ruled_out.1}{whole.1}{most.1}"
-  verdict: Text = if rows.size == 1 { "Unique match" } else { "Ambiguous: {rows.size} matches" }
-  finding = if stated == "" {
-    "{verdict}."
-  } else {
-    "Conditions:\n{stated}Matches without these conditions: {unnarrowed}\n\n"
-      + "{verdict} under these conditions."
-  }
+    Matches:
+      1. A\u{fffd}#1
+      2. B#1
+      3. C#1
 
+    """
   with_tool(() => {
-    outcome = run_command("-q 3 -v 0 --all{most.0}{ruled_out.0}{whole.0}{required.0}", input: input)
-    expect outcome.stdout.contains("of 8 lines.\n\n{finding}\n")
-    if rows.size > 1 {
-      expect outcome.stdout.ends_with("\nMatches:\n" + rows.join(""))
-    }
+    expect run_command("-q 5 -v 10 -n 1 --all", input: input) == CommandResult { stdout }
   })
 }
+
+// Repeated lines
+
+test "a line that's repeated with other leading zeros is refused" with scenarios {
+  short = header + "F-1041,1,500,6250.00\nF-1041,001,500,6250.00\n"
+  long = header
+    + "F-7,1,3,9.00\n0012345678901234567890123,000010,500,6250.00\n"
+    + "12345678901234567890123,10,400,5000.00\n"
+  with_tool(() => {
+    expect run_command("-q 1000 -v 12500.00", input: short)
+      == refused("row 3: this invoice line is already in row 2")
+    expect run_command("-q 900 -v 11250.00", input: long)
+      == refused("row 4: this invoice line is already in row 3")
+  })
+}
+
+test "a line that's repeated in another encoding is refused" with scenarios {
+  input = concat([header, "AÑO-7,1,5,10.00\nA", [0xd1], "O-7,1,5,10.00\n"])
+  with_tool(() => {
+    expect run_command("-q 10 -v 20.00", input: input)
+      == refused("row 3: this invoice line is already in row 2")
+  })
+}
+
+test "other zeros tell lines apart, and all are shown as written" with scenarios {
+  input = header
+    + "F-001,1,1,10.00\nF-1,1,2,20.00\nF-1,010,4,40.00\nF-1,100,8,80.00\n"
+    + "F-1,1.1,16,160.00\nF-1,1.10,32,320.00\n0041,000,64,640.00\n"
+  stdout = """
+    Declared: quantity 101, value 1,010.00
+    Searched every combination of 7 lines.
+
+    Unique match.
+
+    Lines in the match:
+      Line      Quantity   Value
+      F-001#1          1   10.00
+      F-1#010          4   40.00
+      F-1#1.10        32  320.00
+      0041#000        64  640.00
+
+    """
+  with_tool(() => {
+    expect run_command("-q 101 -v 1010.00", input: input) == CommandResult { stdout }
+  })
+}
+
+// Separators
 
 test "semicolons are read from standard input, with amounts in our style" with scenarios {
   input = "\"Valor\";\"Cantidad\";\"Factura\";\"Partida\"\n6,250.00;500;F-1;1\n"
@@ -651,6 +641,31 @@ test "a file with commas may have more semicolons than commas" with scenarios {
   })
 }
 
+test "conditions work on a file with semicolons" with scenarios {
+  input = semicolon_header + "A;1;10;25,50\nA;2;20;51,00\nB;1;30;76,50\nB;2;5;12,75\n"
+  stdout = """
+    Declared: quantity 30, value 76.50
+    Searched every combination of 4 lines.
+
+    Conditions:
+      Whole invoices only
+    Matches without these conditions: 2
+
+    Unique match under these conditions.
+
+    Lines in the match:
+      Line  Quantity  Value
+      A#1         10  25.50
+      A#2         20  51.00
+
+    """
+  with_tool(() => {
+    expect run_command("-q 30 -v 76.50 --whole-invoices", input: input) == CommandResult { stdout }
+  })
+}
+
+// Styles and two-way amounts
+
 test "a supplier's file is read with its decimal commas" with scenarios {
   supplier =
     "invoice;line;description;quantity;value\r\nF-1041;1;Wire harness, long;500;6.250,00\r\n"
@@ -693,46 +708,6 @@ test "swapped amounts are reported in our style, and line numbers as they were w
   })
 }
 
-test "conditions work on a file with semicolons" with scenarios {
-  input = semicolon_header + "A;1;10;25,50\nA;2;20;51,00\nB;1;30;76,50\nB;2;5;12,75\n"
-  stdout = """
-    Declared: quantity 30, value 76.50
-    Searched every combination of 4 lines.
-
-    Conditions:
-      Whole invoices only
-    Matches without these conditions: 2
-
-    Unique match under these conditions.
-
-    Lines in the match:
-      Line  Quantity  Value
-      A#1         10  25.50
-      A#2         20  51.00
-
-    """
-  with_tool(() => {
-    expect run_command("-q 30 -v 76.50 --whole-invoices", input: input) == CommandResult { stdout }
-  })
-}
-
-test "a file that mixes the styles, or could have either, is refused" with scenarios {
-  with_tool(() => {
-    expect run_command(
-      "-q 10 -v 12.50",
-      input: semicolon_header + "F-1;1;10;12,50\nF-1;2;20;8.75\n",
-    ) == refused("row 3: the value isn't a number like 1.234,50")
-    expect run_command(
-      "-q {each("1200", "1.2")} -v 414",
-      input: semicolon_header + "F-1;1;1.200;414\n",
-    )
-      == refused(
-        "row 2: the quantity 1.200 could have decimals or thousands. Write one value with its "
-          + "cents: as in 414,00 if the supplier means thousands, or 414.00 if decimals"
-      )
-  })
-}
-
 test "a file with commas and the declaration take only our style" with scenarios {
   input = semicolon_header + "F-1;1;10;12,50\n"
   with_tool(() => {
@@ -745,13 +720,24 @@ test "a file with commas and the declaration take only our style" with scenarios
   })
 }
 
+test "a file that mixes the styles, or could have either, is refused" with scenarios {
+  with_tool(() => {
+    expect run_command(
+      "-q 10 -v 12.50",
+      input: semicolon_header + "F-1;1;10;12,50\nF-1;2;20;8.75\n",
+    ) == refused("row 3: the value isn't a number like 1.234,50")
+    expect run_command(
+      "-q {each("1200", "1.2")} -v 414",
+      input: semicolon_header + "F-1;1;1.200;414\n",
+    ) == unclear_style("row 2: the quantity 1.200", "414,00", "414.00")
+  })
+}
+
 test "the refusal of an unclear style says what each choice means" with scenarios {
   input = semicolon_header + "F-1;1;1.200;414\nF-2;1;800;276\nF-2;2;400;138\n"
   with_tool(() => {
-    expect run_command("-q 1200 -v 414", input: input) == refused(
-      "row 2: the quantity 1.200 could have decimals or thousands. Write one value with its "
-        + "cents: as in 414,00 if the supplier means thousands, or 414.00 if decimals"
-    )
+    expect run_command("-q 1200 -v 414", input: input)
+      == unclear_style("row 2: the quantity 1.200", "414,00", "414.00")
     expect run_command("-q 1200 -v 414", input: input.replace(";414", ";414,00")).stdout
       .contains("Ambiguous: 2 matches.")
   })
@@ -760,13 +746,22 @@ test "the refusal of an unclear style says what each choice means" with scenario
 test "a value with too many places for one style doesn't choose the other" with scenarios {
   first_row = each("F-1;1;2;12,345\n", "F-1;1;2;12,345\nF-2;1;1;12.345\n")
   last_row = "F-1;2;10,000;414,000\n"
-  advice = "could have decimals or thousands. Write one value with its cents: "
-    + "as in 414.00 if the supplier means thousands, or 414,00 if decimals"
   with_tool(() => {
     expect run_command("-q 10 -v 414", input: semicolon_header + "F-1;1;2,500;12,345\n" + last_row)
-      == refused("row 2: the quantity 2,500 {advice}")
+      == unclear_style("row 2: the quantity 2,500", "414.00", "414,00")
     expect run_command("-q 10 -v 414", input: semicolon_header + first_row + last_row)
-      == refused("row 2: the value 12,345 {advice}")
+      == unclear_style("row 2: the value 12,345", "414.00", "414,00")
+  })
+}
+
+test "the first two-way amount is named, and a row's quantity comes before its value"
+    with scenarios {
+  (input, amount) = each(
+    ("value;quantity;invoice;line\n7;5;A;1\n6.250;1.200;A;2\n", "row 3: the quantity 1.200"),
+    (semicolon_header + "A;1;1;1.234\nA;2;1;1,234\n", "row 2: the value 1.234"),
+  )
+  with_tool(() => {
+    expect run_command("-q 1 -v 1", input: input) == unclear_style(amount, "414,00", "414.00")
   })
 }
 
@@ -774,19 +769,6 @@ test "a repeated line is named before an unclear style or an unknown name" with 
   with_tool(() => {
     expect run_command("-q 1 -v 1 --with Z", input: semicolon_header + "A;1;1.200;7\na;01;1;1\n")
       == refused("row 3: this invoice line is already in row 2")
-  })
-}
-
-test "the first two-way amount is named, and a row's quantity comes before its value"
-    with scenarios {
-  (input, start) = each(
-    ("value;quantity;invoice;line\n7;5;A;1\n6.250;1.200;A;2\n", "row 3: the quantity 1.200"),
-    (semicolon_header + "A;1;1;1.234\nA;2;1;1,234\n", "row 2: the value 1.234"),
-  )
-  with_tool(() => {
-    outcome = run_command("-q 1 -v 1", input: input)
-    expect outcome.exit_code == 2 and outcome.stdout == ""
-    expect outcome.stderr.contains("{start} could have decimals or thousands")
   })
 }
 
@@ -806,18 +788,60 @@ test "a value of 6.250 is refused as 6.251 is, and not read as 6.25" with scenar
   })
 }
 
+// Ditto marks and totals
+
+test "ditto marks that would merge two rows are refused" with scenarios {
+  in_the_middle = "invoice,line,description,quantity,value\nF-1,1,Bolt,10,100.00\n"
+    + "F-1,2,\",20,250.00\nF-1,3,\",30,475.00\n"
+  at_the_end = "invoice,line,quantity,value,description\r\nF-1,1,10,100.00,Bolt\r\n"
+    + "F-1,2,20,250.00,\"\r\nF-1,3,20,250.00,\"\r\n"
+  refusal = refused(ditto_refusal(3))
+  with_tool(() => {
+    expect run_command("-q 30 -v 475.00", input: in_the_middle) == refusal
+    expect run_command("-q 20 -v 250.00", input: at_the_end) == refusal
+  })
+}
+
+test "a saved ditto mark and other quoted cells are read" with scenarios {
+  input = "invoice,line,description,quantity,value\nF-1,1,\"Bolt,\nzinc\",10,100.00\n"
+    + "F-1,2,\"\"\"\",20,250.00\nF-1,3,\", spare\",30,475.00\n"
+  stdout = """
+    Declared: quantity 40, value 575.00
+    Searched every combination of 3 lines.
+
+    Unique match.
+
+    Lines in the match:
+      Line   Quantity   Value
+      F-1#1        10  100.00
+      F-1#3        30  475.00
+
+    """
+  with_tool(() => {
+    expect run_command("-q 40 -v 575.00", input: input) == CommandResult { stdout }
+  })
+}
+
+test "a ditto mark that's saved as an invoice number can't escape the conditions" with scenarios {
+  input = semicolon_header + "F-1;1;10;100\n{each(`""""`, "”")};2;20;250\n"
+  with_tool(() => {
+    expect run_command("-q 20 -v 250 {each("--without F-1", "--whole-invoices")}", input: input)
+      == refused(no_invoice_refusal(3))
+  })
+}
+
 test "a subtotal isn't used as a line" with scenarios {
   input = header + "A,1,5,10\nA,2,7,20\nA,{each("Total", "SubTotal:")},12,30\n"
   with_tool(() => {
     expect run_command("-q 17 -v 40" + each("", " --without A"), input: input)
-      == refused("row 4: this looks like a total, and not an invoice line")
+      == refused(total_refusal(4))
   })
 }
 
 test "a total is called one, even with blank cells" with scenarios {
   with_tool(() => {
     expect run_command("-q 5 -v 10", input: header + "A,1,5,10\n,Total,,10\n")
-      == refused("row 3: this looks like a total, and not an invoice line")
+      == refused(total_refusal(3))
   })
 }
 
@@ -843,15 +867,7 @@ test "other words for a ditto mark or a total are read as numbers" with scenario
   })
 }
 
-test "a ditto mark that's saved as an invoice number can't escape the conditions" with scenarios {
-  input = semicolon_header + "F-1;1;10;100\n{each(`""""`, "”")};2;20;250\n"
-  with_tool(() => {
-    expect run_command("-q 20 -v 250 {each("--without F-1", "--whole-invoices")}", input: input)
-      == refused("row 3: the invoice has no letter or digit, so write its number out")
-  })
-}
-
-test "what's only like a misreading is still read" with scenarios {
+test "rows that only resemble a total, a ditto mark or an unclear amount are read" with scenarios {
   input = "invoice;line;description;quantity;value\nTOTAL-7;A;Total station;1.200;6.250\n"
     + "F-1;-;\"\"\"\";2,500;6250,000\nÑ;2;Bolt;1;6,2500\nF-2;1;Nut;20;414,00\n"
   stdout = """

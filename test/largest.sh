@@ -60,7 +60,8 @@ for amount in 99,999,999,999,999.00 99.999.999.999.999,00; do
   diff out again
 done
 
-# Each of the five misreadings is refused, even if it's only in the last of 48 lines.
+# A two-way amount that could be read wrongly, a total and a saved ditto mark are each refused, even
+# if they're only in the last of 48 lines.
 expect_refusal() {
   { echo 'invoice;line;quantity;value'; seq -f "A;%g;1;$1" 47; echo "$2"; } > in
   code=0
