@@ -24,11 +24,15 @@ fn Matches.first(self, limit: Int) -> List<LineSet> {
   listed
 }
 
-// The last four make a few lines take the paths that many lines do.
+// This divides even a few lines' subsets into many slices, and holds too few matches to list them
+// without searching again.
+const tiny_slices = Tuning { slice_size: 4, places_per_subset: 0, slots_per_subset: 0, max_kept: 3 }
+
+// All but the first make a few lines take the paths that many lines do.
 const tunings = [
   Tuning {},
   Tuning { slots_per_subset: 0 },
-  Tuning { slice_size: 4, places_per_subset: 0, slots_per_subset: 0, max_kept: 3 },
+  tiny_slices,
   Tuning { slots_per_subset: 1000 },
   Tuning { slots_per_subset: 1000, max_steps: 0 },
 ]
@@ -70,7 +74,7 @@ test "it agrees with the plain version when some lines are known to match" (
   expect_same_as_plain(lines, plain_sum(lines, chosen))
 }
 
-test "it agrees with the plain version when each half has several blocks" {
+test "it agrees with the plain version on 14 to 17 lines, whether many subsets tie or few" {
   var rng = random.new(each(1, 2))
   spread = each(2, 10, 1000)
   lines = List.filled_by(each(14..=17), _ => (rng.below(spread) + 1, rng.below(spread) - 1))
@@ -228,7 +232,7 @@ fn expect_narrowed_as_plain(edit rng: Rng, lines: [Totals]) {
     expected = unnarrowed.filter(set => plainly_meets(conditions, set))
 
     // The other tunings only change the search for one price, which isn't run again.
-    for tuning in [tunings[0], tunings[2]] {
+    for tuning in [Tuning {}, tiny_slices] {
       narrowed = matches.under(conditions, tuning)
       expect narrowed.count_without_conditions == unnarrowed.size
       expect_exactly(narrowed, expected)
