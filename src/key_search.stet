@@ -229,60 +229,15 @@ fn Puzzle.look_up<C: Count + Number>(self, stored: CountTable<C>, max_steps: Int
   claim result.is_sound(self) and result.is_complete(self, result.unsettled)
   claim every item in result.unsettled { @items.has(item) }
 
-  seeking = @items[stored.line_count..]
-  lows = parts_within(seeking[..seeking.size / 2], @target)
-  highs = parts_within(seeking[seeking.size / 2..], @target)
+  middle = stored.line_count + (@items.size - stored.line_count) / 2
+  lows = parts_within(@items[stored.line_count..middle], @target)
+  highs = parts_within(@items[middle..], @target)
   (by_low, by_high) = count_solutions(stored, lows, highs, @target)
-  spec stored_items = @items[..stored.line_count]
-  spec whole = Goal { key: @target, presence: always_met() }
-  proof lookups_add_up(
-    @items,
-    stored.line_count,
-    stored.line_count + seeking.size / 2,
-    lows,
-    highs,
-    whole,
-  )
-  prove every i, high in highs {
-    by_high[i] == count_by_parts(stored_items, lows, whole.after(high))
-  } by {
-    prove every low in lows {
-      subset_count(stored.keys, @target - high.key - low.key)
-        == solution_count(stored_items, whole.after(high).after(low))
-    } by {
-      table_counts_solutions(stored_items, @target - high.key - low.key)
-    }
-  }
+  proof lookups_solve_the_puzzle(self, stored.line_count, middle, lows, highs, by_low, by_high)
 
-  var tally = Tally { count: by_high.sum() }
+  var tally = Tally { count: by_high.sum(), unsettled: @items[..stored.line_count] }
   tally.note_parts(lows, by_low)
   tally.note_parts(highs, by_high)
-
-  proof halves_split_the_puzzle(
-    self,
-    stored.line_count,
-    stored.line_count + seeking.size / 2,
-    lows,
-    highs,
-  )
-  prove every p: Presence {
-    tally.shows(p) == (@count(p) > 0 and (holds(lows, p.line) or holds(highs, p.line)))
-  } by {
-    parts_settle_their_lines(self, stored_items, lows, highs, by_low, p)
-    parts_settle_their_lines(self, stored_items, highs, lows, by_high, p)
-  }
-
-  prove every p: Presence {
-    if not holds(lows, p.line) and not holds(highs, p.line) {
-      (@count(p) > 0) == lookups_show(stored_items, lows, highs, @target, p)
-        and (@count(having(p.line)) == 0 or holds(stored_items, p.line))
-    }
-  } by {
-    lookups_settle_other_lines(self, stored_items, lows, highs, p)
-    lookups_settle_other_lines(self, stored_items, lows, highs, having(p.line))
-  }
-
-  tally.unsettled = @items[..stored.line_count]
   tally.settle(stored, lows, highs, by_high, @target, max_steps)
   tally
 }

@@ -245,6 +245,74 @@ proof fn lookups_settle_other_lines(
   }
 }
 
+// The counts by part give the number of solutions, and settle the lines of the parts. The lookups
+// themselves settle the stored lines.
+proof fn lookups_solve_the_puzzle(
+  puzzle: Puzzle,
+  stored_count: Int,
+  middle: Int,
+  lows: [Item],
+  highs: [Item],
+  by_low: [Int],
+  by_high: [Int],
+) {
+  spec items = puzzle.items
+  spec target = puzzle.target
+  spec stored = items[..stored_count]
+
+  require has_no_negative(items), are_disjoint(items), 0 <= stored_count <= middle <= items.size
+  require are_parts_of(lows, items[stored_count..middle], target),
+    has_only_lines_of(lows, items[stored_count..middle])
+  require are_parts_of(highs, items[middle..], target), has_only_lines_of(highs, items[middle..])
+  require by_low.size == lows.size,
+    every i, low in lows {
+      by_low[i] == highs.sum(high => subset_count(keys_of(stored), target - high.key - low.key))
+    }
+
+  require by_high.size == highs.size,
+    every i, high in highs {
+      by_high[i] == lows.sum(low => subset_count(keys_of(stored), target - high.key - low.key))
+    }
+
+  claim by_high.sum() == puzzle.count(always_met())
+  claim every p: Presence {
+    (if holds(lows, p.line) { (puzzle.count(p) > 0) == parts_show(lows, by_low, p) })
+      and if holds(highs, p.line) { (puzzle.count(p) > 0) == parts_show(highs, by_high, p) }
+  } by {
+    parts_settle_their_lines(puzzle, stored, lows, highs, by_low, p)
+    parts_settle_their_lines(puzzle, stored, highs, lows, by_high, p)
+  }
+
+  claim every p: Presence {
+    if holds(lows, p.line) or holds(highs, p.line) {
+      not holds(stored, p.line)
+    } else {
+      (puzzle.count(p) > 0) == lookups_show(stored, lows, highs, target, p)
+        and (puzzle.count(having(p.line)) == 0 or holds(stored, p.line))
+    }
+  } by {
+    if not holds(lows, p.line) and not holds(highs, p.line) {
+      lookups_settle_other_lines(puzzle, stored, lows, highs, p)
+      lookups_settle_other_lines(puzzle, stored, lows, highs, having(p.line))
+    }
+  }
+
+  whole = Goal { key: target, presence: always_met() }
+  lookups_add_up(items, stored_count, middle, lows, highs, whole)
+  prove every i, high in highs {
+    by_high[i] == count_by_parts(stored, lows, whole.after(high))
+  } by {
+    prove every low in lows {
+      subset_count(keys_of(stored), target - high.key - low.key)
+        == solution_count(stored, whole.after(high).after(low))
+    } by {
+      table_counts_solutions(stored, target - high.key - low.key)
+    }
+  }
+
+  halves_split_the_puzzle(puzzle, stored_count, middle, lows, highs)
+}
+
 // Its unsettled items are among these, and include all that aren't known to be in doubt.
 spec fn Tally.leaves_unsettled(self, items: [Item]) -> Bool {
   (every item in @unsettled { items.has(item) }) and every p: Presence {
