@@ -5,7 +5,7 @@ part tally, proofs/key_counts, proofs/key_lines
 
 import ./amounts { Totals }
 import ./count_table { Count, CountTable, max_table_size, size_for, subset_count }
-import ./keys { is_perfect, perfect_keys }
+import ./keys { Keyed, is_perfect, perfect_keys }
 import ./line_sets { LineSet, Presence, Subset, Summary, always_met, are_single_lines, match_count }
 import ./tuning { Tuning }
 
@@ -58,70 +58,49 @@ fn puzzle_for(lines: [Subset], declared: Totals) -> (Puzzle, LineSet)? {
 
   keyed = try perfect_keys(lines.map(line => line.totals), declared)
 
-  // The item for a line in `taken` stands for leaving it out. That makes every key positive, and
-  // the target at most half of their total.
-  var taken: LineSet = 0, target = keyed.declared, items = List<Item>()
-  for i, key in keyed.lines {
-    invariant items.size == i and every k, item in items {
-      item.key == keyed.lines[k].abs() and item.lines == lines[k].lines
-    }
+  // The item for a line in `taken` stands for leaving it out. That makes every key positive.
+  items = List.filled_by(lines.size, i => Item { key: keyed.lines[i].abs(), lines: lines[i].lines })
+  var taken = lines_with_negative_keys(lines, keyed.lines)
+  var target = keyed.declared - keyed.lines.sum(key => min(key, 0))
+  proof items_stand_for_the_lines(lines, declared, keyed, items)
 
-    invariant taken == negative_lines(lines[..i], keyed.lines[..i])
-    invariant target == keyed.declared - keyed.lines[..i].sum(each => min(each, 0))
-
-    items.push(Item { key: key.abs(), lines: lines[i].lines })
-    if key < 0 {
-      taken ^= lines[i].lines
-      target -= key
-    }
-  }
-
-  spec quantity = declared.quantity.units
-  spec value = declared.value.units
-  prove every p: Presence {
-    solution_count(items, Goal { key: target, presence: p.toggled(taken) })
-      == match_count(lines, quantity, value, p)
-  } by {
-    solutions_are_matches(lines, keyed.lines, items, quantity, value, keyed.declared, p)
-  }
-
+  // Looking for the items that a solution leaves out makes the target at most half of the total.
   total = items.sum(item => item.key)
   if target > total - target {
-    spec negative = taken
-    for i, item in items {
-      invariant taken == negative ^ all_lines_of(items[..i])
-
-      taken ^= item.lines
-    }
-
-    prove every p: Presence {
-      solution_count(items, Goal { key: total - target, presence: p.toggled(taken) })
-        == match_count(lines, quantity, value, p)
-    } by {
-      complements_are_as_many(items, Goal { key: target, presence: p.toggled(negative) })
-    }
-
-    target = total - target
+    proof complements_stand_for_the_lines(lines, declared, items, target, taken)
+    (target, taken) = (total - target, taken ^ lines_in(items))
   }
 
-  prove every line in 0..64 { holders(items, line) <= 1 } by {
-    single_lines_are_disjoint(lines, items, line)
+  usable = items.filter(item => item.key <= target).sorted_by(item => item.key)
+  proof usable_items_are_enough(items, usable, target)
+  (Puzzle { items: usable, target }, taken)
+}
+
+fn lines_with_negative_keys(lines: [Subset], keys: [Int]) -> LineSet {
+  proved require keys.size == lines.size
+  claim result == negative_lines(lines, keys)
+
+  var negative: LineSet = 0
+  for i, key in keys {
+    invariant negative == negative_lines(lines[..i], keys[..i])
+
+    if key < 0 { negative ^= lines[i].lines }
   }
 
-  spec small = items.filter(item => item.key <= target)
-  puzzle = Puzzle {
-    items: items.filter(item => item.key <= target).sorted_by(item => item.key),
-    target,
+  negative
+}
+
+fn lines_in(items: [Item]) -> LineSet {
+  claim result == all_lines_of(items)
+
+  var lines: LineSet = 0
+  for i, item in items {
+    invariant lines == all_lines_of(items[..i])
+
+    lines ^= item.lines
   }
 
-  prove every presence: Presence {
-    puzzle.count(presence) == solution_count(items, Goal { key: target, presence })
-  } by {
-    large_items_are_no_use(items, target, Goal { key: target, presence })
-    order_is_ignored(puzzle.items, small, Goal { key: target, presence })
-  }
-
-  (puzzle, taken)
+  lines
 }
 
 fn Puzzle.summary(self, max_steps: Int) -> Summary {

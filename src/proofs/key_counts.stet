@@ -184,3 +184,80 @@ proof fn solutions_are_matches(
       == if keys[n] < 0 { (taken, left_out) } else { (left_out, taken) }
   }
 }
+
+// The solutions for this target are the matches, once the `taken` lines are toggled in each.
+spec fn stand_for(
+  items: [Item],
+  target: Int,
+  taken: LineSet,
+  lines: [Subset],
+  declared: Totals,
+) -> Bool {
+  every p: Presence {
+    solution_count(items, Goal { key: target, presence: p.toggled(taken) })
+      == match_count(lines, declared.quantity.units, declared.value.units, p)
+  }
+}
+
+proof fn items_stand_for_the_lines(lines: [Subset], declared: Totals, keyed: Keyed, items: [Item]) {
+  spec quantity = declared.quantity.units
+  spec value = declared.value.units
+  spec target = keyed.declared - keyed.lines.sum(key => min(key, 0))
+
+  require are_single_lines(lines), keyed.lines.size == lines.size, items.size == lines.size
+  require is_perfect(lines.map(line => line.totals), keyed.lines, quantity, value, keyed.declared)
+  require every i, item in items {
+    item.key == keyed.lines[i].abs() and item.lines == lines[i].lines
+  }
+
+  claim has_no_negative(items) and are_disjoint(items)
+  claim stand_for(items, target, negative_lines(lines, keyed.lines), lines, declared)
+
+  prove every line in 0..64 { holders(items, line) <= 1 } by {
+    single_lines_are_disjoint(lines, items, line)
+  }
+
+  prove every p: Presence {
+    solution_count(items, without_negatives(lines, keyed.lines, keyed.declared, p))
+      == match_count(lines, quantity, value, p)
+  } by {
+    solutions_are_matches(lines, keyed.lines, items, quantity, value, keyed.declared, p)
+  }
+}
+
+proof fn complements_stand_for_the_lines(
+  lines: [Subset],
+  declared: Totals,
+  items: [Item],
+  target: Int,
+  taken: LineSet,
+) {
+  spec rest = items.sum(item => item.key) - target
+
+  require stand_for(items, target, taken, lines, declared)
+
+  claim stand_for(items, rest, taken ^ all_lines_of(items), lines, declared)
+
+  prove every p: Presence {
+    solution_count(items, Goal { key: rest, presence: p.toggled(taken ^ all_lines_of(items)) })
+      == solution_count(items, Goal { key: target, presence: p.toggled(taken) })
+  } by {
+    complements_are_as_many(items, Goal { key: target, presence: p.toggled(taken) })
+  }
+}
+
+// The items that aren't past the target have the same solutions as all of them, in any order.
+proof fn usable_items_are_enough(items: [Item], usable: [Item], target: Int) {
+  spec small = items.filter(item => item.key <= target)
+
+  require has_no_negative(items), are_disjoint(items), is_permutation(usable, small)
+
+  claim has_no_negative(usable) and are_disjoint(usable)
+  claim every presence: Presence {
+    solution_count(usable, Goal { key: target, presence })
+      == solution_count(items, Goal { key: target, presence })
+  } by {
+    large_items_are_no_use(items, target, Goal { key: target, presence })
+    order_is_ignored(usable, small, Goal { key: target, presence })
+  }
+}
