@@ -117,19 +117,7 @@ fn Puzzle.summary(self, max_steps: Int) -> Summary {
     tally.note(item.lines, @count_with(item), tally.count)
   }
 
-  prove every p: Presence {
-    @count(having(p.line)) + @count(lacking(p.line)) == tally.count
-      and (0 <= p.line < 64 or @count(having(p.line)) == 0)
-  } by {
-    line_is_present_or_absent(@items, @target, p.line)
-  }
-
-  prove every line in 0..64 {
-    has_bit(tally.present, line) == tally.shows(having(line))
-      and has_bit(tally.present, line) == (@count(having(line)) > 0)
-  }
-
-  prove tally.count > 0 or tally.present == 0
+  proof complete_tally_has_the_common_lines(self, tally)
   Summary { count: tally.count, in_every: tally.present & ~tally.absent, in_any: tally.present }
 }
 
@@ -144,22 +132,7 @@ fn Puzzle.count_with(self, item: Item) -> Int {
 
   target = @target - item.key
   others = @items.filter(other => other.lines != item.lines)
-  spec goal = Goal { key: target, presence: always_met() }
-  proof large_items_are_no_use(others, target, goal)
-  prove every p: Presence {
-    if has_bit(item.lines, p.line) {
-      @count(p)
-        == if p.is_present {
-          solution_count(others, goal)
-        } else {
-          @count(always_met()) - solution_count(others, goal)
-        }
-    }
-  } by {
-    others_make_up_the_rest(@items, item, @target, p.line)
-    line_is_present_or_absent(@items, @target, p.line)
-  }
-
+  proof others_count_the_solutions_with(self, item)
   Puzzle { items: others.filter(other => other.key <= target), target }.tally(0).count
 }
 
@@ -276,36 +249,14 @@ fn parts_within(items: [Item], target: Int) -> List<Item> {
       invariant has_no_negative(parts)
         and before.is_prefix_of(parts)
         and has_only_lines_of(parts, items)
-      invariant every q: Question {
-        if has_no_negative(q.items) and q.goal.key <= target {
-          count_by_parts(q.items, parts, q.goal)
-            == count_by_parts(q.items, before, q.goal)
-              + count_by_parts(q.items, before[..i], q.goal.after(item))
-        }
-      }
+      invariant are_extended(parts, before, i, item, target)
 
       part = Item { key: parts[i].key + item.key, lines: parts[i].lines ^ item.lines }
-      prove every goal: Goal { goal.after(part) == goal.after(item).after(before[i]) }
-      prove every q: Question {
-        if has_no_negative(q.items) and q.goal.key < part.key {
-          solution_count(q.items, q.goal.after(part)) == 0
-        }
-      } by {
-        negative_key_has_no_solution(q.items, q.goal.after(part))
-      }
-
+      proof part_follows_its_item(before[i], item, part)
       if part.key <= target { parts.push(part) }
     }
 
-    prove every q: Question {
-      if has_no_negative(q.items) and q.goal.key <= target {
-        count_by_parts(q.items, parts, q.goal) == solution_count(q.items + items[..j + 1], q.goal)
-      }
-    } by {
-      taken = Question { ..q, goal: q.goal.after(item) }
-      prove count_by_parts(taken.items, before, taken.goal)
-        == solution_count(q.items + items[..j], taken.goal)
-    }
+    proof parts_gain_an_item(before, parts, items, j, target)
   }
 
   parts

@@ -39,6 +39,47 @@ spec fn are_parts_of(parts: [Item], items: [Item], target: Int) -> Bool {
   }
 }
 
+// The parts count for as much as those before, and the first `done` of those again with the item.
+spec fn are_extended(parts: [Item], before: [Item], done: Int, item: Item, target: Int) -> Bool {
+  0 <= done <= before.size and every q: Question {
+    if has_no_negative(q.items) and q.goal.key <= target {
+      count_by_parts(q.items, parts, q.goal)
+        == count_by_parts(q.items, before, q.goal)
+          + count_by_parts(q.items, before[..done], q.goal.after(item))
+    }
+  }
+}
+
+// Taking the part is taking the item and the earlier part, and is no use if its key is too large.
+proof fn part_follows_its_item(earlier: Item, item: Item, part: Item) {
+  require part.key == earlier.key + item.key, part.lines == earlier.lines ^ item.lines
+  claim every goal: Goal { goal.after(part) == goal.after(item).after(earlier) }
+  claim every q: Question {
+    if has_no_negative(q.items) and q.goal.key < part.key {
+      solution_count(q.items, q.goal.after(part)) == 0
+    }
+  } by {
+    negative_key_has_no_solution(q.items, q.goal.after(part))
+  }
+}
+
+proof fn parts_gain_an_item(before: [Item], parts: [Item], items: [Item], at: Int, target: Int) {
+  require 0 <= at < items.size, has_no_negative(items), has_no_negative(parts)
+  require are_parts_of(before, items[..at], target),
+    are_extended(parts, before, before.size, items[at], target)
+  claim are_parts_of(parts, items[..at + 1], target)
+
+  prove every q: Question {
+    if has_no_negative(q.items) and q.goal.key <= target {
+      count_by_parts(q.items, parts, q.goal) == solution_count(q.items + items[..at + 1], q.goal)
+    }
+  } by {
+    taken = Question { ..q, goal: q.goal.after(items[at]) }
+    prove count_by_parts(taken.items, before, taken.goal)
+      == solution_count(q.items + items[..at], taken.goal)
+  }
+}
+
 proof fn lookups_add_up(
   items: [Item],
   stored: Int,

@@ -84,6 +84,53 @@ proof fn others_make_up_the_rest(items: [Item], item: Item, key: Int, line: Int)
   }
 }
 
+proof fn others_count_the_solutions_with(puzzle: Puzzle, item: Item) {
+  spec others = puzzle.items.filter(other => other.lines != item.lines)
+  spec goal = Goal { key: puzzle.target - item.key, presence: always_met() }
+  spec with_item = solution_count(others, goal)
+
+  require has_no_negative(puzzle.items), are_disjoint(puzzle.items), puzzle.items.has(item)
+
+  claim solution_count(others.filter(other => other.key <= goal.key), goal) == with_item
+  claim every p: Presence {
+    if has_bit(item.lines, p.line) {
+      puzzle.count(p)
+        == if p.is_present { with_item } else { puzzle.count(always_met()) - with_item }
+    }
+  } by {
+    others_make_up_the_rest(puzzle.items, item, puzzle.target, p.line)
+    line_is_present_or_absent(puzzle.items, puzzle.target, p.line)
+  }
+
+  large_items_are_no_use(others, goal.key, goal)
+}
+
+proof fn complete_tally_has_the_common_lines(puzzle: Puzzle, tally: Tally) {
+  spec summary = Summary {
+    count: tally.count,
+    in_every: tally.present & ~tally.absent,
+    in_any: tally.present,
+  }
+
+  require tally.is_sound(puzzle), tally.is_complete(puzzle, [])
+
+  claim every p: Presence { summary.agrees(p, puzzle.count(p)) }
+
+  prove every p: Presence {
+    puzzle.count(having(p.line)) + puzzle.count(lacking(p.line)) == tally.count
+      and (0 <= p.line < 64 or puzzle.count(having(p.line)) == 0)
+  } by {
+    line_is_present_or_absent(puzzle.items, puzzle.target, p.line)
+  }
+
+  prove every line in 0..64 {
+    has_bit(tally.present, line) == tally.shows(having(line))
+      and has_bit(tally.present, line) == (puzzle.count(having(line)) > 0)
+  }
+
+  prove tally.count > 0 or tally.present == 0
+}
+
 // What `count_with` works out.
 spec fn alternating_count(keys: [Int], line_key: Int, key: Int) -> Int {
   decreases max(key, 0)
