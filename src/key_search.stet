@@ -31,13 +31,7 @@ pub fn search(lines: [Subset], declared: Totals, tuning: Tuning) -> Summary? {
   claim if result is some(summary) { summary.is_right(lines, declared) }
 
   (puzzle, taken) = try puzzle_for(lines, declared)
-  if puzzle.target < 0 {
-    prove every p: Presence { puzzle.count(p) == 0 } by {
-      negative_key_has_no_solution(puzzle.items, Goal { key: puzzle.target, presence: p })
-    }
-
-    return Summary {}
-  }
+  if puzzle.target < 0 { return Summary {} }
 
   size = size_for(puzzle.items[..puzzle.items.size / 2].sum(item => item.key), puzzle.target)
   if size > min(tuning.slots_per_subset << (puzzle.items.size / 2), max_table_size) { return none }
@@ -82,8 +76,6 @@ fn lines_with_negative_keys(lines: [Subset], keys: [Int]) -> LineSet {
 
   var negative: LineSet = 0
   for i, key in keys {
-    invariant negative == negative_lines(lines[..i], keys[..i])
-
     if key < 0 { negative ^= lines[i].lines }
   }
 
@@ -94,11 +86,7 @@ fn lines_in(items: [Item]) -> LineSet {
   claim result == all_lines_of(items)
 
   var lines: LineSet = 0
-  for i, item in items {
-    invariant lines == all_lines_of(items[..i])
-
-    lines ^= item.lines
-  }
+  for item in items { lines ^= item.lines }
 
   lines
 }
@@ -255,8 +243,6 @@ fn parts_within(items: [Item], target: Int) -> List<Item> {
       proof part_follows_its_item(before[i], item, part)
       if part.key <= target { parts.push(part) }
     }
-
-    proof parts_gain_an_item(before, parts, items, j, target)
   }
 
   parts

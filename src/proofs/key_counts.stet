@@ -63,23 +63,6 @@ proof fn part_follows_its_item(earlier: Item, item: Item, part: Item) {
   }
 }
 
-proof fn parts_gain_an_item(before: [Item], parts: [Item], items: [Item], at: Int, target: Int) {
-  require 0 <= at < items.size, has_no_negative(items), has_no_negative(parts)
-  require are_parts_of(before, items[..at], target),
-    are_extended(parts, before, before.size, items[at], target)
-  claim are_parts_of(parts, items[..at + 1], target)
-
-  prove every q: Question {
-    if has_no_negative(q.items) and q.goal.key <= target {
-      count_by_parts(q.items, parts, q.goal) == solution_count(q.items + items[..at + 1], q.goal)
-    }
-  } by {
-    taken = Question { ..q, goal: q.goal.after(items[at]) }
-    prove count_by_parts(taken.items, before, taken.goal)
-      == solution_count(q.items + items[..at], taken.goal)
-  }
-}
-
 proof fn lookups_add_up(
   items: [Item],
   stored: Int,

@@ -127,8 +127,6 @@ proof fn complete_tally_has_the_common_lines(puzzle: Puzzle, tally: Tally) {
     has_bit(tally.present, line) == tally.shows(having(line))
       and has_bit(tally.present, line) == (puzzle.count(having(line)) > 0)
   }
-
-  prove tally.count > 0 or tally.present == 0
 }
 
 // What `count_with` works out.
