@@ -115,10 +115,12 @@ style, and reports are written in it.
   none. After a report, the exit code is 1 if there's none, and otherwise 0.
 - The two tables are given the right lines, going by all the matches, listed or not.
 - The search uses the lines, the declaration and the conditions that were read. Each condition gets a
-  row above the verdict, and "under these conditions" ends those two verdicts exactly when there are any.
-- An accepted file's amounts were all read in one style, which is ours if it has commas. If it has
-  semicolons, the other style either doesn't fit or gives the same amounts, and
-  [two-way amounts](#two-way-amounts) alone didn't settle it. It may still not be what the supplier meant.
+  row above the verdict, and those two verdicts end in "under these conditions" exactly when there
+  are any.
+- The amounts that were found in an accepted file were all read in one style, which is ours if it has
+  commas. If it has semicolons, the other style either doesn't fit or gives the same amounts, and
+  [two-way amounts](#two-way-amounts) alone didn't settle it. That doesn't prove that the style is
+  the one the supplier meant.
 - No line that's read has a line number that looks like a total, or an invoice number with no letter or
   digit.
 - The table of counts for lines at about one price is never over 16 MB. No other limit on memory is
@@ -130,13 +132,14 @@ or if the matches run out early. It's proved that a list that finishes has only 
 and with no line used twice, and that only the limit leaves any out.
 
 **The rest is only tested:**
-- Reading the file and the command line is tested. That includes finding the amounts and never rounding
-  them, recognizing two-way amounts, totals, letters, ditto marks and repeated lines, and telling which
-  lines a NAME or an invoice has. The proofs take each row that was read to be a different line.
-- Tests compare the list with trying every combination for up to 17 lines, or 13 with conditions, and
+- Tests cover reading the file and the command line. That includes accepting a good file, finding its
+  amounts, never rounding one or reading a two-way value as decimals, and telling which lines a NAME
+  or an invoice has. It also includes recognizing two-way amounts, totals, letters, ditto marks and
+  repeated lines. The proofs take each row that was read to be a different line.
+- They compare the list with trying every combination for up to 17 lines, or 13 with conditions, and
   with plain searches or known answers for larger files.
-- Tests check the wording and printing of the report, the exit code for lost output, the speed, and that
-  the program doesn't hang or stop at an overflow or another run-time check.
+- They check how the report is worded and printed, that lost output exits with 2, that 40 lines with
+  conditions take under 10 seconds, and that no run hangs or stops at a check such as an overflow.
 
 To see what the main proof says, read the claim on `Matches` in src/search.stet, and
 `Conditions.allow` in src/conditions.stet. These commands run all the proofs and tests:
